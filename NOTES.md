@@ -1,0 +1,27 @@
+# Notes
+
+## Open questions
+- **Is it ten units in all, or ten for each game system?** It's ten in all, which is within the limit on either reading. Free sessions also belong to the attendee, and not to one system.
+- **Does editing a unit also end a challenge that was already accepted?** Yes, unless its session is over, since the battle is no longer the one that both agreed to. The player is warned first.
+- **What if an organizer narrows a gap?** The brief says that the totals are *always* within it, so waiting challenges and accepted games that no longer fit lapse. Games already played keep the gap that they were sent under.
+
+## Rules that always hold
+Who may see and do what:
+- A visitor can only join or sign in.
+- An attendee sees the game systems and sessions, and their possible opponents' names, units and shared free sessions.
+- Only you can change your units, or say that you're free.
+- Only its two players can see a challenge or its messages.
+- Nobody can send a challenge in your name. Only the player who was challenged can accept or decline, only the sender can withdraw, and either can call off an accepted game.
+- Only an organizer can change the convention, its game systems or its sessions. Organizers also see email addresses, and who plays whom in accepted games. They can play too.
+- Only an admin can give out roles.
+
+Battles:
+- Nobody lists more than ten units.
+- Units are never split or counted twice. Each side fields at least one, all its own and all from the battle's game system.
+- The two totals are always within the game system's allowed gap.
+- The battle that's offered is the largest fair one: no fair battle gives either side more points.
+- Nobody holds two accepted games in one session, and no two sessions overlap.
+- A challenge lapses if either player edits or removes a unit in it.
+- A challenge's players, units and session never change once it's sent, and one that has ended never comes back.
+
+## Other rules that a user would notice
