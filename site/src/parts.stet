@@ -1,0 +1,27 @@
+// Small views that several screens share.
+import icons { Icon }
+import widgets/dialog
+
+pub view FormDialog(title: Str, on.close, children: view()) {
+  <dialog.Dialog aria-label={title} on.close={on.close()}>
+    <div class="stack">
+      <h2>{title}</h2>
+      children()
+    </div>
+  </dialog.Dialog>
+}
+
+pub view SaveOrCancel(on.cancel) {
+  <footer>
+    <button type="button" on.click={on.cancel()}>"Cancel"</button>
+    <button class="primary">"Save"</button>
+  </footer>
+}
+
+pub view EditButton(subject: Str, ...button) {
+  <button class="ghost icon" aria-label="Edit {subject}" ...><Icon name={icons.pencil}/></button>
+}
+
+pub view RemoveButton(subject: Str, ...button) {
+  <button class="ghost icon" aria-label="Remove {subject}" ...><Icon name={icons.trash}/></button>
+}

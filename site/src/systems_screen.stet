@@ -1,0 +1,103 @@
+// Where organizers enter the game systems, and the gap that each allows.
+import calls
+import editing { Draft }
+import icons { Icon }
+import widgets/dialog
+import ../../share/game_system { SystemDetails }
+import ../../src/systems { ListedSystem }
+import ./layout { Field, OrganizerDesk }
+import ./parts { EditButton, FormDialog, RemoveButton, SaveOrCancel }
+import ./wording
+
+view SystemsScreen() at "/organize/systems" in OrganizerDesk {
+  live listed = await Server.systems.list()
+  var is_adding = false
+
+  <title>"Game systems"</title>
+  <header>
+    <hgroup>
+      <h2>"Game systems"</h2>
+      <p>"Attendees list their units under these, and are matched within each one's gap."</p>
+    </hgroup>
+    <button class="primary" on.click={@is_adding = true}>
+      <Icon name={icons.plus}/>"Add a game system"
+    </button>
+  </header>
+  if @listed.is_empty() {
+    <p class="empty">"Nobody can list a unit until there's a game system."</p>
+  } else {
+    <ul class="list card">
+      for system in @listed { <SystemRow system={system}/> }
+    </ul>
+  }
+  if @is_adding { <NewSystem on.close={@is_adding = false}/> }
+}
+
+view SystemRow(system: ListedSystem) {
+  live name = system.details.name
+  live decision = calls.deciding_on(system)
+  var is_editing = false
+
+  <li>
+    <div><strong>{@name}</strong><small>{wording.allowed_gap(system.details.gap)}</small></div>
+    <EditButton subject={@name} on.click={@is_editing = true}/>
+    <RemoveButton
+      subject={@name}
+      on.click={
+        if await dialog.confirm("Remove {@name}?", accept: "Remove", is_destructive: true) {
+          await Server.systems.remove(@decision.seen)
+        }
+      }
+    />
+    if @is_editing {
+      <SystemEditor system={system} on.close={@is_editing = false}/>
+    }
+  </li>
+}
+
+view NewSystem(on.close) {
+  var draft = Draft<SystemDetails>.blank()
+
+  <FormDialog title="New game system" on.close={on.close()}>
+    <form
+      edits={edit @draft}
+      key={1}
+      on.submit={
+        _ = await Server.systems.add(form)
+        on.close()
+      }
+    >
+      <SystemFields draft={edit @draft}/>
+      <SaveOrCancel on.cancel={on.close()}/>
+    </form>
+  </FormDialog>
+}
+
+view SystemEditor(system: ListedSystem, on.close) {
+  var draft = Draft.of(system.details)
+
+  <FormDialog title="Edit game system" on.close={on.close()}>
+    <form
+      edits={edit @draft}
+      key={system.id}
+      on.submit={
+        await Server.systems.update(system.id, form)
+        on.close()
+      }
+    >
+      <SystemFields draft={edit @draft}/>
+      <SaveOrCancel on.cancel={on.close()}/>
+    </form>
+  </FormDialog>
+}
+
+view SystemFields(edit draft: Draft<SystemDetails>) {
+  <Field label="Name" value={edit @draft.name} required autofocus/>
+  <Field
+    label="Allowed point gap"
+    hint="The most that two sides' totals may differ by. About 5% of a usual army works well."
+    inputmode="numeric"
+    value={edit @draft.gap}
+    required
+  />
+}

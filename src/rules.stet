@@ -1,0 +1,20 @@
+// Who may change what, and how. `State.rules` runs these after every change.
+import server/saved_state { Tx }
+import ./roles { Role }
+import ./state { State }
+
+fn is_by_organizer(tx: Tx) -> Bool { tx.role >= Role.organizer.rank() }
+
+pub fn for_organizers(before: State, after: State, edit tx: Tx) {
+  is_untouched = after.systems.all_changes(before.systems, (_, _, _) => false)
+  kept_setup = tx.keeps_rule(
+    "only an organizer can set up the convention",
+    is_untouched or is_by_organizer(tx),
+  )
+  proved require kept_setup
+}
+
+pub fn for_attendees(before: State, after: State, edit tx: Tx) {
+  only_own_name = after.names.all_changes(before.names, (id, _, _) => id == tx.user_id)
+  tx.guard_rule("only an organizer can name someone else", only_own_name or is_by_organizer(tx))
+}

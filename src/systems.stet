@@ -1,0 +1,49 @@
+// The game systems, which organizers enter and everyone reads.
+import calls { Edit, Seen }
+import unicode
+import server/backend { Staff, Tx, User }
+import ../share/game_system { SystemDetails }
+import ./access
+import ./state { GameSystem, State }
+
+pub data ListedSystem { key id: Text, details: SystemDetails }
+
+pub fn by_name(db: State) -> List<ListedSystem> {
+  db.systems
+    .all_by(it => it.name)
+    .map(row => ListedSystem { id: row.key(), details: row.value().details })
+}
+
+export query list(_user: User, db: State) -> List<ListedSystem> { by_name(db) }
+
+export mutation add(_: Staff, edit db: State, edit tx: Tx, details: SystemDetails) -> Text {
+  id = tx.new_id()
+  check_name_is_free(db, id, details.name)
+  db.systems.insert(id, GameSystem { details })
+  id
+}
+
+export mutation update(
+  _: Staff,
+  edit db: State,
+  id: Text,
+  change: Edit<SystemDetails>,
+) -> SystemDetails {
+  details = change.over(access.system(db, id).details)
+  check_name_is_free(db, id, details.name)
+  db.systems.put(id, GameSystem { details })
+  details
+}
+
+export mutation remove(_: Staff, edit db: State, seen: Seen<ListedSystem>) {
+  id = seen.value.id
+  seen.check_unchanged(ListedSystem { id, details: access.system(db, id).details })
+  db.systems.remove(id)
+}
+
+fn check_name_is_free(db: State, id: Str, name: Str) {
+  (other_id, other) = db.systems.find(it => it.name, unicode.name_key(name)) else return
+  if other_id != id {
+    fail calls.invalid("{other.details.name} is already listed.", field: "name")
+  }
+}
