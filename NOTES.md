@@ -25,3 +25,6 @@ Battles:
 - A challenge's players, units and session never change once it's sent, and one that has ended never comes back.
 
 ## Other rules that a user would notice
+- Sessions are shown in the convention's time zone, which is UTC until an organizer sets it. One whose end is earlier than its start runs past midnight.
+- A session can't be entered once it's over, nor changed or removed after that.
+- Two game systems can't share a name.

@@ -1,9 +1,5 @@
 // A set of rules that people play by, as an organizer enters it.
-import unicode
-
-pub type Name = Text
-  where not unicode.trim(it).is_empty() and it.char_count() <= 60,
-    "Enter a name of up to 60 characters."
+import ./names { Name }
 
 // How many points apart the two sides of a battle may be.
 pub type Gap = Int where 0 <= it <= 100_000, "Enter a whole number from 0 to 100,000."

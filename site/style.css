@@ -26,6 +26,7 @@ body { background: var(--paper) }
 /* Parts that several screens use */
 .list.card { padding: .25rem 1.25rem }
 .list li { overflow-wrap: anywhere }
+.field-pair { display: grid; grid-template-columns: 1fr 1fr; gap: 1rem }
 .short-form { max-width: 30rem }
 
 /* Signing in */

@@ -1,10 +1,20 @@
 // Who may see and do what. Queries and mutations get their rows from these functions, and don't
 // test the user themselves. What's only for organizers takes `Staff` instead.
 import calls
-import ./state { GameSystem, State }
+import ./convention { hall_clock }
+import ./state { GameSystem, Session, State }
 
 // ## What everyone who is signed in may see
 
 pub fn system(db: State, id: Str) -> GameSystem {
   db.systems.get(id) else fail calls.not_found("That game system has been removed.")
+}
+
+// A session that games can still be arranged in.
+pub fn open_session(db: State, id: Str, now: Moment) -> Session {
+  session = db.sessions.get(id) else fail calls.not_found("There's no such session.")
+  name = session.details.name
+  if session.is_canceled { fail calls.invalid("{name} has been canceled.") }
+  if session.details.is_over(hall_clock(db, now)) { fail calls.invalid("{name} is over.") }
+  session
 }

@@ -5,6 +5,8 @@ import server/members
 import server/saved_state
 import server/store
 import ../share/game_system { SystemDetails }
+import ../share/names { Name }
+import ../share/timetable { SessionDetails }
 import ./roles { Role }
 import ./rules
 
@@ -15,10 +17,18 @@ pub type UserName = Text
 // A row's `details` are the part that a form may set.
 pub data GameSystem { details: SystemDetails }
 
+// A canceled session is kept, since the challenges that lapsed with it still name it.
+pub data Session { details: SessionDetails, is_canceled: Bool = false }
+
+pub data Convention { name: Name, zone: Text }
+
 pub type State {
+  pub convention: Convention = Convention { name: "Our convention", zone: "UTC" },
+
   // By user id. Show these to others, and not email addresses.
   pub names: store.Table<Text, UserName> = store.Table(),
   pub systems: store.Table<Text, GameSystem, store.InMemory, SystemIndexes> = store.Table(),
+  pub sessions: store.Table<Text, Session> = store.Table(),
 }
 
 pub State is store.Tables
@@ -51,7 +61,7 @@ pub State is saved_state.Stored {
   // nothing is saved.
   fn rules(before: State, after: State, edit tx: saved_state.Tx) {
     // A new table won't compile until it's listed here, as a reminder to give it a rule.
-    State { names: _, systems: _ } = after
+    State { convention: _, names: _, systems: _, sessions: _ } = after
 
     rules.for_organizers(before, after, edit tx)
     rules.for_attendees(before, after, edit tx)

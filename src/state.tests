@@ -1,11 +1,13 @@
 // These tests break each rule on purpose. The mutations never do, so nothing else would notice if a
 // rule were weakened or removed.
+import ./fixtures { session }
 
 fn saga(gap: Int) -> GameSystem { GameSystem { details: SystemDetails { name: "Saga", gap } } }
 
 fn sample_state() -> State {
   var db = State {}
   db.systems.insert("saga", saga(10))
+  db.sessions.insert("morning", Session { details: session("Morning", 6, 9, 12) })
   db
 }
 
@@ -29,4 +31,16 @@ test "only an organizer can change a game system" {
   wider = saga(500)
   expect broken_by("olga", db => db.systems.put("saga", wider)) == ""
   expect broken_by("ann", db => db.systems.put("saga", wider)).contains("only an organizer")
+}
+
+test "only an organizer can change a session or the time zone" {
+  expect broken_by("ann", db => db.sessions.remove("morning")).contains("only an organizer")
+  expect broken_by("ann", db => { db.convention.zone = "Asia/Tokyo" }).contains("only an organizer")
+}
+
+test "no two sessions overlap" {
+  (brunch, lunch) = (session("Brunch", 6, 11, 13), session("Lunch", 6, 12, 13))
+  expect broken_by("olga", db => db.sessions.put("new", Session { details: lunch })) == ""
+  expect broken_by("olga", db => db.sessions.put("new", Session { details: brunch }))
+    .contains("overlap")
 }

@@ -2,11 +2,13 @@
 // import that file here.
 import calls { CallError }
 import site
-import ./layout { Layout }
 import ./account_screen
+import ./convention_screen
 import ./home_screen
+import ./layout { Layout }
 import ./people_screen
 import ./reset_screens
+import ./sessions_screen
 import ./sign_in { Welcome }
 import ./systems_screen
 

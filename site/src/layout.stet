@@ -68,6 +68,8 @@ pub view OrganizerDesk(children: view()) in Shell {
   if @is_organizer {
     <nav class="desk-links" aria-label="Organize">
       <DeskLink page="systems">"Game systems"</DeskLink>
+      <DeskLink page="sessions">"Sessions"</DeskLink>
+      <DeskLink page="convention">"Convention"</DeskLink>
       <DeskLink page="people">"People"</DeskLink>
     </nav>
     children()

@@ -1,4 +1,6 @@
 // How the screens put figures into words.
+import locale
+import ../../share/timetable { SessionDetails }
 
 pub fn points(count: Int) -> Text {
   if count == 1 { "1 pt" } else { "{count.with_commas()} pts" }
@@ -6,4 +8,14 @@ pub fn points(count: Int) -> Text {
 
 pub fn allowed_gap(gap: Int) -> Text {
   if gap == 0 { "Sides must be exactly equal" } else { "Sides may be {points(gap)} apart" }
+}
+
+pub fn hours(session: SessionDetails) -> Text {
+  span = "{locale.time(session.starts)} – {locale.time(session.ends)}"
+  if session.ends_next_day() { "{span} the next day" } else { span }
+}
+
+pub fn day_and_hours(session: SessionDetails) -> Text {
+  weekday = locale.weekday_name(session.day.weekday(), short: true)
+  "{weekday}, {locale.date(session.day, :month_and_day)} · {hours(session)}"
 }
