@@ -28,3 +28,4 @@ Battles:
 - Sessions are shown in the convention's time zone, which is UTC until an organizer sets it. One whose end is earlier than its start runs past midnight.
 - A session can't be entered once it's over, nor changed or removed after that.
 - Two game systems can't share a name.
+- A game system can't be removed while a unit is listed under it.

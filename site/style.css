@@ -27,6 +27,8 @@ body { background: var(--paper) }
 .list.card { padding: .25rem 1.25rem }
 .list li { overflow-wrap: anywhere }
 .field-pair { display: grid; grid-template-columns: 1fr 1fr; gap: 1rem }
+.total { font-family: var(--font-heading); font-size: 1.4rem; white-space: nowrap }
+.army { display: grid; gap: .5rem }
 .short-form { max-width: 30rem }
 
 /* Signing in */

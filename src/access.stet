@@ -1,6 +1,7 @@
 // Who may see and do what. Queries and mutations get their rows from these functions, and don't
 // test the user themselves. What's only for organizers takes `Staff` instead.
 import calls
+import ../share/army { Unit }
 import ./convention { hall_clock }
 import ./state { GameSystem, Session, State }
 
@@ -17,4 +18,11 @@ pub fn open_session(db: State, id: Str, now: Moment) -> Session {
   if session.is_canceled { fail calls.invalid("{name} has been canceled.") }
   if session.details.is_over(hall_clock(db, now)) { fail calls.invalid("{name} is over.") }
   session
+}
+
+// ## What's an attendee's own
+
+pub fn own_unit(db: State, user_id: Str, id: Str) -> Unit {
+  db.units_of(user_id).first_where(unit => unit.id == id)
+    else fail calls.not_found("That unit is no longer on your list.")
 }

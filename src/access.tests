@@ -1,20 +1,24 @@
 import server/access_test { Customer }
 import server/scenarios { anonymous }
 import server/two_worlds
+import ../share/army { UnitDetails }
 import ./account { joined, signed_in }
+import ./fixtures { open_hall }
 import ./main { play }
 import ./people { invited }
+import ./units
 
 // This fails if a user can see or change what's another's, or use what's only for staff. It finds
 // each export by itself. What the app is meant to share is listed here.
 test "each route keeps users apart" with scenarios {
   set_time_limit(5m)
-  access_test.run(play, set_up_users, [
+  access_test.run(play_in_hall, set_up_users, [
     :shared("/_calls/account/join"),
     :shared("/_calls/reset/*"),
     :shared("/_calls/convention/details"),
     :shared("/_calls/sessions/list"),
     :shared("/_calls/systems/list"),
+    :shared_input("/*", "system_id"),
   ])
 }
 
@@ -46,6 +50,13 @@ fn set_up_users(name: Str) -> Customer {
   expect signed_out.post("/_calls/sign_out", "").status() == 204
   ((clerk, _), (leaver, leaver_id)) =
     (invited("clerk-{name}", :organizer), invited("left-{name}", :organizer))
+  hall = open_hall()
+  user.send(Server.units.add(UnitDetails {
+    name: "{name} guard",
+    system_id: hall.saga,
+    points: 100,
+  }))
+
   Customer {
     people: [user],
     staff: [copy admin, copy clerk],  // They may see every user's data.
@@ -58,4 +69,11 @@ fn set_up_users(name: Str) -> Customer {
     refused: [(signed_out, "/_calls/account/my_name"), (clerk, only_for_admins)],
     leavers: [(leaver, admin.new_call(Server.people.set_disabled(leaver_id, true)))],
   }
+}
+
+fn play_in_hall(scene: fn()) {
+  play(() => {
+    _ = open_hall()
+    scene()
+  })
 }

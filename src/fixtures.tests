@@ -1,6 +1,14 @@
 // What the scenes start from. Their clock starts on Monday 2027-03-01, just after 09:00 UTC.
 import time
+import server/scenarios { TestClient }
+import ../share/army { Unit, UnitDetails }
+import ../share/game_system { SystemDetails }
 import ../share/timetable { SessionDetails }
+import ./account { signed_in }
+import ./people { invited }
+import ./sessions
+import ./systems
+import ./units
 
 // A session on that day in March 2027, from one whole hour to another.
 pub fn session(name: Str, day: Int, starts: Int, ends: Int) -> SessionDetails {
@@ -10,4 +18,42 @@ pub fn session(name: Str, day: Int, starts: Int, ends: Int) -> SessionDetails {
     starts: time.TimeOfDay { hour: starts, minute: 0, second: 0, ms: 0 },
     ends: time.TimeOfDay { hour: ends, minute: 0, second: 0, ms: 0 },
   }
+}
+
+// A convention that's been set up, with the ids of its game systems and its sessions.
+pub data Hall { admin: TestClient, saga: Text, bolt_action: Text, morning: Text, evening: Text }
+
+// Sets up the convention, unless that's been done. Both of its sessions are later today.
+pub fn open_hall() -> Hall {
+  admin = signed_in("admin")
+  if admin.send(Server.systems.list()).is_empty() {
+    _ = admin.send(Server.systems.add(SystemDetails { name: "Bolt Action", gap: 50 }))
+    _ = admin.send(Server.systems.add(SystemDetails { name: "Saga", gap: 10 }))
+    _ = admin.send(Server.sessions.add(session("Morning", 1, 10, 12)))
+    _ = admin.send(Server.sessions.add(session("Evening", 1, 18, 21)))
+  }
+
+  // Ids sort by age, so these are the right ones even if a test has added more.
+  [bolt_action, saga, ..] =
+    admin.send(Server.systems.list()).map(it => it.id).sorted() else panic("there are two")
+  [morning, evening, ..] =
+    admin.send(Server.sessions.list()).map(it => it.id).sorted() else panic("there are two")
+  Hall { admin, saga, bolt_action, morning, evening }
+}
+
+pub data Player { client: TestClient, id: Text }
+
+// Someone who has listed a Saga unit for each of these point values, with a name such as "ann 100".
+pub fn Hall.attendee(self, name: Str, values: [Int]) -> Player {
+  (client, id) = invited(name)
+  for points in values {
+    client.send(Server.units.add(UnitDetails { name: "{name} {points}", system_id: @saga, points }))
+  }
+
+  Player { client, id }
+}
+
+pub fn Player.unit(self, points: Int) -> Unit {
+  @client.send(Server.units.mine()).first_where(unit => unit.details.points == points)
+    else panic("no such unit")
 }

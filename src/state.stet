@@ -4,6 +4,7 @@ import unicode
 import server/members
 import server/saved_state
 import server/store
+import ../share/army { Units }
 import ../share/game_system { SystemDetails }
 import ../share/names { Name }
 import ../share/timetable { SessionDetails }
@@ -20,6 +21,9 @@ pub data GameSystem { details: SystemDetails }
 // A canceled session is kept, since the challenges that lapsed with it still name it.
 pub data Session { details: SessionDetails, is_canceled: Bool = false }
 
+// All the units that one attendee packed, whichever game systems they're for.
+pub data Collection { units: Units }
+
 pub data Convention { name: Name, zone: Text }
 
 pub type State {
@@ -29,9 +33,12 @@ pub type State {
   pub names: store.Table<Text, UserName> = store.Table(),
   pub systems: store.Table<Text, GameSystem, store.InMemory, SystemIndexes> = store.Table(),
   pub sessions: store.Table<Text, Session> = store.Table(),
+  pub collections: store.Table<Text, Collection> = store.Table(),  // by user id
 }
 
 pub State is store.Tables
+
+pub fn State.units_of(self, player_id: Str) -> Units { @collections.get(player_id)?.units else [] }
 
 pub data SystemIndexes { name: store.Index<Text> }
 
@@ -58,12 +65,22 @@ pub State is saved_state.Stored {
   staff_role = Role.organizer.rank()  // The lowest rank for an export that takes `Staff`.
 
   // This runs after every change, whichever mutation, job or sign-up made it. If a rule is broken,
-  // nothing is saved.
+  // nothing is saved. Where a rule has a `proved require`, no mutation can break it at all.
   fn rules(before: State, after: State, edit tx: saved_state.Tx) {
     // A new table won't compile until it's listed here, as a reminder to give it a rule.
-    State { convention: _, names: _, systems: _, sessions: _ } = after
+    State { convention: _, names: _, systems: _, sessions: _, collections: _ } = after
 
-    rules.for_organizers(before, after, edit tx)
-    rules.for_attendees(before, after, edit tx)
+    tx.guard_rule("only an organizer can name someone else", rules.only_own_name(before, after, tx))
+    tx.guard_rule("no two sessions overlap", rules.sessions_are_apart(before, after))
+
+    kept_setup = tx.keeps_rule(
+      "only an organizer can set up the convention",
+      rules.only_organizers_set_up(before, after, tx),
+    )
+    proved require kept_setup
+
+    kept_own_units =
+      tx.keeps_rule("only you can change your units", rules.only_own_units(before, after, tx))
+    proved require kept_own_units
   }
 }

@@ -44,3 +44,10 @@ test "no two sessions overlap" {
   expect broken_by("olga", db => db.sessions.put("new", Session { details: brunch }))
     .contains("overlap")
 }
+
+test "only you can change your units" {
+  emptied = Collection { units: [] }
+  expect broken_by("cy", db => db.collections.put("cy", emptied)) == ""
+  expect broken_by(each("bo", "olga"), db => db.collections.put("cy", emptied))
+    .contains("your units")
+}

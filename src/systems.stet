@@ -38,7 +38,17 @@ export mutation update(
 export mutation remove(_: Staff, edit db: State, seen: Seen<ListedSystem>) {
   id = seen.value.id
   seen.check_unchanged(ListedSystem { id, details: access.system(db, id).details })
+  if is_in_use(db, id) {
+    fail calls.invalid("{seen.value.details.name} is in use by attendees, so it can't be removed.")
+  }
+
   db.systems.remove(id)
+}
+
+fn is_in_use(db: State, id: Str) -> Bool {
+  db.collections.all()
+    .values()
+    .any(packed => packed.units.any(unit => unit.details.system_id == id))
 }
 
 fn check_name_is_free(db: State, id: Str, name: Str) {

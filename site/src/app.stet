@@ -11,6 +11,7 @@ import ./reset_screens
 import ./sessions_screen
 import ./sign_in { Welcome }
 import ./systems_screen
+import ./units_screen
 
 // The page's settings, which an ordinary app leaves as they are.
 const config = site.Config {}

@@ -6,6 +6,8 @@ pub fn points(count: Int) -> Text {
   if count == 1 { "1 pt" } else { "{count.with_commas()} pts" }
 }
 
+pub fn figures(count: Int) -> Text { count.with_noun("figure", "figures") }
+
 pub fn allowed_gap(gap: Int) -> Text {
   if gap == 0 { "Sides must be exactly equal" } else { "Sides may be {points(gap)} apart" }
 }

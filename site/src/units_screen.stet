@@ -1,0 +1,83 @@
+// The units that an attendee packed, under their game systems.
+import calls
+import icons { Icon }
+import widgets/dialog
+import ../../share/army { max_units, Unit }
+import ../../src/systems { ListedSystem }
+import ../../src/units
+import ./layout { Shell }
+import ./parts { EditButton, RemoveButton }
+import ./unit_forms { NewUnit, UnitEditor }
+import ./wording
+
+view UnitsScreen() at "/units" in Shell {
+  live packed = await Server.units.mine()
+  live offered = await Server.systems.list()
+  var is_adding = false
+
+  <title>"My units"</title>
+  <header>
+    <hgroup>
+      <h1>"My units"</h1>
+      <p>
+        "{@packed.size} of {max_units} listed. A mix of large and small units makes more matches."
+      </p>
+    </hgroup>
+    <button
+      class="primary"
+      disabled={@offered.is_empty() or @packed.size >= max_units}
+      on.click={@is_adding = true}
+    >
+      <Icon name={icons.plus}/>"Add a unit"
+    </button>
+  </header>
+  if @offered.is_empty() {
+    <p class="empty">"The organizers haven't entered any game systems yet."</p>
+  } else if @packed.is_empty() {
+    <p class="empty">"What did you pack? Add each unit with its point value."</p>
+  }
+  for system in @offered {
+    listed = army.in_system(@packed, system.id)
+    if listed.is_empty() { continue }
+    <article class="card army">
+      <header class="row">
+        <hgroup>
+          <h2>{system.details.name}</h2>
+          <p>{wording.allowed_gap(system.details.gap)}</p>
+        </hgroup>
+        <strong class="end total">{wording.points(army.total_points(listed))}</strong>
+      </header>
+      <ul class="list">
+        for unit in listed { <UnitRow unit={unit} offered={@offered}/> }
+      </ul>
+    </article>
+  }
+  if @is_adding {
+    likely = @packed.last()?.details.system_id else @offered.first()?.id else ""
+    <NewUnit offered={@offered} likely_system_id={likely} on.close={@is_adding = false}/>
+  }
+}
+
+view UnitRow(unit: Unit, offered: [ListedSystem]) {
+  live name = unit.details.name
+  live decision = calls.deciding_on(unit)
+  var is_editing = false
+
+  action remove() {
+    skip if running
+
+    if await dialog.confirm("Remove {@name}?", accept: "Remove", is_destructive: true) {
+      await Server.units.remove(@decision.seen)
+    }
+  }
+
+  <li>
+    <div>{@name}<small>{wording.figures(unit.details.figures)}</small></div>
+    <span class="number">{wording.points(unit.details.points)}</span>
+    <EditButton subject={@name} on.click={@is_editing = true}/>
+    <RemoveButton subject={@name} on.click={remove()}/>
+    if @is_editing {
+      <UnitEditor unit={unit} offered={offered} on.close={@is_editing = false}/>
+    }
+  </li>
+}

@@ -1,0 +1,41 @@
+// The units that an attendee packed.
+import calls { Edit, Seen }
+import server/backend { Tx, User }
+import ../share/army { max_units, Unit, UnitDetails }
+import ./access
+import ./state { Collection, State }
+
+export query mine(user: User, db: State) -> List<Unit> { db.units_of(user.id) }
+
+export mutation add(edit db: State, edit tx: Tx, details: UnitDetails) {
+  _ = access.system(db, details.system_id)
+  units = db.units_of(tx.user_id)
+  if units.size >= max_units {
+    fail calls.invalid("You've already listed {max_units} units. Remove one to make room.")
+  }
+
+  added = Unit { id: tx.new_id(), details }
+  db.collections.put(tx.user_id, Collection { units: units + [added] })
+}
+
+export mutation update(
+  edit db: State,
+  edit tx: Tx,
+  id: Text,
+  change: Edit<UnitDetails>,
+) -> UnitDetails {
+  saved = access.own_unit(db, tx.user_id, id)
+  details = change.over(saved.details)
+  _ = access.system(db, details.system_id)
+  units =
+    db.units_of(tx.user_id).map(unit => if unit.id == id { Unit { id, details } } else { unit })
+  db.collections.put(tx.user_id, Collection { units })
+  details
+}
+
+export mutation remove(edit db: State, edit tx: Tx, seen: Seen<Unit>) {
+  saved = access.own_unit(db, tx.user_id, seen.value.id)
+  seen.check_unchanged(saved)
+  units = db.units_of(tx.user_id).filter(unit => unit.id != saved.id)
+  db.collections.put(tx.user_id, Collection { units })
+}
