@@ -7,6 +7,7 @@ import ./fixtures { open_hall }
 import ./main { play }
 import ./people { invited }
 import ./units
+import ./schedule
 
 // This fails if a user can see or change what's another's, or use what's only for staff. It finds
 // each export by itself. What the app is meant to share is listed here.
@@ -19,6 +20,7 @@ test "each route keeps users apart" with scenarios {
     :shared("/_calls/sessions/list"),
     :shared("/_calls/systems/list"),
     :shared_input("/*", "system_id"),
+    :shared_input("/*", "session_id"),
   ])
 }
 
@@ -57,6 +59,7 @@ fn set_up_users(name: Str) -> Customer {
     points: 100,
   }))
 
+  user.send(Server.schedule.set_free(hall.evening, true))
   Customer {
     people: [user],
     staff: [copy admin, copy clerk],  // They may see every user's data.

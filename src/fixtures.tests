@@ -1,4 +1,5 @@
 // What the scenes start from. Their clock starts on Monday 2027-03-01, just after 09:00 UTC.
+import calls { Seen }
 import time
 import server/scenarios { TestClient }
 import ../share/army { Unit, UnitDetails }
@@ -6,6 +7,7 @@ import ../share/game_system { SystemDetails }
 import ../share/timetable { SessionDetails }
 import ./account { signed_in }
 import ./people { invited }
+import ./schedule
 import ./sessions
 import ./systems
 import ./units
@@ -44,13 +46,21 @@ pub fn open_hall() -> Hall {
 pub data Player { client: TestClient, id: Text }
 
 // Someone who has listed a Saga unit for each of these point values, with a name such as "ann 100".
+// They're free in both sessions.
 pub fn Hall.attendee(self, name: Str, values: [Int]) -> Player {
   (client, id) = invited(name)
   for points in values {
     client.send(Server.units.add(UnitDetails { name: "{name} {points}", system_id: @saga, points }))
   }
 
+  client.send(Server.schedule.set_free(@morning, true))
+  client.send(Server.schedule.set_free(@evening, true))
   Player { client, id }
+}
+
+pub fn Hall.cancel(self, session_id: Str) {
+  listed = @admin.send(Server.sessions.list()).first_where(it => it.id == session_id)
+  @admin.send(Server.sessions.cancel(Seen.of(listed else panic("no such session"))))
 }
 
 pub fn Player.unit(self, points: Int) -> Unit {

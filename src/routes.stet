@@ -6,6 +6,7 @@ import ./account_mail
 import ./convention
 import ./people
 import ./reset
+import ./schedule
 import ./sessions
 import ./state { database }
 import ./systems
@@ -24,6 +25,7 @@ pub fn add(edit router: backend.Router) {
   convention.add_routes(edit router)
   people.add_routes(edit router)
   reset.add_routes(edit router)
+  schedule.add_routes(edit router)
   sessions.add_routes(edit router)
   systems.add_routes(edit router)
   units.add_routes(edit router)

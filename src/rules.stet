@@ -34,3 +34,10 @@ pub fn only_own_name(before: State, after: State, tx: Tx) -> Bool {
 pub fn only_own_units(before: State, after: State, tx: Tx) -> Bool {
   after.collections.all_changes(before.collections, (id, _, _) => id == tx.user_id)
 }
+
+// An organizer may clear the schedule of someone who has left, but can't fill one in.
+pub fn only_own_time(before: State, after: State, tx: Tx) -> Bool {
+  after.free.all_changes(before.free, (key, _, tick) => {
+    key.0 == tx.user_id or (tick is none and is_by_organizer(tx))
+  })
+}

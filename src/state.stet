@@ -34,11 +34,16 @@ pub type State {
   pub systems: store.Table<Text, GameSystem, store.InMemory, SystemIndexes> = store.Table(),
   pub sessions: store.Table<Text, Session> = store.Table(),
   pub collections: store.Table<Text, Collection> = store.Table(),  // by user id
+  pub free: store.Table<(Text, Text), ()> = store.Table(),         // by user id and session id
 }
 
 pub State is store.Tables
 
 pub fn State.units_of(self, player_id: Str) -> Units { @collections.get(player_id)?.units else [] }
+
+pub fn State.is_free(self, player_id: Str, session_id: Str) -> Bool {
+  @free.has((player_id, session_id))
+}
 
 pub data SystemIndexes { name: store.Index<Text> }
 
@@ -68,7 +73,7 @@ pub State is saved_state.Stored {
   // nothing is saved. Where a rule has a `proved require`, no mutation can break it at all.
   fn rules(before: State, after: State, edit tx: saved_state.Tx) {
     // A new table won't compile until it's listed here, as a reminder to give it a rule.
-    State { convention: _, names: _, systems: _, sessions: _, collections: _ } = after
+    State { convention: _, names: _, systems: _, sessions: _, collections: _, free: _ } = after
 
     tx.guard_rule("only an organizer can name someone else", rules.only_own_name(before, after, tx))
     tx.guard_rule("no two sessions overlap", rules.sessions_are_apart(before, after))
@@ -82,5 +87,9 @@ pub State is saved_state.Stored {
     kept_own_units =
       tx.keeps_rule("only you can change your units", rules.only_own_units(before, after, tx))
     proved require kept_own_units
+
+    kept_own_time =
+      tx.keeps_rule("only you can say you're free", rules.only_own_time(before, after, tx))
+    proved require kept_own_time
   }
 }

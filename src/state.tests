@@ -51,3 +51,9 @@ test "only you can change your units" {
   expect broken_by(each("bo", "olga"), db => db.collections.put("cy", emptied))
     .contains("your units")
 }
+
+test "only you can say you're free" {
+  expect broken_by("di", db => db.free.put(("di", "morning"), ())) == ""
+  expect broken_by(each("bo", "olga"), db => db.free.put(("di", "morning"), ()))
+    .contains("you're free")
+}

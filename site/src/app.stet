@@ -8,6 +8,7 @@ import ./home_screen
 import ./layout { Layout }
 import ./people_screen
 import ./reset_screens
+import ./schedule_screen
 import ./sessions_screen
 import ./sign_in { Welcome }
 import ./systems_screen

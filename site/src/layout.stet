@@ -35,6 +35,9 @@ pub view Shell(children: view()) in Layout {
     <header class="dark">
       <a class="brand" href="/"><Icon name={icons.swords}/>"Find a Fair Battle"</a>
       <nav aria-label="Main">
+        <NavLink href="/schedule" section="schedule">
+          <Icon name={icons.calendar_days}/>"Schedule"
+        </NavLink>
         <NavLink href="/units" section="units"><Icon name={icons.shield}/>"My units"</NavLink>
         if @is_organizer {
           <NavLink href="/organize/systems" section="organize">

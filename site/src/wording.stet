@@ -1,5 +1,6 @@
 // How the screens put figures into words.
 import locale
+import time
 import ../../share/timetable { SessionDetails }
 
 pub fn points(count: Int) -> Text {
@@ -20,4 +21,8 @@ pub fn hours(session: SessionDetails) -> Text {
 pub fn day_and_hours(session: SessionDetails) -> Text {
   weekday = locale.weekday_name(session.day.weekday(), short: true)
   "{weekday}, {locale.date(session.day, :month_and_day)} · {hours(session)}"
+}
+
+pub fn long_day(day: time.Date) -> Text {
+  "{locale.weekday_name(day.weekday())}, {locale.date(day, :month_and_day)}"
 }

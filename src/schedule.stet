@@ -1,0 +1,21 @@
+// When an attendee is free to play.
+import server/backend { Now, Tx, User }
+import ./access
+import ./sessions { ListedSession }
+import ./state { State }
+
+pub data Slot { session: ListedSession, is_free: Bool }
+
+export query mine(user: User, db: State, now: Now) -> List<Slot> {
+  sessions.in_order(db, now)
+    .map(session => Slot { session, is_free: db.is_free(user.id, session.id) })
+}
+
+export mutation set_free(edit db: State, edit tx: Tx, session_id: Text, is_free: Bool) {
+  _ = access.open_session(db, session_id, tx.now)
+  if is_free {
+    db.free.put((tx.user_id, session_id), ())
+  } else {
+    db.free.remove((tx.user_id, session_id))
+  }
+}
