@@ -29,3 +29,4 @@ Battles:
 - A session can't be entered once it's over, nor changed or removed after that.
 - Two game systems can't share a name.
 - A game system can't be removed while a unit is listed under it.
+- Where several choices of units make the same total, those that their owner listed first play.
