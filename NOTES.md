@@ -8,7 +8,7 @@
 ## Rules that always hold
 Who may see and do what:
 - A visitor can only join or sign in.
-- An attendee sees the game systems and sessions, and their possible opponents' names, units and shared free sessions.
+- An attendee sees the game systems and sessions, other attendees' names and units, and the sessions in which both are free.
 - Only you can change your units, or say that you're free.
 - Only its two players can see a challenge or its messages.
 - Nobody can send a challenge in your name. Only the player who was challenged can accept or decline, only the sender can withdraw, and either can call off an accepted game.

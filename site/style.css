@@ -24,6 +24,8 @@ body { background: var(--paper) }
 .desk-links a[aria-current] { color: var(--foreground); box-shadow: inset 0 -2px var(--primary) }
 
 /* Parts that several screens use */
+.ours { --side: light-dark(#3565ad, #7aa5e8) }
+.theirs { --side: light-dark(#c2572b, #ee9368) }
 .list.card { padding: .25rem 1.25rem }
 .list li { overflow-wrap: anywhere }
 .field-pair { display: grid; grid-template-columns: 1fr 1fr; gap: 1rem }

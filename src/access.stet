@@ -20,6 +20,11 @@ pub fn open_session(db: State, id: Str, now: Moment) -> Session {
   session
 }
 
+pub fn opponent_name(db: State, user_id: Str, opponent_id: Str) -> Text {
+  if opponent_id == user_id { fail calls.invalid("You can't challenge yourself.") }
+  db.names.get(opponent_id) else fail calls.not_found("There's no such player.")
+}
+
 // ## What's an attendee's own
 
 pub fn own_unit(db: State, user_id: Str, id: Str) -> Unit {

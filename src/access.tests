@@ -19,6 +19,7 @@ test "each route keeps users apart" with scenarios {
     :shared("/_calls/convention/details"),
     :shared("/_calls/sessions/list"),
     :shared("/_calls/systems/list"),
+    :shared("/_calls/opponents/*"),
     :shared_input("/*", "system_id"),
     :shared_input("/*", "session_id"),
   ])

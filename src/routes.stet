@@ -4,6 +4,7 @@ import server/http
 import ./account
 import ./account_mail
 import ./convention
+import ./opponents
 import ./people
 import ./reset
 import ./schedule
@@ -23,6 +24,7 @@ pub fn config() -> http.Config {
 pub fn add(edit router: backend.Router) {
   account.add_routes(edit router)
   convention.add_routes(edit router)
+  opponents.add_routes(edit router)
   people.add_routes(edit router)
   reset.add_routes(edit router)
   schedule.add_routes(edit router)

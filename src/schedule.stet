@@ -4,11 +4,15 @@ import ./access
 import ./sessions { ListedSession }
 import ./state { State }
 
-pub data Slot { session: ListedSession, is_free: Bool }
+// A slot is open if a game could still be arranged in it.
+pub data Slot { session: ListedSession, is_free: Bool, is_open: Bool }
 
 export query mine(user: User, db: State, now: Now) -> List<Slot> {
-  sessions.in_order(db, now)
-    .map(session => Slot { session, is_free: db.is_free(user.id, session.id) })
+  sessions.in_order(db, now).map(session => Slot {
+    session,
+    is_free: db.is_free(user.id, session.id),
+    is_open: not session.is_over and db.is_available(user.id, session.id),
+  })
 }
 
 export mutation set_free(edit db: State, edit tx: Tx, session_id: Text, is_free: Bool) {

@@ -45,6 +45,11 @@ pub fn State.is_free(self, player_id: Str, session_id: Str) -> Bool {
   @free.has((player_id, session_id))
 }
 
+// Whether they could take on a game in this session.
+pub fn State.is_available(self, player_id: Str, session_id: Str) -> Bool {
+  @is_free(player_id, session_id)
+}
+
 pub data SystemIndexes { name: store.Index<Text> }
 
 pub SystemIndexes is store.Indexes<Text, GameSystem> {

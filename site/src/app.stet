@@ -3,9 +3,10 @@
 import calls { CallError }
 import site
 import ./account_screen
+import ./battle_screen
 import ./convention_screen
-import ./home_screen
 import ./layout { Layout }
+import ./opponents_screen
 import ./people_screen
 import ./reset_screens
 import ./schedule_screen

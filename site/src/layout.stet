@@ -35,6 +35,7 @@ pub view Shell(children: view()) in Layout {
     <header class="dark">
       <a class="brand" href="/"><Icon name={icons.swords}/>"Find a Fair Battle"</a>
       <nav aria-label="Main">
+        <NavLink href="/" section=""><Icon name={icons.users}/>"Opponents"</NavLink>
         <NavLink href="/schedule" section="schedule">
           <Icon name={icons.calendar_days}/>"Schedule"
         </NavLink>

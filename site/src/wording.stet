@@ -9,6 +9,10 @@ pub fn points(count: Int) -> Text {
 
 pub fn figures(count: Int) -> Text { count.with_noun("figure", "figures") }
 
+pub fn difference(ours: Int, theirs: Int) -> Text {
+  if ours == theirs { "Dead even" } else { "{points((ours - theirs).abs())} apart" }
+}
+
 pub fn allowed_gap(gap: Int) -> Text {
   if gap == 0 { "Sides must be exactly equal" } else { "Sides may be {points(gap)} apart" }
 }

@@ -1,0 +1,42 @@
+// A battle as it would be set out, with a tray of figures for each unit.
+import icons { Icon }
+import ../../share/army { total_points, Unit }
+import ../../src/matching { Battle }
+import ./wording
+
+// A horde is drawn with this many, so that its tray stays small.
+const max_figures_drawn = 30
+
+pub view Tabletop(battle: Battle, opponent: Str, gap: Int) {
+  <div class="tabletop">
+    <Force class="force ours" title="You field" units={battle.ours}/>
+    <p class="versus">
+      <Icon name={icons.swords}/>
+      <strong>{wording.difference(total_points(battle.ours), total_points(battle.theirs))}</strong>
+      <small>"{wording.points(gap)} allowed"</small>
+    </p>
+    <Force class="force theirs" title="{opponent} fields" units={battle.theirs}/>
+  </div>
+}
+
+view Force(title: Str, units: [Unit], ...div) {
+  <div ...>
+    <div class="heading">
+      <h2>{title}</h2>
+      <strong class="total">{wording.points(total_points(units))}</strong>
+    </div>
+    <ul>
+      for unit in units { <Tray unit={unit}/> }
+    </ul>
+  </div>
+}
+
+view Tray(unit: Unit) {
+  <li class="tray">
+    <strong>{unit.details.name}</strong>
+    <small>"{wording.points(unit.details.points)} · {wording.figures(unit.details.figures)}"</small>
+    <div class="figures" aria-hidden="true">
+      for _figure in 0..min(unit.details.figures, max_figures_drawn) { <i></i> }
+    </div>
+  </li>
+}

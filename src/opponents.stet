@@ -1,0 +1,103 @@
+// Finds an attendee's possible opponents, and the battle that they'd fight with each.
+import text_search
+import server/backend { Now, User }
+import ../share/army { in_system, Unit }
+import ../share/game_system { SystemDetails }
+import ./access
+import ./account
+import ./matching { Battle }
+import ./sessions { ListedSession }
+import ./state { State }
+import ./systems { ListedSystem }
+
+// A filter that's left empty lets everyone through.
+pub data Search { system_id: Text = "", session_id: Text = "", name: Text = "" }
+
+// One opponent in one game system. Each side is given as the points of its units.
+pub data Match {
+  opponent_id: Text,
+  opponent: Text,
+  system: ListedSystem,
+  ours: List<Int>,
+  theirs: List<Int>,
+  session_names: List<Text>,
+}
+
+// `matches` has the largest battles, and `total` counts them all.
+pub data Found { matches: List<Match>, total: Int, has_time: Bool, my_systems: List<ListedSystem> }
+
+export query find(user: User, db: State, now: Now, search: Search, limit: Size) -> Found {
+  my_units = db.units_of(user.id)
+  my_systems = systems.by_name(db).filter(system => not in_system(my_units, system.id).is_empty())
+  my_sessions = open_sessions(db, user.id, now)
+  wanted = my_sessions.filter(session => passes(search.session_id, session.id))
+
+  var matches = my_systems
+    .filter(system => passes(search.system_id, system.id))
+    .flat_map(system => matches_in(db, user.id, system, wanted))
+  matches.retain(found => text_search.contains(found.opponent, search.name))
+  matches.sort_by(found => (-(found.ours.sum() + found.theirs.sum()), found.opponent[..]))
+  total = matches.size
+  matches.truncate(limit)
+  Found { matches, total, has_time: not my_sessions.is_empty(), my_systems }
+}
+
+fn passes(filter: Str, id: Str) -> Bool { filter.is_empty() or filter == id }
+
+fn matches_in(
+  db: State,
+  user_id: Str,
+  system: ListedSystem,
+  wanted: [ListedSession],
+) -> List<Match> {
+  var matches = List<Match>()
+  for opponent_id in db.collections.all().keys() {
+    shared = wanted.filter(session => db.is_available(opponent_id, session.id))
+    if opponent_id == user_id or shared.is_empty() { continue }
+    battle = battle_between(db, user_id, opponent_id, system.id, system.details.gap) else continue
+    matches.push(Match {
+      opponent_id,
+      opponent: account.name_of(db, opponent_id),
+      system,
+      ours: battle.ours.map(unit => unit.details.points),
+      theirs: battle.theirs.map(unit => unit.details.points),
+      session_names: shared.map(session => session.details.name),
+    })
+  }
+
+  matches
+}
+
+// What a challenge to this opponent would be, with all the units that it was picked from.
+pub data Offer {
+  opponent: Text,
+  system: SystemDetails,
+  our_units: List<Unit>,
+  their_units: List<Unit>,
+  battle: Battle?,
+  sessions: List<ListedSession>,
+}
+
+export query offer(user: User, db: State, now: Now, system_id: Text, opponent_id: Text) -> Offer {
+  system = access.system(db, system_id).details
+  Offer {
+    opponent: access.opponent_name(db, user.id, opponent_id),
+    system,
+    our_units: in_system(db.units_of(user.id), system_id),
+    their_units: in_system(db.units_of(opponent_id), system_id),
+    battle: battle_between(db, user.id, opponent_id, system_id, system.gap),
+    sessions: open_sessions(db, user.id, now)
+      .filter(session => db.is_available(opponent_id, session.id)),
+  }
+}
+
+pub fn battle_between(db: State, our_id: Str, their_id: Str, system_id: Str, gap: Size) -> Battle? {
+  ours = in_system(db.units_of(our_id), system_id)
+  theirs = in_system(db.units_of(their_id), system_id)
+  matching.largest_battle(ours, theirs, gap)
+}
+
+fn open_sessions(db: State, player_id: Str, now: Moment) -> List<ListedSession> {
+  sessions.in_order(db, now)
+    .filter(session => not session.is_over and db.is_available(player_id, session.id))
+}

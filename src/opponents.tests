@@ -1,0 +1,95 @@
+import test_tabs { css }
+import server/scenarios { becomes_true }
+import ../share/army { UnitDetails }
+import ./fixtures { open_hall }
+import ./main { play }
+import ./schedule
+import ./units
+
+with scenarios
+
+test "opponents are listed by the size of the battle, with its totals and bars" with test_tabs {
+  play(() => {
+    hall = open_hall()
+    ann = hall.attendee("ann", [100, 300, 50])
+    _ = hall.attendee("bo", [150, 900])
+    hall.attendee("cy", [200, 190]).client.send(Server.schedule.set_free(hall.morning, false))
+    _ = hall.attendee("di", [461])  // She's one point too far from Ann's 450.
+
+    tab = ann.client.open_tab("/")
+    expect tab.is_visible("Our convention · 2 fair battles, largest first")
+    expect tab.texts(css(".match h2")) == ["cy", "bo"]
+    expect tab.texts(css(".balance strong")) == ["400 pts", "390 pts", "150 pts", "150 pts"]
+    expect tab.texts(css(".verdict"))
+      == ["2 units against 2 · 10 pts apart", "2 units against 1 · Dead even"]
+    expect tab.texts(css(".when .badge")) == ["Evening", "Morning", "Evening"]
+    widths = ["ours", "theirs"].map(
+      side => tab.attribute(css("li:first-child .{side} i:last-child"), "style") else ""
+    )
+    expect widths[0].contains("75%") and widths[1].contains("47.5%")
+
+    tab.visit("/?limit=1")
+    expect tab.texts(css(".match h2")) == ["cy"]
+    tab.click("Show more")
+    expect tab.texts(css(".match h2")) == ["cy", "bo"] and not tab.is_visible("Show more")
+  })
+}
+
+test "game systems are never mixed, and each filter narrows the list" with test_tabs {
+  play(() => {
+    hall = open_hall()
+    (ann, bo, cy) =
+      (hall.attendee("ann", [100]), hall.attendee("bo", [100]), hall.attendee("cy", [95]))
+    for (player, points) in [(copy ann, 500), (bo, 540)] {
+      player.client.send(Server.units.add(UnitDetails {
+        name: "Tank",
+        system_id: hall.bolt_action,
+        points,
+      }))
+    }
+
+    cy.client.send(Server.schedule.set_free(hall.morning, false))
+    tab = ann.client.open_tab("/")
+    expect tab.texts(css(".balance strong:last-child")) == ["540 pts", "100 pts", "95 pts"]
+    tab.type("Game system", "Saga")
+    expect tab.texts(css(".match h2")) == ["bo", "cy"]
+    tab.type("Session", "Morning")
+    expect tab.texts(css(".match h2")) == ["bo"]
+    tab.type("Session", "Any session")
+    tab.type("Opponent's name", "CY")
+    expect becomes_true(2s, () => tab.texts(css(".match h2")) == ["cy"])
+  })
+}
+
+test "two players who are never free together aren't matched" {
+  play(() => {
+    hall = open_hall()
+    (ann, bo) = (hall.attendee("ann", [100]), hall.attendee("bo", [100]))
+    ann.client.send(Server.schedule.set_free(hall.morning, false))
+    bo.client.send(Server.schedule.set_free(hall.evening, false))
+    expect ann.client.send(Server.opponents.find(Search {}, 10)).total == 0
+  })
+}
+
+test "a battle shows who fields what, and what's left out" with test_tabs {
+  play(() => {
+    hall = open_hall()
+    _ = hall.attendee("bo", [200, 193])
+    tab = hall.attendee("ann", [100, 300, 50]).client.open_tab("/")
+    tab.click("Battle bo at Saga")
+    expect tab.texts(css(".ours strong")) == ["400 pts", "ann 100", "ann 300"]
+    expect tab.texts(css(".theirs strong")) == ["393 pts", "bo 200", "bo 193"]
+    expect tab.texts(css(".theirs small")) == ["200 pts · 1 figure", "193 pts · 1 figure"]
+    expect tab.count(css(".figures i")) == 4
+    expect tab.is_visible("7 pts apart") and tab.is_visible("10 pts allowed")
+    expect tab.texts(css(".reserves p"))
+      == ["You leave out ann 50 (50 pts).", "bo leaves out nothing."]
+  })
+}
+
+test "a newcomer is shown what's left to do" with test_tabs {
+  play(() => {
+    tab = open_hall().attendee("ann", []).client.open_tab("/")
+    expect tab.count(css("main .badge")) == 1 and tab.has_text(css("ol li:nth-child(2)"), "Done")
+  })
+}
