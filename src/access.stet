@@ -2,6 +2,7 @@
 // test the user themselves. What's only for organizers takes `Staff` instead.
 import calls
 import ../share/army { Unit }
+import ./challenge { Challenge }
 import ./convention { hall_clock }
 import ./state { GameSystem, Session, State }
 
@@ -30,4 +31,15 @@ pub fn opponent_name(db: State, user_id: Str, opponent_id: Str) -> Text {
 pub fn own_unit(db: State, user_id: Str, id: Str) -> Unit {
   db.units_of(user_id).first_where(unit => unit.id == id)
     else fail calls.not_found("That unit is no longer on your list.")
+}
+
+// Anyone else is told that it doesn't exist, even an organizer.
+pub fn own_challenge(db: State, user_id: Str, id: Str) -> Challenge {
+  if db.challenges.get(id) is some(saved) and saved.terms.involves(user_id) { return saved }
+  fail calls.not_found("You have no such challenge.")
+}
+
+// Those that they've sent or received, with their ids, oldest first.
+pub fn own_challenges(db: State, user_id: Str) -> List<(Text, Challenge)> {
+  db.challenges.all_with_key(it => it.player, user_id).to_list()
 }

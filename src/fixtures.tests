@@ -1,11 +1,14 @@
 // What the scenes start from. Their clock starts on Monday 2027-03-01, just after 09:00 UTC.
-import calls { Seen }
+import calls { Edit, ExportCall, Seen }
 import time
 import server/scenarios { TestClient }
 import ../share/army { Unit, UnitDetails }
 import ../share/game_system { SystemDetails }
 import ../share/timetable { SessionDetails }
 import ./account { signed_in }
+import ./challenging
+import ./inbox { ShownChallenge }
+import ./opponents
 import ./people { invited }
 import ./schedule
 import ./sessions
@@ -66,4 +69,29 @@ pub fn Hall.cancel(self, session_id: Str) {
 pub fn Player.unit(self, points: Int) -> Unit {
   @client.send(Server.units.mine()).first_where(unit => unit.details.points == points)
     else panic("no such unit")
+}
+
+pub fn Player.reprice(self, old_points: Int, points: Int) {
+  unit = @unit(old_points)
+  _ = @client.send(Server.units.update(unit.id, Edit.of(unit.details, UnitDetails {
+    ..unit.details,
+    points,
+  })))
+}
+
+// The call that sends the Saga battle that's on offer now.
+pub fn Hall.challenge(self, sender: Player, opponent: Player, session_id: Str) -> ExportCall<Text> {
+  battle = sender.client.send(Server.opponents.offer(@saga, opponent.id)).battle
+    else panic("no fair battle")
+  Server.challenging.send(@saga, opponent.id, Seen.of(battle), session_id)
+}
+
+pub fn Player.sees(self, challenge_id: Str) -> ShownChallenge {
+  @client.send(Server.inbox.one(challenge_id))
+}
+
+// What they're told when this call is refused.
+pub fn Player.refusal<T: Owned>(self, call: ExportCall<T>) -> Text {
+  _ = @client.send(call) catch e { return e.message }
+  "It wasn't refused."
 }

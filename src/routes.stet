@@ -3,7 +3,9 @@ import server/backend
 import server/http
 import ./account
 import ./account_mail
+import ./challenging
 import ./convention
+import ./inbox
 import ./opponents
 import ./people
 import ./reset
@@ -23,7 +25,9 @@ pub fn config() -> http.Config {
 // A file's add_routes serves its queries and mutations.
 pub fn add(edit router: backend.Router) {
   account.add_routes(edit router)
+  challenging.add_routes(edit router)
   convention.add_routes(edit router)
+  inbox.add_routes(edit router)
   opponents.add_routes(edit router)
   people.add_routes(edit router)
   reset.add_routes(edit router)

@@ -41,3 +41,15 @@ pub fn only_own_time(before: State, after: State, tx: Tx) -> Bool {
     key.0 == tx.user_id or (tick is none and is_by_organizer(tx))
   })
 }
+
+// ## Challenges
+
+pub fn terms_are_the_senders(before: State, after: State, tx: Tx) -> Bool {
+  after.challenges.all_changes(before.challenges, (_, old_row, new_row) => {
+    current = new_row else return false
+    match old_row {
+      some(previous) => current.terms == previous.terms
+      none => current.terms.challenger.player_id == tx.user_id and current.status is :waiting
+    }
+  })
+}

@@ -7,7 +7,8 @@ import server/store
 import ../share/army { Units }
 import ../share/game_system { SystemDetails }
 import ../share/names { Name }
-import ../share/timetable { SessionDetails }
+import ../share/timetable { HallTime, SessionDetails }
+import ./challenge { Challenge, ChallengeIndexes, Status, Terms }
 import ./roles { Role }
 import ./rules
 
@@ -35,6 +36,7 @@ pub type State {
   pub sessions: store.Table<Text, Session> = store.Table(),
   pub collections: store.Table<Text, Collection> = store.Table(),  // by user id
   pub free: store.Table<(Text, Text), ()> = store.Table(),         // by user id and session id
+  pub challenges: store.Table<Text, Challenge, store.InMemory, ChallengeIndexes> = store.Table(),
 }
 
 pub State is store.Tables
@@ -48,6 +50,23 @@ pub fn State.is_free(self, player_id: Str, session_id: Str) -> Bool {
 // Whether they could take on a game in this session.
 pub fn State.is_available(self, player_id: Str, session_id: Str) -> Bool {
   @is_free(player_id, session_id)
+}
+
+pub fn State.system_of(self, terms: Terms) -> SystemDetails {
+  @systems.get(terms.system_id)?.details else panic("a game system that's in use is never removed")
+}
+
+pub fn State.session_of(self, terms: Terms) -> Session {
+  @sessions.get(terms.session_id) else panic("a session is never removed")
+}
+
+// Nothing is saved at the moment that a session ends, so the saved status may be behind this.
+pub fn State.status_at(self, saved: Challenge, clock: HallTime) -> Status {
+  is_over = @session_of(saved.terms).details.is_over(clock)
+  match saved.status {
+    :waiting if is_over => :expired
+    else => saved.status
+  }
 }
 
 pub data SystemIndexes { name: store.Index<Text> }
@@ -78,7 +97,15 @@ pub State is saved_state.Stored {
   // nothing is saved. Where a rule has a `proved require`, no mutation can break it at all.
   fn rules(before: State, after: State, edit tx: saved_state.Tx) {
     // A new table won't compile until it's listed here, as a reminder to give it a rule.
-    State { convention: _, names: _, systems: _, sessions: _, collections: _, free: _ } = after
+    State {
+      convention: _,
+      names: _,
+      systems: _,
+      sessions: _,
+      collections: _,
+      free: _,
+      challenges: _,
+    } = after
 
     tx.guard_rule("only an organizer can name someone else", rules.only_own_name(before, after, tx))
     tx.guard_rule("no two sessions overlap", rules.sessions_are_apart(before, after))
@@ -96,5 +123,11 @@ pub State is saved_state.Stored {
     kept_own_time =
       tx.keeps_rule("only you can say you're free", rules.only_own_time(before, after, tx))
     proved require kept_own_time
+
+    kept_terms = tx.keeps_rule(
+      "a challenge is sent by its challenger, and its terms never change",
+      rules.terms_are_the_senders(before, after, tx),
+    )
+    proved require kept_terms
   }
 }

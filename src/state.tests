@@ -1,13 +1,38 @@
 // These tests break each rule on purpose. The mutations never do, so nothing else would notice if a
 // rule were weakened or removed.
+import ./challenge { Side }
 import ./fixtures { session }
+import ./matching { units_worth }
 
 fn saga(gap: Int) -> GameSystem { GameSystem { details: SystemDetails { name: "Saga", gap } } }
 
+fn side(player_id: Str) -> Side {
+  Side { player_id, units: units_worth(if player_id == "ann" { [100] } else { [95] }) }
+}
+
+fn challenge_to_bo(sender_id: Str, status: Status) -> Challenge {
+  terms = Terms {
+    system_id: "saga",
+    session_id: "morning",
+    gap: 10,
+    challenger: side(sender_id),
+    opponent: side("bo"),
+  }
+
+  Challenge { terms, status }
+}
+
+// Ann has challenged Bo, with 100 points against 95.
 fn sample_state() -> State {
   var db = State {}
   db.systems.insert("saga", saga(10))
   db.sessions.insert("morning", Session { details: session("Morning", 6, 9, 12) })
+  for id in ["ann", "bo", "cy"] {
+    db.collections.insert(id, Collection { units: side(id).units })
+    db.free.insert((id, "morning"), ())
+  }
+
+  db.challenges.insert("1", challenge_to_bo("ann", :waiting))
   db
 }
 
@@ -56,4 +81,12 @@ test "only you can say you're free" {
   expect broken_by("di", db => db.free.put(("di", "morning"), ())) == ""
   expect broken_by(each("bo", "olga"), db => db.free.put(("di", "morning"), ()))
     .contains("you're free")
+}
+
+test "a challenge is sent by its challenger, and its terms never change" {
+  from_cy = challenge_to_bo("cy", :waiting)
+  expect broken_by("cy", db => db.challenges.put("2", from_cy)) == ""
+  expect broken_by("bo", db => db.challenges.put("2", from_cy)).contains("its challenger")
+  expect broken_by("cy", db => db.challenges.put("1", from_cy)).contains("never change")
+  expect broken_by("ann", db => db.challenges.remove("1")).contains("never change")
 }

@@ -47,8 +47,9 @@ export mutation remove(_: Staff, edit db: State, seen: Seen<ListedSystem>) {
 
 fn is_in_use(db: State, id: Str) -> Bool {
   db.collections.all()
-    .values()
-    .any(packed => packed.units.any(unit => unit.details.system_id == id))
+      .values()
+      .any(packed => packed.units.any(unit => unit.details.system_id == id))
+    or db.challenges.all().values().any(saved => saved.terms.system_id == id)
 }
 
 fn check_name_is_free(db: State, id: Str, name: Str) {

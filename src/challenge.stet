@@ -1,0 +1,42 @@
+// A challenge, as it's saved. Once it's accepted, it's also called a game.
+import server/store
+import ../share/army { Units }
+import ../share/game_system { Gap }
+import ./matching { is_fair }
+
+// A side has copies of its units, so that it still shows what was agreed after they're edited.
+pub data Side { player_id: Text, units: Units } where not units.is_empty()
+
+// What a challenge proposes. `gap` is what its game system allowed when it was sent.
+pub data Terms { system_id: Text, session_id: Text, gap: Gap, challenger: Side, opponent: Side }
+  where challenger.player_id != opponent.player_id
+    and is_fair(challenger.units, opponent.units, gap)
+    and challenger.units.all(unit => unit.details.system_id == system_id)
+    and opponent.units.all(unit => unit.details.system_id == system_id)
+
+pub fn Terms.involves(self, player_id: Str) -> Bool {
+  @challenger.player_id == player_id or @opponent.player_id == player_id
+}
+
+// This player's side, and then the other.
+pub fn Terms.sides_for(self, player_id: Str) -> (Side, Side) {
+  if @challenger.player_id == player_id {
+    (@challenger, @opponent)
+  } else {
+    (@opponent, @challenger)
+  }
+}
+
+pub type Status = waiting | expired
+
+pub data Challenge { terms: Terms, status: Status }
+
+pub data ChallengeIndexes { player: store.Index<Text> }
+
+pub ChallengeIndexes is store.Indexes<Text, Challenge> {
+  fn add_keys(edit self, _id: Text, challenge: Challenge) {
+    Terms { challenger, opponent, .. } = challenge.terms
+    @player.add(challenger.player_id)
+    @player.add(opponent.player_id)
+  }
+}

@@ -1,0 +1,61 @@
+// Sending a challenge.
+import calls { Seen }
+import server/backend { Tx }
+import ./access
+import ./challenge { Challenge, Side, Terms }
+import ./matching { Battle }
+import ./opponents { battle_between }
+import ./state { State }
+
+// The server picks the units again. `seen` only makes sure that they're the ones that were shown.
+export mutation send(
+  edit db: State,
+  edit tx: Tx,
+  system_id: Text,
+  opponent_id: Text,
+  seen: Seen<Battle>,
+  session_id: Text,
+) -> Text {
+  gap = access.system(db, system_id).details.gap
+  check_can_meet(db, tx, opponent_id, session_id)
+  battle = battle_between(db, tx.user_id, opponent_id, system_id, gap)
+    else fail calls.invalid("Your units and theirs no longer make a fair battle.")
+  seen.check_unchanged(
+    battle,
+    "This battle has changed since you saw it. Look it over, and send it again.",
+  )
+
+  terms = Terms {
+    system_id,
+    session_id,
+    gap,
+    challenger: Side { player_id: tx.user_id, units: battle.ours },
+    opponent: Side { player_id: opponent_id, units: battle.theirs },
+  }
+
+  id = tx.new_id()
+  db.challenges.insert(id, Challenge { terms, status: :waiting })
+  id
+}
+
+fn check_can_meet(db: State, tx: Tx, opponent_id: Str, session_id: Str) {
+  opponent = access.opponent_name(db, tx.user_id, opponent_id)
+  session = access.open_session(db, session_id, tx.now).details.name
+  if not db.is_available(tx.user_id, session_id) {
+    fail calls.invalid("You're no longer free in {session}.")
+  }
+
+  if not db.is_available(opponent_id, session_id) {
+    fail calls.invalid("{opponent} is no longer free in {session}.")
+  }
+
+  is_repeat = access.own_challenges(db, tx.user_id).any(((_, other)) => {
+    other.status is :waiting
+      and other.terms.session_id == session_id
+      and other.terms.involves(opponent_id)
+  })
+
+  if is_repeat {
+    fail calls.invalid("You and {opponent} already have a challenge waiting for {session}.")
+  }
+}

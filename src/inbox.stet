@@ -1,0 +1,66 @@
+// An attendee's challenges, each described from their own side of the table.
+import server/backend { Now, User }
+import ../share/timetable { HallTime, SessionDetails }
+import ./access
+import ./account
+import ./challenge { Challenge, Status }
+import ./convention { hall_clock }
+import ./matching { Battle }
+import ./state { State }
+
+pub type Stage = to_answer | sent | expired
+
+pub data ShownChallenge {
+  key id: Text,
+  stage: Stage,
+  explanation: Text,
+  opponent_id: Text,
+  opponent: Text,
+  system: Text,
+  gap: Int,
+  session_id: Text,
+  session: SessionDetails,
+  battle: Battle,
+}
+
+// They're in the order of their sessions.
+export query list(user: User, db: State, now: Now) -> List<ShownChallenge> {
+  clock = hall_clock(db, now)
+  access.own_challenges(db, user.id)
+    .map(((id, saved)) => shown(db, user.id, id, saved, clock))
+    .sorted_by(it => it.session.start())
+}
+
+export query one(user: User, db: State, now: Now, id: Text) -> ShownChallenge {
+  shown(db, user.id, id, access.own_challenge(db, user.id, id), hall_clock(db, now))
+}
+
+fn shown(db: State, user_id: Str, id: Str, saved: Challenge, clock: HallTime) -> ShownChallenge {
+  terms = saved.terms
+  (ours, theirs) = terms.sides_for(user_id)
+  opponent = account.name_of(db, theirs.player_id)
+  system = db.system_of(terms)
+  status = db.status_at(saved, clock)
+  (stage, explanation) = describe(status, user_id, terms.challenger.player_id, opponent)
+  ShownChallenge {
+    id,
+    stage,
+    explanation,
+    opponent_id: theirs.player_id,
+    opponent,
+    system: system.name,
+    gap: terms.gap,
+    session_id: terms.session_id,
+    session: db.session_of(terms).details,
+    battle: Battle { ours: ours.units, theirs: theirs.units },
+  }
+}
+
+fn describe(status: Status, user_id: Str, sender_id: Str, opponent: Str) -> (Stage, Text) {
+  is_sender = user_id == sender_id
+  match status {
+    :waiting if is_sender => (:sent, "{opponent} hasn't answered yet.")
+    :waiting => (:to_answer, "{opponent} has challenged you.")
+    :expired => (:expired, "The session ended before it was answered.")
+  }
+}
