@@ -1,3 +1,4 @@
+import test_tabs { css }
 import server/scenarios { kill, start, wait }
 import ./fixtures { open_hall }
 import ./inbox
@@ -77,5 +78,50 @@ test "a challenge is saved once, even if it's sent again after the server is kil
     kill()
     start([])
     expect retrying.send(call) == id and bo.client.send(Server.inbox.list()).size == 1
+  })
+}
+
+// ## Through the page
+
+test "a player picks a session and sends a challenge, which expires with it" with test_tabs {
+  play(() => {
+    hall = open_hall()
+    (ann, bo) = (hall.attendee("ann", [100, 300]), hall.attendee("bo", [295]))
+    tab = ann.client.open_tab("/")
+    tab.click("Battle bo at Saga")
+    tab.click("Send challenge")
+    expect tab.is_visible("Choose a session first.")
+    tab.click(css(".choices strong", text: "Evening"))
+    tab.click("Send challenge")
+    expect tab.is_visible("bo hasn't answered yet.")
+    expect tab.is_visible("Evening · Mon, Mar 1 · 6:00 PM – 9:00 PM")
+    tab.close()
+
+    theirs = bo.client.open_tab("/challenges")
+    expect theirs.texts(css(".group-to_answer .number")) == ["295 v 300 pts"]
+    theirs.click("Saga with ann")
+    expect theirs.texts(css(".ours strong")) == ["295 pts", "bo 295"]
+    theirs.close()
+    wait(12h)
+    expect bo.client.open_tab("/challenges").texts(css(".group-ended .badge")) == ["Expired"]
+  })
+}
+
+test "a battle that changes while it's being sent has to be sent again" with test_tabs {
+  play(() => {
+    hall = open_hall()
+    (ann, bo) = (hall.attendee("ann", [100, 300]), hall.attendee("bo", [295]))
+    tab = ann.client.open_tab("/battle/{hall.saga}/{bo.id}?session={hall.morning}")
+    tab.set_network(:late_request(2s))
+    tab.click("Send challenge")
+    bo.reprice(295, 400)
+    tab.set_network(:ok)
+    wait(10s)
+    expect tab.is_visible(
+      "This battle has changed since you saw it. Look it over, and send it again."
+    )
+    expect tab.texts(css(".total")) == ["400 pts", "400 pts"]
+    tab.click("Send challenge")
+    expect bo.client.send(Server.inbox.list()).map(it => it.session.name) == ["Morning"]
   })
 }

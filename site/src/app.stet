@@ -4,6 +4,8 @@ import calls { CallError }
 import site
 import ./account_screen
 import ./battle_screen
+import ./challenge_screen
+import ./challenges_screen
 import ./convention_screen
 import ./layout { Layout }
 import ./opponents_screen

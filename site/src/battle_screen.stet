@@ -1,16 +1,29 @@
-// The battle that an attendee would fight with one opponent.
+// The battle that an attendee would fight with one opponent, and the form that challenges them.
+import calls
 import locale
+import router
 import ../../share/army { Unit }
+import ../../src/challenging
+import ../../src/inbox
+import ../../src/matching { Battle }
 import ../../src/opponents
+import ../../src/sessions { ListedSession }
+import ./challenges_screen { ChallengeList }
 import ./layout { Shell }
+import ./stages
 import ./tabletop { Tabletop }
 import ./wording
 
+// `session` is the one that the person was searching in, if any.
 view BattleScreen(
   system_id: Text,
   opponent_id: Text,
+  session: Text = "",
 ) at "/battle/{system_id}/{opponent_id}" in Shell {
   live offer = await Server.opponents.offer(system_id, opponent_id)
+  live challenges = await Server.inbox.list()
+  live arranged =
+    @challenges.filter(it => it.opponent_id == opponent_id and stages.group_of(it.stage) != :ended)
 
   <title>"Challenge {@offer.opponent}"</title>
   <header>
@@ -25,11 +38,66 @@ view BattleScreen(
       <p>"You leave out {left_out(@offer.our_units, battle.ours)}."</p>
       <p>"{@offer.opponent} leaves out {left_out(@offer.their_units, battle.theirs)}."</p>
     </div>
+    if @offer.sessions.is_empty() {
+      <p class="alert warning">"There's no session left in which you're both free."</p>
+    } else {
+      <SendForm
+        system_id={system_id}
+        opponent_id={opponent_id}
+        battle={battle}
+        choices={@offer.sessions}
+        wanted_id={session}
+      />
+    }
   } else {
     <p class="empty">
       "Your units and theirs can't get within {wording.points(@offer.system.gap)} of each other."
     </p>
   }
+  if not @arranged.is_empty() {
+    <h2>"Already between you"</h2>
+    <ChallengeList challenges={@arranged}/>
+  }
+}
+
+view SendForm(
+  system_id: Str,
+  opponent_id: Str,
+  battle: Battle,
+  choices: [ListedSession],
+  wanted_id: Str,
+) {
+  live decision = calls.deciding_on(battle)
+  var chosen_id = Text(if choices is [only] { only.id[..] } else { wanted_id })
+
+  action send() {
+    skip if running
+
+    if @chosen_id.is_empty() { fail calls.invalid("Choose a session first.") }
+    id = await Server.challenging.send(system_id, opponent_id, @decision.seen, @chosen_id)
+    router.push("/challenges/{id}")
+  }
+
+  <form class="card" on.submit={send()}>
+    <fieldset class="choices">
+      <legend>"When will you play?"</legend>
+      for choice in choices {
+        <label>
+          <input
+            type="radio"
+            name="session"
+            checked={@chosen_id == choice.id}
+            on.change={@chosen_id = choice.id}
+          />
+          <span>
+            <strong>{choice.details.name}</strong>
+            <small>{wording.day_and_hours(choice.details)}</small>
+          </span>
+        </label>
+      }
+    </fieldset>
+    <button class="primary">"Send challenge"</button>
+  </form>
 }
 
 fn left_out(packed: [Unit], fielded: [Unit]) -> Text {

@@ -36,6 +36,9 @@ pub view Shell(children: view()) in Layout {
       <a class="brand" href="/"><Icon name={icons.swords}/>"Find a Fair Battle"</a>
       <nav aria-label="Main">
         <NavLink href="/" section=""><Icon name={icons.users}/>"Opponents"</NavLink>
+        <NavLink href="/challenges" section="challenges">
+          <Icon name={icons.swords}/>"Challenges"
+        </NavLink>
         <NavLink href="/schedule" section="schedule">
           <Icon name={icons.calendar_days}/>"Schedule"
         </NavLink>

@@ -1,13 +1,19 @@
 // How the screens put figures into words.
 import locale
 import time
+import ../../share/army { total_points }
 import ../../share/timetable { SessionDetails }
+import ../../src/matching { Battle }
 
 pub fn points(count: Int) -> Text {
   if count == 1 { "1 pt" } else { "{count.with_commas()} pts" }
 }
 
 pub fn figures(count: Int) -> Text { count.with_noun("figure", "figures") }
+
+pub fn totals(battle: Battle) -> Text {
+  "{total_points(battle.ours).with_commas()} v {points(total_points(battle.theirs))}"
+}
 
 pub fn difference(ours: Int, theirs: Int) -> Text {
   if ours == theirs { "Dead even" } else { "{points((ours - theirs).abs())} apart" }

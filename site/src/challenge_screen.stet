@@ -1,0 +1,23 @@
+// One challenge, as either of its players sees it.
+import ../../src/inbox
+import ./layout { Shell }
+import ./stages { StageBadge }
+import ./tabletop { Tabletop }
+import ./wording
+
+view ChallengeScreen(id: Text) at "/challenges/{id}" in Shell {
+  live challenge = await Server.inbox.one(id)
+
+  <title>"{@challenge.system} with {@challenge.opponent}"</title>
+  <header>
+    <hgroup>
+      <h1>"{@challenge.system} with {@challenge.opponent}"</h1>
+      <p>"{@challenge.session.name} · {wording.day_and_hours(@challenge.session)}"</p>
+    </hgroup>
+  </header>
+  <div class="card row standing">
+    <StageBadge stage={@challenge.stage}/>
+    <p role="status">{@challenge.explanation}</p>
+  </div>
+  <Tabletop battle={@challenge.battle} opponent={@challenge.opponent} gap={@challenge.gap}/>
+}
