@@ -32,3 +32,6 @@ Battles:
 - Where several choices of units make the same total, those that their owner listed first play.
 - Two players can have only one challenge waiting between them in each session. A player may have several waiting with different opponents.
 - A challenge can be sent or answered until its session ends. One that's still waiting then expires.
+- Any change to a unit counts as an edit, even to its name. Saving it unchanged doesn't, and nor does adding another unit.
+- A challenge also lapses if its session is removed, or a player is no longer free in it. If a session is only moved, its challenges move with it.
+- Disabling an account clears its free sessions, so its challenges and games lapse.

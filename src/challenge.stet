@@ -27,7 +27,16 @@ pub fn Terms.sides_for(self, player_id: Str) -> (Side, Side) {
   }
 }
 
-pub type Status = waiting | expired
+pub type Status = waiting | expired | lapsed(LapseReason)
+
+pub type LapseReason =
+  | unit_changed(player_id: Text, unit_name: Text)
+  | not_free(player_id: Text)
+  | gap_narrowed
+  | session_canceled
+
+// Whether it may still be played.
+pub fn Status.is_live(self) -> Bool { self is :waiting }
 
 pub data Challenge { terms: Terms, status: Status }
 

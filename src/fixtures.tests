@@ -95,3 +95,17 @@ pub fn Player.refusal<T: Owned>(self, call: ExportCall<T>) -> Text {
   _ = @client.send(call) catch e { return e.message }
   "It wasn't refused."
 }
+
+pub fn Hall.set_saga_gap(self, gap: Int) {
+  saved = copy @admin.send(Server.systems.list())[1].details
+  _ = @admin.send(Server.systems.update(@saga, Edit.of(saved, SystemDetails { ..saved, gap })))
+}
+
+// Ann has challenged Bo for the morning, with 300 points against 295, and leaves out a unit of 100.
+// This returns the hall, Ann, Bo and the challenge's id.
+pub fn open_duel() -> (Hall, Player, Player, Text) {
+  hall = open_hall()
+  (ann, bo) = (hall.attendee("ann", [100, 300]), hall.attendee("bo", [295]))
+  id = ann.client.send(hall.challenge(ann, bo, hall.morning))
+  (hall, ann, bo, id)
+}

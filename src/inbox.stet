@@ -3,12 +3,12 @@ import server/backend { Now, User }
 import ../share/timetable { HallTime, SessionDetails }
 import ./access
 import ./account
-import ./challenge { Challenge, Status }
+import ./challenge { Challenge, LapseReason, Status }
 import ./convention { hall_clock }
 import ./matching { Battle }
 import ./state { State }
 
-pub type Stage = to_answer | sent | expired
+pub type Stage = to_answer | sent | expired | lapsed
 
 pub data ShownChallenge {
   key id: Text,
@@ -16,6 +16,7 @@ pub data ShownChallenge {
   explanation: Text,
   opponent_id: Text,
   opponent: Text,
+  system_id: Text,
   system: Text,
   gap: Int,
   session_id: Text,
@@ -48,8 +49,9 @@ fn shown(db: State, user_id: Str, id: Str, saved: Challenge, clock: HallTime) ->
     explanation,
     opponent_id: theirs.player_id,
     opponent,
+    system_id: terms.system_id,
     system: system.name,
-    gap: terms.gap,
+    gap: if status.is_live() { system.gap } else { terms.gap },
     session_id: terms.session_id,
     session: db.session_of(terms).details,
     battle: Battle { ours: ours.units, theirs: theirs.units },
@@ -62,5 +64,17 @@ fn describe(status: Status, user_id: Str, sender_id: Str, opponent: Str) -> (Sta
     :waiting if is_sender => (:sent, "{opponent} hasn't answered yet.")
     :waiting => (:to_answer, "{opponent} has challenged you.")
     :expired => (:expired, "The session ended before it was answered.")
+    :lapsed(reason) => (:lapsed, explain_lapse(reason, user_id, opponent))
+  }
+}
+
+fn explain_lapse(reason: LapseReason, user_id: Str, opponent: Str) -> Text {
+  match reason {
+    :unit_changed(player_id, unit) if player_id == user_id => "You edited or removed “{unit}”."
+    :unit_changed(_, unit) => "{opponent} edited or removed “{unit}”."
+    :not_free(player_id) if player_id == user_id => "You were no longer free in this session."
+    :not_free(_) => "{opponent} is no longer free in this session."
+    :gap_narrowed => "The organizers narrowed the allowed point gap."
+    :session_canceled => "The organizers canceled the session."
   }
 }

@@ -12,6 +12,7 @@ import ./account { UserName }
 import ./account_mail
 import ./roles
 import ./roles { Role }
+import ./schedule
 import ./state { database, State }
 
 // If the role went to whoever joined first, a stranger could take over a new server. If no admin
@@ -79,16 +80,17 @@ export mutation set_role(staff: Staff, edit _db: State, edit tx: Tx, id: Text, r
   members.set_role(edit tx, id, role.rank(), members.as_staff(staff), database)
 }
 
-// For someone who has left. They're signed out and can't sign in, and their rows stay.
+// For someone who has left. They're signed out and can't sign in, and their challenges lapse.
 export mutation set_disabled(
   staff: Staff,
-  edit _db: State,
+  edit db: State,
   edit tx: Tx,
   id: Text,
   is_disabled: Bool,
 ) {
   if is_disabled {
     members.disable(edit tx, id, members.as_staff(staff), database)
+    schedule.clear(edit db, id, tx.now)
   } else {
     members.enable(edit tx, id, members.as_staff(staff), database)
   }

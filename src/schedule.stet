@@ -1,6 +1,7 @@
 // When an attendee is free to play.
 import server/backend { Now, Tx, User }
 import ./access
+import ./lapsing
 import ./sessions { ListedSession }
 import ./state { State }
 
@@ -21,5 +22,12 @@ export mutation set_free(edit db: State, edit tx: Tx, session_id: Text, is_free:
     db.free.put((tx.user_id, session_id), ())
   } else {
     db.free.remove((tx.user_id, session_id))
+    lapsing.review_player(edit db, tx.user_id, tx.now)
   }
+}
+
+// For someone who has left, so that nobody challenges them or waits for them at a table.
+pub fn clear(edit db: State, player_id: Str, now: Moment) {
+  for key in db.free.all().under(player_id).keys() { db.free.remove(key) }
+  lapsing.review_player(edit db, player_id, now)
 }

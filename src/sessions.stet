@@ -4,6 +4,7 @@ import server/backend { Now, Staff, Tx, User }
 import ../share/timetable { SessionDetails }
 import ./access
 import ./convention { hall_clock }
+import ./lapsing
 import ./state { Session, State }
 
 pub data ListedSession { key id: Text, details: SessionDetails, is_over: Bool }
@@ -48,6 +49,7 @@ export mutation cancel(_: Staff, edit db: State, edit tx: Tx, seen: Seen<ListedS
   details = access.open_session(db, id, tx.now).details
   seen.check_unchanged(ListedSession { id, details, is_over: false })
   db.sessions.put(id, Session { details, is_canceled: true })
+  lapsing.review_all(edit db, tx.now)
 }
 
 fn check_times(db: State, id: Str, details: SessionDetails, now: Moment) {

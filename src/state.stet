@@ -9,6 +9,7 @@ import ../share/game_system { SystemDetails }
 import ../share/names { Name }
 import ../share/timetable { HallTime, SessionDetails }
 import ./challenge { Challenge, ChallengeIndexes, Status, Terms }
+import ./invariants
 import ./roles { Role }
 import ./rules
 
@@ -129,5 +130,17 @@ pub State is saved_state.Stored {
       rules.terms_are_the_senders(before, after, tx),
     )
     proved require kept_terms
+  }
+
+  // These run after every change too, and a new release tests them on the rows that it starts with.
+  fn invariants(before: State, after: State, edit checks: saved_state.Checks) {
+    checks.guard_rule(
+      "a challenge lapses if a unit in it is edited",
+      invariants.units_are_current(before, after),
+    )
+    checks.guard_rule(
+      "the two totals are within the allowed gap",
+      invariants.totals_are_within_gap(before, after),
+    )
   }
 }

@@ -90,3 +90,15 @@ test "a challenge is sent by its challenger, and its terms never change" {
   expect broken_by("cy", db => db.challenges.put("1", from_cy)).contains("never change")
   expect broken_by("ann", db => db.challenges.remove("1")).contains("never change")
 }
+
+test "a challenge can't outlast an edit to a unit in it, or field one that isn't listed" {
+  (player, edited) = (each("ann", "bo"), Collection { units: units_worth([99]) })
+  expect broken_by(player, db => db.collections.put(player, edited)).contains("lapses")
+  expect broken_by("di", db => db.challenges.put("2", challenge_to_bo("di", :waiting)))
+    .contains("lapses")
+}
+
+test "the two totals stay within the allowed gap" {
+  expect broken_by("olga", db => db.systems.put("saga", saga(5))) == ""
+  expect broken_by("olga", db => db.systems.put("saga", saga(4))).contains("allowed gap")
+}

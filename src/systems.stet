@@ -4,6 +4,7 @@ import unicode
 import server/backend { Staff, Tx, User }
 import ../share/game_system { SystemDetails }
 import ./access
+import ./lapsing
 import ./state { GameSystem, State }
 
 pub data ListedSystem { key id: Text, details: SystemDetails }
@@ -26,12 +27,14 @@ export mutation add(_: Staff, edit db: State, edit tx: Tx, details: SystemDetail
 export mutation update(
   _: Staff,
   edit db: State,
+  edit tx: Tx,
   id: Text,
   change: Edit<SystemDetails>,
 ) -> SystemDetails {
   details = change.over(access.system(db, id).details)
   check_name_is_free(db, id, details.name)
   db.systems.put(id, GameSystem { details })
+  lapsing.review_all(edit db, tx.now)
   details
 }
 

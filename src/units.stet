@@ -1,8 +1,9 @@
 // The units that an attendee packed.
 import calls { Edit, Seen }
 import server/backend { Tx, User }
-import ../share/army { max_units, Unit, UnitDetails }
+import ../share/army { max_units, Unit, UnitDetails, Units }
 import ./access
+import ./lapsing
 import ./state { Collection, State }
 
 export query mine(user: User, db: State) -> List<Unit> { db.units_of(user.id) }
@@ -15,7 +16,7 @@ export mutation add(edit db: State, edit tx: Tx, details: UnitDetails) {
   }
 
   added = Unit { id: tx.new_id(), details }
-  db.collections.put(tx.user_id, Collection { units: units + [added] })
+  save(edit db, tx, units + [added])
 }
 
 export mutation update(
@@ -29,7 +30,7 @@ export mutation update(
   _ = access.system(db, details.system_id)
   units =
     db.units_of(tx.user_id).map(unit => if unit.id == id { Unit { id, details } } else { unit })
-  db.collections.put(tx.user_id, Collection { units })
+  save(edit db, tx, units)
   details
 }
 
@@ -37,5 +38,10 @@ export mutation remove(edit db: State, edit tx: Tx, seen: Seen<Unit>) {
   saved = access.own_unit(db, tx.user_id, seen.value.id)
   seen.check_unchanged(saved)
   units = db.units_of(tx.user_id).filter(unit => unit.id != saved.id)
+  save(edit db, tx, units)
+}
+
+fn save(edit db: State, tx: Tx, take units: Units) {
   db.collections.put(tx.user_id, Collection { units })
+  lapsing.review_player(edit db, tx.user_id, tx.now)
 }

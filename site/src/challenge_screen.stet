@@ -18,6 +18,11 @@ view ChallengeScreen(id: Text) at "/challenges/{id}" in Shell {
   <div class="card row standing">
     <StageBadge stage={@challenge.stage}/>
     <p role="status">{@challenge.explanation}</p>
+    if stages.group_of(@challenge.stage) is :ended {
+      <a class="button end" href="/battle/{@challenge.system_id}/{@challenge.opponent_id}">
+        "Set up a new battle"
+      </a>
+    }
   </div>
   <Tabletop battle={@challenge.battle} opponent={@challenge.opponent} gap={@challenge.gap}/>
 }

@@ -17,6 +17,7 @@ table label(stage: Stage) -> Str {
   :to_answer => "Your move"
   :sent      => "Sent"
   :expired   => "Expired"
+  :lapsed    => "Lapsed"
 }
 
 table tone(stage: Stage) -> Literal {

@@ -37,10 +37,11 @@ pub view NewUnit(offered: [ListedSystem], likely_system_id: Str, on.close) {
   </FormDialog>
 }
 
-pub view UnitEditor(unit: Unit, offered: [ListedSystem], on.close) {
+pub view UnitEditor(unit: Unit, offered: [ListedSystem], warning: Str, on.close) {
   var draft = Draft.of(unit.details)
 
   <FormDialog title="Edit unit" on.close={on.close()}>
+    if not warning.is_empty() { <p class="alert warning">{warning}</p> }
     <form
       edits={edit @draft}
       key={unit.id}

@@ -3,16 +3,20 @@ import calls
 import icons { Icon }
 import widgets/dialog
 import ../../share/army { max_units, Unit }
+import ../../src/inbox
 import ../../src/systems { ListedSystem }
 import ../../src/units
 import ./layout { Shell }
 import ./parts { EditButton, RemoveButton }
+import ./stages
 import ./unit_forms { NewUnit, UnitEditor }
 import ./wording
 
 view UnitsScreen() at "/units" in Shell {
   live packed = await Server.units.mine()
   live offered = await Server.systems.list()
+  live challenges = await Server.inbox.list()
+  live standing = @challenges.filter(it => stages.group_of(it.stage) != :ended)
   var is_adding = false
 
   <title>"My units"</title>
@@ -48,7 +52,10 @@ view UnitsScreen() at "/units" in Shell {
         <strong class="end total">{wording.points(army.total_points(listed))}</strong>
       </header>
       <ul class="list">
-        for unit in listed { <UnitRow unit={unit} offered={@offered}/> }
+        for unit in listed {
+          challenge_count = @standing.count(it => it.battle.ours.has(unit))
+          <UnitRow unit={unit} offered={@offered} challenge_count={challenge_count}/>
+        }
       </ul>
     </article>
   }
@@ -58,26 +65,39 @@ view UnitsScreen() at "/units" in Shell {
   }
 }
 
-view UnitRow(unit: Unit, offered: [ListedSystem]) {
+view UnitRow(unit: Unit, offered: [ListedSystem], challenge_count: Int) {
   live name = unit.details.name
   live decision = calls.deciding_on(unit)
+  live challenges = challenge_count.with_noun("challenge", "challenges")
+  live warning = if challenge_count > 0 {
+    "It's in {@challenges}, which will lapse even if already accepted."
+  } else {
+    ""
+  }
+
   var is_editing = false
 
   action remove() {
     skip if running
 
-    if await dialog.confirm("Remove {@name}?", accept: "Remove", is_destructive: true) {
+    if await dialog.confirm("Remove {@name}?", @warning, accept: "Remove", is_destructive: true) {
       await Server.units.remove(@decision.seen)
     }
   }
 
   <li>
-    <div>{@name}<small>{wording.figures(unit.details.figures)}</small></div>
+    <div>
+      {@name}
+      <small>
+        {wording.figures(unit.details.figures)}
+        if challenge_count > 0 { " · In {@challenges}" }
+      </small>
+    </div>
     <span class="number">{wording.points(unit.details.points)}</span>
     <EditButton subject={@name} on.click={@is_editing = true}/>
     <RemoveButton subject={@name} on.click={remove()}/>
     if @is_editing {
-      <UnitEditor unit={unit} offered={offered} on.close={@is_editing = false}/>
+      <UnitEditor unit={unit} offered={offered} warning={@warning} on.close={@is_editing = false}/>
     }
   </li>
 }

@@ -1,0 +1,50 @@
+// How the rows have to agree with one another. `State.invariants` asks each of these about every
+// change. Most can be broken from either of two tables, so they look at the changes to both.
+import ./challenge { Challenge, Side, Terms }
+import ./matching { is_fair }
+import ./state { State }
+
+pub fn units_are_current(before: State, after: State) -> Bool {
+  all_newly_live(
+    before,
+    after,
+    terms => is_listed(after, terms.challenger) and is_listed(after, terms.opponent),
+  )
+    and after.collections.all_changes(before.collections, (player_id, _, _) => {
+      after.challenges.all_with_key(it => it.player, player_id).values().all(saved => {
+        not saved.status.is_live() or is_listed(after, saved.terms.sides_for(player_id).0)
+      })
+    })
+}
+
+fn is_listed(db: State, side: Side) -> Bool {
+  listed = db.units_of(side.player_id)
+  side.units.all(unit => listed.has(unit))
+}
+
+pub fn totals_are_within_gap(before: State, after: State) -> Bool {
+  all_newly_live(before, after, terms => is_within_gap(after, terms))
+    and after.systems.all_changes(before.systems, (system_id, _, _) => {
+      after.challenges.all().values().all(saved => {
+        saved.terms.system_id != system_id
+          or not saved.status.is_live()
+          or is_within_gap(after, saved.terms)
+      })
+    })
+}
+
+fn is_within_gap(db: State, terms: Terms) -> Bool {
+  db.systems.get(terms.system_id) is some(system)
+    and is_fair(terms.challenger.units, terms.opponent.units, system.details.gap)
+}
+
+fn all_newly_live(before: State, after: State, rule: fn(Terms) -> Bool) -> Bool {
+  after.challenges.all_new_values(before.challenges, live_terms, live => {
+    terms = live else return true
+    rule(terms)
+  })
+}
+
+fn live_terms(saved: Challenge) -> Terms? {
+  if saved.status.is_live() { saved.terms } else { none }
+}
