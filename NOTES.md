@@ -35,3 +35,5 @@ Battles:
 - Any change to a unit counts as an edit, even to its name. Saving it unchanged doesn't, and nor does adding another unit.
 - A challenge also lapses if its session is removed, or a player is no longer free in it. If a session is only moved, its challenges move with it.
 - Disabling an account clears its free sessions, so its challenges and games lapse.
+- Accepting a game makes both players' other challenges in that session lapse. They don't come back if it's called off.
+- You can't untick a session that you have a game in without calling the game off.

@@ -43,3 +43,21 @@ pub fn own_challenge(db: State, user_id: Str, id: Str) -> Challenge {
 pub fn own_challenges(db: State, user_id: Str) -> List<(Text, Challenge)> {
   db.challenges.all_with_key(it => it.player, user_id).to_list()
 }
+
+pub fn received_challenge(db: State, user_id: Str, id: Str) -> Challenge {
+  saved = own_challenge(db, user_id, id)
+  if saved.terms.opponent.player_id != user_id {
+    fail calls.forbidden("Only the player who was challenged can answer.")
+  }
+
+  saved
+}
+
+pub fn sent_challenge(db: State, user_id: Str, id: Str) -> Challenge {
+  saved = own_challenge(db, user_id, id)
+  if saved.terms.challenger.player_id != user_id {
+    fail calls.forbidden("Only the player who sent a challenge can withdraw it.")
+  }
+
+  saved
+}

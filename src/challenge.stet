@@ -27,7 +27,15 @@ pub fn Terms.sides_for(self, player_id: Str) -> (Side, Side) {
   }
 }
 
-pub type Status = waiting | expired | lapsed(LapseReason)
+pub type Status =
+  | waiting
+  | accepted
+  | declined
+  | withdrawn
+  | called_off(player_id: Text)
+  | lapsed(LapseReason)
+  | expired  // It was still waiting when its session ended.
+  | played   // It was still accepted when its session ended.
 
 pub type LapseReason =
   | unit_changed(player_id: Text, unit_name: Text)
@@ -36,16 +44,26 @@ pub type LapseReason =
   | session_canceled
 
 // Whether it may still be played.
-pub fn Status.is_live(self) -> Bool { self is :waiting }
+pub fn Status.is_live(self) -> Bool { self is :waiting | :accepted }
+
+// Whether it takes up its players' session.
+pub fn Status.is_game(self) -> Bool { self is :accepted | :played }
 
 pub data Challenge { terms: Terms, status: Status }
 
-pub data ChallengeIndexes { player: store.Index<Text> }
+pub data ChallengeIndexes {
+  player: store.Index<Text>,
+  game: store.Index<(Text, Text)>,  // by player id and session id
+}
 
 pub ChallengeIndexes is store.Indexes<Text, Challenge> {
   fn add_keys(edit self, _id: Text, challenge: Challenge) {
-    Terms { challenger, opponent, .. } = challenge.terms
+    Terms { session_id, challenger, opponent, .. } = challenge.terms
     @player.add(challenger.player_id)
     @player.add(opponent.player_id)
+    if challenge.status.is_game() {
+      @game.add((challenger.player_id, session_id))
+      @game.add((opponent.player_id, session_id))
+    }
   }
 }

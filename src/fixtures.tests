@@ -14,6 +14,7 @@ import ./schedule
 import ./sessions
 import ./systems
 import ./units
+import ./answering
 
 // A session on that day in March 2027, from one whole hour to another.
 pub fn session(name: Str, day: Int, starts: Int, ends: Int) -> SessionDetails {
@@ -88,6 +89,11 @@ pub fn Hall.challenge(self, sender: Player, opponent: Player, session_id: Str) -
 
 pub fn Player.sees(self, challenge_id: Str) -> ShownChallenge {
   @client.send(Server.inbox.one(challenge_id))
+}
+
+// The call that accepts a challenge as it's shown now.
+pub fn Player.acceptance(self, challenge_id: Str) -> ExportCall<()> {
+  Server.answering.accept(challenge_id, Seen.of(@sees(challenge_id).session))
 }
 
 // What they're told when this call is refused.

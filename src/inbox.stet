@@ -3,12 +3,21 @@ import server/backend { Now, User }
 import ../share/timetable { HallTime, SessionDetails }
 import ./access
 import ./account
-import ./challenge { Challenge, LapseReason, Status }
+import ./challenge { Challenge, LapseReason, Status, Terms }
 import ./convention { hall_clock }
 import ./matching { Battle }
 import ./state { State }
 
-pub type Stage = to_answer | sent | expired | lapsed
+pub type Stage =
+  | to_answer
+  | sent
+  | accepted
+  | declined
+  | withdrawn
+  | called_off
+  | lapsed
+  | expired
+  | played
 
 pub data ShownChallenge {
   key id: Text,
@@ -42,7 +51,7 @@ fn shown(db: State, user_id: Str, id: Str, saved: Challenge, clock: HallTime) ->
   opponent = account.name_of(db, theirs.player_id)
   system = db.system_of(terms)
   status = db.status_at(saved, clock)
-  (stage, explanation) = describe(status, user_id, terms.challenger.player_id, opponent)
+  (stage, explanation) = describe(db, user_id, terms, status)
   ShownChallenge {
     id,
     stage,
@@ -58,11 +67,20 @@ fn shown(db: State, user_id: Str, id: Str, saved: Challenge, clock: HallTime) ->
   }
 }
 
-fn describe(status: Status, user_id: Str, sender_id: Str, opponent: Str) -> (Stage, Text) {
-  is_sender = user_id == sender_id
+// Where a challenge stands, and a sentence that tells this player why.
+pub fn describe(db: State, user_id: Str, terms: Terms, status: Status) -> (Stage, Text) {
+  opponent = account.name_of(db, terms.sides_for(user_id).1.player_id)
+  is_sender = user_id == terms.challenger.player_id
+  (sender, receiver) = if is_sender { ("You", opponent[..]) } else { (opponent[..], "You") }
   match status {
     :waiting if is_sender => (:sent, "{opponent} hasn't answered yet.")
     :waiting => (:to_answer, "{opponent} has challenged you.")
+    :accepted => (:accepted, "{receiver} accepted. The game is on.")
+    :declined => (:declined, "{receiver} declined.")
+    :withdrawn => (:withdrawn, "{sender} withdrew it.")
+    :called_off(player_id) if player_id == user_id => (:called_off, "You called it off.")
+    :called_off(_) => (:called_off, "{opponent} called it off.")
+    :played => (:played, "The session is over.")
     :expired => (:expired, "The session ended before it was answered.")
     :lapsed(reason) => (:lapsed, explain_lapse(reason, user_id, opponent))
   }

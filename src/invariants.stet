@@ -4,6 +4,20 @@ import ./challenge { Challenge, Side, Terms }
 import ./matching { is_fair }
 import ./state { State }
 
+pub fn one_game_a_session(before: State, after: State) -> Bool {
+  after.challenges.all_new_values(before.challenges, seats_taken, seats => {
+    (first_id, second_id, session_id) = seats else return true
+    after.challenges.count_by(it => it.game, (first_id, session_id)) <= 1
+      and after.challenges.count_by(it => it.game, (second_id, session_id)) <= 1
+  })
+}
+
+// A game's two players, and its session.
+fn seats_taken(saved: Challenge) -> (Text, Text, Text)? {
+  Terms { session_id, challenger, opponent, .. } = saved.terms
+  if saved.status.is_game() { (challenger.player_id, opponent.player_id, session_id) } else { none }
+}
+
 pub fn units_are_current(before: State, after: State) -> Bool {
   all_newly_live(
     before,

@@ -46,6 +46,8 @@ fn obstacle_for(db: State, saved: Challenge, side: Side) -> LapseReason? {
     return :unit_changed(side.player_id, changed.details.name)
   }
 
-  can_come = db.is_available(side.player_id, saved.terms.session_id)
+  session_id = saved.terms.session_id
+  has_other_game = saved.status is :waiting and db.has_game(side.player_id, session_id)
+  can_come = db.is_free(side.player_id, session_id) and not has_other_game
   if can_come { none } else { :not_free(side.player_id) }
 }

@@ -3,6 +3,7 @@ import server/backend
 import server/http
 import ./account
 import ./account_mail
+import ./answering
 import ./challenging
 import ./convention
 import ./inbox
@@ -25,6 +26,7 @@ pub fn config() -> http.Config {
 // A file's add_routes serves its queries and mutations.
 pub fn add(edit router: backend.Router) {
   account.add_routes(edit router)
+  answering.add_routes(edit router)
   challenging.add_routes(edit router)
   convention.add_routes(edit router)
   inbox.add_routes(edit router)

@@ -1,5 +1,6 @@
 // Who may change what, and how. `State.rules` asks each of these about every change.
 import server/saved_state { Tx }
+import ./challenge { Status }
 import ./roles { Role }
 import ./state { State }
 
@@ -52,4 +53,25 @@ pub fn terms_are_the_senders(before: State, after: State, tx: Tx) -> Bool {
       none => current.terms.challenger.player_id == tx.user_id and current.status is :waiting
     }
   })
+}
+
+pub fn answers_are_in_turn(before: State, after: State, tx: Tx) -> Bool {
+  after.challenges.all_changes(before.challenges, (_, old_row, new_row) => {
+    (some(previous), some(current)) = (old_row, new_row) else return true
+    is_sender = previous.terms.challenger.player_id == tx.user_id
+    is_receiver = previous.terms.opponent.player_id == tx.user_id
+    previous.status == current.status
+      or may_move(previous.status, current.status, is_sender, is_receiver)
+  })
+}
+
+// Anyone's change can make a challenge lapse, or be the one that notices its session has ended.
+table may_move(from: Status, to: Status, is_sender: Bool, is_receiver: Bool) -> Bool {
+  :waiting  | :accepted or :declined | _    | true => true
+  :waiting  | :withdrawn             | true | _    => true
+  :accepted | :called_off(_)         | true | _    => true
+  :accepted | :called_off(_)         | _    | true => true
+  :waiting  | :lapsed(_) or :expired | _    | _    => true
+  :accepted | :lapsed(_) or :played  | _    | _    => true
+  _         | _                      | _    | _    => false
 }

@@ -1,4 +1,5 @@
 // When an attendee is free to play.
+import calls
 import server/backend { Now, Tx, User }
 import ./access
 import ./lapsing
@@ -17,9 +18,11 @@ export query mine(user: User, db: State, now: Now) -> List<Slot> {
 }
 
 export mutation set_free(edit db: State, edit tx: Tx, session_id: Text, is_free: Bool) {
-  _ = access.open_session(db, session_id, tx.now)
+  session = access.open_session(db, session_id, tx.now).details
   if is_free {
     db.free.put((tx.user_id, session_id), ())
+  } else if db.has_game(tx.user_id, session_id) {
+    fail calls.invalid("You have a game in {session.name}. Call it off first.")
   } else {
     db.free.remove((tx.user_id, session_id))
     lapsing.review_player(edit db, tx.user_id, tx.now)

@@ -48,9 +48,13 @@ pub fn State.is_free(self, player_id: Str, session_id: Str) -> Bool {
   @free.has((player_id, session_id))
 }
 
+pub fn State.has_game(self, player_id: Str, session_id: Str) -> Bool {
+  @challenges.count_by(it => it.game, (player_id, session_id)) > 0
+}
+
 // Whether they could take on a game in this session.
 pub fn State.is_available(self, player_id: Str, session_id: Str) -> Bool {
-  @is_free(player_id, session_id)
+  @is_free(player_id, session_id) and not @has_game(player_id, session_id)
 }
 
 pub fn State.system_of(self, terms: Terms) -> SystemDetails {
@@ -66,6 +70,7 @@ pub fn State.status_at(self, saved: Challenge, clock: HallTime) -> Status {
   is_over = @session_of(saved.terms).details.is_over(clock)
   match saved.status {
     :waiting if is_over => :expired
+    :accepted if is_over => :played
     else => saved.status
   }
 }
@@ -130,10 +135,20 @@ pub State is saved_state.Stored {
       rules.terms_are_the_senders(before, after, tx),
     )
     proved require kept_terms
+
+    kept_answers = tx.keeps_rule(
+      "only the right player answers a challenge, and an ended one stays ended",
+      rules.answers_are_in_turn(before, after, tx),
+    )
+    proved require kept_answers
   }
 
   // These run after every change too, and a new release tests them on the rows that it starts with.
   fn invariants(before: State, after: State, edit checks: saved_state.Checks) {
+    checks.guard_rule(
+      "nobody holds two games in one session",
+      invariants.one_game_a_session(before, after),
+    )
     checks.guard_rule(
       "a challenge lapses if a unit in it is edited",
       invariants.units_are_current(before, after),

@@ -22,7 +22,7 @@ fn challenge_to_bo(sender_id: Str, status: Status) -> Challenge {
   Challenge { terms, status }
 }
 
-// Ann has challenged Bo, with 100 points against 95.
+// Ann has challenged Bo, with 100 points against 95. Cy has challenged him too.
 fn sample_state() -> State {
   var db = State {}
   db.systems.insert("saga", saga(10))
@@ -33,6 +33,8 @@ fn sample_state() -> State {
   }
 
   db.challenges.insert("1", challenge_to_bo("ann", :waiting))
+  db.challenges.insert("rival", challenge_to_bo("cy", :waiting))
+  db.challenges.insert("old", challenge_to_bo("ann", :declined))
   db
 }
 
@@ -72,8 +74,8 @@ test "no two sessions overlap" {
 
 test "only you can change your units" {
   emptied = Collection { units: [] }
-  expect broken_by("cy", db => db.collections.put("cy", emptied)) == ""
-  expect broken_by(each("bo", "olga"), db => db.collections.put("cy", emptied))
+  expect broken_by("di", db => db.collections.put("di", emptied)) == ""
+  expect broken_by(each("bo", "olga"), db => db.collections.put("di", emptied))
     .contains("your units")
 }
 
@@ -101,4 +103,28 @@ test "a challenge can't outlast an edit to a unit in it, or field one that isn't
 test "the two totals stay within the allowed gap" {
   expect broken_by("olga", db => db.systems.put("saga", saga(5))) == ""
   expect broken_by("olga", db => db.systems.put("saga", saga(4))).contains("allowed gap")
+}
+
+test "only the right player answers a challenge" {
+  for (status, right_player) in [(Status.accepted, "bo"), (:declined, "bo"), (:withdrawn, "ann")] {
+    for player in ["ann", "bo", "olga"] {
+      broken = broken_by(player, db => db.challenges.put("1", challenge_to_bo("ann", status)))
+      expect if player == right_player { broken == "" } else { broken.contains("right player") }
+    }
+  }
+}
+
+test "a challenge that has ended stays ended" {
+  revived = challenge_to_bo("ann", each(:waiting, :accepted))
+  expect broken_by(each("ann", "bo"), db => db.challenges.put("old", revived))
+    .contains("stays ended")
+}
+
+test "nobody holds two games in one session" {
+  broken = broken_by("bo", db => {
+    db.challenges.put("1", challenge_to_bo("ann", :accepted))
+    db.challenges.put("rival", challenge_to_bo("cy", :accepted))
+  })
+
+  expect broken.contains("two games")
 }

@@ -3,6 +3,7 @@ import ../../src/inbox { Stage }
 
 pub table Group | title: Str {
   to_answer     | "Waiting for your answer"
+  upcoming      | "Games to play"
   sent          | "Waiting for their answer"
   ended         | "Ended"
 }
@@ -10,19 +11,26 @@ pub table Group | title: Str {
 pub table group_of(stage: Stage) -> Group {
   :to_answer => :to_answer
   :sent      => :sent
+  :accepted  => :upcoming
   else       => :ended
 }
 
 table label(stage: Stage) -> Str {
-  :to_answer => "Your move"
-  :sent      => "Sent"
-  :expired   => "Expired"
-  :lapsed    => "Lapsed"
+  :to_answer  => "Your move"
+  :sent       => "Sent"
+  :accepted   => "Game on"
+  :declined   => "Declined"
+  :withdrawn  => "Withdrawn"
+  :called_off => "Called off"
+  :played     => "Played"
+  :expired    => "Expired"
+  :lapsed     => "Lapsed"
 }
 
 table tone(stage: Stage) -> Literal {
   :to_answer => "warning"
   :sent      => "primary"
+  :accepted  => "success"
   else       => ""
 }
 

@@ -1,0 +1,136 @@
+import calls { Edit }
+import tasks
+import server/scenarios { kill, start, wait }
+import ./fixtures { open_duel, session }
+import ./main { play }
+import ./opponents
+import ./sessions
+import ./schedule
+
+with scenarios
+
+test "accepting books both players, and their other challenges in that session lapse" {
+  play(() => {
+    (hall, ann, bo, id) = open_duel()
+    cy = hall.attendee("cy", [300])
+    to_ann = cy.client.send(hall.challenge(cy, ann, hall.morning))
+    from_bo = bo.client.send(hall.challenge(bo, cy, hall.morning))
+    later = cy.client.send(hall.challenge(cy, bo, hall.evening))
+    bo.client.send(bo.acceptance(id))
+    kill()
+    start([])
+
+    expect ann.sees(id).stage is :accepted
+    expect cy.sees(to_ann).explanation == "ann is no longer free in this session."
+    expect cy.refusal(cy.acceptance(from_bo))
+      == "You can't do that now. bo is no longer free in this session."
+    expect cy.refusal(hall.challenge(cy, ann, hall.morning)) == "ann is no longer free in Morning."
+    found = cy.client.send(Server.opponents.find(opponents.Search {}, 10))
+    expect found.matches.flat_map(it => it.session_names) == ["Evening", "Evening"]
+    bo.client.send(bo.acceptance(later))
+  })
+}
+
+test "of three opponents who accept one player's challenges at once, one gets the game" {
+  play(() => {
+    simulate(only: [], () => {
+      (hall, ann, bo, id) = open_duel()
+      var racers = List<(fixtures.Player, calls.ExportCall<()>)>()
+      racers.push((bo, bo.acceptance(id)))
+      for name in ["cy", "di"] {
+        rival = hall.attendee(name, [300])
+        racers.push(
+          (rival, rival.acceptance(ann.client.send(hall.challenge(ann, rival, hall.morning))))
+        )
+      }
+
+      replies = tasks.map_index(3, i => racers[i].0.client.post_call(racers[i].1))
+      expect replies.count(reply => reply.status() == 200) == 1
+      expect replies.count(reply => reply.contains("ann is no longer free")) == 2
+      expect ann.client.send(Server.inbox.list()).count(it => it.stage is :accepted) == 1
+    })
+  })
+}
+
+test "an acceptance is saved whole, even if the server crashes or its disk fails" {
+  set_time_limit(5m)
+  play(() => {
+    (hall, ann, bo, id) = open_duel()
+    other = ann.client.send(hall.challenge(ann, hall.attendee("cy", [300]), hall.morning))
+    (retrying, call) = (bo.client.with_header("idempotency-key", "k1"), bo.acceptance(id))
+    _ = simulate(() => retrying.post_call(call))
+    retrying.send(call)
+    expect ann.sees(id).stage is :accepted and ann.sees(other).stage is :lapsed
+  })
+}
+
+test "each answer is only for the player whose answer it is" {
+  play(() => {
+    (hall, ann, bo, id) = open_duel()
+    (accept, decline) = (bo.acceptance(id), Server.answering.decline(id))
+    (withdraw, call_off) = (Server.answering.withdraw(id), Server.answering.call_off(id))
+    expect ann.refusal(accept) == "Only the player who was challenged can answer."
+    expect ann.refusal(decline) == "Only the player who was challenged can answer."
+    expect bo.refusal(withdraw) == "Only the player who sent a challenge can withdraw it."
+    expect ann.refusal(call_off) == "You can't do that now. bo hasn't answered yet."
+    stranger = hall.attendee("cy", []).client
+    for call in [accept, decline, withdraw, call_off] {
+      expect stranger.send(call) fails e and e.kind is :not_found
+      expect hall.admin.send(call) fails e and e.kind is :not_found
+    }
+  })
+}
+
+test "an answer that comes too late says what happened first" {
+  play(() => {
+    (_, ann, bo, id) = open_duel()
+    accept = bo.acceptance(id)
+    first = each(
+      "ann withdrew it.",
+      "ann edited or removed “ann 300”.",
+      "The session ended before it was answered.",
+    )
+    if first.contains("withdrew") {
+      ann.client.send(Server.answering.withdraw(id))
+    } else if first.contains("edited") {
+      ann.reprice(300, 301)
+    } else {
+      wait(3h)
+    }
+
+    expect bo.refusal(accept) == "You can't do that now. {first}"
+  })
+}
+
+test "nobody accepts a time that they haven't seen" {
+  play(() => {
+    (hall, _, bo, id) = open_duel()
+    accept = bo.acceptance(id)
+    moved = Edit.of(bo.sees(id).session, session("Morning", 2, 7, 9))
+    _ = hall.admin.send(Server.sessions.update(hall.morning, moved))
+    expect bo.refusal(accept).starts_with("This session has changed")
+  })
+}
+
+test "a stale page can't end an accepted game by withdrawing it or unticking its session" {
+  play(() => {
+    (hall, ann, bo, id) = open_duel()
+    bo.client.send(bo.acceptance(id))
+    expect ann.refusal(Server.answering.withdraw(id))
+      == "You can't do that now. bo accepted. The game is on."
+    expect ann.refusal(Server.schedule.set_free(hall.morning, false))
+      == "You have a game in Morning. Call it off first."
+  })
+}
+
+test "editing a unit ends an accepted game, unless it has been played" {
+  play(() => {
+    (_, ann, bo, id) = open_duel()
+    bo.client.send(bo.acceptance(id))
+    is_played = each(true, false)
+    if is_played { wait(3h) }
+    ann.reprice(300, 301)
+    expect bo.sees(id).stage == if is_played { :played } else { :lapsed }
+    expect bo.refusal(Server.answering.call_off(id)).starts_with("You can't do that now.")
+  })
+}
