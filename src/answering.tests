@@ -1,11 +1,12 @@
 import calls { Edit }
 import tasks
-import server/scenarios { kill, start, wait }
+import test_tabs { css }
+import server/scenarios { becomes_true, kill, start, wait }
 import ./fixtures { open_duel, session }
 import ./main { play }
 import ./opponents
-import ./sessions
 import ./schedule
+import ./sessions
 
 with scenarios
 
@@ -132,5 +133,50 @@ test "editing a unit ends an accepted game, unless it has been played" {
     ann.reprice(300, 301)
     expect bo.sees(id).stage == if is_played { :played } else { :lapsed }
     expect bo.refusal(Server.answering.call_off(id)).starts_with("You can't do that now.")
+  })
+}
+
+// ## Through the page
+
+test "an accepted game fills both schedules, until it's called off" with test_tabs {
+  play(() => {
+    (_, ann, bo, id) = open_duel()
+    (hers, his) = (ann.client.open_tab("/schedule"), bo.client.open_tab("/challenges/{id}"))
+    expect hers.texts(css(".entry .badge")) == ["Sent"] and not his.is_visible("Withdraw")
+    his.set_network(each(:ok, :lost_reply(1)))
+    his.click("Accept")
+    expect becomes_true(45s, () => his.is_visible("You accepted. The game is on."))
+    expect becomes_true(
+      15s,
+      () => hers.texts(css(".booked h3, .booked a")) == ["Morning", "Saga with bo"],
+    )
+    expect not hers.is_visible("I'm free to play in Morning")
+
+    wait(45s)
+    his.click("Call off the game")
+    his.click("Call it off")
+    expect ann.sees(id).explanation == "bo called it off."
+    expect becomes_true(15s, () => hers.is_visible("Find an opponent for Morning"))
+    expect hers.count(css(".entry")) == 0
+  })
+}
+
+test "the list puts each challenge under its stage" with test_tabs {
+  play(() => {
+    (hall, ann, bo, first) = open_duel()
+    bo.client.open_tab("/challenges/{first}").click("Decline")
+    second = ann.client.send(hall.challenge(ann, bo, hall.morning))
+    tab = ann.client.open_tab("/challenges/{second}")
+    expect not tab.is_visible("Accept")
+    tab.click("Withdraw")
+    ann.client.send(ann.acceptance(bo.client.send(hall.challenge(bo, ann, hall.morning))))
+    _ = ann.client.send(hall.challenge(ann, hall.attendee("cy", [103]), hall.evening))
+
+    tab.visit("/challenges")
+    expect tab.texts(css("main h2")) == ["Games to play", "Waiting for their answer", "Ended"]
+    expect tab.texts(css(".group-upcoming .number")) == ["300 v 295 pts"]
+    expect tab.texts(css(".group-sent .number")) == ["100 v 103 pts"]
+    expect tab.texts(css(".group-ended .stage")) == ["Declined", "Withdrawn"]
+    expect tab.is_visible("bo declined.") and tab.is_visible("You withdrew it.")
   })
 }

@@ -1,5 +1,6 @@
 // One challenge, as either of its players sees it.
 import ../../src/inbox
+import ./answer_buttons { AnswerButtons }
 import ./layout { Shell }
 import ./stages { StageBadge }
 import ./tabletop { Tabletop }
@@ -18,11 +19,7 @@ view ChallengeScreen(id: Text) at "/challenges/{id}" in Shell {
   <div class="card row standing">
     <StageBadge stage={@challenge.stage}/>
     <p role="status">{@challenge.explanation}</p>
-    if stages.group_of(@challenge.stage) is :ended {
-      <a class="button end" href="/battle/{@challenge.system_id}/{@challenge.opponent_id}">
-        "Set up a new battle"
-      </a>
-    }
+    <AnswerButtons challenge={@challenge}/>
   </div>
   <Tabletop battle={@challenge.battle} opponent={@challenge.opponent} gap={@challenge.gap}/>
 }

@@ -2,4 +2,6 @@
 .day, .slot { display: grid; gap: .75rem }
 .slot { border-inline-start: 4px solid var(--border); overflow-wrap: anywhere }
 .slot.free { border-inline-start-color: var(--primary) }
+.slot.booked { border-inline-start-color: var(--success) }
 .slot.over { border-inline-start-color: var(--border); background: none }
+.entry { display: grid; grid-template-columns: 1fr auto; gap: .5rem; align-items: center }

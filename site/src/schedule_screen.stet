@@ -1,11 +1,14 @@
 // An attendee's days at the convention, where they tick the sessions that they're free in.
 import time
+import ../../src/inbox { ShownChallenge }
 import ../../src/schedule { Slot }
 import ./layout { Shell }
+import ./stages { StageBadge }
 import ./wording
 
 view ScheduleScreen() at "/schedule" in Shell {
   live slots = await Server.schedule.mine()
+  live challenges = await Server.inbox.list()
 
   <title>"My schedule"</title>
   <header>
@@ -22,7 +25,10 @@ view ScheduleScreen() at "/schedule" in Shell {
       <div class="day">
         <h2>{wording.long_day(day)}</h2>
         for slot in @slots if slot.session.details.day == day key slot.session.id {
-          <SlotCard slot={slot}/>
+          <SlotCard
+            slot={slot}
+            challenges={@challenges.filter(it => it.session_id == slot.session.id)}
+          />
         }
       </div>
     }
@@ -38,21 +44,27 @@ fn days_of(slots: [Slot]) -> List<time.Date> {
   days
 }
 
-view SlotCard(slot: Slot) {
+view SlotCard(slot: Slot, challenges: [ShownChallenge]) {
+  live has_game = challenges.any(it => it.stage is :accepted)
   live id = slot.session.id
   live details = slot.session.details
 
   // The box shows the value that's being saved until the server replies.
   live is_free = Server.schedule.set_free.pending_for(@id)?.is_free else slot.is_free
 
-  <article class="card slot" class.free={@is_free} class.over={slot.session.is_over}>
+  <article
+    class="card slot"
+    class.free={@is_free}
+    class.booked={@has_game}
+    class.over={slot.session.is_over}
+  >
     <hgroup>
       <h3>{@details.name}</h3>
       <p>{wording.hours(@details)}</p>
     </hgroup>
     if slot.session.is_over {
       <p class="muted">"This session is over."</p>
-    } else {
+    } else if not @has_game {
       <label>
         <input
           type="checkbox"
@@ -62,6 +74,17 @@ view SlotCard(slot: Slot) {
         />
         "I'm free to play"
       </label>
+    }
+    for challenge in challenges if challenge.stage is :to_answer | :sent | :accepted | :played {
+      <div class="entry">
+        <a href="/challenges/{challenge.id}">"{challenge.system} with {challenge.opponent}"</a>
+        <StageBadge stage={challenge.stage}/>
+      </div>
+    }
+    if slot.is_open {
+      <a class="button" href="/?session={@id}" aria-label="Find an opponent for {@details.name}">
+        "Find an opponent"
+      </a>
     }
   </article>
 }
