@@ -37,3 +37,4 @@ Battles:
 - Disabling an account clears its free sessions, so its challenges and games lapse.
 - Accepting a game makes both players' other challenges in that session lapse. They don't come back if it's called off.
 - You can't untick a session that you have a game in without calling the game off.
+- Players can exchange messages until their challenge ends, up to 100 in all.

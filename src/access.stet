@@ -1,10 +1,11 @@
 // Who may see and do what. Queries and mutations get their rows from these functions, and don't
 // test the user themselves. What's only for organizers takes `Staff` instead.
 import calls
+import server/private_rows
 import ../share/army { Unit }
 import ./challenge { Challenge }
 import ./convention { hall_clock }
-import ./state { GameSystem, Session, State }
+import ./state { GameSystem, Message, Session, State }
 
 // ## What everyone who is signed in may see
 
@@ -60,4 +61,18 @@ pub fn sent_challenge(db: State, user_id: Str, id: Str) -> Challenge {
   }
 
   saved
+}
+
+// This is the only way to look inside a message, as main.stet claims.
+pub fn messages(db: State, user_id: Str, challenge_id: Str) -> List<Message> {
+  claim if succeeds {
+    db.challenges.row(challenge_id) is some(saved)
+      and (user_id == saved.terms.challenger.player_id or user_id == saved.terms.opponent.player_id)
+  }
+
+  claim before private_rows.read_as(owner) { owner == challenge_id }
+
+  _ = own_challenge(db, user_id, challenge_id)
+  reader = private_rows.read_as(challenge_id)
+  db.messages.all().under(challenge_id).values().filter_map(stored => copy stored.read(reader))
 }

@@ -7,6 +7,7 @@ import ./answering
 import ./challenging
 import ./convention
 import ./inbox
+import ./messages
 import ./opponents
 import ./people
 import ./reset
@@ -30,6 +31,7 @@ pub fn add(edit router: backend.Router) {
   challenging.add_routes(edit router)
   convention.add_routes(edit router)
   inbox.add_routes(edit router)
+  messages.add_routes(edit router)
   opponents.add_routes(edit router)
   people.add_routes(edit router)
   reset.add_routes(edit router)

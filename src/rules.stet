@@ -75,3 +75,11 @@ table may_move(from: Status, to: Status, is_sender: Bool, is_receiver: Bool) -> 
   :accepted | :lapsed(_) or :played  | _    | _    => true
   _         | _                      | _    | _    => false
 }
+
+pub fn only_players_write(before: State, after: State, tx: Tx) -> Bool {
+  after.messages.all_changes(before.messages, (key, old_row, _) => {
+    old_row is none
+      and before.challenges.get(key.0) is some(saved)
+      and saved.terms.involves(tx.user_id)
+  })
+}

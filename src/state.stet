@@ -2,6 +2,7 @@
 // the reply is sent.
 import unicode
 import server/members
+import server/private_rows { Private }
 import server/saved_state
 import server/store
 import ../share/army { Units }
@@ -26,6 +27,11 @@ pub data Session { details: SessionDetails, is_canceled: Bool = false }
 // All the units that one attendee packed, whichever game systems they're for.
 pub data Collection { units: Units }
 
+pub type MessageText = Text
+  where not it.is_blank() and it.char_count() <= 500, "Write a message of up to 500 characters."
+
+pub data Message { author_id: Text, text: MessageText, sent_at: Moment }
+
 pub data Convention { name: Name, zone: Text }
 
 pub type State {
@@ -38,6 +44,9 @@ pub type State {
   pub collections: store.Table<Text, Collection> = store.Table(),  // by user id
   pub free: store.Table<(Text, Text), ()> = store.Table(),         // by user id and session id
   pub challenges: store.Table<Text, Challenge, store.InMemory, ChallengeIndexes> = store.Table(),
+
+  // By challenge id and message id. A row's owner is its challenge, which both players share.
+  pub messages: store.Table<(Text, Text), Private<Message>> = store.Table(),
 }
 
 pub State is store.Tables
@@ -111,6 +120,7 @@ pub State is saved_state.Stored {
       collections: _,
       free: _,
       challenges: _,
+      messages: _,
     } = after
 
     tx.guard_rule("only an organizer can name someone else", rules.only_own_name(before, after, tx))
@@ -141,6 +151,12 @@ pub State is saved_state.Stored {
       rules.answers_are_in_turn(before, after, tx),
     )
     proved require kept_answers
+
+    kept_messages = tx.keeps_rule(
+      "only its players can add to a challenge's messages",
+      rules.only_players_write(before, after, tx),
+    )
+    proved require kept_messages
   }
 
   // These run after every change too, and a new release tests them on the rows that it starts with.

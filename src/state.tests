@@ -128,3 +128,10 @@ test "nobody holds two games in one session" {
 
   expect broken.contains("two games")
 }
+
+test "only its players can add to a challenge's messages" {
+  hello = Private("1", Message { author_id: "bo", text: "Hello", sent_at: Moment.epoch() })
+  expect broken_by("bo", db => db.messages.put(("1", "a"), hello)) == ""
+  expect broken_by(each("cy", "olga"), db => db.messages.put(("1", "a"), hello))
+    .contains("its players")
+}

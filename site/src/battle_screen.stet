@@ -23,7 +23,7 @@ view BattleScreen(
   live offer = await Server.opponents.offer(system_id, opponent_id)
   live challenges = await Server.inbox.list()
   live arranged =
-    @challenges.filter(it => it.opponent_id == opponent_id and stages.group_of(it.stage) != :ended)
+    @challenges.filter(it => it.opponent_id == opponent_id and stages.is_live(it.stage))
 
   <title>"Challenge {@offer.opponent}"</title>
   <header>

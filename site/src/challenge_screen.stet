@@ -1,6 +1,8 @@
 // One challenge, as either of its players sees it.
 import ../../src/inbox
+import ../../src/messages
 import ./answer_buttons { AnswerButtons }
+import ./conversation { Conversation }
 import ./layout { Shell }
 import ./stages { StageBadge }
 import ./tabletop { Tabletop }
@@ -8,6 +10,7 @@ import ./wording
 
 view ChallengeScreen(id: Text) at "/challenges/{id}" in Shell {
   live challenge = await Server.inbox.one(id)
+  live said = await Server.messages.list(id)
 
   <title>"{@challenge.system} with {@challenge.opponent}"</title>
   <header>
@@ -22,4 +25,5 @@ view ChallengeScreen(id: Text) at "/challenges/{id}" in Shell {
     <AnswerButtons challenge={@challenge}/>
   </div>
   <Tabletop battle={@challenge.battle} opponent={@challenge.opponent} gap={@challenge.gap}/>
+  <Conversation challenge={@challenge} said={@said}/>
 }

@@ -32,7 +32,7 @@ pub view ChallengeList(challenges: [ShownChallenge], ...ul) {
         <div>
           <a href="/challenges/{challenge.id}">"{challenge.system} with {challenge.opponent}"</a>
           <small>"{challenge.session.name} · {wording.day_and_hours(challenge.session)}"</small>
-          if stages.group_of(challenge.stage) is :ended { <small>{challenge.explanation}</small> }
+          if not stages.is_live(challenge.stage) { <small>{challenge.explanation}</small> }
         </div>
         <span class="number">{wording.totals(challenge.battle)}</span>
         <span class="stage"><StageBadge stage={challenge.stage}/></span>

@@ -15,6 +15,8 @@ pub table group_of(stage: Stage) -> Group {
   else       => :ended
 }
 
+pub fn is_live(stage: Stage) -> Bool { group_of(stage) != :ended }
+
 table label(stage: Stage) -> Str {
   :to_answer  => "Your move"
   :sent       => "Sent"

@@ -16,7 +16,7 @@ view UnitsScreen() at "/units" in Shell {
   live packed = await Server.units.mine()
   live offered = await Server.systems.list()
   live challenges = await Server.inbox.list()
-  live standing = @challenges.filter(it => stages.group_of(it.stage) != :ended)
+  live standing = @challenges.filter(it => stages.is_live(it.stage))
   var is_adding = false
 
   <title>"My units"</title>

@@ -1,0 +1,35 @@
+// What a challenge's two players say to each other, such as which table to meet at.
+import calls
+import server/backend { Tx, User }
+import server/private_rows { Private }
+import ./access
+import ./convention { hall_clock }
+import ./state { Message, State }
+
+pub type MessageText = state.MessageText
+
+pub data ShownMessage { text: Text, sent_at: Moment, is_mine: Bool }
+
+const max_messages = 100
+
+export query list(user: User, db: State, challenge_id: Text) -> List<ShownMessage> {
+  access.messages(db, user.id, challenge_id).map(message => ShownMessage {
+    text: message.text,
+    sent_at: message.sent_at,
+    is_mine: message.author_id == user.id,
+  })
+}
+
+export mutation send(edit db: State, edit tx: Tx, challenge_id: Text, text: MessageText) {
+  saved = access.own_challenge(db, tx.user_id, challenge_id)
+  if not db.status_at(saved, hall_clock(db, tx.now)).is_live() {
+    fail calls.invalid("This challenge has ended, so it takes no more messages.")
+  }
+
+  if db.messages.count_under(challenge_id) >= max_messages {
+    fail calls.invalid("A challenge can have at most {max_messages} messages.")
+  }
+
+  message = Message { author_id: tx.user_id, text, sent_at: tx.now }
+  db.messages.insert((challenge_id, tx.new_id()), Private(challenge_id, message))
+}
