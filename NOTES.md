@@ -38,3 +38,4 @@ Battles:
 - Accepting a game makes both players' other challenges in that session lapse. They don't come back if it's called off.
 - You can't untick a session that you have a game in without calling the game off.
 - Players can exchange messages until their challenge ends, up to 100 in all.
+- A challenge is marked as new when someone else changes it, writes about it or moves its session. No mail is sent about challenges.

@@ -31,6 +31,7 @@ body { background: var(--paper) }
 .field-pair { display: grid; grid-template-columns: 1fr 1fr; gap: 1rem }
 .total { font-family: var(--font-heading); font-size: 1.4rem; white-space: nowrap }
 .army { display: grid; gap: .5rem }
+.count { padding: 0 .45em; border-radius: 1em; background: var(--brass); color: var(--banner); font-size: .75rem; font-weight: 700 }
 .short-form { max-width: 30rem }
 
 /* Signing in */

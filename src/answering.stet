@@ -7,6 +7,7 @@ import ./challenge { Challenge, Status }
 import ./convention { hall_clock }
 import ./inbox
 import ./lapsing
+import ./news
 import ./state { State }
 
 // A challenge's terms never change, but an organizer may have moved its session since it was shown.
@@ -25,27 +26,27 @@ export mutation accept(edit db: State, edit tx: Tx, id: Text, seen: Seen<Session
     fail calls.invalid("One of you already has a game in this session.")
   }
 
-  db.challenges.put(id, Challenge { terms, status: :accepted })
-  lapsing.review_player(edit db, terms.challenger.player_id, tx.now)
-  lapsing.review_player(edit db, terms.opponent.player_id, tx.now)
+  news.announce(edit db, tx, id, Challenge { terms, status: :accepted })
+  lapsing.review_player(edit db, tx, terms.challenger.player_id)
+  lapsing.review_player(edit db, tx, terms.opponent.player_id)
 }
 
 export mutation decline(edit db: State, edit tx: Tx, id: Text) {
   saved = access.received_challenge(db, tx.user_id, id)
   check_is_still(db, tx, saved, :waiting)
-  db.challenges.put(id, Challenge { ..saved, status: :declined })
+  news.announce(edit db, tx, id, Challenge { ..saved, status: :declined })
 }
 
 export mutation withdraw(edit db: State, edit tx: Tx, id: Text) {
   saved = access.sent_challenge(db, tx.user_id, id)
   check_is_still(db, tx, saved, :waiting)
-  db.challenges.put(id, Challenge { ..saved, status: :withdrawn })
+  news.announce(edit db, tx, id, Challenge { ..saved, status: :withdrawn })
 }
 
 export mutation call_off(edit db: State, edit tx: Tx, id: Text) {
   saved = access.own_challenge(db, tx.user_id, id)
   check_is_still(db, tx, saved, :accepted)
-  db.challenges.put(id, Challenge { ..saved, status: :called_off(tx.user_id) })
+  news.announce(edit db, tx, id, Challenge { ..saved, status: :called_off(tx.user_id) })
 }
 
 fn check_is_still(db: State, tx: Tx, saved: Challenge, expected: Status) {

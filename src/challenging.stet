@@ -4,6 +4,7 @@ import server/backend { Tx }
 import ./access
 import ./challenge { Challenge, Side, Terms }
 import ./matching { Battle }
+import ./news
 import ./opponents { battle_between }
 import ./state { State }
 
@@ -34,7 +35,7 @@ export mutation send(
   }
 
   id = tx.new_id()
-  db.challenges.insert(id, Challenge { terms, status: :waiting })
+  news.announce(edit db, tx, id, Challenge { terms, status: :waiting })
   id
 }
 

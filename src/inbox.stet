@@ -23,6 +23,7 @@ pub data ShownChallenge {
   key id: Text,
   stage: Stage,
   explanation: Text,
+  is_unread: Bool,
   opponent_id: Text,
   opponent: Text,
   system_id: Text,
@@ -34,11 +35,15 @@ pub data ShownChallenge {
 }
 
 // They're in the order of their sessions.
-export query list(user: User, db: State, now: Now) -> List<ShownChallenge> {
+pub fn all_for(db: State, user_id: Str, now: Moment) -> List<ShownChallenge> {
   clock = hall_clock(db, now)
-  access.own_challenges(db, user.id)
-    .map(((id, saved)) => shown(db, user.id, id, saved, clock))
+  access.own_challenges(db, user_id)
+    .map(((id, saved)) => shown(db, user_id, id, saved, clock))
     .sorted_by(it => it.session.start())
+}
+
+export query list(user: User, db: State, now: Now) -> List<ShownChallenge> {
+  all_for(db, user.id, now)
 }
 
 export query one(user: User, db: State, now: Now, id: Text) -> ShownChallenge {
@@ -56,6 +61,7 @@ fn shown(db: State, user_id: Str, id: Str, saved: Challenge, clock: HallTime) ->
     id,
     stage,
     explanation,
+    is_unread: db.unread.has((user_id, id)),
     opponent_id: theirs.player_id,
     opponent,
     system_id: terms.system_id,

@@ -1,21 +1,21 @@
 // Ends the challenges that can't go ahead any more. A mutation calls this after it changes anything
 // that a challenge depends on.
-import ../share/timetable { HallTime }
+import server/backend { Tx }
 import ./challenge { Challenge, LapseReason, Side }
 import ./convention { hall_clock }
 import ./matching { is_fair }
+import ./news
 import ./state { State }
 
-pub fn review_player(edit db: State, player_id: Str, now: Moment) {
+pub fn review_player(edit db: State, tx: Tx, player_id: Str) {
   ids = db.challenges.all_with_key(it => it.player, player_id).keys()
-  review(edit db, ids, hall_clock(db, now))
+  review(edit db, tx, ids)
 }
 
-pub fn review_all(edit db: State, now: Moment) {
-  review(edit db, db.challenges.all().keys(), hall_clock(db, now))
-}
+pub fn review_all(edit db: State, tx: Tx) { review(edit db, tx, db.challenges.all().keys()) }
 
-fn review(edit db: State, ids: [Text], clock: HallTime) {
+fn review(edit db: State, tx: Tx, ids: [Text]) {
+  clock = hall_clock(db, tx.now)
   for id in ids {
     saved = db.challenges.get(id) else continue
     if not saved.status.is_live() { continue }
@@ -23,10 +23,8 @@ fn review(edit db: State, ids: [Text], clock: HallTime) {
 
     // If its session is over then it has already ended, and a later edit doesn't rewrite that.
     current = db.status_at(saved, clock)
-    db.challenges.put(id, Challenge {
-      ..saved,
-      status: if current.is_live() { :lapsed(reason) } else { current },
-    })
+    status = if current.is_live() { :lapsed(reason) } else { current }
+    news.announce(edit db, tx, id, Challenge { ..saved, status })
   }
 }
 

@@ -4,6 +4,7 @@ import server/backend { Tx, User }
 import server/private_rows { Private }
 import ./access
 import ./convention { hall_clock }
+import ./news
 import ./state { Message, State }
 
 pub type MessageText = state.MessageText
@@ -32,4 +33,5 @@ export mutation send(edit db: State, edit tx: Tx, challenge_id: Text, text: Mess
 
   message = Message { author_id: tx.user_id, text, sent_at: tx.now }
   db.messages.insert((challenge_id, tx.new_id()), Private(challenge_id, message))
+  news.tell_players(edit db, tx, challenge_id, saved.terms)
 }

@@ -90,7 +90,7 @@ export mutation set_disabled(
 ) {
   if is_disabled {
     members.disable(edit tx, id, members.as_staff(staff), database)
-    schedule.clear(edit db, id, tx.now)
+    schedule.clear(edit db, tx, id)
   } else {
     members.enable(edit tx, id, members.as_staff(staff), database)
   }

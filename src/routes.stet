@@ -8,6 +8,7 @@ import ./challenging
 import ./convention
 import ./inbox
 import ./messages
+import ./news
 import ./opponents
 import ./people
 import ./reset
@@ -32,6 +33,7 @@ pub fn add(edit router: backend.Router) {
   convention.add_routes(edit router)
   inbox.add_routes(edit router)
   messages.add_routes(edit router)
+  news.add_routes(edit router)
   opponents.add_routes(edit router)
   people.add_routes(edit router)
   reset.add_routes(edit router)

@@ -25,12 +25,12 @@ export mutation set_free(edit db: State, edit tx: Tx, session_id: Text, is_free:
     fail calls.invalid("You have a game in {session.name}. Call it off first.")
   } else {
     db.free.remove((tx.user_id, session_id))
-    lapsing.review_player(edit db, tx.user_id, tx.now)
+    lapsing.review_player(edit db, tx, tx.user_id)
   }
 }
 
 // For someone who has left, so that nobody challenges them or waits for them at a table.
-pub fn clear(edit db: State, player_id: Str, now: Moment) {
+pub fn clear(edit db: State, tx: Tx, player_id: Str) {
   for key in db.free.all().under(player_id).keys() { db.free.remove(key) }
-  lapsing.review_player(edit db, player_id, now)
+  lapsing.review_player(edit db, tx, player_id)
 }

@@ -5,6 +5,7 @@ import ../share/timetable { SessionDetails }
 import ./access
 import ./convention { hall_clock }
 import ./lapsing
+import ./news
 import ./state { Session, State }
 
 pub data ListedSession { key id: Text, details: SessionDetails, is_over: Bool }
@@ -38,9 +39,11 @@ export mutation update(
   id: Text,
   change: Edit<SessionDetails>,
 ) -> SessionDetails {
-  details = change.over(access.open_session(db, id, tx.now).details)
+  previous = access.open_session(db, id, tx.now).details
+  details = change.over(previous)
   check_times(db, id, details, tx.now)
   db.sessions.put(id, Session { details })
+  if details != previous { news.tell_session(edit db, tx, id) }
   details
 }
 
@@ -49,7 +52,7 @@ export mutation cancel(_: Staff, edit db: State, edit tx: Tx, seen: Seen<ListedS
   details = access.open_session(db, id, tx.now).details
   seen.check_unchanged(ListedSession { id, details, is_over: false })
   db.sessions.put(id, Session { details, is_canceled: true })
-  lapsing.review_all(edit db, tx.now)
+  lapsing.review_all(edit db, tx)
 }
 
 fn check_times(db: State, id: Str, details: SessionDetails, now: Moment) {

@@ -44,6 +44,7 @@ pub type State {
   pub collections: store.Table<Text, Collection> = store.Table(),  // by user id
   pub free: store.Table<(Text, Text), ()> = store.Table(),         // by user id and session id
   pub challenges: store.Table<Text, Challenge, store.InMemory, ChallengeIndexes> = store.Table(),
+  pub unread: store.Table<(Text, Text), ()> = store.Table(),  // by user id and challenge id
 
   // By challenge id and message id. A row's owner is its challenge, which both players share.
   pub messages: store.Table<(Text, Text), Private<Message>> = store.Table(),
@@ -120,6 +121,7 @@ pub State is saved_state.Stored {
       collections: _,
       free: _,
       challenges: _,
+      unread: _,
       messages: _,
     } = after
 

@@ -34,7 +34,7 @@ export mutation update(
   details = change.over(access.system(db, id).details)
   check_name_is_free(db, id, details.name)
   db.systems.put(id, GameSystem { details })
-  lapsing.review_all(edit db, tx.now)
+  lapsing.review_all(edit db, tx)
   details
 }
 

@@ -43,5 +43,5 @@ export mutation remove(edit db: State, edit tx: Tx, seen: Seen<Unit>) {
 
 fn save(edit db: State, tx: Tx, take units: Units) {
   db.collections.put(tx.user_id, Collection { units })
-  lapsing.review_player(edit db, tx.user_id, tx.now)
+  lapsing.review_player(edit db, tx, tx.user_id)
 }

@@ -1,6 +1,7 @@
 // One challenge, as either of its players sees it.
 import ../../src/inbox
 import ../../src/messages
+import ../../src/news
 import ./answer_buttons { AnswerButtons }
 import ./conversation { Conversation }
 import ./layout { Shell }
@@ -11,6 +12,12 @@ import ./wording
 view ChallengeScreen(id: Text) at "/challenges/{id}" in Shell {
   live challenge = await Server.inbox.one(id)
   live said = await Server.messages.list(id)
+
+  task mark_read {
+    restart on @challenge, @said
+
+    if @challenge.is_unread { await Server.news.mark_read(id) }
+  }
 
   <title>"{@challenge.system} with {@challenge.opponent}"</title>
   <header>

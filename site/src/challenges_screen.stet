@@ -31,6 +31,7 @@ pub view ChallengeList(challenges: [ShownChallenge], ...ul) {
         <Avatar name={challenge.opponent} class="wide-only"/>
         <div>
           <a href="/challenges/{challenge.id}">"{challenge.system} with {challenge.opponent}"</a>
+          if challenge.is_unread { " " <span class="count">"New"</span> }
           <small>"{challenge.session.name} · {wording.day_and_hours(challenge.session)}"</small>
           if not stages.is_live(challenge.stage) { <small>{challenge.explanation}</small> }
         </div>

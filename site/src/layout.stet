@@ -5,6 +5,7 @@ import router
 import widgets/dialog
 import widgets/toasts
 import ../../src/account
+import ../../src/news
 import ./sign_in { SignInAgain }
 
 // Goes around every screen.
@@ -27,6 +28,7 @@ pub view Narrow(children: view()) in Layout {
 // Goes around the screens that need an account.
 pub view Shell(children: view()) in Layout {
   live name = await Server.account.my_name()
+  live news_count = await Server.news.count()
   live is_organizer = await Server.account.is_organizer()
 
   task live { await Server.follow_changes() }
@@ -38,6 +40,9 @@ pub view Shell(children: view()) in Layout {
         <NavLink href="/" section=""><Icon name={icons.users}/>"Opponents"</NavLink>
         <NavLink href="/challenges" section="challenges">
           <Icon name={icons.swords}/>"Challenges"
+          if @news_count > 0 {
+            <span class="count" title="New, or waiting for you">"{@news_count}"</span>
+          }
         </NavLink>
         <NavLink href="/schedule" section="schedule">
           <Icon name={icons.calendar_days}/>"Schedule"

@@ -1,0 +1,44 @@
+import calls { Edit }
+import test_tabs { css }
+import server/scenarios { becomes_true }
+import ./fixtures { open_duel, session }
+import ./main { play }
+import ./messages
+import ./sessions
+import ./answering
+
+with scenarios
+
+test "a challenge is counted until it's answered, and its answer until it's read" with test_tabs {
+  play(() => {
+    (_, ann, bo, id) = open_duel()
+    (hers, his) = (ann.client.open_tab("/challenges"), bo.client.open_tab("/challenges/{id}"))
+    expect hers.count(css("nav .count")) == 0 and his.texts(css("nav .count")) == ["1"]
+    his.click("Accept")
+    expect his.count(css("nav .count")) == 0
+    expect becomes_true(
+      15s,
+      () => hers.texts(css("nav .count")) == ["1"] and hers.is_visible("New"),
+    )
+    hers.visit("/challenges/{id}")
+    expect becomes_true(15s, () => hers.count(css("nav .count")) == 0)
+  })
+}
+
+test "a player is told of a message, a moved session, a lapse and a game that's called off" {
+  play(() => {
+    (hall, ann, bo, id) = open_duel()
+    bo.client.send(bo.acceptance(id))
+    ann.client.send(Server.news.mark_read(id))
+    expect not ann.sees(id).is_unread
+    moved = Edit.of(ann.sees(id).session, session("Morning", 1, 11, 13))
+    match each(0..4) {
+      0 => bo.client.send(Server.messages.send(id, "Table 3"))
+      1 => _ = hall.admin.send(Server.sessions.update(hall.morning, moved))
+      2 => bo.reprice(295, 296)
+      else => bo.client.send(Server.answering.call_off(id))
+    }
+
+    expect ann.sees(id).is_unread
+  })
+}
