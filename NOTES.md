@@ -27,7 +27,7 @@ Battles:
 ## Other rules that a user would notice
 - Sessions are shown in the convention's time zone, which is UTC until an organizer sets it. One whose end is earlier than its start runs past midnight.
 - A session can't be entered once it's over, nor changed or removed after that.
-- Two game systems can't share a name.
+- Two game systems can't share a name, and nor can two sessions.
 - A game system can't be removed while a unit or a challenge is under it.
 - Where several choices of units make the same total, those that their owner listed first play.
 - Two players can have only one challenge waiting between them in each session. A player may have several waiting with different opponents.

@@ -1,9 +1,10 @@
 // Who may see and do what. Queries and mutations get their rows from these functions, and don't
 // test the user themselves. What's only for organizers takes `Staff` instead.
 import calls
+import server/backend { Staff }
 import server/private_rows
 import ../share/army { Unit }
-import ./challenge { Challenge }
+import ./challenge { Challenge, Terms }
 import ./convention { hall_clock }
 import ./state { GameSystem, Message, Session, State }
 
@@ -75,4 +76,14 @@ pub fn messages(db: State, user_id: Str, challenge_id: Str) -> List<Message> {
   _ = own_challenge(db, user_id, challenge_id)
   reader = private_rows.read_as(challenge_id)
   db.messages.all().under(challenge_id).values().filter_map(stored => copy stored.read(reader))
+}
+
+// ## What organizers may see
+
+// Challenges that are waiting or have fallen through stay between their players.
+pub fn accepted_games(db: State, _: Staff) -> List<(Text, Terms)> {
+  db.challenges.all()
+    .to_list()
+    .filter(((_, saved)) => saved.status.is_game())
+    .map(((id, saved)) => (id, saved.terms))
 }

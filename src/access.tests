@@ -65,6 +65,7 @@ fn set_up_users(name: Str) -> Customer {
     people: [user],
     staff: [copy admin, copy clerk],  // They may see every user's data.
     staff_only: [
+      "/_calls/board/*",
       "/_calls/people/*",
       "/_calls/convention/* except /_calls/convention/details",
       "/_calls/sessions/* except /_calls/sessions/list",

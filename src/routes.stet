@@ -4,6 +4,7 @@ import server/http
 import ./account
 import ./account_mail
 import ./answering
+import ./board
 import ./challenging
 import ./convention
 import ./inbox
@@ -29,6 +30,7 @@ pub fn config() -> http.Config {
 pub fn add(edit router: backend.Router) {
   account.add_routes(edit router)
   answering.add_routes(edit router)
+  board.add_routes(edit router)
   challenging.add_routes(edit router)
   convention.add_routes(edit router)
   inbox.add_routes(edit router)

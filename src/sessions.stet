@@ -1,5 +1,6 @@
 // The sessions that games are played in, which organizers enter.
 import calls { Edit, Seen }
+import unicode
 import server/backend { Now, Staff, Tx, User }
 import ../share/timetable { SessionDetails }
 import ./access
@@ -27,7 +28,7 @@ export query list(_user: User, db: State, now: Now) -> List<ListedSession> { in_
 
 export mutation add(_: Staff, edit db: State, edit tx: Tx, details: SessionDetails) -> Text {
   id = tx.new_id()
-  check_times(db, id, details, tx.now)
+  check_fits(db, id, details, tx.now)
   db.sessions.insert(id, Session { details })
   id
 }
@@ -41,7 +42,7 @@ export mutation update(
 ) -> SessionDetails {
   previous = access.open_session(db, id, tx.now).details
   details = change.over(previous)
-  check_times(db, id, details, tx.now)
+  check_fits(db, id, details, tx.now)
   db.sessions.put(id, Session { details })
   if details != previous { news.tell_session(edit db, tx, id) }
   details
@@ -55,7 +56,7 @@ export mutation cancel(_: Staff, edit db: State, edit tx: Tx, seen: Seen<ListedS
   lapsing.review_all(edit db, tx)
 }
 
-fn check_times(db: State, id: Str, details: SessionDetails, now: Moment) {
+fn check_fits(db: State, id: Str, details: SessionDetails, now: Moment) {
   if details.starts == details.ends {
     fail calls.invalid("A session can't end when it starts.", field: "ends")
   }
@@ -65,8 +66,12 @@ fn check_times(db: State, id: Str, details: SessionDetails, now: Moment) {
   }
 
   for other in in_order(db, now) {
-    if other.id != id and other.details.overlaps(details) {
-      fail calls.invalid("That overlaps {other.details.name}.")
+    if other.id == id { continue }
+    if other.details.overlaps(details) { fail calls.invalid("That overlaps {other.details.name}.") }
+
+    // Filters and lists show a session by its name alone.
+    if unicode.name_key(other.details.name) == unicode.name_key(details.name) {
+      fail calls.invalid("Another session has that name. Try adding the day.", field: "name")
     }
   }
 }

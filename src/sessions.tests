@@ -34,7 +34,7 @@ test "an organizer adds, moves and removes sessions, which are listed by time" w
   })
 }
 
-test "a session can't be empty, past, or inside one that runs past midnight" {
+test "a session can't be empty, past, inside an overnight one, or another's namesake" {
   play(() => {
     admin = signed_in("admin")
     _ = admin.send(Server.sessions.add(session("Late", 6, 22, 3)))
@@ -42,6 +42,7 @@ test "a session can't be empty, past, or inside one that runs past midnight" {
       (session("Empty", 5, 9, 9), "A session can't end when it starts."),
       (session("Past", 1, 6, 9), "That time has already passed in UTC."),
       (session("Dawn", 7, 1, 2), "That overlaps Late."),
+      (session("late", 8, 22, 23), "Another session has that name. Try adding the day."),
     ] {
       expect admin.send(Server.sessions.add(details)) fails e and e.message == reason
     }

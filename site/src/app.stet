@@ -4,6 +4,7 @@ import calls { CallError }
 import site
 import ./account_screen
 import ./battle_screen
+import ./board_screen
 import ./challenge_screen
 import ./challenges_screen
 import ./convention_screen

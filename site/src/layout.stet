@@ -49,7 +49,7 @@ pub view Shell(children: view()) in Layout {
         </NavLink>
         <NavLink href="/units" section="units"><Icon name={icons.shield}/>"My units"</NavLink>
         if @is_organizer {
-          <NavLink href="/organize/systems" section="organize">
+          <NavLink href="/organize/games" section="organize">
             <Icon name={icons.clipboard_list}/>"Organize"
           </NavLink>
         }
@@ -80,6 +80,7 @@ pub view OrganizerDesk(children: view()) in Shell {
   <h1>"Organize"</h1>
   if @is_organizer {
     <nav class="desk-links" aria-label="Organize">
+      <DeskLink page="games">"Games"</DeskLink>
       <DeskLink page="systems">"Game systems"</DeskLink>
       <DeskLink page="sessions">"Sessions"</DeskLink>
       <DeskLink page="convention">"Convention"</DeskLink>
