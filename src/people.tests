@@ -31,9 +31,12 @@ test "an admin invites an organizer, demotes them, and disables them" with scena
 
     ann = signed_in("ann")
     expect ann.send(Server.people.list()).size == 2
-    office.click("Make ann@example.com attendee")
+    office.click("Manage ann@example.com")
+    office.click("Make attendee")
     expect ann.send(Server.people.list()) fails e and e.kind is :forbidden
-    office.click("Disable ann@example.com")
+    office.click("Manage ann@example.com")
+    office.click("Disable account")
+    office.click("Disable")
     expect ann.send(Server.people.list()) fails e and e.kind is :signed_out
   })
 }

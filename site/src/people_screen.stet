@@ -1,4 +1,8 @@
-// The staff's list of accounts. For anyone else the query is refused, and they get the error page.
+// The organizers' list of accounts. For anyone else the query is refused.
+import icons { Icon }
+import extra/data_table { DataTable }
+import widgets/dialog
+import widgets/menus { Menu, MenuItem }
 import ../../src/account
 import ../../src/people { Person }
 import ../../src/roles { Role }
@@ -7,14 +11,72 @@ import ./layout { Field, OrganizerDesk }
 view PeopleScreen() at "/organize/people" in OrganizerDesk {
   live everyone = await Server.people.list()
   live is_admin = await Server.account.is_admin()
+  live columns = [
+    data_table.column("name", "Name"),
+    data_table.column("email", "Email"),
+    data_table.column("role", "Role", filter: true),
+    data_table.actions_column("Actions"),
+  ]
+  live table = data_table.table(@everyone, person => person.id, @columns, default_sort: "name")
 
   <title>"People"</title>
-  <ul class="list">
-    for person in @everyone { <PersonRow person={person} is_admin={@is_admin}/> }
-  </ul>
+  <DataTable table={@table} label="Accounts">
+    view cell(person, field) {
+      match field {
+        "name" => <NameCell person={person}/>
+        "actions" => if person.may_change { <PersonMenu person={person} is_admin={@is_admin}/> }
+        else => "{@table.cell_text(person, field)}"
+      }
+    }
+  </DataTable>
   <h2>"Invite someone"</h2>
+  <InviteForm is_admin={@is_admin}/>
+}
+
+view NameCell(person: Person) {
+  "{person.name} "
+  if person.is_invited { <span class="badge">"Invited"</span> }
+  if person.is_disabled { <span class="badge danger">"Disabled"</span> }
+}
+
+view PersonMenu(person: Person, is_admin: Bool) {
+  action disable() {
+    skip if running
+
+    detail = "They'll be signed out, and their challenges and games will lapse."
+    if await dialog.confirm(
+      "Disable {person.name}?",
+      detail,
+      accept: "Disable",
+      is_destructive: true,
+    ) {
+      await Server.people.set_disabled(person.id, true)
+    }
+  }
+
+  <Menu aria-label="Manage {person.email}" class="ghost icon">
+    view label() { <Icon name={icons.ellipsis}/> }
+    for role in Role.all.filter(it => is_admin and it != person.role) key role {
+      <MenuItem on.click={await Server.people.set_role(person.id, role)}>
+        "Make {role.name}"
+      </MenuItem>
+    }
+    if person.is_disabled {
+      <MenuItem on.click={await Server.people.set_disabled(person.id, false)}>
+        "Enable account"
+      </MenuItem>
+    } else {
+      <MenuItem on.click={disable()}>"Disable account"</MenuItem>
+    }
+    if person.is_invited {
+      <MenuItem on.click={await Server.people.withdraw(person.id)}>"Withdraw invitation"</MenuItem>
+    }
+  </Menu>
+}
+
+view InviteForm(is_admin: Bool) {
   <form
-    class="card"
+    class="card short-form"
     on.submit={
       await Server.people.invite(form)
       form.reset()
@@ -25,51 +87,14 @@ view PeopleScreen() at "/organize/people" in OrganizerDesk {
     <label>
       "Their role"
       <select name="role">
-        for role in Role.all.filter(it => @is_admin or it is :attendee) key role {
+        for role in Role.all.filter(it => is_admin or it is :attendee) key role {
           <option value={role}>{role.name}</option>
         }
       </select>
     </label>
-    if @is_admin {
+    if is_admin {
       <p class="muted">"An admin can demote or disable any other admin, including you."</p>
     }
     <button class="primary">"Invite"</button>
   </form>
-}
-
-view PersonRow(person: Person, is_admin: Bool) {
-  <li tabindex="-1">
-    <div>
-      "{person.name} ({person.email})"
-      <small>
-        {person.role.name}
-        if person.is_invited { ", invited" }
-      </small>
-    </div>
-    if person.may_change {
-      for role in Role.all.filter(it => is_admin and it != person.role) key role {
-        <button
-          aria-label="Make {person.email} {role.name}"
-          on.click={await Server.people.set_role(person.id, role)}
-        >
-          "Make {role.name}"
-        </button>
-      }
-      verb = if person.is_disabled { "Enable" } else { "Disable" }
-      <button
-        aria-label="{verb} {person.email}"
-        on.click={await Server.people.set_disabled(person.id, not person.is_disabled)}
-      >
-        {verb}
-      </button>
-      if person.is_invited {
-        <button
-          aria-label="Delete {person.email}"
-          on.click={await Server.people.withdraw(person.id)}
-        >
-          "Delete"
-        </button>
-      }
-    }
-  </li>
 }
