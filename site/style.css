@@ -15,11 +15,23 @@ body { background: var(--paper) }
 /* The frame */
 .shell > header { background: var(--banner) }
 .shell > header a { text-decoration: none }
+.shell > header nav a:is([aria-current], :hover) { background: #ffffff1a }
 .shell > main { max-width: 68rem }
 .brand { font-family: var(--font-heading); font-size: 1.1rem }
 .brand svg { color: var(--brass) }
 
-.desk-links { display: flex; gap: 1.5rem; overflow-x: auto; border-bottom: 1px solid var(--border) }
+/* A tablet has the menu in the top bar, but no room for the name beside it. */
+@media (48rem < width < 62rem) {
+  .brand span { display: none }
+}
+
+@media (max-width: 48rem) {
+  .shell > header nav { background: var(--banner) }
+  .shell > header nav a { position: relative }
+  nav .count { position: absolute; top: .2rem; inset-inline-start: calc(50% + .6rem) }
+}
+
+.desk-links { display: flex; gap: clamp(.75rem, 3vw, 1.5rem); overflow-x: auto; border-bottom: 1px solid var(--border) }
 .desk-links a { padding-block: .5rem; color: var(--muted-foreground); font-weight: 500; text-decoration: none; white-space: nowrap }
 .desk-links a[aria-current] { color: var(--foreground); box-shadow: inset 0 -2px var(--primary) }
 
@@ -27,11 +39,16 @@ body { background: var(--paper) }
 .ours { --side: light-dark(#3565ad, #7aa5e8) }
 .theirs { --side: light-dark(#c2572b, #ee9368) }
 .list.card { padding: .25rem 1.25rem }
+.list small { white-space: normal }
 .list li { overflow-wrap: anywhere }
 .field-pair { display: grid; grid-template-columns: 1fr 1fr; gap: 1rem }
 .total { font-family: var(--font-heading); font-size: 1.4rem; white-space: nowrap }
-.army { display: grid; gap: .5rem }
+.armies { display: grid; grid-template-columns: repeat(auto-fit, minmax(min(24rem, 100%), 1fr)); gap: 1rem; align-items: start }
+.army .list { margin-block: .5rem 0 }
 .count { padding: 0 .45em; border-radius: 1em; background: var(--brass); color: var(--banner); font-size: .75rem; font-weight: 700 }
+.stats { gap: 1rem }
+.stats > div { padding: 1rem 1.25rem; border: 1px solid var(--border); border-radius: var(--radius); background: var(--card) }
+.table-card { --background: var(--card) }
 .short-form { max-width: 30rem }
 
 /* Signing in */
@@ -39,6 +56,7 @@ body { background: var(--paper) }
 .welcome > .sign-in { width: calc(100% - 2rem); margin-block: 2rem }
 .pitch { display: grid; gap: 1rem; align-content: center; align-self: stretch; padding: clamp(1.5rem, 6vw, 5rem); background: var(--banner); font-size: 1.1rem }
 .pitch > svg { width: 3.5rem; height: 3.5rem; color: var(--brass) }
+.pitch > * { margin: 0 }
 .pitch h1 { font-size: clamp(2rem, 4vw, 3rem) }
 .pitch ol { display: grid; gap: .5rem; padding-inline-start: 1.5rem; list-style: decimal }
 .pitch li::marker { color: var(--brass); font-weight: 700 }

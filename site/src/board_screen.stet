@@ -33,6 +33,8 @@ view BoardScreen() at "/organize/games" in OrganizerDesk {
         </div>
       }
     </dl>
-    <DataTable table={@table} label="Games" empty="No challenge has been accepted yet."/>
+    <div class="card table-card">
+      <DataTable table={@table} label="Games" empty="No challenge has been accepted yet."/>
+    </div>
   }
 }

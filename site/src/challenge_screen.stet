@@ -26,7 +26,7 @@ view ChallengeScreen(id: Text) at "/challenges/{id}" in Shell {
       <p>"{@challenge.session.name} · {wording.day_and_hours(@challenge.session)}"</p>
     </hgroup>
   </header>
-  <div class="card row standing">
+  <div class="card row">
     <StageBadge stage={@challenge.stage}/>
     <p role="status">{@challenge.explanation}</p>
     <AnswerButtons challenge={@challenge}/>

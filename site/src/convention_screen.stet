@@ -36,7 +36,7 @@ view ConventionScreen() at "/organize/convention" in OrganizerDesk {
       />
     </label>
     <p class="muted">"Type a nearby city. The time zone decides when each session is over."</p>
-    <footer><button class="primary">"Save"</button></footer>
+    <button class="primary">"Save"</button>
   </form>
 }
 

@@ -35,7 +35,9 @@ pub view Shell(children: view()) in Layout {
 
   <div class="shell">
     <header class="dark">
-      <a class="brand" href="/"><Icon name={icons.swords}/>"Find a Fair Battle"</a>
+      <a class="brand" href="/" aria-label="Find a Fair Battle">
+        <Icon name={icons.swords}/><span>"Find a Fair Battle"</span>
+      </a>
       <nav aria-label="Main">
         <NavLink href="/" section=""><Icon name={icons.users}/>"Opponents"</NavLink>
         <NavLink href="/challenges" section="challenges">
@@ -81,7 +83,7 @@ pub view OrganizerDesk(children: view()) in Shell {
   if @is_organizer {
     <nav class="desk-links" aria-label="Organize">
       <DeskLink page="games">"Games"</DeskLink>
-      <DeskLink page="systems">"Game systems"</DeskLink>
+      <DeskLink page="systems">"Systems"</DeskLink>
       <DeskLink page="sessions">"Sessions"</DeskLink>
       <DeskLink page="convention">"Convention"</DeskLink>
       <DeskLink page="people">"People"</DeskLink>

@@ -2,6 +2,7 @@
 .filters > * { width: 100% }
 .matches { display: grid; grid-template-columns: repeat(auto-fill, minmax(min(19rem, 100%), 1fr)); gap: 1rem; padding: 0; list-style: none }
 .match { display: grid; gap: .75rem; align-content: start; height: 100%; color: inherit; text-decoration: none; overflow-wrap: anywhere }
+.match > * { margin: 0 }
 a.match:hover { border-color: var(--primary) }
 .who { display: grid; grid-template-columns: auto 1fr auto; gap: .75rem; align-items: center }
 .who hgroup { gap: 0 }

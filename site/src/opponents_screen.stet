@@ -27,7 +27,12 @@ view OpponentsScreen(
   <header>
     <hgroup>
       <h1>"Choose your opponent"</h1>
-      <p>"{@hall.name} · {@found.total.with_noun("fair battle", "fair battles")}, largest first"</p>
+      <p>
+        {@hall.name}
+        if @found.total > 0 {
+          " · {@found.total.with_noun("fair battle", "fair battles")}, largest first"
+        }
+      </p>
     </hgroup>
   </header>
   if @found.my_systems.is_empty() or not @found.has_time {

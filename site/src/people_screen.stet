@@ -20,15 +20,17 @@ view PeopleScreen() at "/organize/people" in OrganizerDesk {
   live table = data_table.table(@everyone, person => person.id, @columns, default_sort: "name")
 
   <title>"People"</title>
-  <DataTable table={@table} label="Accounts">
-    view cell(person, field) {
-      match field {
-        "name" => <NameCell person={person}/>
-        "actions" => if person.may_change { <PersonMenu person={person} is_admin={@is_admin}/> }
-        else => "{@table.cell_text(person, field)}"
+  <div class="card table-card">
+    <DataTable table={@table} label="Accounts">
+      view cell(person, field) {
+        match field {
+          "name" => <NameCell person={person}/>
+          "actions" => if person.may_change { <PersonMenu person={person} is_admin={@is_admin}/> }
+          else => "{@table.cell_text(person, field)}"
+        }
       }
-    }
-  </DataTable>
+    </DataTable>
+  </div>
   <h2>"Invite someone"</h2>
   <InviteForm is_admin={@is_admin}/>
 }

@@ -74,6 +74,9 @@ view SlotCard(slot: Slot, challenges: [ShownChallenge]) {
         />
         "I'm free to play"
       </label>
+      if challenges.any(it => stages.is_live(it.stage)) {
+        <small class="muted">"If you untick this, the challenges below will lapse."</small>
+      }
     }
     for challenge in challenges if challenge.stage is :to_answer | :sent | :accepted | :played {
       <div class="entry">

@@ -40,25 +40,27 @@ view UnitsScreen() at "/units" in Shell {
   } else if @packed.is_empty() {
     <p class="empty">"What did you pack? Add each unit with its point value."</p>
   }
-  for system in @offered {
-    listed = army.in_system(@packed, system.id)
-    if listed.is_empty() { continue }
-    <article class="card army">
-      <header class="row">
-        <hgroup>
-          <h2>{system.details.name}</h2>
-          <p>{wording.allowed_gap(system.details.gap)}</p>
-        </hgroup>
-        <strong class="end total">{wording.points(army.total_points(listed))}</strong>
-      </header>
-      <ul class="list">
-        for unit in listed {
-          challenge_count = @standing.count(it => it.battle.ours.has(unit))
-          <UnitRow unit={unit} offered={@offered} challenge_count={challenge_count}/>
-        }
-      </ul>
-    </article>
-  }
+  <div class="armies">
+    for system in @offered {
+      listed = army.in_system(@packed, system.id)
+      if listed.is_empty() { continue }
+      <article class="card army">
+        <header class="row">
+          <hgroup>
+            <h2>{system.details.name}</h2>
+            <p>{wording.allowed_gap(system.details.gap)}</p>
+          </hgroup>
+          <strong class="end total">{wording.points(army.total_points(listed))}</strong>
+        </header>
+        <ul class="list">
+          for unit in listed {
+            challenge_count = @standing.count(it => it.battle.ours.has(unit))
+            <UnitRow unit={unit} offered={@offered} challenge_count={challenge_count}/>
+          }
+        </ul>
+      </article>
+    }
+  </div>
   if @is_adding {
     likely = @packed.last()?.details.system_id else @offered.first()?.id else ""
     <NewUnit offered={@offered} likely_system_id={likely} on.close={@is_adding = false}/>
