@@ -27,8 +27,7 @@ export mutation accept(edit db: State, edit tx: Tx, id: Text, seen: Seen<Session
   }
 
   news.announce(edit db, tx, id, Challenge { terms, status: :accepted })
-  lapsing.review_player(edit db, tx, terms.challenger.player_id)
-  lapsing.review_player(edit db, tx, terms.opponent.player_id)
+  lapsing.review_rivals(edit db, tx, id, terms)
 }
 
 export mutation decline(edit db: State, edit tx: Tx, id: Text) {

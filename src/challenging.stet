@@ -35,7 +35,8 @@ export mutation send(
   }
 
   id = tx.new_id()
-  news.announce(edit db, tx, id, Challenge { terms, status: :waiting })
+  db.challenges.insert(id, Challenge { terms, status: :waiting })
+  news.tell_players(edit db, tx, id, terms)
   id
 }
 

@@ -12,6 +12,27 @@ pub fn one_game_a_session(before: State, after: State) -> Bool {
   })
 }
 
+// That rule counts games by an index, so this shows that the index can't miss a double booking.
+pub proof fn double_booking_is_counted(
+  db: State,
+  player_id: Text,
+  session_id: Text,
+  first_id: Text,
+  second_id: Text,
+) {
+  require first_id != second_id
+  require is_booked(db.challenges.row(first_id), player_id, session_id)
+  require is_booked(db.challenges.row(second_id), player_id, session_id)
+  claim db.challenges.count_by(it => it.game, (player_id, session_id)) > 1
+}
+
+spec fn is_booked(row: Challenge?, player_id: Text, session_id: Text) -> Bool {
+  Challenge { terms, status } = row else return false
+  status is :accepted
+    and terms.session_id == session_id
+    and (terms.challenger.player_id == player_id or terms.opponent.player_id == player_id)
+}
+
 // A game's two players, and its session.
 fn seats_taken(saved: Challenge) -> (Text, Text, Text)? {
   Terms { session_id, challenger, opponent, .. } = saved.terms
@@ -31,7 +52,7 @@ pub fn units_are_current(before: State, after: State) -> Bool {
     })
 }
 
-fn is_listed(db: State, side: Side) -> Bool {
+pub fn is_listed(db: State, side: Side) -> Bool {
   listed = db.units_of(side.player_id)
   side.units.all(unit => listed.has(unit))
 }
@@ -47,7 +68,7 @@ pub fn totals_are_within_gap(before: State, after: State) -> Bool {
     })
 }
 
-fn is_within_gap(db: State, terms: Terms) -> Bool {
+pub fn is_within_gap(db: State, terms: Terms) -> Bool {
   db.systems.get(terms.system_id) is some(system)
     and is_fair(terms.challenger.units, terms.opponent.units, system.details.gap)
 }

@@ -1,34 +1,70 @@
 // Ends the challenges that can't go ahead any more. A mutation calls this after it changes anything
 // that a challenge depends on.
 import server/backend { Tx }
-import ./challenge { Challenge, LapseReason, Side }
+import ../share/timetable { HallTime }
+import ./challenge { Challenge, LapseReason, Side, Terms }
 import ./convention { hall_clock }
+import ./invariants { is_listed, is_within_gap }
 import ./matching { is_fair }
 import ./news
 import ./state { State }
 
 pub fn review_player(edit db: State, tx: Tx, player_id: Str) {
-  ids = db.challenges.all_with_key(it => it.player, player_id).keys()
-  review(edit db, tx, ids)
+  review(edit db, tx, ids_for(db, player_id))
+}
+
+// Reviews the other challenges of a new game's two players.
+pub fn review_rivals(edit db: State, tx: Tx, game_id: Str, game: Terms) {
+  ids = ids_for(db, game.challenger.player_id) + ids_for(db, game.opponent.player_id)
+  review(edit db, tx, ids.filter(id => id != game_id))
 }
 
 pub fn review_all(edit db: State, tx: Tx) { review(edit db, tx, db.challenges.all().keys()) }
 
-fn review(edit db: State, tx: Tx, ids: [Text]) {
-  clock = hall_clock(db, tx.now)
-  for id in ids {
-    saved = db.challenges.get(id) else continue
-    if not saved.status.is_live() { continue }
-    reason = obstacle(db, saved) else continue
+fn ids_for(db: State, player_id: Str) -> List<Text> {
+  db.challenges.all_with_key(it => it.player, player_id).keys()
+}
 
-    // If its session is over then it has already ended, and a later edit doesn't rewrite that.
-    current = db.status_at(saved, clock)
-    status = if current.is_live() { :lapsed(reason) } else { current }
-    news.announce(edit db, tx, id, Challenge { ..saved, status })
+fn review(edit db: State, tx: Tx, ids: [Text]) {
+  claim only_ends_challenges(old db, db)
+  claim every id: Text {
+    ids.has(id) or identical(db.challenges.row(id), (old db).challenges.row(id))
+  }
+
+  claim every id in ids { is_sound(old db, db.challenges.row(id)) }
+
+  clock = hall_clock(db, tx.now)
+  for done, id in ids {
+    invariant only_ends_challenges(old db, db)
+    invariant every other: Text {
+      ids.has(other) or identical(db.challenges.row(other), (old db).challenges.row(other))
+    }
+
+    invariant every i in 0..done { is_sound(old db, db.challenges.row(ids[i])) }
+
+    review_one(edit db, tx, id, clock)
   }
 }
 
+fn review_one(edit db: State, tx: Tx, id: Text, clock: HallTime) {
+  claim only_ends_challenges(old db, db)
+  claim is_sound(old db, db.challenges.row(id))
+  claim db.challenges.differs_only_at(old db.challenges, id)
+
+  saved = db.challenges.get(id) else return
+  if not saved.status.is_live() { return }
+  reason = obstacle(db, saved) else return
+
+  // If its session is over then it has already ended, and a later edit doesn't rewrite that.
+  current = db.status_at(saved, clock)
+  status = if current.is_live() { :lapsed(reason) } else { current }
+  db.challenges.put(id, Challenge { ..saved, status })
+  if current.is_live() { news.tell_players(edit db, tx, id, saved.terms) }
+}
+
 fn obstacle(db: State, saved: Challenge) -> LapseReason? {
+  claim if result is none { is_sound(db, saved) }
+
   terms = saved.terms
   if db.session_of(terms).is_canceled { return :session_canceled }
   if not is_fair(terms.challenger.units, terms.opponent.units, db.system_of(terms).gap) {
@@ -48,4 +84,36 @@ fn obstacle_for(db: State, saved: Challenge, side: Side) -> LapseReason? {
   has_other_game = saved.status is :waiting and db.has_game(side.player_id, session_id)
   can_come = db.is_free(side.player_id, session_id) and not has_other_game
   if can_come { none } else { :not_free(side.player_id) }
+}
+
+// ## What a review promises
+
+spec fn only_ends_challenges(before: State, after: State) -> Bool {
+  identical(after, State { ..before, challenges: after.challenges, unread: after.unread })
+    and (every id: Text {
+      is_same_or_ended(before.challenges.row(id), after.challenges.row(id))
+    })
+    and (every seat: (Text, Text) {
+      after.challenges.rows_with(it => it.game, seat).size()
+        <= before.challenges.rows_with(it => it.game, seat).size()
+    })
+}
+
+spec fn is_same_or_ended(old_row: Challenge?, new_row: Challenge?) -> Bool {
+  previous = old_row else return new_row is none
+  current = new_row else return false
+  has_ended = (previous.status is :waiting and current.status is :lapsed(_) | :expired)
+    or (previous.status is :accepted and current.status is :lapsed(_) | :played)
+  identical(current.terms, previous.terms)
+    and (identical(current.status, previous.status) or has_ended)
+}
+
+// If it's still live, then its units are as their owners list them, and it's within the gap.
+spec fn is_sound(db: State, row: Challenge?) -> Bool {
+  saved = row else return true
+  terms = saved.terms
+  not saved.status.is_live()
+    or (is_listed(db, terms.challenger)
+      and is_listed(db, terms.opponent)
+      and is_within_gap(db, terms))
 }

@@ -84,6 +84,7 @@ spec fn is_ceiling(
 // The most points that these units can field without going over `limit`.
 fn strongest(units: [Unit], limit: Int) -> Int {
   require limit >= 0
+  claim terminates
   claim result <= limit and can_field(units, result)
   claim every points: Int {
     if can_field(units, points) and points <= limit { points <= result }
@@ -92,6 +93,8 @@ fn strongest(units: [Unit], limit: Int) -> Int {
   everything = total_points(units)
   if everything <= limit { return everything }
   (first, rest) = (units[0].details.points, units[1..])
+
+  // allow(deep-input): It goes one call deeper for each unit, and there are at most ten.
   without_first = strongest(rest, limit)
   if first > limit {
     without_first
@@ -103,12 +106,14 @@ fn strongest(units: [Unit], limit: Int) -> Int {
 // The units that come to exactly `points`. Where there's a choice, those listed first get to play.
 fn muster(units: [Unit], points: Int) -> List<Unit> {
   proved require can_field(units, points) and has_no_repeats(units)
+  claim terminates
   claim worth(result) == points and result.size <= units.size
   claim has_no_repeats(result) and result.all(unit => units.has(unit))
 
   first = units.first() else return []
   (rest, left) = (units[1..], points - first.details.points)
   if left >= 0 and strongest(rest, left) == left {
+    // allow(deep-input): It goes one call deeper for each unit, and there are at most ten.
     [first] + muster(rest, left)
   } else {
     muster(rest, points)

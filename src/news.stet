@@ -6,7 +6,7 @@ import ./challenge { Challenge, Terms }
 import ./inbox
 import ./state { State }
 
-// Saves a new or changed challenge, and tells its players.
+// Saves a changed challenge, and tells its players.
 pub fn announce(edit db: State, tx: Tx, id: Str, changed: Challenge) {
   db.challenges.put(id, changed)
   tell_players(edit db, tx, id, changed.terms)
@@ -14,6 +14,8 @@ pub fn announce(edit db: State, tx: Tx, id: Str, changed: Challenge) {
 
 // Whoever made the change already knows about it.
 pub fn tell_players(edit db: State, tx: Tx, challenge_id: Str, terms: Terms) {
+  claim identical(db, State { ..old db, unread: db.unread })
+
   for player_id in [terms.challenger.player_id, terms.opponent.player_id] {
     if player_id != tx.user_id { db.unread.put((player_id, challenge_id), ()) }
   }

@@ -31,6 +31,6 @@ export mutation set_free(edit db: State, edit tx: Tx, session_id: Text, is_free:
 
 // For someone who has left, so that nobody challenges them or waits for them at a table.
 pub fn clear(edit db: State, tx: Tx, player_id: Str) {
-  for key in db.free.all().under(player_id).keys() { db.free.remove(key) }
+  _ = db.free.remove_range(:under(player_id))
   lapsing.review_player(edit db, tx, player_id)
 }

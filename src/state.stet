@@ -163,17 +163,22 @@ pub State is saved_state.Stored {
 
   // These run after every change too, and a new release tests them on the rows that it starts with.
   fn invariants(before: State, after: State, edit checks: saved_state.Checks) {
-    checks.guard_rule(
+    kept_one_game = checks.keeps_rule(
       "nobody holds two games in one session",
       invariants.one_game_a_session(before, after),
     )
-    checks.guard_rule(
+    proved require kept_one_game
+
+    kept_units = checks.keeps_rule(
       "a challenge lapses if a unit in it is edited",
       invariants.units_are_current(before, after),
     )
-    checks.guard_rule(
+    proved require kept_units
+
+    kept_gap = checks.keeps_rule(
       "the two totals are within the allowed gap",
       invariants.totals_are_within_gap(before, after),
     )
+    proved require kept_gap
   }
 }

@@ -19,8 +19,7 @@ export query list(_user: User, db: State) -> List<ListedSystem> { by_name(db) }
 
 export mutation add(_: Staff, edit db: State, edit tx: Tx, details: SystemDetails) -> Text {
   id = tx.new_id()
-  check_name_is_free(db, id, details.name)
-  db.systems.insert(id, GameSystem { details })
+  save(edit db, tx, id, details)
   id
 }
 
@@ -32,9 +31,7 @@ export mutation update(
   change: Edit<SystemDetails>,
 ) -> SystemDetails {
   details = change.over(access.system(db, id).details)
-  check_name_is_free(db, id, details.name)
-  db.systems.put(id, GameSystem { details })
-  lapsing.review_all(edit db, tx)
+  save(edit db, tx, id, details)
   details
 }
 
@@ -46,6 +43,12 @@ export mutation remove(_: Staff, edit db: State, seen: Seen<ListedSystem>) {
   }
 
   db.systems.remove(id)
+}
+
+fn save(edit db: State, tx: Tx, id: Str, details: SystemDetails) {
+  check_name_is_free(db, id, details.name)
+  db.systems.put(id, GameSystem { details })
+  lapsing.review_all(edit db, tx)
 }
 
 fn is_in_use(db: State, id: Str) -> Bool {

@@ -41,7 +41,16 @@ export mutation remove(edit db: State, edit tx: Tx, seen: Seen<Unit>) {
   save(edit db, tx, units)
 }
 
-fn save(edit db: State, tx: Tx, take units: Units) {
+fn save(edit db: State, tx: Tx, units: Units) {
+  // Nobody is left expecting to face a unit that this player has since changed or taken home.
+  claim every id: Text {
+    if db.challenges.row(id) is some(saved) and saved.status is :waiting | :accepted {
+      every side in [saved.terms.challenger, saved.terms.opponent] {
+        side.player_id != tx.user_id or side.units.all(unit => units.has(unit))
+      }
+    }
+  }
+
   db.collections.put(tx.user_id, Collection { units })
   lapsing.review_player(edit db, tx, tx.user_id)
 }
