@@ -1,13 +1,16 @@
+import calls { Edit, Seen }
 import server/access_test { Customer }
-import server/scenarios { anonymous }
+import server/scenarios { TestClient, anonymous }
 import server/two_worlds
-import ../share/army { UnitDetails }
 import ./account { joined, signed_in }
-import ./fixtures { open_hall }
+import ./answering
+import ./fixtures { Hall, open_hall, Player, session }
 import ./main { play }
-import ./people { invited }
+import ./messages
+import ./news
+import ./people { id_of, invited }
+import ./sessions { ListedSession }
 import ./units
-import ./schedule
 
 // This fails if a user can see or change what's another's, or use what's only for staff. It finds
 // each export by itself. What the app is meant to share is listed here.
@@ -20,6 +23,7 @@ test "each route keeps users apart" with scenarios {
     :shared("/_calls/sessions/list"),
     :shared("/_calls/systems/list"),
     :shared("/_calls/opponents/*"),
+    :shared_reply("/_calls/schedule/mine"),  // It lists the sessions, which are everyone's.
     :shared_input("/*", "system_id"),
     :shared_input("/*", "session_id"),
   ])
@@ -27,7 +31,7 @@ test "each route keeps users apart" with scenarios {
 
 // The test above lets a `:shared` route send anything. This one plays a scene twice, changing only
 // a secret, and fails if any route then sends an outsider something different.
-test "only staff can tell what a member's email address is" with scenarios {
+test "only organizers can tell what an attendee's email address is" with scenarios {
   set_time_limit(5m)
   two_worlds.run(play, worlds => {
     (admin, (bo, _)) = (signed_in("admin"), invited("bo"))
@@ -37,7 +41,44 @@ test "only staff can tell what a member's email address is" with scenarios {
       () => admin.post_call(Server.people.invite("Ann", "ann@example.com", :attendee)),
       () => admin.post_call(Server.people.invite("Ann", "amy@example.com", :attendee)),
     )
+    for outsider in [bo, anonymous()] { try_timetable_calls(outsider) }
   })
+}
+
+test "only its players can tell what a waiting challenge is for, or what they said" with scenarios {
+  set_time_limit(5m)
+  two_worlds.run(play, worlds => {
+    hall = open_hall()
+    (ann, bo, cy) =
+      (hall.attendee("ann", [100]), hall.attendee("bo", [100]), hall.attendee("cy", [100]))
+    _ = worlds.secretly_either(
+      owner: bo.client,
+      outsiders: [cy.client, hall.admin],
+      () => ann.client.post_call(
+        Server.messages.send(ann.client.send(hall.challenge(ann, bo, hall.morning)), "Table 1")
+      ),
+      () => ann.client.post_call(
+        Server.messages.send(ann.client.send(hall.challenge(ann, bo, hall.evening)), "Table 2")
+      ),
+    )
+    _ = cy.client.send(hall.challenge(cy, bo, hall.morning))
+    _ = cy.client.send(Server.account.rename(Edit.of("cy", "ann")))
+    _ = hall.admin.send(Server.account.rename(Edit.of("Admin", "bo")))
+  })
+}
+
+// two_worlds can't make up a time of day, so a scene has to send the calls that take one.
+fn try_timetable_calls(outsider: TestClient) {
+  details = session("Morning", 2, 9, 12)
+  _ = outsider.post_call(Server.sessions.add(details))
+  _ = outsider.post_call(Server.sessions.update("1", Edit.of(details, details)))
+  _ = outsider.post_call(Server.sessions.cancel(Seen.of(ListedSession {
+    id: "1",
+    details,
+    is_over: false,
+  })))
+
+  _ = outsider.post_call(Server.answering.accept("1", Seen.of(details)))
 }
 
 // List what a lower role may use after `except`, so that a route that's added later is refused too.
@@ -49,20 +90,19 @@ const only_for_admins = """
 // This is called for each of two users, on one server. If the test can't make an export work, it
 // prints a line to add here, and a release waits for that.
 fn set_up_users(name: Str) -> Customer {
-  (user, signed_out, admin) = (joined(name), joined("old-{name}"), signed_in("admin"))
+  hall = open_hall()
+  (user, rival) = (hall.attendee(name, [100, 500, 700]), hall.attendee("rival-{name}", [100]))
+  (signed_out, admin) = (joined("old-{name}"), hall.admin)
   expect signed_out.post("/_calls/sign_out", "").status() == 204
   ((clerk, _), (leaver, leaver_id)) =
     (invited("clerk-{name}", :organizer), invited("left-{name}", :organizer))
-  hall = open_hall()
-  user.send(Server.units.add(UnitDetails {
-    name: "{name} guard",
-    system_id: hall.saga,
-    points: 100,
-  }))
+  admin.send(Server.people.set_role(invited("helper-{name}").1, :organizer))
+  admin.send(Server.people.invite("late-{name}", "late-{name}@example.com", :attendee))
+  admin.send(Server.people.withdraw(id_of(admin, "late-{name}")))
+  use_every_feature(hall, user, rival, name)
 
-  user.send(Server.schedule.set_free(hall.evening, true))
   Customer {
-    people: [user],
+    people: [user.client, rival.client],
     staff: [copy admin, copy clerk],  // They may see every user's data.
     staff_only: [
       "/_calls/board/*",
@@ -74,6 +114,25 @@ fn set_up_users(name: Str) -> Customer {
     refused: [(signed_out, "/_calls/account/my_name"), (clerk, only_for_admins)],
     leavers: [(leaver, admin.new_call(Server.people.set_disabled(leaver_id, true)))],
   }
+}
+
+// The test learns from these calls how to make each one.
+fn use_every_feature(hall: Hall, user: Player, rival: Player, name: Str) {
+  day = if name == access_test.names[0] { 2 } else { 3 }
+  _ = hall.admin.send(Server.sessions.add(session("Day {day}", day, 9, 12)))
+  user.reprice(500, 600)
+  user.client.send(Server.units.remove(Seen.of(user.unit(700))))
+
+  withdrawn = user.client.send(hall.challenge(user, rival, hall.evening))
+  user.client.send(Server.answering.withdraw(withdrawn))
+  declined = rival.client.send(hall.challenge(rival, user, hall.evening))
+  user.client.send(Server.answering.decline(declined))
+  called_off = rival.client.send(hall.challenge(rival, user, hall.evening))
+  user.client.send(user.acceptance(called_off))
+  user.client.send(Server.answering.call_off(called_off))
+  waiting = rival.client.send(hall.challenge(rival, user, hall.evening))
+  user.client.send(Server.messages.send(waiting, "This is {name}."))
+  user.client.send(Server.news.mark_read(waiting))
 }
 
 fn play_in_hall(scene: fn()) {
