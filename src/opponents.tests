@@ -1,5 +1,5 @@
 import test_tabs { css }
-import server/scenarios { becomes_true }
+import server/scenarios { becomes_true, wait }
 import ../share/army { UnitDetails }
 import ./fixtures { open_hall }
 import ./main { play }
@@ -91,5 +91,35 @@ test "a newcomer is shown what's left to do" with test_tabs {
   play(() => {
     tab = open_hall().attendee("ann", []).client.open_tab("/")
     expect tab.count(css("main .badge")) == 1 and tab.has_text(css("ol li:nth-child(2)"), "Done")
+  })
+}
+
+test "the list catches up with a newcomer, and a battle lists earlier challenges" with test_tabs {
+  play(() => {
+    hall = open_hall()
+    (ann, cy) = (hall.attendee("ann", [100]), hall.attendee("cy", [95]))
+    tab = ann.client.open_tab("/")
+    bo = hall.attendee("bo", [100])
+    for rival in [bo, cy] {
+      _ = rival.client.send(hall.challenge(rival, ann, hall.morning))
+    }
+
+    expect becomes_true(20s, () => tab.texts(css(".match h2")) == ["bo", "cy"])
+    expect tab.texts(css("nav .count")) == ["2"]
+    wait(1s)
+    tab.click("Battle bo at Saga")
+    expect tab.texts(css(".list a")) == ["Saga with bo"]
+  })
+}
+
+test "a session that's over matches nobody" {
+  play(() => {
+    hall = open_hall()
+    (ann, bo) = (hall.attendee("ann", [100]), hall.attendee("bo", [100]))
+    wait(3h)
+    expect ann.client.send(Server.opponents.offer(hall.saga, bo.id)).sessions.map(it => it.id)
+      == [hall.evening]
+    wait(9h)
+    expect ann.client.send(Server.opponents.find(Search {}, 10)).total == 0
   })
 }

@@ -2,6 +2,7 @@
 import avatar { Avatar }
 import icons { Icon }
 import router
+import tab
 import widgets/dialog
 import widgets/toasts
 import ../../src/account
@@ -31,7 +32,24 @@ pub view Shell(children: view()) in Layout {
   live news_count = await Server.news.count()
   live is_organizer = await Server.account.is_organizer()
 
-  task live { await Server.follow_changes() }
+  // Following changes reruns a screen's queries after anyone's save. The search for opponents goes
+  // through every attendee, which is too much work for that, so its screen catches up now and then.
+  live is_searching = router.segments().is_empty()
+
+  task follow {
+    run while not @is_searching
+
+    await Server.follow_changes()
+  }
+
+  task catch_up {
+    run while @is_searching and tab.visible
+
+    loop {
+      await sleep(15s)
+      Server.refresh()
+    }
+  }
 
   <div class="shell">
     <header class="dark">
