@@ -68,6 +68,18 @@ test "two players have at most one challenge waiting in each session" {
   })
 }
 
+test "challenges are listed by their sessions, and not by when they were sent" {
+  play(() => {
+    hall = open_hall()
+    (ann, bo) = (hall.attendee("ann", [100]), hall.attendee("bo", [100]))
+    for session_id in [hall.evening, hall.morning] {
+      _ = ann.client.send(hall.challenge(ann, bo, session_id))
+    }
+
+    expect bo.client.send(Server.inbox.list()).map(it => it.session.name) == ["Morning", "Evening"]
+  })
+}
+
 test "a challenge is saved once, even if it's sent again after the server is killed" {
   play(() => {
     hall = open_hall()

@@ -42,3 +42,12 @@ test "a player is told of a message, a moved session, a lapse and a game that's 
     expect ann.sees(id).is_unread
   })
 }
+
+test "moving another session is no news" {
+  play(() => {
+    (hall, ann, _, id) = open_duel()
+    moved = Edit.of(session("Evening", 1, 18, 21), session("Evening", 1, 19, 22))
+    _ = hall.admin.send(Server.sessions.update(hall.evening, moved))
+    expect not ann.sees(id).is_unread
+  })
+}

@@ -123,3 +123,41 @@ test "a session that's over matches nobody" {
     expect ann.client.send(Server.opponents.find(Search {}, 10)).total == 0
   })
 }
+
+test "a battle's size counts both sides" {
+  play(() => {
+    hall = open_hall()
+    ann = hall.attendee("ann", [100, 118])
+    _ = hall.attendee("bo", [109])
+    _ = hall.attendee("cy", [107])
+    for (player, points) in [(copy ann, 90), (hall.attendee("di", []), 110)] {
+      player.client.send(Server.units.add(UnitDetails {
+        name: "Jeep",
+        system_id: hall.bolt_action,
+        points,
+      }))
+    }
+
+    // These come to 227, 207 and 200 points, though Di's own side is the largest.
+    expect ann.client.send(Server.opponents.find(Search {}, 10)).matches.map(it => it.opponent)
+      == ["bo", "cy", "di"]
+  })
+}
+
+test "a tray has a base for each figure, up to thirty" with test_tabs {
+  play(() => {
+    hall = open_hall()
+    (ann, bo) = (hall.attendee("ann", []), hall.attendee("bo", [100]))
+    for figures in [7, 45] {
+      ann.client.send(Server.units.add(UnitDetails {
+        name: "Levy",
+        system_id: hall.saga,
+        points: 50,
+        figures,
+      }))
+    }
+
+    tab = ann.client.open_tab("/battle/{hall.saga}/{bo.id}")
+    expect tab.count(css(".ours .figures i")) == 37 and tab.is_visible("50 pts · 45 figures")
+  })
+}
