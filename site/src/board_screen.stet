@@ -26,7 +26,7 @@ view BoardScreen() at "/organize/games" in OrganizerDesk {
   } else {
     <dl class="stats">
       for turnout in @overview.turnouts {
-        <div title={wording.day_and_hours(turnout.session)}>
+        <div data-tip={wording.day_and_hours(turnout.session)}>
           <dt>{turnout.session.name}</dt>
           <dd>{turnout.games.with_noun("game", "games")}</dd>
           <dd>"{turnout.looking} free with no game"</dd>

@@ -5,6 +5,7 @@ import router
 import tab
 import widgets/dialog
 import widgets/toasts
+import widgets/tooltips
 import ../../src/account
 import ../../src/news
 import ./sign_in { SignInAgain }
@@ -61,7 +62,7 @@ pub view Shell(children: view()) in Layout {
         <NavLink href="/challenges" section="challenges">
           <Icon name={icons.swords}/>"Challenges"
           if @news_count > 0 {
-            <span class="count" title="New, or waiting for you">"{@news_count}"</span>
+            <span class="count" data-tip="New, or waiting for you">"{@news_count}"</span>
           }
         </NavLink>
         <NavLink href="/schedule" section="schedule">
@@ -75,7 +76,9 @@ pub view Shell(children: view()) in Layout {
         }
       </nav>
       <div class="row">
-        <a href="/account" aria-label="Your account"><Avatar name={@name}/></a>
+        <a href="/account" aria-label="Your account" data-tip="Your account">
+          <Avatar name={@name}/>
+        </a>
         <button class="ghost small" on.click={Server.sign_out("/")}>"Sign out"</button>
       </div>
     </header>
@@ -83,6 +86,7 @@ pub view Shell(children: view()) in Layout {
   </div>
   <dialog.ConfirmDialog/>
   <toasts.ToastList/>
+  <tooltips.Tooltips/>
 }
 
 view NavLink(section: Str, children: view(), ...a) {

@@ -19,9 +19,13 @@ pub view SaveOrCancel(on.cancel) {
 }
 
 pub view EditButton(subject: Str, ...button) {
-  <button class="ghost icon" aria-label="Edit {subject}" ...><Icon name={icons.pencil}/></button>
+  <button class="ghost icon" aria-label="Edit {subject}" data-tip="Edit" ...>
+    <Icon name={icons.pencil}/>
+  </button>
 }
 
 pub view RemoveButton(subject: Str, ...button) {
-  <button class="ghost icon" aria-label="Remove {subject}" ...><Icon name={icons.trash}/></button>
+  <button class="ghost icon" aria-label="Remove {subject}" data-tip="Remove" ...>
+    <Icon name={icons.trash}/>
+  </button>
 }
