@@ -22,10 +22,11 @@ Battles:
 - The battle that's offered is the largest fair one: no fair battle gives either side more points.
 - Nobody holds two accepted games in one session, and no two sessions overlap.
 - A challenge lapses if either player edits or removes a unit in it.
-- A challenge's players, units and session never change once it's sent, and one that has ended never comes back.
+- A challenge's players, units and session never change once it's sent, and one that was declined, withdrawn, called off or lapsed never comes back.
 
 ## Other rules that a user would notice
 - Sessions are shown in the convention's time zone, which is UTC until an organizer sets it. One whose end is earlier than its start runs past midnight.
+- Correcting the time zone can reopen a session that the wrong zone had ended, along with its challenges.
 - A session can't be entered once it's over, nor changed or removed after that.
 - Two game systems can't share a name, and nor can two sessions.
 - A game system can't be removed while a unit or a challenge is under it.
@@ -33,9 +34,11 @@ Battles:
 - Two players can have only one challenge waiting between them in each session. A player may have several waiting with different opponents.
 - A challenge can be sent or answered until its session ends. One that's still waiting then expires.
 - Any change to a unit counts as an edit, even to its name. Saving it unchanged doesn't, and nor does adding another unit.
-- A challenge also lapses if its session is removed, or a player is no longer free in it. If a session is only moved, its challenges move with it.
+- A challenge also lapses if its session is removed, or a player is no longer free in it. If a session is only moved, its challenges and free players move with it.
 - Disabling an account clears its free sessions, so its challenges and games lapse.
 - Accepting a game makes both players' other challenges in that session lapse. They don't come back if it's called off.
 - You can't untick a session that you have a game in without calling the game off.
 - Players can exchange messages until their challenge ends, up to 100 in all.
 - A challenge is marked as new when someone else changes it, writes about it or moves its session. No mail is sent about challenges.
+- A unit is worth 1 to 100,000 whole points. A gap is a number of points, and is set for each game system.
+- The list of opponents catches up every 15 seconds. Other screens follow changes as they happen.
