@@ -34,17 +34,17 @@ test "accepting books both players, and their other challenges in that session l
 
 test "of three opponents who accept one player's challenges at once, one gets the game" {
   play(() => {
-    simulate(only: [], () => {
-      (hall, ann, bo, id) = open_duel()
-      var racers = List<(fixtures.Player, calls.ExportCall<()>)>()
-      racers.push((bo, bo.acceptance(id)))
-      for name in ["cy", "di"] {
-        rival = hall.attendee(name, [300])
-        racers.push(
-          (rival, rival.acceptance(ann.client.send(hall.challenge(ann, rival, hall.morning))))
-        )
-      }
+    (hall, ann, bo, id) = open_duel()
+    var racers = List<(fixtures.Player, calls.ExportCall<()>)>()
+    racers.push((bo, bo.acceptance(id)))
+    for name in ["cy", "di"] {
+      rival = hall.attendee(name, [300])
+      racers.push(
+        (rival, rival.acceptance(ann.client.send(hall.challenge(ann, rival, hall.morning))))
+      )
+    }
 
+    simulate(only: [], () => {
       replies = tasks.map_index(3, i => racers[i].0.client.post_call(racers[i].1))
       expect replies.count(reply => reply.status() == 200) == 1
       expect replies.count(reply => reply.contains("ann is no longer free")) == 2
