@@ -98,8 +98,12 @@ fn set_up_users(name: Str) -> Customer {
     (invited("clerk-{name}", :organizer), invited("left-{name}", :organizer))
   admin.send(Server.people.set_role(invited("helper-{name}").1, :organizer))
   admin.send(Server.people.invite("late-{name}", "late-{name}@example.com", :attendee))
-  admin.send(Server.people.withdraw(id_of(admin, "late-{name}")))
   use_every_feature(hall, user, rival, name)
+
+  // These only work once, so they come last, where the test can have every attendee try them first.
+  admin.send(Server.people.withdraw(id_of(admin, "late-{name}")))
+  day = if name == access_test.names[0] { 2 } else { 3 }
+  _ = admin.send(Server.sessions.add(session("Day {day}", day, 9, 12)))
 
   Customer {
     people: [user.client, rival.client],
@@ -118,8 +122,6 @@ fn set_up_users(name: Str) -> Customer {
 
 // The test learns from these calls how to make each one.
 fn use_every_feature(hall: Hall, user: Player, rival: Player, name: Str) {
-  day = if name == access_test.names[0] { 2 } else { 3 }
-  _ = hall.admin.send(Server.sessions.add(session("Day {day}", day, 9, 12)))
   user.reprice(500, 600)
   user.client.send(Server.units.remove(Seen.of(user.unit(700))))
 
