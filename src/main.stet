@@ -17,8 +17,9 @@ import ./people
 import ./routes
 import ./state { database }
 
-// Only access.messages can look inside a saved message.
-claim never uses private_rows.read_as except [access.messages]
+// Only access.messages can show a saved message. The rules look inside a new one to see who wrote
+// it, and return nothing.
+claim never uses private_rows.read_as except [access.messages, state.State.rules]
 
 fn main() {
   system.private_file_modes()  // so that this machine's other users can't read what it saves

@@ -14,6 +14,8 @@ pub data ShownMessage { text: Text, sent_at: Moment, is_mine: Bool }
 const max_messages = 100
 
 export query list(user: User, db: State, challenge_id: Text) -> List<ShownMessage> {
+  claim before access.messages(_, reader_id, id) { reader_id == user.id and id == challenge_id }
+
   access.messages(db, user.id, challenge_id).map(message => ShownMessage {
     text: message.text,
     sent_at: message.sent_at,

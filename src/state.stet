@@ -159,6 +159,17 @@ pub State is saved_state.Stored {
       rules.only_players_write(before, after, tx),
     )
     proved require kept_messages
+
+    // This is here, and not in rules.stet, since any route could call a helper that opens messages.
+    is_signed = after.messages.all_changes(before.messages, (key, _, added) => {
+      added?.read(private_rows.read_as(key.0)) is some(message)
+        and message.author_id == tx.user_id
+        and message.sent_at == tx.now
+    })
+
+    kept_signature =
+      tx.keeps_rule("a message is saved in its writer's name, at the time it's sent", is_signed)
+    proved require kept_signature
   }
 
   // These run after every change too, and a new release tests them on the rows that it starts with.

@@ -35,6 +35,8 @@ fn sample_state() -> State {
   db.challenges.insert("1", challenge_to_bo("ann", :waiting))
   db.challenges.insert("rival", challenge_to_bo("cy", :waiting))
   db.challenges.insert("old", challenge_to_bo("ann", :declined))
+  first = Message { author_id: "bo", text: "Table 1", sent_at: Moment.epoch() }
+  db.messages.insert(("1", "first"), Private("1", first))
   db
 }
 
@@ -129,9 +131,26 @@ test "nobody holds two games in one session" {
   expect broken.contains("two games")
 }
 
+// Saves a message under the challenge "1", though `owner` may say that it's another's.
+fn write(edit db: State, author_id: Str, owner: Str = "1", sent_at: Moment = Moment.epoch()) {
+  db.messages.put(("1", "a"), Private(owner, Message { author_id, text: "Hello", sent_at }))
+}
+
 test "only its players can add to a challenge's messages" {
-  hello = Private("1", Message { author_id: "bo", text: "Hello", sent_at: Moment.epoch() })
-  expect broken_by("bo", db => db.messages.put(("1", "a"), hello)) == ""
-  expect broken_by(each("cy", "olga"), db => db.messages.put(("1", "a"), hello))
-    .contains("its players")
+  (player, stranger) = (each("ann", "bo"), each("cy", "olga"))
+  expect broken_by(player, db => write(edit db, player)) == ""
+  expect broken_by(stranger, db => write(edit db, each(stranger, player))).contains("its players")
+}
+
+test "nobody can rewrite or remove a message, not even its writer" {
+  expect broken_by("bo", db => db.messages.remove(("1", "first"))).contains("can add")
+  rewritten = Private("1", Message { author_id: "bo", text: "Table 2", sent_at: Moment.epoch() })
+  expect broken_by("bo", db => db.messages.put(("1", "first"), rewritten)).contains("can add")
+}
+
+test "a message can't be put in the other player's mouth, misdated or given to another challenge" {
+  expect broken_by("bo", db => write(edit db, "ann")).contains("writer's name")
+  expect broken_by("bo", db => write(edit db, "bo", sent_at: Moment.epoch() + 1s))
+    .contains("writer's name")
+  expect broken_by("bo", db => write(edit db, "bo", owner: "rival")).contains("writer's name")
 }
