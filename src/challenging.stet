@@ -17,6 +17,14 @@ export mutation send(
   seen: Seen<Battle>,
   session_id: Text,
 ) -> Text {
+  // What's saved is what was asked for, and what the sender was shown.
+  claim if succeeds {
+    db.challenges.row(result) is some(Challenge { terms, status: :waiting })
+      and (terms.system_id, terms.session_id) == (system_id, session_id)
+      and terms.opponent.player_id == opponent_id
+      and (terms.challenger.units, terms.opponent.units) == (seen.value.ours, seen.value.theirs)
+  }
+
   gap = access.system(db, system_id).details.gap
   check_can_meet(db, tx, opponent_id, session_id)
   battle = battle_between(db, tx.user_id, opponent_id, system_id, gap)

@@ -24,21 +24,46 @@ pub spec fn can_field(units: [Unit], points: Int) -> Bool {
   can_field(units[1..], points) or can_field(units[1..], points - first.details.points)
 }
 
-pub fn largest_battle(ours: Units, theirs: Units, gap: Size) -> Battle? {
-  claim if result is some(battle) {
-    is_fair(battle.ours, battle.theirs, gap)
-      and not battle.ours.is_empty()
-      and not battle.theirs.is_empty()
-      and battle.ours.all(unit => ours.has(unit))
-      and battle.theirs.all(unit => theirs.has(unit))
-  }
+// Whether `found` is the largest fair battle between these units. It may only be none if there's no
+// fair battle at all.
+pub spec fn is_largest(found: Battle?, ours: [Unit], theirs: [Unit], gap: Int) -> Bool {
+  battle = found else return is_unbeaten(0, 0, ours, theirs, gap)
+  battle.ours.all(unit => ours.has(unit))
+    and battle.theirs.all(unit => theirs.has(unit))
+    and are_best_totals(worth(battle.ours), worth(battle.theirs), ours, theirs, gap)
+}
 
-  // If there's any fair battle then one is found, and no other gives either side more points.
-  claim every a: Int, b: Int {
-    if a > 0 and b > 0 and can_field(ours, a) and can_field(theirs, b) and -gap <= a - b <= gap {
-      result is some(battle) and a <= worth(battle.ours) and b <= worth(battle.theirs)
-    }
+// Whether there's a fair battle with these totals, and no other gives either side more.
+pub spec fn are_best_totals(
+  our_points: Int,
+  their_points: Int,
+  ours: [Unit],
+  theirs: [Unit],
+  gap: Int,
+) -> Bool {
+  is_battle(our_points, their_points, ours, theirs, gap)
+    and is_unbeaten(our_points, their_points, ours, theirs, gap)
+}
+
+spec fn is_unbeaten(
+  our_points: Int,
+  their_points: Int,
+  ours: [Unit],
+  theirs: [Unit],
+  gap: Int,
+) -> Bool {
+  every a: Int, b: Int {
+    if is_battle(a, b, ours, theirs, gap) { a <= our_points and b <= their_points }
   }
+}
+
+// Whether the sides can field `a` and `b` points, with at least one unit each and within the gap.
+spec fn is_battle(a: Int, b: Int, ours: [Unit], theirs: [Unit], gap: Int) -> Bool {
+  a > 0 and b > 0 and can_field(ours, a) and can_field(theirs, b) and -gap <= a - b <= gap
+}
+
+pub fn largest_battle(ours: Units, theirs: Units, gap: Size) -> Battle? {
+  claim is_largest(result, ours, theirs, gap)
 
   (our_points, their_points) = largest_totals(ours, theirs, gap)
   if our_points == 0 or their_points == 0 { return none }

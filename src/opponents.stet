@@ -5,7 +5,7 @@ import ../share/army { in_system, Unit }
 import ../share/game_system { SystemDetails }
 import ./access
 import ./account
-import ./matching { Battle }
+import ./matching { are_best_totals, Battle, is_largest }
 import ./sessions { ListedSession }
 import ./state { State }
 import ./systems { ListedSystem }
@@ -27,6 +27,10 @@ pub data Match {
 pub data Found { matches: List<Match>, total: Int, has_time: Bool, my_systems: List<ListedSystem> }
 
 export query find(user: User, db: State, now: Now, search: Search, limit: Size) -> Found {
+  claim if succeeds {
+    every found in result.matches { shows_largest(db, user.id, found) }
+  }
+
   my_units = db.units_of(user.id)
   my_systems = systems.by_name(db).filter(system => not in_system(my_units, system.id).is_empty())
   my_sessions = open_sessions(db, user.id, now)
@@ -35,6 +39,7 @@ export query find(user: User, db: State, now: Now, search: Search, limit: Size) 
   var matches = my_systems
     .filter(system => passes(search.system_id, system.id))
     .flat_map(system => matches_in(db, user.id, system, wanted))
+  prove every found in matches { shows_largest(db, user.id, found) }
   matches.retain(found => text_search.contains(found.opponent, search.name))
   matches.sort_by(found => (-(found.ours.sum() + found.theirs.sum()), found.opponent[..]))
   total = matches.size
@@ -50,8 +55,13 @@ fn matches_in(
   system: ListedSystem,
   wanted: [ListedSession],
 ) -> List<Match> {
+  proved require system.is_current(db)
+  claim every found in result { shows_largest(db, user_id, found) }
+
   var matches = List<Match>()
   for opponent_id in db.collections.all().keys() {
+    invariant every found in matches { shows_largest(db, user_id, found) }
+
     shared = wanted.filter(session => db.is_available(opponent_id, session.id))
     if opponent_id == user_id or shared.is_empty() { continue }
     battle = battle_between(db, user_id, opponent_id, system.id, system.details.gap) else continue
@@ -79,6 +89,10 @@ pub data Offer {
 }
 
 export query offer(user: User, db: State, now: Now, system_id: Text, opponent_id: Text) -> Offer {
+  claim if succeeds {
+    is_largest_between(db, user.id, opponent_id, system_id, result.battle)
+  }
+
   system = access.system(db, system_id).details
   Offer {
     opponent: access.opponent_name(db, user.id, opponent_id),
@@ -92,6 +106,8 @@ export query offer(user: User, db: State, now: Now, system_id: Text, opponent_id
 }
 
 pub fn battle_between(db: State, our_id: Str, their_id: Str, system_id: Str, gap: Size) -> Battle? {
+  claim is_largest(result, packed(db, our_id, system_id), packed(db, their_id, system_id), gap)
+
   ours = in_system(db.units_of(our_id), system_id)
   theirs = in_system(db.units_of(their_id), system_id)
   matching.largest_battle(ours, theirs, gap)
@@ -100,4 +116,41 @@ pub fn battle_between(db: State, our_id: Str, their_id: Str, system_id: Str, gap
 fn open_sessions(db: State, player_id: Str, now: Moment) -> List<ListedSession> {
   sessions.in_order(db, now)
     .filter(session => not session.is_over and db.is_available(player_id, session.id))
+}
+
+// ## What an offer promises
+//
+// These read the rows themselves, so they don't depend on `units_of` or `in_system` being right.
+
+// Whether this is the largest fair battle from what two players list under one game system, with
+// the gap that it has now.
+pub spec fn is_largest_between(
+  db: State,
+  our_id: Str,
+  their_id: Str,
+  system_id: Str,
+  battle: Battle?,
+) -> Bool {
+  system = db.systems.row(system_id) else return false
+  (ours, theirs) = (packed(db, our_id, system_id), packed(db, their_id, system_id))
+  our_id != their_id and is_largest(battle, ours, theirs, system.details.gap)
+}
+
+spec fn packed(db: State, player_id: Str, system_id: Str) -> [Unit] {
+  collection = db.collections.row(player_id) else return []
+  collection.units.filter(unit => unit.details.system_id == system_id)
+}
+
+spec fn shows_largest(db: State, user_id: Str, found: Match) -> Bool {
+  (their_id, system_id) = (found.opponent_id, found.system.id)
+  (ours, theirs) = (packed(db, user_id, system_id), packed(db, their_id, system_id))
+  their_id != user_id
+    and found.system.is_current(db)
+    and are_best_totals(
+      found.ours.sum(),
+      found.theirs.sum(),
+      ours,
+      theirs,
+      found.system.details.gap,
+    )
 }

@@ -1,6 +1,8 @@
 // Who may change what, and how. `State.rules` asks each of these about every change.
 import server/saved_state { Tx }
-import ./challenge { Status }
+import ./challenge { Status, Terms }
+import ./matching { Battle }
+import ./opponents { battle_between, is_largest_between }
 import ./roles { Role }
 import ./state { State }
 
@@ -53,6 +55,31 @@ pub fn terms_are_the_senders(before: State, after: State, tx: Tx) -> Bool {
       none => current.terms.challenger.player_id == tx.user_id and current.status is :waiting
     }
   })
+}
+
+pub fn battles_are_largest(before: State, after: State) -> Bool {
+  after.challenges.all_changes(before.challenges, (_, old_row, new_row) => {
+    (none, some(sent)) = (old_row, new_row) else return true
+    is_on_offer(before, sent.terms)
+  })
+}
+
+fn is_on_offer(db: State, terms: Terms) -> Bool {
+  // This uses the same picker as the mutations, so the claim says what passing it means.
+  claim if result {
+    is_largest_between(
+      db,
+      terms.challenger.player_id,
+      terms.opponent.player_id,
+      terms.system_id,
+      Battle { ours: terms.challenger.units, theirs: terms.opponent.units },
+    )
+  }
+
+  Terms { system_id, gap, challenger, opponent, .. } = terms
+  db.systems.get(system_id)?.details.gap == gap
+    and battle_between(db, challenger.player_id, opponent.player_id, system_id, gap)
+      == Battle { ours: challenger.units, theirs: opponent.units }
 }
 
 pub fn answers_are_in_turn(before: State, after: State, tx: Tx) -> Bool {

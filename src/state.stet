@@ -148,6 +148,12 @@ pub State is saved_state.Stored {
     )
     proved require kept_terms
 
+    kept_largest = tx.keeps_rule(
+      "a new challenge is the largest fair battle between its players",
+      rules.battles_are_largest(before, after),
+    )
+    proved require kept_largest
+
     kept_answers = tx.keeps_rule(
       "only the right player answers a challenge, and an ended one stays ended",
       rules.answers_are_in_turn(before, after, tx),

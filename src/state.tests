@@ -22,7 +22,7 @@ fn challenge_to_bo(sender_id: Str, status: Status) -> Challenge {
   Challenge { terms, status }
 }
 
-// Ann has challenged Bo, with 100 points against 95. Cy has challenged him too.
+// Ann has challenged Bo, with 100 points against 95. Cy has challenged him too, and Ed could.
 fn sample_state() -> State {
   var db = State {}
   db.systems.insert("saga", saga(10))
@@ -31,6 +31,9 @@ fn sample_state() -> State {
     db.collections.insert(id, Collection { units: side(id).units })
     db.free.insert((id, "morning"), ())
   }
+
+  db.collections.insert("ed", Collection { units: units_worth([100, 5]) })
+  db.free.insert(("ed", "morning"), ())
 
   db.challenges.insert("1", challenge_to_bo("ann", :waiting))
   db.challenges.insert("rival", challenge_to_bo("cy", :waiting))
@@ -49,6 +52,14 @@ fn broken_by(user_id: Str, make_edit: fn(edit State)) -> Text {
   make_edit(edit after)
   saved_state.run_rules(before, after, edit tx)
   if tx.broken_rule is some(rule) { "{rule.text()}" } else { "" }
+}
+
+// Asks one invariant about an edit of the sample, where another rule would be the first to object.
+fn keeps(rule: fn(State, State) -> Bool, make_edit: fn(edit State)) -> Bool {
+  before = sample_state()
+  var after = copy before
+  make_edit(edit after)
+  rule(before, after)
 }
 
 test "only an organizer can name someone else" {
@@ -95,11 +106,36 @@ test "a challenge is sent by its challenger, and its terms never change" {
   expect broken_by("ann", db => db.challenges.remove("1")).contains("never change")
 }
 
+test "a new challenge is the largest battle from its players' own units, under today's gap" {
+  largest = Terms {
+    system_id: "saga",
+    session_id: "morning",
+    gap: 10,
+    challenger: Side { player_id: "ed", units: units_worth([100, 5]) },
+    opponent: side("bo"),
+  }
+
+  expect broken_by("ed", db => send(edit db, largest)) == ""
+  for terms in [
+    Terms { ..largest, challenger: Side { player_id: "ed", units: units_worth([100]) } },
+    Terms { ..largest, opponent: side("di") },
+    Terms { ..largest, gap: 11 },
+  ] {
+    expect broken_by("ed", db => send(edit db, terms)).contains("largest")
+  }
+}
+
+fn send(edit db: State, terms: Terms) {
+  db.challenges.insert("2", Challenge { terms, status: :waiting })
+}
+
 test "a challenge can't outlast an edit to a unit in it, or field one that isn't listed" {
   (player, edited) = (each("ann", "bo"), Collection { units: units_worth([99]) })
   expect broken_by(player, db => db.collections.put(player, edited)).contains("lapses")
-  expect broken_by("di", db => db.challenges.put("2", challenge_to_bo("di", :waiting)))
-    .contains("lapses")
+  expect not keeps(
+    invariants.units_are_current,
+    db => db.challenges.put("2", challenge_to_bo("di", :waiting)),
+  )
 }
 
 test "the two totals stay within the allowed gap" {

@@ -9,7 +9,13 @@ import ./state { GameSystem, State }
 
 pub data ListedSystem { key id: Text, details: SystemDetails }
 
+pub spec fn ListedSystem.is_current(self, db: State) -> Bool {
+  db.systems.row(@id) is some(saved) and saved.details == @details
+}
+
 pub fn by_name(db: State) -> List<ListedSystem> {
+  claim every system in result { system.is_current(db) }
+
   db.systems
     .all_by(it => it.name)
     .map(row => ListedSystem { id: row.key(), details: row.value().details })
