@@ -49,6 +49,16 @@ export mutation send(
 }
 
 fn check_can_meet(db: State, tx: Tx, opponent_id: Str, session_id: Str) {
+  claim if succeeds {
+    every id: Text {
+      if db.challenges.row(id) is some(Challenge { terms, status: :waiting }) {
+        terms.session_id != session_id
+          or not terms.involves(tx.user_id)
+          or not terms.involves(opponent_id)
+      }
+    }
+  }
+
   opponent = access.opponent_name(db, tx.user_id, opponent_id)
   session = access.open_session(db, session_id, tx.now).details.name
   if not db.is_available(tx.user_id, session_id) {

@@ -73,6 +73,76 @@ pub fn is_within_gap(db: State, terms: Terms) -> Bool {
     and is_fair(terms.challenger.units, terms.opponent.units, system.details.gap)
 }
 
+pub fn players_are_free(before: State, after: State) -> Bool {
+  all_newly_live(before, after, terms => are_both_free(after, terms))
+    and after.free.all_changes(before.free, ((player_id, session_id), _, tick) => {
+      tick is not none
+        or after.challenges.all_with_key(it => it.player, player_id).values().all(saved => {
+          saved.terms.session_id != session_id or not saved.status.is_live()
+        })
+    })
+}
+
+pub fn are_both_free(db: State, terms: Terms) -> Bool {
+  db.is_free(terms.challenger.player_id, terms.session_id)
+    and db.is_free(terms.opponent.player_id, terms.session_id)
+}
+
+pub fn sessions_are_on(before: State, after: State) -> Bool {
+  all_newly_live(before, after, terms => is_on(after, terms.session_id))
+    and after.sessions.all_changes(before.sessions, (session_id, _, _) => {
+      is_on(after, session_id) or after.challenges.all().values().all(saved => {
+        saved.terms.session_id != session_id or not saved.status.is_live()
+      })
+    })
+}
+
+pub fn is_on(db: State, session_id: Str) -> Bool {
+  db.sessions.get(session_id) is some(session) and not session.is_canceled
+}
+
+pub fn nobody_waits_with_a_game(before: State, after: State) -> Bool {
+  after.challenges.all_new_values(before.challenges, waiting_terms, waiting => {
+    terms = waiting else return true
+    not after.has_game(terms.challenger.player_id, terms.session_id)
+      and not after.has_game(terms.opponent.player_id, terms.session_id)
+  })
+    and after.challenges.all_new_values(before.challenges, seats_taken, seats => {
+      (first_id, second_id, session_id) = seats else return true
+      not is_waiting_in(after, first_id, session_id)
+        and not is_waiting_in(after, second_id, session_id)
+    })
+}
+
+fn is_waiting_in(db: State, player_id: Str, session_id: Str) -> Bool {
+  claim result == any id: Text {
+    db.challenges.row(id) is some(Challenge { terms, status: :waiting })
+      and terms.session_id == session_id
+      and (terms.challenger.player_id == player_id or terms.opponent.player_id == player_id)
+  }
+
+  db.challenges.all_with_key(it => it.player, player_id).values().any(saved => {
+    saved.status is :waiting and saved.terms.session_id == session_id
+  })
+}
+
+pub fn one_waiting_a_pair(before: State, after: State) -> Bool {
+  after.challenges.all_changes(before.challenges, (id, _, changed) => {
+    some(Challenge { terms, status: :waiting }) = changed else return true
+    senders = after.challenges.all_with_key(it => it.player, terms.challenger.player_id).to_list()
+    not senders.any(((other_id, other)) => {
+      other_id != id
+        and other.status is :waiting
+        and other.terms.session_id == terms.session_id
+        and other.terms.involves(terms.opponent.player_id)
+    })
+  })
+}
+
+fn waiting_terms(saved: Challenge) -> Terms? {
+  if saved.status is :waiting { saved.terms } else { none }
+}
+
 fn all_newly_live(before: State, after: State, rule: fn(Terms) -> Bool) -> Bool {
   after.challenges.all_new_values(before.challenges, live_terms, live => {
     terms = live else return true

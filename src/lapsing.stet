@@ -15,6 +15,17 @@ pub fn review_player(edit db: State, tx: Tx, player_id: Str) {
 
 // Reviews the other challenges of a new game's two players.
 pub fn review_rivals(edit db: State, tx: Tx, game_id: Str, game: Terms) {
+  claim only_ends_challenges(old db, db)
+  claim identical(db.challenges.row(game_id), (old db).challenges.row(game_id))
+  claim every id: Text {
+    if id != game_id
+        and db.challenges.row(id) is some(saved)
+        and (saved.terms.involves(game.challenger.player_id)
+          or saved.terms.involves(game.opponent.player_id)) {
+      has_no_clash(db, saved)
+    }
+  }
+
   ids = ids_for(db, game.challenger.player_id) + ids_for(db, game.opponent.player_id)
   review(edit db, tx, ids.filter(id => id != game_id))
 }
@@ -32,6 +43,7 @@ fn review(edit db: State, tx: Tx, ids: [Text]) {
   }
 
   claim every id in ids { is_sound(old db, db.challenges.row(id)) }
+  claim every id in ids { has_no_clash(db, db.challenges.row(id)) }
 
   clock = hall_clock(db, tx.now)
   for done, id in ids {
@@ -41,6 +53,7 @@ fn review(edit db: State, tx: Tx, ids: [Text]) {
     }
 
     invariant every i in 0..done { is_sound(old db, db.challenges.row(ids[i])) }
+    invariant every i in 0..done { has_no_clash(db, db.challenges.row(ids[i])) }
 
     review_one(edit db, tx, id, clock)
   }
@@ -48,7 +61,7 @@ fn review(edit db: State, tx: Tx, ids: [Text]) {
 
 fn review_one(edit db: State, tx: Tx, id: Text, clock: HallTime) {
   claim only_ends_challenges(old db, db)
-  claim is_sound(old db, db.challenges.row(id))
+  claim is_sound(old db, db.challenges.row(id)) and has_no_clash(db, db.challenges.row(id))
   claim db.challenges.differs_only_at(old db.challenges, id)
 
   saved = db.challenges.get(id) else return
@@ -63,7 +76,7 @@ fn review_one(edit db: State, tx: Tx, id: Text, clock: HallTime) {
 }
 
 fn obstacle(db: State, saved: Challenge) -> LapseReason? {
-  claim if result is none { is_sound(db, saved) }
+  claim if result is none { is_sound(db, saved) and has_no_clash(db, saved) }
 
   terms = saved.terms
   if db.session_of(terms).is_canceled { return :session_canceled }
@@ -108,12 +121,24 @@ spec fn is_same_or_ended(old_row: Challenge?, new_row: Challenge?) -> Bool {
     and (identical(current.status, previous.status) or has_ended)
 }
 
-// If it's still live, then its units are as their owners list them, and it's within the gap.
+// If it's still live, then its units are as their owners list them, it's within the gap, and both
+// players are free in a session that's still on.
 spec fn is_sound(db: State, row: Challenge?) -> Bool {
   saved = row else return true
   terms = saved.terms
   not saved.status.is_live()
     or (is_listed(db, terms.challenger)
       and is_listed(db, terms.opponent)
-      and is_within_gap(db, terms))
+      and is_within_gap(db, terms)
+      and db.free.row((terms.challenger.player_id, terms.session_id)) is not none
+      and db.free.row((terms.opponent.player_id, terms.session_id)) is not none
+      and db.sessions.row(terms.session_id) is some(session)
+      and not session.is_canceled)
+}
+
+// If it's still waiting, then neither player has a game in its session.
+spec fn has_no_clash(db: State, row: Challenge?) -> Bool {
+  some(Challenge { terms, status: :waiting }) = row else return true
+  not db.is_playing(terms.challenger.player_id, terms.session_id)
+    and not db.is_playing(terms.opponent.player_id, terms.session_id)
 }

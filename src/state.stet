@@ -59,7 +59,18 @@ pub fn State.is_free(self, player_id: Str, session_id: Str) -> Bool {
 }
 
 pub fn State.has_game(self, player_id: Str, session_id: Str) -> Bool {
+  claim result == @is_playing(player_id, session_id)
+
   @challenges.count_by(it => it.game, (player_id, session_id)) > 0
+}
+
+// What `has_game` means, with no index to get wrong.
+pub spec fn State.is_playing(self, player_id: Str, session_id: Str) -> Bool {
+  any id: Text {
+    @challenges.row(id) is some(Challenge { terms, status: :accepted | :played })
+      and terms.session_id == session_id
+      and (terms.challenger.player_id == player_id or terms.opponent.player_id == player_id)
+  }
 }
 
 // Whether they could take on a game in this session.
@@ -197,5 +208,29 @@ pub State is saved_state.Stored {
       invariants.totals_are_within_gap(before, after),
     )
     proved require kept_gap
+
+    kept_free = checks.keeps_rule(
+      "a challenge lapses if a player is no longer free",
+      invariants.players_are_free(before, after),
+    )
+    proved require kept_free
+
+    kept_session = checks.keeps_rule(
+      "a challenge lapses if its session is canceled",
+      invariants.sessions_are_on(before, after),
+    )
+    proved require kept_session
+
+    kept_no_game = checks.keeps_rule(
+      "nobody has a challenge waiting in a session where they have a game",
+      invariants.nobody_waits_with_a_game(before, after),
+    )
+    proved require kept_no_game
+
+    kept_one_waiting = checks.keeps_rule(
+      "two players have only one challenge waiting in a session",
+      invariants.one_waiting_a_pair(before, after),
+    )
+    proved require kept_one_waiting
   }
 }

@@ -22,12 +22,12 @@ fn challenge_to_bo(sender_id: Str, status: Status) -> Challenge {
   Challenge { terms, status }
 }
 
-// Ann has challenged Bo, with 100 points against 95. Cy has challenged him too, and Ed could.
+// Ann has challenged Bo, with 100 points against 95. Cy has challenged him too. Ed and Fay could.
 fn sample_state() -> State {
   var db = State {}
   db.systems.insert("saga", saga(10))
   db.sessions.insert("morning", Session { details: session("Morning", 6, 9, 12) })
-  for id in ["ann", "bo", "cy"] {
+  for id in ["ann", "bo", "cy", "fay"] {
     db.collections.insert(id, Collection { units: side(id).units })
     db.free.insert((id, "morning"), ())
   }
@@ -60,6 +60,10 @@ fn keeps(rule: fn(State, State) -> Bool, make_edit: fn(edit State)) -> Bool {
   var after = copy before
   make_edit(edit after)
   rule(before, after)
+}
+
+fn mark(edit db: State, id: Str, status: Status) {
+  _ = db.challenges.update(id, saved => { saved.status = status })
 }
 
 test "only an organizer can name someone else" {
@@ -99,10 +103,10 @@ test "only you can say you're free" {
 }
 
 test "a challenge is sent by its challenger, and its terms never change" {
-  from_cy = challenge_to_bo("cy", :waiting)
-  expect broken_by("cy", db => db.challenges.put("2", from_cy)) == ""
-  expect broken_by("bo", db => db.challenges.put("2", from_cy)).contains("its challenger")
-  expect broken_by("cy", db => db.challenges.put("1", from_cy)).contains("never change")
+  from_fay = challenge_to_bo("fay", :waiting)
+  expect broken_by("fay", db => db.challenges.put("2", from_fay)) == ""
+  expect broken_by("bo", db => db.challenges.put("2", from_fay)).contains("its challenger")
+  expect broken_by("fay", db => db.challenges.put("1", from_fay)).contains("never change")
   expect broken_by("ann", db => db.challenges.remove("1")).contains("never change")
 }
 
@@ -146,7 +150,11 @@ test "the two totals stay within the allowed gap" {
 test "only the right player answers a challenge" {
   for (status, right_player) in [(Status.accepted, "bo"), (:declined, "bo"), (:withdrawn, "ann")] {
     for player in ["ann", "bo", "olga"] {
-      broken = broken_by(player, db => db.challenges.put("1", challenge_to_bo("ann", status)))
+      broken = broken_by(player, db => {
+        mark(edit db, "1", status)
+        if status is :accepted { mark(edit db, "rival", :lapsed(:not_free("bo"))) }
+      })
+
       expect if player == right_player { broken == "" } else { broken.contains("right player") }
     }
   }
@@ -165,6 +173,58 @@ test "nobody holds two games in one session" {
   })
 
   expect broken.contains("two games")
+}
+
+test "a challenge can't outlast a player's free time" {
+  player = each("ann", "bo")
+  expect broken_by(player, db => db.free.remove((player, "morning"))).contains("no longer free")
+  expect broken_by("fay", db => db.free.remove(("fay", "morning"))) == ""
+}
+
+test "a challenge can't outlast its session" {
+  canceled = Session { details: session("Morning", 6, 9, 12), is_canceled: true }
+  expect broken_by("olga", db => db.sessions.put("morning", canceled)).contains("is canceled")
+}
+
+test "a challenge can't be sent for a session that a player isn't free in, or that isn't on" {
+  from_fay = challenge_to_bo("fay", :waiting).terms
+  expect keeps(invariants.players_are_free, db => send(edit db, from_fay))
+  expect keeps(invariants.sessions_are_on, db => send(edit db, from_fay))
+  for terms in [
+    Terms { ..from_fay, challenger: side("di") },
+    Terms { ..from_fay, opponent: side("di") },
+  ] {
+    expect not keeps(invariants.players_are_free, db => send(edit db, terms))
+  }
+
+  expect not keeps(invariants.sessions_are_on, db => send(edit db, Terms {
+    ..from_fay,
+    session_id: "noon",
+  }))
+}
+
+test "nobody has a challenge waiting in a session where they have a game" {
+  expect broken_by("bo", db => mark(edit db, "1", :accepted)).contains("where they have a game")
+
+  var before = sample_state()
+  mark(edit before, "1", :accepted)
+  mark(edit before, "rival", :declined)
+  var after = copy before
+  from_fay = challenge_to_bo("fay", :waiting).terms
+  send(edit after, each(from_fay, Terms {
+    ..from_fay,
+    challenger: side("ann"),
+    opponent: side("cy"),
+  }))
+
+  expect not invariants.nobody_waits_with_a_game(before, after)
+}
+
+test "two players have only one challenge waiting in a session, whichever of them sent it" {
+  again = challenge_to_bo("ann", :waiting).terms
+  back = Terms { ..again, challenger: again.opponent, opponent: again.challenger }
+  expect broken_by("ann", db => send(edit db, again)).contains("only one challenge")
+  expect broken_by("bo", db => send(edit db, back)).contains("only one challenge")
 }
 
 // Saves a message under the challenge "1", though `owner` may say that it's another's.
