@@ -9,8 +9,10 @@ import ./state { Convention, State }
 // `zone` is none while nothing is picked in the form.
 pub data ConventionDetails { name: Name, zone: Text? }
 
-pub fn hall_clock(db: State, now: Moment) -> HallTime {
-  zone = tzdata.load(db.convention.zone) else panic("only a known zone is saved")
+pub fn hall_clock(db: State, now: Moment) -> HallTime { clock_in(db.convention.zone, now) }
+
+pub fn clock_in(zone_name: Str, now: Moment) -> HallTime {
+  zone = tzdata.load(zone_name) else panic("only a known zone is saved")
   local = zone.to_local(now)
   timetable.hall_time(local.date, local.time)
 }

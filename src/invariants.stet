@@ -83,7 +83,7 @@ pub fn players_are_free(before: State, after: State) -> Bool {
     })
 }
 
-pub fn are_both_free(db: State, terms: Terms) -> Bool {
+fn are_both_free(db: State, terms: Terms) -> Bool {
   db.is_free(terms.challenger.player_id, terms.session_id)
     and db.is_free(terms.opponent.player_id, terms.session_id)
 }
@@ -91,13 +91,23 @@ pub fn are_both_free(db: State, terms: Terms) -> Bool {
 pub fn sessions_are_on(before: State, after: State) -> Bool {
   all_newly_live(before, after, terms => is_on(after, terms.session_id))
     and after.sessions.all_changes(before.sessions, (session_id, _, _) => {
-      is_on(after, session_id) or after.challenges.all().values().all(saved => {
-        saved.terms.session_id != session_id or not saved.status.is_live()
-      })
+      is_on(after, session_id) or not is_expected(after, session_id)
     })
 }
 
-pub fn is_on(db: State, session_id: Str) -> Bool {
+// Whether anyone still expects to play in this session.
+fn is_expected(db: State, session_id: Str) -> Bool {
+  claim result == any id: Text {
+    db.challenges.row(id) is some(Challenge { terms, status: :waiting | :accepted })
+      and terms.session_id == session_id
+  }
+
+  db.challenges.all().values().any(saved => {
+    saved.status.is_live() and saved.terms.session_id == session_id
+  })
+}
+
+fn is_on(db: State, session_id: Str) -> Bool {
   db.sessions.get(session_id) is some(session) and not session.is_canceled
 }
 

@@ -4,6 +4,7 @@ import server/backend { Tx }
 import ../share/timetable { HallTime }
 import ./challenge { Challenge, LapseReason, Side, Terms }
 import ./convention { hall_clock }
+import ./endings { has_lost }
 import ./invariants { is_listed, is_within_gap }
 import ./matching { is_fair }
 import ./news
@@ -16,6 +17,7 @@ pub fn review_player(edit db: State, tx: Tx, player_id: Str) {
 // Reviews the other challenges of a new game's two players.
 pub fn review_rivals(edit db: State, tx: Tx, game_id: Str, game: Terms) {
   claim only_ends_challenges(old db, db)
+  claim all_have_cause(old db, db, hall_clock(old db, tx.now))
   claim identical(db.challenges.row(game_id), (old db).challenges.row(game_id))
   claim every id: Text {
     if id != game_id
@@ -30,7 +32,13 @@ pub fn review_rivals(edit db: State, tx: Tx, game_id: Str, game: Terms) {
   review(edit db, tx, ids.filter(id => id != game_id))
 }
 
-pub fn review_all(edit db: State, tx: Tx) { review(edit db, tx, db.challenges.all().keys()) }
+pub fn review_all(edit db: State, tx: Tx) {
+  claim only_ends_challenges(old db, db)
+  claim all_have_cause(old db, db, hall_clock(old db, tx.now))
+  claim every id: Text { is_sound(old db, db.challenges.row(id)) }
+
+  review(edit db, tx, db.challenges.all().keys())
+}
 
 fn ids_for(db: State, player_id: Str) -> List<Text> {
   db.challenges.all_with_key(it => it.player, player_id).keys()
@@ -44,6 +52,7 @@ fn review(edit db: State, tx: Tx, ids: [Text]) {
 
   claim every id in ids { is_sound(old db, db.challenges.row(id)) }
   claim every id in ids { has_no_clash(db, db.challenges.row(id)) }
+  claim all_have_cause(old db, db, hall_clock(old db, tx.now))
 
   clock = hall_clock(db, tx.now)
   for done, id in ids {
@@ -53,6 +62,7 @@ fn review(edit db: State, tx: Tx, ids: [Text]) {
     }
 
     invariant every i in 0..done { is_sound(old db, db.challenges.row(ids[i])) }
+    invariant all_have_cause(old db, db, clock)
     invariant every i in 0..done { has_no_clash(db, db.challenges.row(ids[i])) }
 
     review_one(edit db, tx, id, clock)
@@ -62,6 +72,7 @@ fn review(edit db: State, tx: Tx, ids: [Text]) {
 fn review_one(edit db: State, tx: Tx, id: Text, clock: HallTime) {
   claim only_ends_challenges(old db, db)
   claim is_sound(old db, db.challenges.row(id)) and has_no_clash(db, db.challenges.row(id))
+  claim has_cause(old db, (old db).challenges.row(id), db.challenges.row(id), clock)
   claim db.challenges.differs_only_at(old db.challenges, id)
 
   saved = db.challenges.get(id) else return
@@ -77,6 +88,7 @@ fn review_one(edit db: State, tx: Tx, id: Text, clock: HallTime) {
 
 fn obstacle(db: State, saved: Challenge) -> LapseReason? {
   claim if result is none { is_sound(db, saved) and has_no_clash(db, saved) }
+  claim if result is some(reason) { is_cause(db, saved, reason) }
 
   terms = saved.terms
   if db.session_of(terms).is_canceled { return :session_canceled }
@@ -141,4 +153,36 @@ spec fn has_no_clash(db: State, row: Challenge?) -> Bool {
   some(Challenge { terms, status: :waiting }) = row else return true
   not db.is_playing(terms.challenger.player_id, terms.session_id)
     and not db.is_playing(terms.opponent.player_id, terms.session_id)
+}
+
+spec fn all_have_cause(before: State, after: State, clock: HallTime) -> Bool {
+  every id: Text {
+    has_cause(before, before.challenges.row(id), after.challenges.row(id), clock)
+  }
+}
+
+// If it has ended, then either its session is over or something in `db` stood in its way.
+spec fn has_cause(db: State, old_row: Challenge?, new_row: Challenge?, clock: HallTime) -> Bool {
+  (some(previous), some(current)) = (old_row, new_row) else return true
+  if identical(current.status, previous.status) { return true }
+  session = db.sessions.row(previous.terms.session_id) else return false
+  if current.status is :lapsed(reason) {
+    not session.details.is_over(clock) and is_cause(db, previous, reason)
+  } else {
+    session.details.is_over(clock)
+  }
+}
+
+spec fn is_cause(db: State, saved: Challenge, reason: LapseReason) -> Bool {
+  terms = saved.terms
+  match reason {
+    :session_canceled => db.sessions.row(terms.session_id) is some(session) and session.is_canceled
+    :gap_narrowed => db.systems.row(terms.system_id) is not none and not is_within_gap(db, terms)
+    :unit_changed(player_id, name) => (player_id == terms.challenger.player_id
+        and has_lost(db, terms.challenger, name))
+      or (player_id == terms.opponent.player_id and has_lost(db, terms.opponent, name))
+    :not_free(player_id) => terms.involves(player_id)
+      and (db.free.row((player_id, terms.session_id)) is none
+        or (saved.status is :waiting and db.is_playing(player_id, terms.session_id)))
+  }
 }

@@ -93,6 +93,7 @@ pub fn answers_are_in_turn(before: State, after: State, tx: Tx) -> Bool {
 }
 
 // Anyone's change can make a challenge lapse, or be the one that notices its session has ended.
+// endings.stet says when.
 table may_move(from: Status, to: Status, is_sender: Bool, is_receiver: Bool) -> Bool {
   :waiting  | :accepted or :declined | _    | true => true
   :waiting  | :withdrawn             | true | _    => true

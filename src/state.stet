@@ -10,6 +10,7 @@ import ../share/game_system { SystemDetails }
 import ../share/names { Name }
 import ../share/timetable { HallTime, SessionDetails }
 import ./challenge { Challenge, ChallengeIndexes, Status, Terms }
+import ./endings
 import ./invariants
 import ./roles { Role }
 import ./rules
@@ -170,6 +171,18 @@ pub State is saved_state.Stored {
       rules.answers_are_in_turn(before, after, tx),
     )
     proved require kept_answers
+
+    kept_timing = tx.keeps_rule(
+      "a challenge expires or counts as played when its session is over, and only then",
+      endings.are_on_time(before, after, tx),
+    )
+    proved require kept_timing
+
+    kept_reasons = tx.keeps_rule(
+      "a challenge ends only for a reason that's true",
+      endings.reasons_are_true(before, after, tx),
+    )
+    proved require kept_reasons
 
     kept_messages = tx.keeps_rule(
       "only its players can add to a challenge's messages",

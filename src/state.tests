@@ -1,6 +1,7 @@
 // These tests break each rule on purpose. The mutations never do, so nothing else would notice if a
 // rule were weakened or removed.
-import ./challenge { Side }
+import time
+import ./challenge { LapseReason, Side }
 import ./fixtures { session }
 import ./matching { units_worth }
 
@@ -43,12 +44,27 @@ fn sample_state() -> State {
   db
 }
 
+// The same, after Bo has turned Cy down and accepted Ann's challenge.
+fn sample_with_game() -> State {
+  var db = sample_state()
+  mark(edit db, "rival", :declined)
+  mark(edit db, "1", :accepted)
+  db
+}
+
+fn end_of_morning() -> Moment {
+  time.parse("2027-03-06T12:00:00Z") else panic("that's a time")
+}
+
 // Returns the rule that this edit of the sample breaks, or "" if it's allowed. Olga is an
 // organizer.
 fn broken_by(user_id: Str, make_edit: fn(edit State)) -> Text {
-  before = sample_state()
+  broken_in(sample_state(), Moment.epoch(), user_id, make_edit)
+}
+
+fn broken_in(before: State, now: Moment, user_id: Str, make_edit: fn(edit State)) -> Text {
   role: Role = if user_id == "olga" { :organizer } else { :attendee }
-  var after = copy before, tx = saved_state.fake_tx(user_id, Moment.epoch(), role.rank())
+  var after = copy before, tx = saved_state.fake_tx(user_id, now, role.rank())
   make_edit(edit after)
   saved_state.run_rules(before, after, edit tx)
   if tx.broken_rule is some(rule) { "{rule.text()}" } else { "" }
@@ -166,6 +182,93 @@ test "a challenge that has ended stays ended" {
     .contains("stays ended")
 }
 
+test "a challenge expires or counts as played only once its session is over" {
+  (before, status) = each((sample_state(), Status.expired), (sample_with_game(), Status.played))
+  expect broken_in(before, end_of_morning(), "di", db => mark(edit db, "1", status)) == ""
+  expect broken_in(
+    before,
+    end_of_morning() - 1ms,
+    each("ann", "di", "olga"),
+    db => mark(edit db, "1", status),
+  ).contains("session is over")
+}
+
+test "once its session is over, a challenge can't be sent, answered, called off or lapse" {
+  (waiting, agreed, late) = (sample_state(), sample_with_game(), end_of_morning())
+  for broken in [
+    broken_in(waiting, late, "fay", db => send(edit db, challenge_to_bo("fay", :waiting).terms)),
+    broken_in(waiting, late, "bo", db => mark(edit db, "1", :accepted)),
+    broken_in(waiting, late, "bo", db => mark(edit db, "1", :declined)),
+    broken_in(waiting, late, "ann", db => mark(edit db, "1", :withdrawn)),
+    broken_in(agreed, late, "ann", db => mark(edit db, "1", :called_off("ann"))),
+    broken_in(agreed, late, "ann", db => {
+      db.free.remove(("ann", "morning"))
+      mark(edit db, "1", :lapsed(:not_free("ann")))
+    }),
+  ] {
+    expect broken.contains("session is over")
+  }
+}
+
+test "a game is called off in the name of the player who did it" {
+  (agreed, now) = (sample_with_game(), Moment.epoch())
+  expect broken_in(agreed, now, "ann", db => mark(edit db, "1", :called_off("ann"))) == ""
+  expect broken_in(agreed, now, "ann", db => mark(edit db, "1", :called_off("bo")))
+    .contains("reason that's true")
+}
+
+// Everything that could be said to have ended Ann's game with Bo, including some that never could.
+const reasons: List<LapseReason> = [
+  :session_canceled,
+  :gap_narrowed,
+  :unit_changed("ann", "Unit"),
+  :unit_changed("bo", "Unit"),
+  :unit_changed("ann", "Another unit"),
+  :unit_changed("di", "Unit"),
+  :not_free("ann"),
+  :not_free("bo"),
+  :not_free("di"),
+]
+
+// The reasons for which the game may lapse along with this edit.
+fn allowed_reasons(user_id: Str, make_edit: fn(edit State)) -> List<LapseReason> {
+  reasons.filter(reason => {
+    broken = broken_in(sample_with_game(), Moment.epoch(), user_id, db => {
+      make_edit(edit db)
+      mark(edit db, "1", :lapsed(reason))
+    })
+
+    expect broken == "" or broken.contains("reason that's true")
+    broken == ""
+  })
+}
+
+test "a game never lapses without cause" {
+  expect allowed_reasons(each("ann", "di", "olga"), _ => {}) == []
+  expect allowed_reasons("olga", db => db.systems.put("saga", saga(5))) == []
+  grown = Collection { units: units_worth([100, 40]) }
+  expect allowed_reasons("ann", db => db.collections.put("ann", grown)) == []
+}
+
+test "a game lapses for what really happened, and for nothing else" {
+  (player, edited) = (each("ann", "bo"), Collection { units: units_worth([99]) })
+  canceled = Session { details: session("Morning", 6, 9, 12), is_canceled: true }
+  expect allowed_reasons("olga", db => db.sessions.put("morning", canceled)) == [:session_canceled]
+  expect allowed_reasons("olga", db => db.systems.put("saga", saga(4))) == [:gap_narrowed]
+  expect allowed_reasons(player, db => db.collections.put(player, edited))
+    == [:unit_changed(player, "Unit")]
+  expect allowed_reasons("olga", db => db.free.remove((player, "morning"))) == [:not_free(player)]
+}
+
+test "a waiting challenge lapses for the player who took another game, and not for the other" {
+  broken = broken_by("bo", db => {
+    mark(edit db, "1", :accepted)
+    mark(edit db, "rival", :lapsed(:not_free("cy")))
+  })
+
+  expect broken.contains("reason that's true")
+}
+
 test "nobody holds two games in one session" {
   broken = broken_by("bo", db => {
     db.challenges.put("1", challenge_to_bo("ann", :accepted))
@@ -206,9 +309,7 @@ test "a challenge can't be sent for a session that a player isn't free in, or th
 test "nobody has a challenge waiting in a session where they have a game" {
   expect broken_by("bo", db => mark(edit db, "1", :accepted)).contains("where they have a game")
 
-  var before = sample_state()
-  mark(edit before, "1", :accepted)
-  mark(edit before, "rival", :declined)
+  before = sample_with_game()
   var after = copy before
   from_fay = challenge_to_bo("fay", :waiting).terms
   send(edit after, each(from_fay, Terms {

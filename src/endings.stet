@@ -1,0 +1,52 @@
+// When a challenge may end, and why. `State.rules` asks these about every change. They don't use
+// lapsing.stet, which decides the same things, so that a slip there can't change the rules too.
+import server/saved_state { Tx }
+import ./challenge { Challenge, LapseReason, Side }
+import ./convention { hall_clock }
+import ./matching { is_fair }
+import ./state { State }
+
+// Only the end of its session makes a challenge expire or count as played. Everything else that can
+// happen to it, from being sent to lapsing, happens before then.
+pub fn are_on_time(before: State, after: State, tx: Tx) -> Bool {
+  after.challenges.all_changes(before.challenges, (_, _, new_row) => {
+    current = new_row else return true
+    session = after.sessions.get(current.terms.session_id) else return false
+    session.details.is_over(hall_clock(after, tx.now)) == (current.status is :expired | :played)
+  })
+}
+
+pub fn reasons_are_true(before: State, after: State, tx: Tx) -> Bool {
+  after.challenges.all_changes(before.challenges, (_, old_row, new_row) => {
+    (some(previous), some(current)) = (old_row, new_row) else return true
+    match current.status {
+      :called_off(player_id) => player_id == tx.user_id
+      :lapsed(reason) => is_true(reason, previous, before, after)
+      else => true
+    }
+  })
+}
+
+fn is_true(reason: LapseReason, previous: Challenge, before: State, after: State) -> Bool {
+  terms = previous.terms
+  match reason {
+    :session_canceled => after.sessions.get(terms.session_id)?.is_canceled == true
+    :gap_narrowed => after.systems.get(terms.system_id) is some(system)
+      and not is_fair(terms.challenger.units, terms.opponent.units, system.details.gap)
+    :unit_changed(player_id, name) =>
+      terms.involves(player_id) and has_lost(after, terms.sides_for(player_id).0, name)
+    :not_free(player_id) => {
+      // A game is never a reason to end a game, or a new one could push an agreed one out.
+      is_taken = previous.status is :waiting
+        and (before.has_game(player_id, terms.session_id)
+          or after.has_game(player_id, terms.session_id))
+      terms.involves(player_id) and (is_taken or not after.is_free(player_id, terms.session_id))
+    }
+  }
+}
+
+// Whether this side has a unit of that name which its owner no longer lists as it was.
+pub fn has_lost(db: State, side: Side, name: Str) -> Bool {
+  listed = db.units_of(side.player_id)
+  side.units.any(unit => unit.details.name == name and not listed.has(unit))
+}
