@@ -27,3 +27,22 @@ pub fn SessionDetails.is_over(self, now: HallTime) -> Bool { @end() <= now }
 pub fn SessionDetails.overlaps(self, other: SessionDetails) -> Bool {
   @start() < other.end() and other.start() < @end()
 }
+
+// The server's rules and its mutations both call `is_over` and `overlaps`, so only this would
+// notice a mistake in one. A session is over once it has lasted its length, and two that don't
+// overlap are never both in progress.
+pub proof fn times_are_right(session: SessionDetails, other: SessionDetails, now: HallTime) {
+  claim session.is_over(now) == (session.elapsed(now) >= session.length())
+  claim if session.is_in_progress(now) and other.is_in_progress(now) { session.overlaps(other) }
+}
+
+spec fn SessionDetails.is_in_progress(self, now: HallTime) -> Bool {
+  0 <= @elapsed(now) < @length()
+}
+
+// These two are in milliseconds.
+spec fn SessionDetails.elapsed(self, now: HallTime) -> Int { Int(now) - @day.at(@starts).ms() }
+
+spec fn SessionDetails.length(self) -> Int {
+  (@ends.ms_since_midnight() - @starts.ms_since_midnight()).floor_mod(24 * 60 * 60 * 1000)
+}

@@ -22,6 +22,8 @@ pub fn tell_players(edit db: State, tx: Tx, challenge_id: Str, terms: Terms) {
 }
 
 pub fn tell_session(edit db: State, tx: Tx, session_id: Str) {
+  claim identical(db, State { ..old db, unread: db.unread })
+
   for (id, saved) in db.challenges.all().to_list() {
     if saved.terms.session_id == session_id and saved.status.is_live() {
       tell_players(edit db, tx, id, saved.terms)

@@ -1,6 +1,8 @@
 // Who may change what, and how. `State.rules` asks each of these about every change.
 import server/saved_state { Tx }
+import ../share/timetable { SessionDetails }
 import ./challenge { Status, Terms }
+import ./convention { hall_clock }
 import ./matching { Battle }
 import ./opponents { battle_between, is_largest_between }
 import ./roles { Role }
@@ -22,9 +24,28 @@ pub fn only_organizers_set_up(before: State, after: State, tx: Tx) -> Bool {
 pub fn sessions_are_apart(before: State, after: State) -> Bool {
   after.sessions.all_changes(before.sessions, (id, _, changed) => {
     session = changed else return true
-    session.is_canceled or after.sessions.all().to_list().all(((other_id, other)) => {
-      other_id == id or other.is_canceled or not other.details.overlaps(session.details)
-    })
+    session.is_canceled or is_apart(after, id, session.details)
+  })
+}
+
+fn is_apart(db: State, id: Str, details: SessionDetails) -> Bool {
+  claim result == db.has_room_for(id, details)
+
+  db.sessions.all().keys().all(other_id => {
+    other = db.sessions.get(other_id) else panic("the walk has just found it")
+    other_id == id or other.is_canceled or not other.details.overlaps(details)
+  })
+}
+
+// Otherwise a game that was played could come back, or one that wasn't could count as played.
+pub fn past_sessions_are_fixed(before: State, after: State, tx: Tx) -> Bool {
+  after.sessions.all_changes(before.sessions, (_, old_row, new_row) => {
+    current = new_row else return false
+    clock = hall_clock(before, tx.now)
+    previous = old_row else return not current.details.is_over(clock)
+    not previous.is_canceled
+      and not previous.details.is_over(clock)
+      and not current.details.is_over(clock)
   })
 }
 

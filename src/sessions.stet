@@ -57,6 +57,10 @@ export mutation cancel(_: Staff, edit db: State, edit tx: Tx, seen: Seen<ListedS
 }
 
 fn check_fits(db: State, id: Str, details: SessionDetails, now: Moment) {
+  claim if succeeds {
+    not details.is_over(hall_clock(db, now)) and db.has_room_for(id, details)
+  }
+
   if details.starts == details.ends {
     fail calls.invalid("A session can't end when it starts.", field: "ends")
   }
@@ -65,8 +69,8 @@ fn check_fits(db: State, id: Str, details: SessionDetails, now: Moment) {
     fail calls.invalid("That time has already passed in {db.convention.zone}.", field: "day")
   }
 
-  for other in in_order(db, now) {
-    if other.id == id { continue }
+  for (other_id, other) in db.sessions.all().to_list() {
+    if other_id == id or other.is_canceled { continue }
     if other.details.overlaps(details) { fail calls.invalid("That overlaps {other.details.name}.") }
 
     // Filters and lists show a session by its name alone.

@@ -87,6 +87,15 @@ pub fn State.session_of(self, terms: Terms) -> Session {
   @sessions.get(terms.session_id) else panic("a session is never removed")
 }
 
+// Whether a session at this time would overlap no other that's still on.
+pub spec fn State.has_room_for(self, session_id: Str, details: SessionDetails) -> Bool {
+  every id: Text {
+    if id != session_id and @sessions.row(id) is some(other) and not other.is_canceled {
+      not other.details.overlaps(details)
+    }
+  }
+}
+
 // Nothing is saved at the moment that a session ends, so the saved status may be behind this.
 pub fn State.status_at(self, saved: Challenge, clock: HallTime) -> Status {
   is_over = @session_of(saved.terms).details.is_over(clock)
@@ -138,13 +147,21 @@ pub State is saved_state.Stored {
     } = after
 
     tx.guard_rule("only an organizer can name someone else", rules.only_own_name(before, after, tx))
-    tx.guard_rule("no two sessions overlap", rules.sessions_are_apart(before, after))
+
+    kept_apart = tx.keeps_rule("no two sessions overlap", rules.sessions_are_apart(before, after))
+    proved require kept_apart
 
     kept_setup = tx.keeps_rule(
       "only an organizer can set up the convention",
       rules.only_organizers_set_up(before, after, tx),
     )
     proved require kept_setup
+
+    kept_past = tx.keeps_rule(
+      "a session that's over or canceled never changes, and none is removed or put in the past",
+      rules.past_sessions_are_fixed(before, after, tx),
+    )
+    proved require kept_past
 
     kept_own_units =
       tx.keeps_rule("only you can change your units", rules.only_own_units(before, after, tx))

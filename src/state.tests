@@ -105,6 +105,24 @@ test "no two sessions overlap" {
     .contains("overlap")
 }
 
+test "a session that's over or canceled never changes, and none is removed or put in the past" {
+  (open, late) = (sample_state(), end_of_morning())
+  moved = Session { details: session("Morning", 7, 9, 12) }
+  past = Session { details: session("Eve", 5, 9, 12) }
+  var with_canceled = sample_state()
+  with_canceled.sessions.insert("off", Session { ..moved, is_canceled: true })
+  expect broken_in(open, late - 1ms, "olga", db => db.sessions.put("morning", moved)) == ""
+  for broken in [
+    broken_in(open, late, "olga", db => db.sessions.put("morning", moved)),
+    broken_in(open, late - 1ms, "olga", db => db.sessions.put("morning", past)),
+    broken_in(open, late - 1ms, "olga", db => db.sessions.put("new", past)),
+    broken_in(open, late - 1ms, "olga", db => db.sessions.remove("morning")),
+    broken_in(with_canceled, late, "olga", db => db.sessions.put("off", moved)),
+  ] {
+    expect broken.contains("over or canceled")
+  }
+}
+
 test "only you can change your units" {
   emptied = Collection { units: [] }
   expect broken_by("di", db => db.collections.put("di", emptied)) == ""
