@@ -49,6 +49,13 @@ export mutation call_off(edit db: State, edit tx: Tx, id: Text) {
 }
 
 fn check_is_still(db: State, tx: Tx, saved: Challenge, expected: Status) {
+  proved require expected.is_live()
+  claim if succeeds {
+    saved.status == expected
+      and db.sessions.row(saved.terms.session_id) is some(session)
+      and not session.details.is_over(hall_clock(db, tx.now))
+  }
+
   status = db.status_at(saved, hall_clock(db, tx.now))
   if status != expected {
     (_, explanation) = inbox.describe(db, tx.user_id, saved.terms, status)

@@ -1,6 +1,7 @@
 // The convention's name and its time zone.
 import calls { Edit }
 import tzdata
+import zone { Zone }
 import server/backend { Staff, User }
 import ../share/names { Name }
 import ../share/timetable { HallTime }
@@ -11,9 +12,15 @@ pub data ConventionDetails { name: Name, zone: Text? }
 
 pub fn hall_clock(db: State, now: Moment) -> HallTime { clock_in(db.convention.zone, now) }
 
-pub fn clock_in(zone_name: Str, now: Moment) -> HallTime {
-  zone = tzdata.load(zone_name) else panic("only a known zone is saved")
-  local = zone.to_local(now)
+// When the clocks go back, this waits for them to catch up, so that no session ends twice.
+fn clock_in(zone_name: Str, now: Moment) -> HallTime {
+  hall_zone = tzdata.load(zone_name) else panic("only a known zone is saved")
+  changed = hall_zone.previous_change(now + 1ms) else return wall_clock(hall_zone, now)
+  max(wall_clock(hall_zone, now), wall_clock(hall_zone, changed - 1ms))
+}
+
+fn wall_clock(hall_zone: Zone, at: Moment) -> HallTime {
+  local = hall_zone.to_local(at)
   timetable.hall_time(local.date, local.time)
 }
 

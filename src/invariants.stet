@@ -46,10 +46,22 @@ pub fn units_are_current(before: State, after: State) -> Bool {
     terms => is_listed(after, terms.challenger) and is_listed(after, terms.opponent),
   )
     and after.collections.all_changes(before.collections, (player_id, _, _) => {
-      after.challenges.all_with_key(it => it.player, player_id).values().all(saved => {
-        not saved.status.is_live() or is_listed(after, saved.terms.sides_for(player_id).0)
-      })
+      lists_all_promised(after, player_id)
     })
+}
+
+// Whether this player still lists every unit that they're expected to field.
+fn lists_all_promised(db: State, player_id: Str) -> Bool {
+  claim result == every id: Text {
+    if db.challenges.row(id) is some(Challenge { terms, status: :waiting | :accepted }) {
+      (terms.challenger.player_id != player_id or is_listed(db, terms.challenger))
+        and (terms.opponent.player_id != player_id or is_listed(db, terms.opponent))
+    }
+  }
+
+  db.challenges.all_with_key(it => it.player, player_id).values().all(saved => {
+    not saved.status.is_live() or is_listed(db, saved.terms.sides_for(player_id).0)
+  })
 }
 
 pub fn is_listed(db: State, side: Side) -> Bool {

@@ -11,6 +11,14 @@ import ./news
 import ./state { State }
 
 pub fn review_player(edit db: State, tx: Tx, player_id: Str) {
+  claim only_ends_challenges(old db, db)
+  claim all_have_cause(old db, db, hall_clock(old db, tx.now))
+  claim every id: Text {
+    if db.challenges.row(id) is some(saved) and saved.terms.involves(player_id) {
+      is_sound(old db, saved)
+    }
+  }
+
   review(edit db, tx, ids_for(db, player_id))
 }
 
