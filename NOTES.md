@@ -27,7 +27,7 @@ Battles:
 ## Other rules that a user would notice
 - Sessions are shown in the convention's time zone, which is UTC until an organizer sets it. One whose end is earlier than its start runs past midnight.
 - A session that ends in the hour that's repeated when the clocks go back ends the first time round.
-- Correcting the time zone can reopen a session that the wrong zone had ended, along with its challenges.
+- Correcting the time zone can reopen a session that the wrong zone had ended, along with its challenges. One that would have lapsed in the meantime, as by an edit to a unit, lapses then.
 - A session can't be entered once it's over, nor changed or removed after that.
 - Two game systems can't share a name, and nor can two sessions.
 - A game system can't be removed while a unit or a challenge is under it.

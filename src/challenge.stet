@@ -42,6 +42,7 @@ pub type LapseReason =
   | not_free(player_id: Text)
   | gap_narrowed
   | session_canceled
+  | zone_corrected  // It was saved as expired or played, and a new time zone reopened its session.
 
 // Whether it may still be played.
 pub fn Status.is_live(self) -> Bool { self is :waiting | :accepted }

@@ -2,9 +2,10 @@
 import calls { Edit }
 import tzdata
 import zone { Zone }
-import server/backend { Staff, User }
+import server/backend { Staff, Tx, User }
 import ../share/names { Name }
 import ../share/timetable { HallTime }
+import ./lapsing
 import ./state { Convention, State }
 
 // `zone` is none while nothing is picked in the form.
@@ -35,6 +36,7 @@ export query zones(_: Staff) -> List<Text> { tzdata.names() }
 export mutation update(
   _: Staff,
   edit db: State,
+  edit tx: Tx,
   change: Edit<ConventionDetails>,
 ) -> ConventionDetails {
   typed = change.over(details_of(db.convention))
@@ -43,6 +45,8 @@ export mutation update(
     fail calls.invalid("Choose a time zone from the list.", field: "zone")
   }
 
+  is_new_zone = zone != db.convention.zone
   db.convention = Convention { name: typed.name, zone }
+  if is_new_zone { lapsing.review_reopened(edit db, tx) }
   typed
 }

@@ -16,6 +16,16 @@ pub fn are_on_time(before: State, after: State, tx: Tx) -> Bool {
   })
 }
 
+// A new time zone can reopen a session without any challenge's row changing.
+pub fn follow_the_zone(before: State, after: State, tx: Tx) -> Bool {
+  if after.convention.zone == before.convention.zone { return true }
+  clock = hall_clock(after, tx.now)
+  after.challenges.all().values().all(saved => {
+    session = after.sessions.get(saved.terms.session_id) else return true
+    saved.status is not :expired | :played or session.details.is_over(clock)
+  })
+}
+
 pub fn reasons_are_true(before: State, after: State, tx: Tx) -> Bool {
   after.challenges.all_changes(before.challenges, (_, old_row, new_row) => {
     (some(previous), some(current)) = (old_row, new_row) else return true
@@ -42,6 +52,8 @@ fn is_true(reason: LapseReason, previous: Challenge, before: State, after: State
           or after.has_game(player_id, terms.session_id))
       terms.involves(player_id) and (is_taken or not after.is_free(player_id, terms.session_id))
     }
+    :zone_corrected =>
+      previous.status is :expired | :played and after.convention.zone != before.convention.zone
   }
 }
 

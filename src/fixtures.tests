@@ -7,6 +7,7 @@ import ../share/game_system { SystemDetails }
 import ../share/timetable { SessionDetails }
 import ./account { signed_in }
 import ./challenging
+import ./convention { ConventionDetails }
 import ./inbox { ShownChallenge }
 import ./opponents
 import ./people { invited }
@@ -105,6 +106,11 @@ pub fn Player.refusal<T: Owned>(self, call: ExportCall<T>) -> Text {
 pub fn Hall.set_saga_gap(self, gap: Int) {
   saved = copy @admin.send(Server.systems.list())[1].details
   _ = @admin.send(Server.systems.update(@saga, Edit.of(saved, SystemDetails { ..saved, gap })))
+}
+
+pub fn Hall.set_zone(self, zone: Str) {
+  saved = @admin.send(Server.convention.details())
+  _ = @admin.send(Server.convention.update(Edit.of(saved, ConventionDetails { ..saved, zone })))
 }
 
 // Ann has challenged Bo for the morning, with 300 points against 295, and leaves out a unit of 100.

@@ -48,6 +48,28 @@ pub fn review_all(edit db: State, tx: Tx) {
   review(edit db, tx, db.challenges.all().keys())
 }
 
+// A challenge is only saved as expired or played when something would have made it lapse. So if its
+// session turns out not to be over, it lapses after all, and stops taking up its players' time.
+pub fn review_reopened(edit db: State, tx: Tx) {
+  claim only_lapses_reopened(old db, db, hall_clock(old db, tx.now))
+  claim every id: Text {
+    not is_reopened(old db, db.challenges.row(id), hall_clock(old db, tx.now))
+  }
+
+  clock = hall_clock(db, tx.now)
+  ids = db.challenges.all().keys()
+  for done, id in ids {
+    invariant only_lapses_reopened(old db, db, clock)
+    invariant every i in 0..done { not is_reopened(old db, db.challenges.row(ids[i]), clock) }
+
+    saved = db.challenges.get(id) else continue
+    if saved.status is :expired | :played
+        and not db.session_of(saved.terms).details.is_over(clock) {
+      news.announce(edit db, tx, id, Challenge { ..saved, status: :lapsed(:zone_corrected) })
+    }
+  }
+}
+
 fn ids_for(db: State, player_id: Str) -> List<Text> {
   db.challenges.all_with_key(it => it.player, player_id).keys()
 }
@@ -192,5 +214,24 @@ spec fn is_cause(db: State, saved: Challenge, reason: LapseReason) -> Bool {
     :not_free(player_id) => terms.involves(player_id)
       and (db.free.row((player_id, terms.session_id)) is none
         or (saved.status is :waiting and db.is_playing(player_id, terms.session_id)))
+    :zone_corrected => false
   }
+}
+
+spec fn only_lapses_reopened(before: State, after: State, clock: HallTime) -> Bool {
+  identical(after, State { ..before, challenges: after.challenges, unread: after.unread })
+    and (every id: Text {
+      identical(after.challenges.row(id), before.challenges.row(id))
+        or (is_reopened(before, before.challenges.row(id), clock)
+          and before.challenges.row(id) is some(previous)
+          and after.challenges.row(id)
+            is some(Challenge { terms, status: :lapsed(:zone_corrected) })
+          and identical(terms, previous.terms))
+    })
+}
+
+spec fn is_reopened(db: State, row: Challenge?, clock: HallTime) -> Bool {
+  row is some(Challenge { terms, status: :expired | :played })
+    and db.sessions.row(terms.session_id) is some(session)
+    and not session.details.is_over(clock)
 }

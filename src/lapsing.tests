@@ -8,6 +8,7 @@ import ./units
 import ./schedule
 import ./people
 import ./opponents
+import ./news
 
 with scenarios
 
@@ -99,6 +100,27 @@ test "an edit after the session doesn't change how it ended" {
     wait(3h)
     ann.reprice(300, 301)
     expect ann.sees(id).stage is :expired
+  })
+}
+
+test "correcting the time zone reopens a challenge, unless it was edited meanwhile" {
+  play(() => {
+    (hall, ann, bo, id) = open_duel()
+    (is_accepted, is_edited) = (each(true, false), each(true, false))
+    if is_accepted { bo.client.send(bo.acceptance(id)) }
+    stage = ann.sees(id).stage
+    wait(3h)
+    if is_edited { bo.reprice(295, 296) }
+    hall.set_zone("Europe/Paris")
+    expect ann.sees(id).stage == if is_accepted { :played } else { :expired }
+
+    ann.client.send(Server.news.mark_read(id))
+    hall.set_zone("America/New_York")
+    expect ann.sees(id).stage == if is_edited { :lapsed } else { stage }
+    if is_edited {
+      expect ann.sees(id).is_unread and ann.sees(id).explanation.contains("time zone was wrong")
+      bo.client.send(bo.acceptance(ann.client.send(hall.challenge(ann, bo, hall.morning))))
+    }
   })
 }
 

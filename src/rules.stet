@@ -116,13 +116,14 @@ pub fn answers_are_in_turn(before: State, after: State, tx: Tx) -> Bool {
 // Anyone's change can make a challenge lapse, or be the one that notices its session has ended.
 // endings.stet says when.
 table may_move(from: Status, to: Status, is_sender: Bool, is_receiver: Bool) -> Bool {
-  :waiting  | :accepted or :declined | _    | true => true
-  :waiting  | :withdrawn             | true | _    => true
-  :accepted | :called_off(_)         | true | _    => true
-  :accepted | :called_off(_)         | _    | true => true
-  :waiting  | :lapsed(_) or :expired | _    | _    => true
-  :accepted | :lapsed(_) or :played  | _    | _    => true
-  _         | _                      | _    | _    => false
+  :waiting            | :accepted or :declined   | _    | true => true
+  :waiting            | :withdrawn               | true | _    => true
+  :accepted           | :called_off(_)           | true | _    => true
+  :accepted           | :called_off(_)           | _    | true => true
+  :waiting            | :lapsed(_) or :expired   | _    | _    => true
+  :accepted           | :lapsed(_) or :played    | _    | _    => true
+  :expired or :played | :lapsed(:zone_corrected) | _    | _    => true
+  _                   | _                        | _    | _    => false
 }
 
 pub fn only_players_write(before: State, after: State, tx: Tx) -> Bool {

@@ -195,6 +195,12 @@ pub State is saved_state.Stored {
     )
     proved require kept_timing
 
+    kept_zone = tx.keeps_rule(
+      "a new time zone leaves nothing expired or played in a session that it reopens",
+      endings.follow_the_zone(before, after, tx),
+    )
+    proved require kept_zone
+
     kept_reasons = tx.keeps_rule(
       "a challenge ends only for a reason that's true",
       endings.reasons_are_true(before, after, tx),

@@ -228,6 +228,24 @@ test "once its session is over, a challenge can't be sent, answered, called off 
   }
 }
 
+test "what has expired or been played lapses if a new time zone reopens its session, and only then" {
+  var before = sample_with_game()
+  mark(edit before, "1", each(:expired, :played))
+  late = end_of_morning()
+  expect broken_in(before, late, "olga", db => rezone(edit db, "America/New_York")) == ""
+  expect broken_in(before, late, "olga", db => rezone(edit db, "Asia/Tokyo"))
+    .contains("session is over")
+  expect broken_in(before, late - 1ms, "olga", db => rezone(edit db, "UTC"))
+    .contains("reason that's true")
+  expect broken_in(before, late, "olga", db => { db.convention.zone = "America/New_York" })
+    .contains("reopens")
+}
+
+fn rezone(edit db: State, zone: Str) {
+  db.convention.zone = zone
+  mark(edit db, "1", :lapsed(:zone_corrected))
+}
+
 test "a game is called off in the name of the player who did it" {
   (agreed, now) = (sample_with_game(), Moment.epoch())
   expect broken_in(agreed, now, "ann", db => mark(edit db, "1", :called_off("ann"))) == ""
@@ -246,6 +264,7 @@ const reasons: List<LapseReason> = [
   :not_free("ann"),
   :not_free("bo"),
   :not_free("di"),
+  :zone_corrected,
 ]
 
 // The reasons for which the game may lapse along with this edit.
@@ -264,6 +283,7 @@ fn allowed_reasons(user_id: Str, make_edit: fn(edit State)) -> List<LapseReason>
 test "a game never lapses without cause" {
   expect allowed_reasons(each("ann", "di", "olga"), _ => {}) == []
   expect allowed_reasons("olga", db => db.systems.put("saga", saga(5))) == []
+  expect allowed_reasons("olga", db => { db.convention.zone = "Asia/Tokyo" }) == []
   grown = Collection { units: units_worth([100, 40]) }
   expect allowed_reasons("ann", db => db.collections.put("ann", grown)) == []
 }
