@@ -3,6 +3,7 @@ import calls { Seen }
 import server/backend { Tx }
 import ./access
 import ./challenge { Challenge, Side, Terms }
+import ./convention { hall_clock }
 import ./matching { Battle }
 import ./news
 import ./opponents { battle_between }
@@ -49,6 +50,16 @@ export mutation send(
 }
 
 fn check_can_meet(db: State, tx: Tx, opponent_id: Str, session_id: Str) {
+  claim if succeeds {
+    db.sessions.row(session_id) is some(session)
+      and not session.is_canceled
+      and not session.details.is_over(hall_clock(db, tx.now))
+      and db.free.row((tx.user_id, session_id)) is not none
+      and db.free.row((opponent_id, session_id)) is not none
+      and not db.is_playing(tx.user_id, session_id)
+      and not db.is_playing(opponent_id, session_id)
+  }
+
   claim if succeeds {
     every id: Text {
       if db.challenges.row(id) is some(Challenge { terms, status: :waiting }) {

@@ -12,6 +12,7 @@ import ../share/timetable { HallTime, SessionDetails }
 import ./challenge { Challenge, ChallengeIndexes, Status, Terms }
 import ./endings
 import ./invariants
+import ./promises
 import ./roles { Role }
 import ./rules
 
@@ -223,6 +224,11 @@ pub State is saved_state.Stored {
     kept_signature =
       tx.keeps_rule("a message is saved in its writer's name, at the time it's sent", is_signed)
     proved require kept_signature
+
+    // This never runs. Only tests skip the proof, as package.stet's limits make sure.
+    if not tx.skips_proof {
+      proved require if promises.are_kept(before) { promises.are_kept(after) }
+    }
   }
 
   // These run after every change too, and a new release tests them on the rows that it starts with.
