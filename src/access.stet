@@ -82,6 +82,10 @@ pub fn messages(db: State, user_id: Str, challenge_id: Str) -> List<Message> {
 
 // Challenges that are waiting or have fallen through stay between their players.
 pub fn accepted_games(db: State, _: Staff) -> List<(Text, Terms)> {
+  claim every (id, _) in result {
+    db.challenges.row(id) is some(Challenge { status: :accepted | :played, .. })
+  }
+
   db.challenges.all()
     .to_list()
     .filter(((_, saved)) => saved.status.is_game())

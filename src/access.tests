@@ -67,6 +67,27 @@ test "only its players can tell what a waiting challenge is for, or what they sa
   })
 }
 
+// Both of those worlds have a challenge and a message, so they wouldn't notice a count of either.
+test "only its players can tell that there's a waiting challenge, or a message, at all"
+    with scenarios {
+  set_time_limit(5m)
+  two_worlds.run(play, worlds => {
+    hall = open_hall()
+    (ann, bo, cy) =
+      (hall.attendee("ann", [100]), hall.attendee("bo", [100]), hall.attendee("cy", [100]))
+    _ = worlds.secretly(
+      owner: bo.client,
+      outsiders: [cy.client, hall.admin],
+      () => ann.client.post_call(
+        Server.messages.send(ann.client.send(hall.challenge(ann, bo, hall.morning)), "Table 1")
+      ),
+    )
+    _ = cy.client.send(hall.challenge(cy, bo, hall.morning))
+    _ = cy.client.send(Server.account.rename(Edit.of("cy", "ann")))
+    _ = hall.admin.send(Server.account.rename(Edit.of("Admin", "bo")))
+  })
+}
+
 // two_worlds can't make up a time of day, so a scene has to send the calls that take one.
 fn try_timetable_calls(outsider: TestClient) {
   details = session("Morning", 2, 9, 12)

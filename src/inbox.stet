@@ -36,6 +36,8 @@ pub data ShownChallenge {
 
 // They're in the order of their sessions.
 pub fn all_for(db: State, user_id: Str, now: Moment) -> List<ShownChallenge> {
+  claim every listed in result { is_theirs(db, user_id, listed) }
+
   clock = hall_clock(db, now)
   access.own_challenges(db, user_id)
     .map(((id, saved)) => shown(db, user_id, id, saved, clock))
@@ -43,14 +45,39 @@ pub fn all_for(db: State, user_id: Str, now: Moment) -> List<ShownChallenge> {
 }
 
 export query list(user: User, db: State, now: Now) -> List<ShownChallenge> {
+  claim if succeeds {
+    every listed in result { is_theirs(db, user.id, listed) }
+  }
+
   all_for(db, user.id, now)
 }
 
 export query one(user: User, db: State, now: Now, id: Text) -> ShownChallenge {
+  claim if succeeds { result.id == id and is_theirs(db, user.id, result) }
+
   shown(db, user.id, id, access.own_challenge(db, user.id, id), hall_clock(db, now))
 }
 
+// Whether this is one of the user's own challenges, with the units that were saved on each side.
+spec fn is_theirs(db: State, user_id: Str, listed: ShownChallenge) -> Bool {
+  saved = db.challenges.row(listed.id) else return false
+  Terms { challenger, opponent, .. } = saved.terms
+  (ours, theirs) = if challenger.player_id == user_id {
+    (challenger, opponent)
+  } else {
+    (opponent, challenger)
+  }
+
+  ours.player_id == user_id
+    and theirs.player_id == listed.opponent_id
+    and ours.units == listed.battle.ours
+    and theirs.units == listed.battle.theirs
+}
+
 fn shown(db: State, user_id: Str, id: Str, saved: Challenge, clock: HallTime) -> ShownChallenge {
+  proved require identical(db.challenges.row(id), some(saved)) and saved.terms.involves(user_id)
+  claim result.id == id and is_theirs(db, user_id, result)
+
   terms = saved.terms
   (ours, theirs) = terms.sides_for(user_id)
   opponent = account.name_of(db, theirs.player_id)
