@@ -43,7 +43,7 @@ test "two full collections whose totals alternate all the way down have no battl
 }
 
 // Every total that one or more of these values add up to.
-fn all_totals(values: [Int]) -> Set<Int> {
+pub fn all_totals(values: [Int]) -> Set<Int> {
   var totals = Set<Int>()
   for choice in 1..(1 << values.size) {
     var total = 0

@@ -1,0 +1,280 @@
+// Plays a random convention on the real server and on a plain model that's written from NOTES.md.
+// The proofs would pass a server that refused too much or listed nobody, and this wouldn't.
+import calls { Edit, ExportCall, Seen }
+import random
+import server/scenarios { kill, start, wait }
+import ../share/army { Unit, UnitDetails }
+import ./answering
+import ./challenging
+import ./fixtures { Hall, open_hall, Player }
+import ./inbox { Stage }
+import ./main { play }
+import ./matching { all_totals, Battle }
+import ./opponents { Search }
+import ./schedule
+import ./units
+
+// ## The model
+
+// Players are numbered, and `stage` is as the sender sees it.
+data Plan {
+  id: Text,
+  sender: Int,
+  receiver: Int,
+  system_id: Text,
+  session_id: Text,
+  battle: Battle,
+  stage: Stage = :sent,
+}
+
+fn Plan.has(self, player: Int) -> Bool { player == @sender or player == @receiver }
+
+data Model {
+  gaps: Map<Text, Int>,
+  units: List<List<Unit>>,
+  free: Set<(Int, Text)>,
+  over: List<Text> = [],
+  canceled: List<Text> = [],
+  plans: List<Plan> = [],
+}
+
+fn Model.is_open(self, session_id: Str) -> Bool {
+  not @over.has(session_id) and not @canceled.has(session_id)
+}
+
+fn Model.has_game(self, player: Int, session_id: Str) -> Bool {
+  @plans.any(it => it.has(player) and it.session_id == session_id and it.stage is :accepted)
+}
+
+fn Model.can_meet(self, first: Int, second: Int, session_id: Str) -> Bool {
+  first != second
+    and @is_open(session_id)
+    and [first, second].all(
+      it => @free.has((it, Text(session_id))) and not @has_game(it, session_id)
+    )
+}
+
+// The totals of the largest fair battle, from trying every pair of forces.
+fn Model.best(self, first: Int, second: Int, system_id: Str) -> (Int, Int)? {
+  var fair = List<(Int, Int)>()
+  for ours in @totals(first, system_id) {
+    for theirs in @totals(second, system_id) {
+      if (ours - theirs).abs() <= @gap(system_id) { fair.push((ours, theirs)) }
+    }
+  }
+
+  copy fair.max_by(((ours, theirs)) => ours + theirs)
+}
+
+fn Model.totals(self, player: Int, system_id: Str) -> Set<Int> {
+  all_totals(
+    @units[player].filter(it => it.details.system_id == system_id).map(it => it.details.points)
+  )
+}
+
+fn Model.gap(self, system_id: Str) -> Int { @gaps.get(system_id) else panic("no such system") }
+
+fn points(force: [Unit]) -> Int { force.sum(unit => unit.details.points) }
+
+// Looks at every challenge afresh after every step, where the server looks only at some.
+fn Model.settle(edit self) {
+  for i in 0..@plans.size {
+    plan = copy @plans[i]
+    if plan.stage is not :sent | :accepted { continue }
+    if @over.has(plan.session_id) {
+      @plans[i].stage = if plan.stage is :sent { :expired } else { :played }
+    } else if not @can_go_ahead(plan) {
+      @plans[i].stage = :lapsed
+    }
+  }
+}
+
+fn Model.can_go_ahead(self, plan: Plan) -> Bool {
+  Plan { sender, receiver, session_id, battle, .. } = plan
+  @is_open(session_id)
+    and (points(battle.ours) - points(battle.theirs)).abs() <= @gap(plan.system_id)
+    and battle.ours.all(unit => @units[sender].has(unit))
+    and battle.theirs.all(unit => @units[receiver].has(unit))
+    and [sender, receiver].all(player => @free.has((player, copy session_id)))
+    and (plan.stage is :accepted or @can_meet(sender, receiver, session_id))
+}
+
+// ## Steps, each taken on both
+
+data World { hall: Hall, players: List<Player>, model: Model, dice: random.Rng }
+
+fn open_world(seed: u32) -> World {
+  hall = open_hall()
+  var players = List<Player>(), listed = List<List<Unit>>(), free = Set<(Int, Text)>()
+  for number, name in ["ann", "bo", "cy", "di"] {
+    player = hall.attendee(name, [100 + 4 * number, 50])
+    listed.push(player.client.send(Server.units.mine()))
+    players.push(player)
+    for session_id in [hall.morning, hall.evening] { _ = free.add((number, session_id)) }
+  }
+
+  gaps = Map.of([(hall.saga, 10), (hall.bolt_action, 50)], pair => pair)
+  World { hall, players, model: Model { gaps, units: listed, free }, dice: random.new(seed) }
+}
+
+fn World.step(edit self) {
+  who = @dice.below(4)
+  session_id = copy if @dice.below(2) == 0 { @hall.morning } else { @hall.evening }
+  system_id = copy if @dice.below(4) == 0 { @hall.bolt_action } else { @hall.saga }
+  match @dice.below(100) {
+    0..=34 => @challenge(who, @dice.below(4), system_id, session_id)
+    35..=64 => @answer(who)
+    65..=82 => @change_units(who, system_id)
+    83..=92 => @set_free(who, session_id, @dice.below(2) == 0)
+    93..=96 => {
+      gap = 4 * @dice.below(4)
+      @hall.set_saga_gap(gap)
+      @model.gaps[@hall.saga] = gap
+    }
+    97 if @model.is_open(session_id) => {
+      @hall.cancel(session_id)
+      @model.canceled.push(session_id)
+    }
+    98 if @model.over.is_empty() => {
+      wait(3h)
+      @model.over.push(@hall.morning)
+    }
+    else => {
+      kill()
+      start([])
+    }
+  }
+
+  @model.settle()
+}
+
+// Sends a call, which has to succeed if the model allows it, and to be refused if not.
+fn World.attempt<T: Owned>(self, who: Int, call: ExportCall<T>, is_allowed: Bool) -> T? {
+  reply = @players[who].client.send(call) catch refusal {
+    expect not is_allowed and refusal.kind is :invalid | :forbidden | :not_found
+    return none
+  }
+
+  expect is_allowed
+  some(reply)
+}
+
+fn World.challenge(edit self, sender: Int, receiver: Int, system_id: Str, session_id: Str) {
+  if sender == receiver { return }
+  opponent_id = @players[receiver].id
+  offered = @players[sender].client.send(Server.opponents.offer(system_id, opponent_id)).battle
+  expect offered.map(it => (points(it.ours), points(it.theirs)))
+    == @model.best(sender, receiver, system_id)
+
+  battle = offered else return
+  is_repeat = @model.plans.any(it => {
+    it.stage is :sent and it.has(sender) and it.has(receiver) and it.session_id == session_id
+  })
+
+  call = Server.challenging.send(system_id, opponent_id, Seen.of(battle), session_id)
+  id = @attempt(sender, call, @model.can_meet(sender, receiver, session_id) and not is_repeat)
+    else return
+  @model.plans.push(Plan { id, sender, receiver, system_id, session_id, battle })
+}
+
+// This mostly picks a recent challenge and one of its players, so that many answers count.
+fn World.answer(edit self, anyone: Int) {
+  if @model.plans.is_empty() { return }
+  at = @model.plans.size - 1 - @dice.below(min(@model.plans.size, 4))
+  plan = copy @model.plans[at]
+  who = [plan.receiver, plan.receiver, plan.sender, anyone][@dice.below(4)]
+  is_waiting = plan.stage is :sent
+  (call, is_allowed, stage) = match @dice.below(6) {
+    0 => (Server.answering.decline(plan.id), is_waiting and who == plan.receiver, Stage.declined)
+    1 => (Server.answering.withdraw(plan.id), is_waiting and who == plan.sender, Stage.withdrawn)
+    2 => (
+      Server.answering.call_off(plan.id),
+      plan.stage is :accepted and plan.has(who),
+      Stage.called_off,
+    )
+    else => (
+      @players[plan.receiver].acceptance(plan.id),
+      is_waiting and who == plan.receiver,
+      Stage.accepted,
+    )
+  }
+
+  if @attempt(who, call, is_allowed) is not none { @model.plans[at].stage = stage }
+}
+
+fn World.change_units(edit self, who: Int, system_id: Str) {
+  details = UnitDetails { name: "Levy", system_id, points: [50, 100, 108][@dice.below(3)] }
+  client = @players[who].client
+  edit listed = @model.units[who]
+  at = @dice.below(listed.size + 2)
+  if at >= listed.size {
+    if listed.size == 10 { return }
+    client.send(Server.units.add(details))
+    listed.push(Unit { id: client.send(Server.units.mine())[listed.size].id, details })
+  } else if @dice.below(3) == 0 {
+    client.send(Server.units.remove(Seen.of(listed[at])))
+    listed.remove(at)
+  } else {
+    _ = client.send(Server.units.update(listed[at].id, Edit.of(listed[at].details, details)))
+    listed[at].details = details
+  }
+}
+
+fn World.set_free(edit self, who: Int, session_id: Str, is_free: Bool) {
+  is_allowed = @model.is_open(session_id) and (is_free or not @model.has_game(who, session_id))
+  if @attempt(who, Server.schedule.set_free(session_id, is_free), is_allowed) is none { return }
+  if is_free {
+    _ = @model.free.add((who, Text(session_id)))
+  } else {
+    _ = @model.free.swap_remove((who, Text(session_id)))
+  }
+}
+
+// ## What each player has to be shown
+
+fn World.check_challenges(self, who: Int) {
+  expected = @model.plans.filter(plan => plan.has(who)).map(plan => {
+    stage: Stage = if plan.stage is :sent and who == plan.receiver {
+      :to_answer
+    } else {
+      plan.stage
+    }
+
+    (plan.id, stage, if who == plan.sender { plan.battle.ours } else { plan.battle.theirs })
+  })
+
+  shown = @players[who].client.send(Server.inbox.list()).sorted_by(it => it.id[..])
+  expect shown.map(it => (it.id, it.stage, it.battle.ours)) == expected
+}
+
+fn World.check_opponents(self, who: Int) {
+  var expected = List<(Text, Text, (Int, Int), List<Text>)>()
+  for other, player in @players {
+    names = [(@hall.morning, Text("Morning")), (@hall.evening, Text("Evening"))]
+      .filter(((id, _)) => @model.can_meet(who, other, id))
+      .map(((_, name)) => name)
+    for system_id, _ in @model.gaps {
+      totals = @model.best(who, other, system_id) else continue
+      if not names.is_empty() { expected.push((player.id, system_id, totals, names)) }
+    }
+  }
+
+  shown = @players[who].client.send(Server.opponents.find(Search {}, 99)).matches
+    .map(it => (it.opponent_id, it.system.id, (it.ours.sum(), it.theirs.sum()), it.session_names))
+  expect shown.sorted() == expected.sorted()
+  expect shown.map(it => -(it.2.0 + it.2.1)) == expected.map(it => -(it.2.0 + it.2.1)).sorted()
+}
+
+test "the server agrees with a plain model of the convention" (seed: u32) with scenarios {
+  set_time_limit(5m)
+  play(() => {
+    var world = open_world(seed)
+    for _ in 0..50 {
+      world.step()
+      for who in 0..4 {
+        world.check_challenges(who)
+        world.check_opponents(who)
+      }
+    }
+  })
+}
