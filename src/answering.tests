@@ -2,11 +2,13 @@ import calls { Edit }
 import tasks
 import test_tabs { css }
 import server/scenarios { becomes_true, kill, start, wait }
+import ../share/army { UnitDetails }
 import ./fixtures { open_duel, session }
 import ./main { play }
 import ./opponents
 import ./schedule
 import ./sessions
+import ./units
 
 with scenarios
 
@@ -49,6 +51,42 @@ test "of three opponents who accept one player's challenges at once, one gets th
       expect replies.count(reply => reply.status() == 200) == 1
       expect replies.count(reply => reply.contains("ann is no longer free")) == 2
       expect ann.client.send(Server.inbox.list()).count(it => it.stage is :accepted) == 1
+    })
+  })
+}
+
+test "an acceptance that races an edit never leaves a game with the edited unit" {
+  play(() => {
+    (_, ann, bo, id) = open_duel()
+    (unit, accept) = (ann.unit(300), bo.acceptance(id))
+    change = Server.units.update(unit.id, Edit.of(unit.details, UnitDetails {
+      ..unit.details,
+      points: 301,
+    }))
+
+    simulate(only: [], () => {
+      replies = tasks.map_index(2, i => if i == 0 {
+        ann.client.post_call(change)
+      } else {
+        bo.client.post_call(accept)
+      })
+
+      expect replies[0].status() == 200
+      expect replies[1].status() == 200 or replies[1].contains("ann edited or removed")
+      expect bo.sees(id).explanation == "ann edited or removed “ann 300”."
+    })
+  })
+}
+
+test "of an acceptance and a withdrawal that race, the one that succeeds stands" {
+  play(() => {
+    (_, ann, bo, id) = open_duel()
+    racers = [(copy ann, Server.answering.withdraw(id)), (copy bo, bo.acceptance(id))]
+    simulate(only: [], () => {
+      replies = tasks.map_index(2, i => racers[i].0.client.post_call(racers[i].1))
+      expect replies.count(reply => reply.status() == 200) == 1
+      expect replies.count(reply => reply.contains("You can't do that now.")) == 1
+      expect ann.sees(id).stage == if replies[0].status() == 200 { :withdrawn } else { :accepted }
     })
   })
 }

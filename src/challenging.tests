@@ -1,3 +1,4 @@
+import tasks
 import test_tabs { css }
 import server/scenarios { kill, start, wait }
 import ./fixtures { open_hall }
@@ -65,6 +66,24 @@ test "two players have at most one challenge waiting in each session" {
     expect bo.refusal(hall.challenge(bo, ann, hall.morning))
       == "You and ann already have a challenge waiting for Morning."
     _ = bo.client.send(hall.challenge(bo, ann, hall.evening))
+  })
+}
+
+test "if two players challenge each other at once, one challenge is saved" {
+  play(() => {
+    hall = open_hall()
+    (ann, bo) = (hall.attendee("ann", [100]), hall.attendee("bo", [100]))
+    racers = [
+      (copy ann, hall.challenge(ann, bo, hall.morning)),
+      (copy bo, hall.challenge(bo, ann, hall.morning)),
+    ]
+
+    simulate(only: [], () => {
+      replies = tasks.map_index(2, i => racers[i].0.client.post_call(racers[i].1))
+      expect replies.count(reply => reply.status() == 200) == 1
+      expect replies.count(reply => reply.contains("already have a challenge waiting")) == 1
+      expect ann.client.send(Server.inbox.list()).size == 1
+    })
   })
 }
 
