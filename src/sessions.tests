@@ -2,7 +2,7 @@ import test_tabs { css }
 import server/scenarios { wait }
 import ./account { signed_in }
 import ./convention { ConventionDetails }
-import ./fixtures { session }
+import ./fixtures { open_hall, session }
 import ./main { play }
 
 with scenarios
@@ -46,6 +46,15 @@ test "a session can't be empty, past, inside an overnight one, or another's name
     ] {
       expect admin.send(Server.sessions.add(details)) fails e and e.message == reason
     }
+  })
+}
+
+test "a new session can take the time and the name of one that was removed" {
+  play(() => {
+    hall = open_hall()
+    hall.cancel(hall.morning)
+    id = hall.admin.send(Server.sessions.add(session("Morning", 1, 10, 12)))
+    expect hall.admin.send(Server.sessions.list()).map(it => it.id) == [id, hall.evening]
   })
 }
 
