@@ -4,13 +4,14 @@
 - **Is it ten units in all, or ten for each game system?** It's ten in all, which is within the limit on either reading. Free sessions also belong to the attendee, and not to one system.
 - **Does editing a unit also end a challenge that was already accepted?** Yes, unless its session is over, since the battle is no longer the one that both agreed to. The player is warned first.
 - **What if an organizer narrows a gap?** The brief says that the totals are *always* within it, so waiting challenges and accepted games that no longer fit lapse. Games already played keep the gap that they were sent under.
+- **What if a corrected time zone reopens a session, and a unit in one of its games was edited meanwhile?** The game lapses, which frees both players. So setting a wrong zone by mistake can also lapse a game that was really played, if a unit in it has been edited since.
 
 ## Rules that always hold
 Who may see and do what:
 - A visitor can only join or sign in.
 - An attendee sees the game systems and sessions, other attendees' names and units, and the sessions in which both are free.
 - Only you can change your units, or say that you're free.
-- Only its two players can see a challenge or its messages.
+- Only its two players can see a challenge or its messages. A message is always in its real writer's name.
 - Nobody can send a challenge in your name. Only the player who was challenged can accept or decline, only the sender can withdraw, and either can call off an accepted game.
 - Only an organizer can change the convention, its game systems or its sessions. Organizers also see email addresses, and who plays whom in accepted games. They can play too.
 - Only an admin can give out roles.
@@ -22,6 +23,9 @@ Battles:
 - The battle that's offered is the largest fair one: no fair battle gives either side more points.
 - Nobody holds two accepted games in one session, and no two sessions overlap.
 - A challenge lapses if either player edits or removes a unit in it.
+- A waiting or accepted challenge has both players free, in a session that isn't canceled.
+- Two players have only one challenge waiting between them in each session, and nobody has one waiting where they have a game.
+- A challenge never ends without cause, or for a reason that isn't true.
 - A challenge's players, units and session never change once it's sent, and one that was declined, withdrawn, called off or lapsed never comes back.
 
 ## Other rules that a user would notice
@@ -32,7 +36,7 @@ Battles:
 - Two game systems can't share a name, and nor can two sessions.
 - A game system can't be removed while a unit or a challenge is under it.
 - Where several choices of units make the same total, those that their owner listed first play.
-- Two players can have only one challenge waiting between them in each session. A player may have several waiting with different opponents.
+- A player may have several challenges waiting in one session, with different opponents.
 - A challenge can be sent or answered until its session ends. One that's still waiting then expires.
 - Any change to a unit counts as an edit, even to its name. Saving it unchanged doesn't, and nor does adding another unit.
 - A challenge also lapses if its session is removed, or a player is no longer free in it. If a session is only moved, its challenges and free players move with it.

@@ -20,22 +20,37 @@ src/ is the server, site/ is the page, and share/ is what both use. Start readin
 
 ## What's proved and what's tested
 
-Proved of the function that picks a battle, for any two collections:
-- Each side fields at least one whole unit of its own, none twice, and the totals are within the gap.
-- If there's any fair battle, it finds one, and no fair battle gives either side more points. That it's given the right two collections, and that its answer is what's shown and sent, is only tested.
+The proofs trust Stet's store and its sign-in, and say nothing of a call that panics. A server that refused everything would pass them, so that valid requests succeed is only tested.
 
-Proved of every change that the server can make, trusting Stet's store:
-- Nobody gets two accepted games in one session.
-- A waiting or accepted challenge has only units that its players still list unchanged, and its totals are within its game system's current gap. That a challenge doesn't lapse without cause is only tested.
+**Battles.** Proved of the battle that's offered, and of each one that's saved as a challenge:
+- Each side fields at least one whole unit, none twice, all from that player's own list and that game system. The totals are within the system's gap.
+- No fair battle between those two lists gives either side more points, and an offer is only empty if there's no fair battle.
+- A challenge is saved with the opponent, the session and the units that its sender chose, and its players are shown those units.
+
+The totals in the list of opponents are proved to be the largest too. Who is in that list, and in what order, is only tested.
+
+**Saved data.** Proved of every change that the server can make:
+- Nobody gets two accepted games in one session, and no two sessions overlap. A session that's over or canceled never changes.
+- A waiting or accepted challenge has only units that its players still list unchanged, and totals within its game system's current gap. Both players are free in its session, which isn't canceled.
+- Two players have at most one challenge waiting in a session, and nobody has one waiting where they have a game.
 - A challenge is saved only in its sender's name, and its players, units and session never change.
-- Only the challenged player accepts or declines, only the sender withdraws, and only its players call a game off. Once it's saved as ended, it stays so.
-- Only you change your units or mark yourself free, only a challenge's players add to its messages, and only organizers change the convention, its game systems or its sessions.
+- Only the challenged player accepts or declines, only the sender withdraws, and only its players call a game off, in their own name. None of that happens after its session, and once it's saved as ended it's never waiting or accepted again.
+- A challenge lapses only for a cause that's true, down to the player and the unit that are named. It's saved as expired or played only once its session is over.
+- Only a challenge's players add to its messages, each in their own name, and no message is changed or removed.
+- Only you change your units or mark yourself free, and only organizers change the convention, its game systems or its sessions.
 
-It's also proved that the one function that can open a challenge's messages refuses anyone but its two players. That it's told who is really asking is only tested.
+Those go by the convention's clock, and working that out from the time zone is only tested. So is the wording of a reason, and showing a challenge as expired or played before that's saved. Rows that an earlier release saved aren't covered, though a new release runs `State.invariants` on them before it starts.
 
-Checked on every save, but not proved: nobody lists more than ten units, a battle's units are all from its game system, and sessions don't overlap.
+**Privacy.** It's proved that:
+- Your list of challenges has only your own, and the function that gives organizers their games gives only accepted ones.
+- A stranger who asks for a challenge or its messages gets the same refusal as if it didn't exist.
+- Only one function can show a message, and it refuses anyone but that challenge's two players.
 
-Only tested: that valid requests succeed, who is listed as an opponent, when a session is over, who can see challenges and email addresses, accounts and roles, and everything on the page. The tests include stale screens, lost replies, players who act at once, crashes, and a convention of 300 on the built server.
+That no other reply gives away a waiting challenge, a message or an email address is only tested. Others can tell that you've taken a game, since you're no longer offered in its session.
+
+**Checked on every save, but not proved:** nobody lists more than ten units, and only an organizer names someone else.
+
+**Only tested:** accounts and roles, marking challenges as new, the other rules in NOTES.md, and everything on the page. The tests play random conventions against a plain model, and include stale screens, lost replies, players who act at once, crashes, and a convention of 300 on the built server.
 
 ## Stet's page parts
 
