@@ -1,6 +1,6 @@
 import calls { Edit }
 import test_tabs { css }
-import server/scenarios { becomes_true }
+import server/scenarios { becomes_true, wait }
 import ./fixtures { open_duel, session }
 import ./main { play }
 import ./messages
@@ -49,5 +49,20 @@ test "moving another session is no news" {
     moved = Edit.of(session("Evening", 1, 18, 21), session("Evening", 1, 19, 22))
     _ = hall.admin.send(Server.sessions.update(hall.evening, moved))
     expect not ann.sees(id).is_unread
+  })
+}
+
+test "a game that's called off stays new, though an earlier read arrives after it" with test_tabs {
+  play(() => {
+    (_, ann, bo, id) = open_duel()
+    bo.client.send(bo.acceptance(id))
+    tab = ann.client.open_tab("/challenges")
+    tab.set_network(:late_request(5s), only: "mark_read")
+    tab.click("Saga with bo")
+    expect tab.is_visible("bo accepted. The game is on.")
+    tab.close()
+    bo.client.send(Server.answering.call_off(id))
+    wait(20s)
+    expect ann.client.open_tab("/").texts(css("nav .count")) == ["1"]
   })
 }
