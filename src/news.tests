@@ -66,3 +66,33 @@ test "a game that's called off stays new, though an earlier read arrives after i
     expect ann.client.open_tab("/").texts(css("nav .count")) == ["1"]
   })
 }
+
+test "a read that's held up clears just the news that the player was shown" with test_tabs {
+  set_time_limit(5m)
+  play(() => {
+    (hall, ann, bo, id) = open_duel()
+    bo.client.send(Server.messages.send(id, "I'm thinking about it."))
+    tab = ann.client.open_tab("/challenges")
+    tab.set_network(:late_request(5s), only: "mark_read")
+    tab.click("Saga with bo")
+    is_closed = each(true, false)
+    if is_closed { tab.close() } else { tab.hide() }
+
+    moved = Edit.of(ann.sees(id).session, session("Morning", 1, 11, 13))
+    change = each(0..7)
+    match change {
+      0 => {}
+      1 => bo.client.send(Server.messages.send(id, "Table 3"))
+      2 => _ = hall.admin.send(Server.sessions.update(hall.morning, moved))
+      3 => hall.cancel(hall.morning)
+      4 => bo.reprice(295, 296)
+      5 => bo.client.send(bo.acceptance(id))
+      else => bo.client.send(Server.answering.decline(id))
+    }
+
+    wait(40s)
+    expect ann.sees(id).is_unread == (change != 0)
+    if is_closed { _ = ann.client.open_tab("/challenges/{id}") } else { tab.show() }
+    expect becomes_true(15s, () => not ann.sees(id).is_unread)
+  })
+}
