@@ -44,6 +44,6 @@ Battles:
 - Accepting a game makes both players' other challenges in that session lapse. They don't come back if it's called off.
 - You can't untick a session that you have a game in without calling the game off.
 - Players can exchange messages until their challenge ends, up to 100 in all.
-- A challenge is marked as new when someone else changes it, writes about it or moves its session. No mail is sent about challenges.
+- A challenge is marked as new when someone else changes it, writes about it or moves its session, and stays so until you've opened it and been shown that. No mail is sent about challenges.
 - A unit is worth 1 to 100,000 whole points. A gap is a number of points, and is set for each game system.
 - The list of opponents catches up every 15 seconds. Other screens follow changes as they happen.

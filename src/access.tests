@@ -7,7 +7,7 @@ import ./answering
 import ./fixtures { Hall, open_hall, Player, session }
 import ./main { play }
 import ./messages
-import ./news
+import ./news { Glimpse }
 import ./people { id_of, invited }
 import ./sessions { ListedSession }
 import ./units
@@ -100,6 +100,11 @@ fn try_timetable_calls(outsider: TestClient) {
   })))
 
   _ = outsider.post_call(Server.answering.accept("1", Seen.of(details)))
+  _ = outsider.post_call(Server.news.mark_read("1", Glimpse {
+    stage: :sent,
+    session: details,
+    message_count: 0,
+  }))
 }
 
 // List what a lower role may use after `except`, so that a route that's added later is refused too.
@@ -155,7 +160,7 @@ fn use_every_feature(hall: Hall, user: Player, rival: Player, name: Str) {
   user.client.send(Server.answering.call_off(called_off))
   waiting = rival.client.send(hall.challenge(rival, user, hall.evening))
   user.client.send(Server.messages.send(waiting, "This is {name}."))
-  user.client.send(Server.news.mark_read(waiting))
+  user.look_at(waiting)
 }
 
 fn play_in_hall(scene: fn()) {

@@ -9,6 +9,8 @@ import ./account { signed_in }
 import ./challenging
 import ./convention { ConventionDetails }
 import ./inbox { ShownChallenge }
+import ./messages
+import ./news { Glimpse }
 import ./opponents
 import ./people { invited }
 import ./schedule
@@ -90,6 +92,13 @@ pub fn Hall.challenge(self, sender: Player, opponent: Player, session_id: Str) -
 
 pub fn Player.sees(self, challenge_id: Str) -> ShownChallenge {
   @client.send(Server.inbox.one(challenge_id))
+}
+
+// Marks a challenge as read, as opening it does.
+pub fn Player.look_at(self, challenge_id: Str) {
+  ShownChallenge { stage, session: details, .. } = @sees(challenge_id)
+  message_count = @client.send(Server.messages.list(challenge_id)).size
+  @client.send(Server.news.mark_read(challenge_id, Glimpse { stage, session: details, message_count }))
 }
 
 // The call that accepts a challenge as it's shown now.

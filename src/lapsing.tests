@@ -8,7 +8,6 @@ import ./units
 import ./schedule
 import ./people
 import ./opponents
-import ./news
 
 with scenarios
 
@@ -114,7 +113,7 @@ test "correcting the time zone reopens a challenge, unless it was edited meanwhi
     hall.set_zone("Europe/Paris")
     expect ann.sees(id).stage == if is_accepted { :played } else { :expired }
 
-    ann.client.send(Server.news.mark_read(id))
+    ann.look_at(id)
     hall.set_zone("America/New_York")
     expect ann.sees(id).stage == if is_edited { :lapsed } else { stage }
     if is_edited {

@@ -29,7 +29,7 @@ test "a player is told of a message, a moved session, a lapse and a game that's 
   play(() => {
     (hall, ann, bo, id) = open_duel()
     bo.client.send(bo.acceptance(id))
-    ann.client.send(Server.news.mark_read(id))
+    ann.look_at(id)
     expect not ann.sees(id).is_unread
     moved = Edit.of(ann.sees(id).session, session("Morning", 1, 11, 13))
     match each(0..4) {

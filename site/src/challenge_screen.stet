@@ -1,7 +1,8 @@
 // One challenge, as either of its players sees it.
+import tab
 import ../../src/inbox
 import ../../src/messages
-import ../../src/news
+import ../../src/news { Glimpse }
 import ./answer_buttons { AnswerButtons }
 import ./conversation { Conversation }
 import ./layout { Shell }
@@ -14,9 +15,15 @@ view ChallengeScreen(id: Text) at "/challenges/{id}" in Shell {
   live said = await Server.messages.list(id)
 
   task mark_read {
+    run while tab.visible
     restart on @challenge, @said
 
-    if @challenge.is_unread { await Server.news.mark_read(id) }
+    if not @challenge.is_unread { return }
+    await Server.news.mark_read(id, Glimpse {
+      stage: @challenge.stage,
+      session: @challenge.session,
+      message_count: @said.size,
+    })
   }
 
   <title>"{@challenge.system} with {@challenge.opponent}"</title>
