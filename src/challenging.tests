@@ -1,10 +1,12 @@
+import calls { Edit }
 import tasks
 import test_tabs { css }
 import server/scenarios { kill, start, wait }
-import ./fixtures { open_hall }
+import ./fixtures { open_hall, session }
 import ./inbox
 import ./main { play }
 import ./schedule
+import ./sessions
 
 with scenarios
 
@@ -154,5 +156,23 @@ test "a battle that changes while it's being sent has to be sent again" with tes
     expect tab.texts(css(".total")) == ["400 pts", "400 pts"]
     tab.click("Send challenge")
     expect bo.client.send(Server.inbox.list()).map(it => it.session.name) == ["Morning"]
+  })
+}
+
+test "a session that moves while a challenge is being sent has to be looked at again"
+    with test_tabs {
+  play(() => {
+    hall = open_hall()
+    (ann, bo) = (hall.attendee("ann", [100]), hall.attendee("bo", [100]))
+    tab = ann.client.open_tab("/battle/{hall.saga}/{bo.id}?session={hall.evening}")
+    tab.set_network(:late_request(2s))
+    tab.click("Send challenge")
+    moved = Edit.of(session("Evening", 1, 18, 21), session("Evening", 2, 18, 21))
+    _ = hall.admin.send(Server.sessions.update(hall.evening, moved))
+    wait(10s)
+    expect bo.client.send(Server.inbox.list()).is_empty()
+    expect tab.is_visible("Tue, Mar 2 · 6:00 PM – 9:00 PM")
+    tab.click("Send challenge")
+    expect bo.client.send(Server.inbox.list()).map(it => it.session.day.day) == [2]
   })
 }
