@@ -2,7 +2,7 @@ import calls { Edit }
 import tasks
 import test_tabs { css }
 import server/scenarios { kill, start, wait }
-import ./fixtures { open_hall, session }
+import ./fixtures { open_duel, open_hall, session }
 import ./inbox
 import ./main { play }
 import ./schedule
@@ -174,5 +174,43 @@ test "a session that moves while a challenge is being sent has to be looked at a
     expect tab.is_visible("Tue, Mar 2 · 6:00 PM – 9:00 PM")
     tab.click("Send challenge")
     expect bo.client.send(Server.inbox.list()).map(it => it.session.day.day) == [2]
+  })
+}
+
+test "neither player agrees to a session that has changed since they looked" with test_tabs {
+  set_time_limit(5m)
+  play(() => {
+    (hall, ann, bo, id) = open_duel()
+    cy = hall.attendee("cy", [300])
+    (tab, button) = if each(true, false) {
+      (bo.client.open_tab("/challenges/{id}"), "Accept")
+    } else {
+      (cy.client.open_tab("/battle/{hall.saga}/{ann.id}?session={hall.morning}"), "Send challenge")
+    }
+
+    changed = each(
+      session("Morning", 2, 10, 12),
+      session("Morning", 1, 11, 12),
+      session("Morning", 1, 10, 13),
+      session("Finals", 1, 10, 12),
+    )
+
+    // The change is made either while the press is on its way, or just before it.
+    is_on_its_way = each(true, false)
+    if is_on_its_way {
+      tab.set_network(:late_request(5s))
+      tab.click(button)
+    }
+
+    _ = hall.admin.send(
+      Server.sessions.update(hall.morning, Edit.of(ann.sees(id).session, changed))
+    )
+    wait(1s)
+    if not is_on_its_way { tab.click(button) }
+    wait(10s)
+    expect ann.client.send(Server.inbox.list()).map(it => it.stage) == [:sent]
+
+    tab.click(button)
+    expect ann.client.send(Server.inbox.list()).map(it => it.stage) != [:sent]
   })
 }
