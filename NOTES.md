@@ -38,6 +38,7 @@ Battles:
 - Where several choices of units make the same total, those that their owner listed first play.
 - A player may have several challenges waiting in one session, with different opponents.
 - A challenge can be sent or answered until its session ends. One that's still waiting then expires.
+- If a session has changed since you were shown it, you have to press again to send or accept a challenge in it.
 - Any change to a unit counts as an edit, even to its name. Saving it unchanged doesn't, and nor does adding another unit.
 - A challenge also lapses if its session is removed, or a player is no longer free in it. If a session is only moved, its challenges and free players move with it.
 - Disabling an account clears its free sessions, so its challenges and games lapse.

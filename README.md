@@ -25,7 +25,7 @@ The proofs trust Stet's store and its sign-in, and say nothing of a call that pa
 **Battles.** Proved of the battle that's offered, and of each one that's saved as a challenge:
 - Each side fields at least one whole unit, none twice, all from that player's own list and that game system. The totals are within the system's gap.
 - No fair battle between those two lists gives either side more points, and an offer is only empty if there's no fair battle.
-- A challenge is saved with the opponent and the session that its sender chose, and the units that they saw. Both players are then sent those units.
+- A challenge is saved with the opponent and the session that its sender chose, and only if its units and its session's time are still the ones that they saw. Both players are then sent those units.
 
 The totals in the list of opponents are proved to be the largest too. Who is in that list, and in what order, is only tested.
 

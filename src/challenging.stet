@@ -1,6 +1,7 @@
 // Sending a challenge.
 import calls { Seen }
 import server/backend { Tx }
+import ../share/timetable { SessionDetails }
 import ./access
 import ./challenge { Challenge, Side, Terms }
 import ./convention { hall_clock }
@@ -9,13 +10,17 @@ import ./news
 import ./opponents { battle_between }
 import ./state { State }
 
-// The server picks the units again. `seen` only makes sure that they're the ones that were shown.
+// What a sender is looking at. `session` is none until they've chosen one.
+pub data Proposal { battle: Battle, session: SessionDetails? }
+
+// The server picks the units again. `seen` only makes sure that they, and the session's time, are
+// the ones that were shown.
 export mutation send(
   edit db: State,
   edit tx: Tx,
   system_id: Text,
   opponent_id: Text,
-  seen: Seen<Battle>,
+  seen: Seen<Proposal>,
   session_id: Text,
 ) -> Text {
   // What's saved is what was asked for, and what the sender was shown.
@@ -23,16 +28,20 @@ export mutation send(
     db.challenges.row(result) is some(Challenge { terms, status: :waiting })
       and (terms.system_id, terms.session_id) == (system_id, session_id)
       and terms.opponent.player_id == opponent_id
-      and (terms.challenger.units, terms.opponent.units) == (seen.value.ours, seen.value.theirs)
+      and (terms.challenger.units, terms.opponent.units)
+        == (seen.value.battle.ours, seen.value.battle.theirs)
+      and db.sessions.row(session_id) is some(session)
+      and seen.value.session == session.details
   }
 
   gap = access.system(db, system_id).details.gap
   check_can_meet(db, tx, opponent_id, session_id)
   battle = battle_between(db, tx.user_id, opponent_id, system_id, gap)
     else fail calls.invalid("Your units and theirs no longer make a fair battle.")
+  changed = if seen.value.battle == battle { "session" } else { "battle" }
   seen.check_unchanged(
-    battle,
-    "This battle has changed since you saw it. Look it over, and send it again.",
+    Proposal { battle, session: db.sessions.get(session_id)?.details },
+    "This {changed} has changed since you saw it. Look it over, and send it again.",
   )
 
   terms = Terms {

@@ -31,7 +31,8 @@ test "a battle that's forged or out of date can't be sent" {
     hall = open_hall()
     (ann, bo) = (hall.attendee("ann", [100, 300]), hall.attendee("bo", [295]))
     lopsided = Battle { ours: [ann.unit(100), ann.unit(300)], theirs: [bo.unit(295)] }
-    forged = Server.challenging.send(hall.saga, bo.id, Seen.of(lopsided), hall.morning)
+    forged =
+      Server.challenging.send(hall.saga, bo.id, hall.proposal(lopsided, hall.morning), hall.morning)
     expect ann.refusal(forged).starts_with("This battle has changed")
 
     stale = hall.challenge(ann, bo, hall.morning)
@@ -46,7 +47,7 @@ test "a challenge needs two players who are free in a session that isn't over" {
   play(() => {
     hall = open_hall()
     (ann, bo) = (hall.attendee("ann", [100]), hall.attendee("bo", [100]))
-    mirror = Seen.of(Battle { ours: [ann.unit(100)], theirs: [ann.unit(100)] })
+    mirror = hall.proposal(Battle { ours: [ann.unit(100)], theirs: [ann.unit(100)] }, hall.evening)
     expect ann.refusal(Server.challenging.send(hall.saga, ann.id, mirror, hall.evening))
       == "You can't challenge yourself."
 

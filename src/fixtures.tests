@@ -6,9 +6,10 @@ import ../share/army { Unit, UnitDetails }
 import ../share/game_system { SystemDetails }
 import ../share/timetable { SessionDetails }
 import ./account { signed_in }
-import ./challenging
+import ./challenging { Proposal }
 import ./convention { ConventionDetails }
 import ./inbox { ShownChallenge }
+import ./matching { Battle }
 import ./messages
 import ./news { Glimpse }
 import ./opponents
@@ -87,7 +88,13 @@ pub fn Player.reprice(self, old_points: Int, points: Int) {
 pub fn Hall.challenge(self, sender: Player, opponent: Player, session_id: Str) -> ExportCall<Text> {
   battle = sender.client.send(Server.opponents.offer(@saga, opponent.id)).battle
     else panic("no fair battle")
-  Server.challenging.send(@saga, opponent.id, Seen.of(battle), session_id)
+  Server.challenging.send(@saga, opponent.id, @proposal(battle, session_id), session_id)
+}
+
+// This battle, with that session as it's shown now.
+pub fn Hall.proposal(self, battle: Battle, session_id: Str) -> Seen<Proposal> {
+  listed = @admin.send(Server.sessions.list())
+  Seen.of(Proposal { battle, session: listed.first_where(it => it.id == session_id)?.details })
 }
 
 pub fn Player.sees(self, challenge_id: Str) -> ShownChallenge {
@@ -98,7 +105,11 @@ pub fn Player.sees(self, challenge_id: Str) -> ShownChallenge {
 pub fn Player.look_at(self, challenge_id: Str) {
   ShownChallenge { stage, session: details, .. } = @sees(challenge_id)
   message_count = @client.send(Server.messages.list(challenge_id)).size
-  @client.send(Server.news.mark_read(challenge_id, Glimpse { stage, session: details, message_count }))
+  @client.send(Server.news.mark_read(challenge_id, Glimpse {
+    stage,
+    session: details,
+    message_count,
+  }))
 }
 
 // The call that accepts a challenge as it's shown now.

@@ -171,7 +171,8 @@ fn World.challenge(edit self, sender: Int, receiver: Int, system_id: Str, sessio
     it.stage is :sent and it.has(sender) and it.has(receiver) and it.session_id == session_id
   })
 
-  call = Server.challenging.send(system_id, opponent_id, Seen.of(battle), session_id)
+  call =
+    Server.challenging.send(system_id, opponent_id, @hall.proposal(battle, session_id), session_id)
   id = @attempt(sender, call, @model.can_meet(sender, receiver, session_id) and not is_repeat)
     else return
   @model.plans.push(Plan { id, sender, receiver, system_id, session_id, battle })

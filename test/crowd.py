@@ -89,8 +89,9 @@ def run_convention(log):
 
     for match in matches[:40]:
         pairing = dict(system_id=system_id, opponent_id=match["opponent_id"])
-        battle = me.call("opponents/offer", **pairing)["battle"]
-        me.call("challenging/send", **pairing, seen=battle, session_id=session_id)
+        offer = me.call("opponents/offer", **pairing)
+        seen = dict(battle=offer["battle"], session=offer["sessions"][0]["details"])
+        me.call("challenging/send", **pairing, seen=seen, session_id=session_id)
     with ThreadPoolExecutor(40) as pool:
         assert sum(pool.map(accepts, [players[int(match["opponent"])][0] for match in matches[:40]])) == 1
 

@@ -3,7 +3,7 @@ import calls
 import locale
 import router
 import ../../share/army { Unit }
-import ../../src/challenging
+import ../../src/challenging { Proposal }
 import ../../src/inbox
 import ../../src/matching { Battle }
 import ../../src/opponents
@@ -67,13 +67,14 @@ view SendForm(
   choices: [ListedSession],
   wanted_id: Str,
 ) {
-  live decision = calls.deciding_on(battle)
   var chosen_id = Text(if choices is [only] { only.id[..] } else { wanted_id })
+  live chosen = choices.first_where(choice => choice.id == @chosen_id)?.details
+  live decision = calls.deciding_on(Proposal { battle, session: @chosen })
 
   action send() {
     skip if running
 
-    if @chosen_id.is_empty() { fail calls.invalid("Choose a session first.") }
+    if @chosen is none { fail calls.invalid("Choose a session first.") }
     id = await Server.challenging.send(system_id, opponent_id, @decision.seen, @chosen_id)
     router.push("/challenges/{id}")
   }
