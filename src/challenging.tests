@@ -2,6 +2,7 @@ import calls { Edit }
 import tasks
 import test_tabs { css }
 import server/scenarios { kill, start, wait }
+import ./answering
 import ./fixtures { open_duel, open_hall, session }
 import ./inbox
 import ./main { play }
@@ -69,6 +70,21 @@ test "two players have at most one challenge waiting in each session" {
     expect bo.refusal(hall.challenge(bo, ann, hall.morning))
       == "You and ann already have a challenge waiting for Morning."
     _ = bo.client.send(hall.challenge(bo, ann, hall.evening))
+  })
+}
+
+test "nobody can bury another player's list by sending and withdrawing over and over" {
+  play(() => {
+    hall = open_hall()
+    (ann, bo) = (hall.attendee("ann", [100]), hall.attendee("bo", [100]))
+    pestering = hall.challenge(bo, ann, hall.morning)
+    for _ in 0..20 {
+      bo.client.send(Server.answering.withdraw(bo.client.send(pestering)))
+    }
+
+    expect bo.refusal(pestering)
+      == "You've already sent ann 20 challenges for Morning. They can still challenge you."
+    expect ann.client.send(Server.inbox.list()).size == 20
   })
 }
 
