@@ -4,6 +4,10 @@ import ../share/army { Units }
 import ../share/game_system { Gap }
 import ./matching { is_fair }
 
+// How many challenges one player may send another for one session. Ended ones count too, since they
+// stay in the other's list for good.
+pub const max_attempts = 20
+
 // A side has copies of its units, so that it still shows what was agreed after they're edited.
 pub data Side { player_id: Text, units: Units } where not units.is_empty()
 

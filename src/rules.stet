@@ -1,7 +1,7 @@
 // Who may change what, and how. `State.rules` asks each of these about every change.
 import server/saved_state { Tx }
 import ../share/timetable { SessionDetails }
-import ./challenge { Status, Terms }
+import ./challenge { Challenge, max_attempts, Status, Terms }
 import ./convention { hall_clock }
 import ./matching { Battle }
 import ./opponents { battle_between, is_largest_between }
@@ -75,6 +75,20 @@ pub fn terms_are_the_senders(before: State, after: State, tx: Tx) -> Bool {
       some(previous) => current.terms == previous.terms
       none => current.terms.challenger.player_id == tx.user_id and current.status is :waiting
     }
+  })
+}
+
+// This only looks at new challenges, so those from before there was a limit can still be answered.
+pub fn nobody_is_flooded(before: State, after: State) -> Bool {
+  after.challenges.all_changes(before.challenges, (_, old_row, new_row) => {
+    (none, some(Challenge { terms, .. })) = (old_row, new_row) else return true
+    theirs = after.challenges.all_with_key(it => it.player, terms.opponent.player_id).values()
+    attempts = theirs.count(other => {
+      other.terms.challenger.player_id == terms.challenger.player_id
+        and other.terms.session_id == terms.session_id
+    })
+
+    attempts <= max_attempts
   })
 }
 

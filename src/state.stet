@@ -184,6 +184,11 @@ pub State is saved_state.Stored {
     )
     proved require kept_largest
 
+    tx.guard_rule(
+      "one player sends another only so many challenges for a session",
+      rules.nobody_is_flooded(before, after),
+    )
+
     kept_answers = tx.keeps_rule(
       "only the right player answers a challenge, and an ended one stays ended",
       rules.answers_are_in_turn(before, after, tx),

@@ -163,6 +163,18 @@ test "a new challenge is the largest battle from its players' own units, under t
   }
 }
 
+test "one player sends another only so many challenges for a session, however they ended" {
+  ended = challenge_to_bo(
+    "fay",
+    each(:withdrawn, :declined, :called_off("fay"), :lapsed(:not_free("fay"))),
+  )
+  earlier = each(19, 20)
+  var before = sample_state()
+  for i in 0..earlier { before.challenges.insert("earlier {i}", ended) }
+  broken = broken_in(before, Moment.epoch(), "fay", db => send(edit db, ended.terms))
+  expect if earlier == 19 { broken == "" } else { broken.contains("only so many") }
+}
+
 fn send(edit db: State, terms: Terms) {
   db.challenges.insert("2", Challenge { terms, status: :waiting })
 }
