@@ -25,6 +25,7 @@ Battles:
 - A challenge lapses if either player edits or removes a unit in it.
 - A waiting or accepted challenge has both players free, in a session that isn't canceled.
 - Two players have only one challenge waiting between them in each session, and nobody has one waiting where they have a game.
+- One player sends another at most 20 challenges for a session, counting those that have ended.
 - A challenge never ends without cause, or for a reason that isn't true.
 - A challenge's players, units and session never change once it's sent, and one that was declined, withdrawn, called off or lapsed never comes back.
 

@@ -48,7 +48,7 @@ Those go by the convention's clock, and working that out from the time zone is o
 
 That no other reply gives away a waiting challenge, a message or an email address is only tested. Others can tell that you've taken a game, since you're no longer offered in its session.
 
-**Checked on every save, but not proved:** nobody lists more than ten units, and only an organizer names someone else.
+**Checked on every save, but not proved:** nobody lists more than ten units, one player sends another at most 20 challenges for a session, and only an organizer names someone else.
 
 **Only tested:** accounts and roles, marking challenges as new, the other rules in NOTES.md, and everything on the page. The tests play random conventions against a plain model, and include stale screens, lost replies, players who act at once, crashes, and a convention of 300 on the built server.
 

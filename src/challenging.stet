@@ -3,7 +3,7 @@ import calls { Seen }
 import server/backend { Tx }
 import ../share/timetable { SessionDetails }
 import ./access
-import ./challenge { Challenge, Side, Terms }
+import ./challenge { Challenge, max_attempts, Side, Terms }
 import ./convention { hall_clock }
 import ./matching { Battle }
 import ./news
@@ -89,7 +89,8 @@ fn check_can_meet(db: State, tx: Tx, opponent_id: Str, session_id: Str) {
     fail calls.invalid("{opponent} is no longer free in {session}.")
   }
 
-  is_repeat = access.own_challenges(db, tx.user_id).any(((_, other)) => {
+  earlier = access.own_challenges(db, tx.user_id)
+  is_repeat = earlier.any(((_, other)) => {
     other.status is :waiting
       and other.terms.session_id == session_id
       and other.terms.involves(opponent_id)
@@ -97,5 +98,15 @@ fn check_can_meet(db: State, tx: Tx, opponent_id: Str, session_id: Str) {
 
   if is_repeat {
     fail calls.invalid("You and {opponent} already have a challenge waiting for {session}.")
+  }
+
+  attempts = earlier.count(((_, other)) => {
+    other.terms.session_id == session_id and other.terms.opponent.player_id == opponent_id
+  })
+
+  if attempts >= max_attempts {
+    fail calls.invalid(
+      "You've already sent {opponent} {attempts} challenges for {session}, which is the limit."
+    )
   }
 }

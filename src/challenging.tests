@@ -83,8 +83,27 @@ test "nobody can bury another player's list by sending and withdrawing over and 
     }
 
     expect bo.refusal(pestering)
-      == "You've already sent ann 20 challenges for Morning. They can still challenge you."
+      == "You've already sent ann 20 challenges for Morning, which is the limit."
     expect ann.client.send(Server.inbox.list()).size == 20
+
+    // That holds up no other session or opponent, and Ann can still challenge Bo.
+    _ = bo.client.send(hall.challenge(bo, ann, hall.evening))
+    _ = bo.client.send(hall.challenge(bo, hall.attendee("cy", [100]), hall.morning))
+    bo.client.send(bo.acceptance(ann.client.send(hall.challenge(ann, bo, hall.morning))))
+  })
+}
+
+test "a challenge can be sent afresh after each of an opponent's ten units is edited in turn" {
+  play(() => {
+    hall = open_hall()
+    values = List.filled_by(10, i => 100 + 10 * i)
+    (ann, bo) = (hall.attendee("ann", values), hall.attendee("bo", values))
+    for points in values {
+      _ = ann.client.send(hall.challenge(ann, bo, hall.morning))
+      bo.reprice(points, points + 1)
+    }
+
+    bo.client.send(bo.acceptance(ann.client.send(hall.challenge(ann, bo, hall.morning))))
   })
 }
 

@@ -171,10 +171,14 @@ fn World.challenge(edit self, sender: Int, receiver: Int, system_id: Str, sessio
     it.stage is :sent and it.has(sender) and it.has(receiver) and it.session_id == session_id
   })
 
+  attempts = @model.plans.count(it => {
+    (it.sender, it.receiver) == (sender, receiver) and it.session_id == session_id
+  })
+
+  is_allowed = @model.can_meet(sender, receiver, session_id) and not is_repeat and attempts < 20
   call =
     Server.challenging.send(system_id, opponent_id, @hall.proposal(battle, session_id), session_id)
-  id = @attempt(sender, call, @model.can_meet(sender, receiver, session_id) and not is_repeat)
-    else return
+  id = @attempt(sender, call, is_allowed) else return
   @model.plans.push(Plan { id, sender, receiver, system_id, session_id, battle })
 }
 
