@@ -61,6 +61,18 @@ test "game systems are never mixed, and each filter narrows the list" with test_
   })
 }
 
+test "a filter on a session that's removed doesn't go on hiding everyone" with test_tabs {
+  play(() => {
+    hall = open_hall()
+    (ann, _) = (hall.attendee("ann", [100]), hall.attendee("bo", [100]))
+    tab = ann.client.open_tab("/")
+    tab.type("Session", "Evening")
+    hall.cancel(hall.evening)
+    wait(20s)
+    expect tab.texts(css(".match h2")) == ["bo"]
+  })
+}
+
 test "two players who are never free together aren't matched" {
   play(() => {
     hall = open_hall()
