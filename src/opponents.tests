@@ -1,3 +1,4 @@
+import calls { Seen }
 import test_tabs { css }
 import server/scenarios { becomes_true, wait }
 import ../share/army { UnitDetails }
@@ -70,6 +71,36 @@ test "a filter on a session that's removed doesn't go on hiding everyone" with t
     hall.cancel(hall.evening)
     wait(20s)
     expect tab.texts(css(".match h2")) == ["bo"]
+  })
+}
+
+test "whatever becomes of a filter's choice, the list is the one that the filters show"
+    with test_tabs {
+  play(() => {
+    hall = open_hall()
+    (ann, bo) = (hall.attendee("ann", [100]), hall.attendee("bo", [100]))
+    jeep = UnitDetails { name: "Jeep", system_id: hall.bolt_action, points: 90 }
+    for player in [ann, bo] { player.client.send(Server.units.add(jeep)) }
+
+    // The address may be on the screen already, or be one that Back or a bookmark returns to.
+    address = "/?system={hall.saga}&session={hall.morning}"
+    tab = ann.client.open_tab(if each(true, false) { address[..] } else { "/units" })
+    change = each(0..5)
+    match change {
+      0 => {}
+      1 => hall.cancel(hall.morning)
+      2 => ann.client.send(Server.units.remove(Seen.of(ann.unit(100))))
+      3 => ann.client.send(Server.schedule.set_free(hall.morning, false))
+      else => bo.client.send(bo.acceptance(ann.client.send(hall.challenge(ann, bo, hall.morning))))
+    }
+
+    if tab.address() != address { tab.visit(address) }
+    wait(20s)
+    shown = Search { system_id: tab.value("Game system"), session_id: tab.value("Session") }
+    expect shown.system_id.is_empty() == (change == 2)
+    expect shown.session_id.is_empty() == (change == 1)
+    expect tab.texts(css(".match hgroup p"))
+      == ann.client.send(Server.opponents.find(shown, 10)).matches.map(it => it.system.details.name)
   })
 }
 
