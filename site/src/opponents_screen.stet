@@ -23,6 +23,14 @@ view OpponentsScreen(
     @limit,
   )
 
+  // A filter whose choice has gone would look empty, and yet match nobody.
+  task drop_lost_choices {
+    restart on @slots, @found
+
+    if not @slots.any(slot => slot.session.id == @session) { @session = "" }
+    if not @found.my_systems.any(mine => mine.id == @system) { @system = "" }
+  }
+
   <title>"Opponents"</title>
   <header>
     <hgroup>
