@@ -123,6 +123,20 @@ test "correcting the time zone reopens a challenge, unless it was edited meanwhi
   })
 }
 
+test "a game that a new time zone lapses gets a true reason, whichever zone was the wrong one" {
+  play(() => {
+    (hall, ann, bo, id) = open_duel()
+    bo.client.send(bo.acceptance(id))
+    wait(3h)
+    bo.reprice(295, 296)
+    hall.set_zone("America/New_York")
+    was_mistake = each(true, false)
+    if was_mistake { hall.set_zone("UTC") }
+    expect ann.sees(id).explanation
+      == "Something in it had changed, and then a new time zone reopened its session."
+  })
+}
+
 test "the editor warns of a lapse, and the other player's screen then shows it" with test_tabs {
   play(() => {
     (_, ann, bo, id) = open_duel()
