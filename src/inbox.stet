@@ -127,6 +127,6 @@ fn explain_lapse(reason: LapseReason, user_id: Str, opponent: Str) -> Text {
     :not_free(_) => "{opponent} is no longer free in this session."
     :gap_narrowed => "The organizers narrowed the allowed point gap."
     :session_canceled => "The organizers canceled the session."
-    :zone_corrected => "Something in it changed while the convention's time zone was wrong."
+    :zone_corrected => "Something in it had changed, and then a new time zone reopened its session."
   }
 }

@@ -117,7 +117,7 @@ test "correcting the time zone reopens a challenge, unless it was edited meanwhi
     hall.set_zone("America/New_York")
     expect ann.sees(id).stage == if is_edited { :lapsed } else { stage }
     if is_edited {
-      expect ann.sees(id).is_unread and ann.sees(id).explanation.contains("time zone was wrong")
+      expect ann.sees(id).is_unread and ann.sees(id).explanation.contains("a new time zone")
       bo.client.send(bo.acceptance(ann.client.send(hall.challenge(ann, bo, hall.morning))))
     }
   })
