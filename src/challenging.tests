@@ -2,6 +2,7 @@ import calls { Edit }
 import tasks
 import test_tabs { css }
 import server/scenarios { kill, start, wait }
+import ./account
 import ./answering
 import ./fixtures { open_duel, open_hall, session }
 import ./inbox
@@ -248,5 +249,16 @@ test "neither player agrees to a session that has changed since they looked" wit
 
     tab.click(button)
     expect ann.client.send(Server.inbox.list()).map(it => it.stage) != [:sent]
+  })
+}
+
+test "a long name with no spaces doesn't push a battle off a phone's screen" with test_tabs {
+  set_time_limit(2m)
+  play(() => {
+    (hall, ann, bo, _) = open_duel()
+    _ = bo.client.send(Server.account.rename(Edit.of("bo", "WarbossGhazghkullMagUrukThraka")))
+    tab = ann.client.open_tab("/battle/{hall.saga}/{bo.id}")
+    tab.resize(390, 800)
+    expect not tab.overflows_horizontally(css("html"))
   })
 }
