@@ -1,0 +1,60 @@
+// These need a layout, so they run in Chromium.
+import calls { Edit }
+import test_tabs { css }
+import server/scenarios
+import ../share/game_system { SystemDetails }
+import ../share/timetable { SessionDetails }
+import ./account
+import ./convention { ConventionDetails }
+import ./fixtures { open_hall, session }
+import ./main { play }
+import ./messages
+import ./sessions
+import ./systems
+
+test "every screen fits a phone, with the longest names that are allowed"
+    with scenarios, test_tabs {
+  set_time_limit(5m)
+  play(() => {
+    (hall, long) = (open_hall(), "W".repeat(60))
+    (saga, morning) = (SystemDetails { name: "Saga", gap: 10 }, session("Morning", 1, 10, 12))
+    _ = hall.admin.send(Server.systems.update(hall.saga, Edit.of(saga, SystemDetails {
+      ..saga,
+      name: long,
+    })))
+
+    _ = hall.admin.send(Server.sessions.update(hall.morning, Edit.of(morning, SessionDetails {
+      ..morning,
+      name: long,
+    })))
+
+    saved = hall.admin.send(Server.convention.details())
+    _ = hall.admin.send(Server.convention.update(Edit.of(saved, ConventionDetails {
+      ..saved,
+      name: long,
+    })))
+
+    (ann, bo) = (hall.attendee("ann", [100]), hall.attendee("bo", [100]))
+    _ = bo.client.send(Server.account.rename(Edit.of("bo", "W".repeat(100))))
+    id = bo.client.send(hall.challenge(bo, ann, hall.morning))
+    bo.client.send(Server.messages.send(id, "W".repeat(500)))
+
+    battle = "/battle/{hall.saga}/{bo.id}"
+    for (client, addresses) in [
+      (
+        copy ann.client,
+        List<Text>() + ["/", battle, "/challenges", "/challenges/{id}", "/schedule", "/units"],
+      ),
+      (copy hall.admin, ["games", "systems", "sessions", "people"].map(page => "/organize/{page}")),
+    ] {
+      tab = client.open_tab("/account")
+      tab.resize(390, 800)
+      too_wide = addresses.filter(address => {
+        tab.visit(address)
+        tab.overflows_horizontally(css("html"))
+      })
+
+      expect too_wide == []
+    }
+  })
+}
