@@ -12,6 +12,9 @@
 
 body { background: var(--paper) }
 
+/* These hold names that people typed, which may have no spaces. */
+h1, h2, h3, p { overflow-wrap: anywhere }
+
 /* The frame */
 .shell > header { background: var(--banner) }
 .shell > header a { text-decoration: none }
@@ -47,7 +50,7 @@ body { background: var(--paper) }
 .army .list { margin-block: .5rem 0 }
 .count { padding: 0 .45em; border-radius: 1em; background: var(--brass); color: var(--banner); font-size: .75rem; font-weight: 700 }
 .stats { gap: 1rem }
-.stats > div { padding: 1rem 1.25rem; border: 1px solid var(--border); border-radius: var(--radius); background: var(--card) }
+.stats > div { padding: 1rem 1.25rem; border: 1px solid var(--border); border-radius: var(--radius); background: var(--card); overflow-wrap: anywhere }
 .table-card { --background: var(--card) }
 .short-form { max-width: 30rem }
 

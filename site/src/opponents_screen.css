@@ -7,7 +7,7 @@ a.match:hover { border-color: var(--primary) }
 .who { display: grid; grid-template-columns: auto 1fr auto; gap: .75rem; align-items: center }
 .who hgroup { gap: 0 }
 .when { display: flex; flex-wrap: wrap; gap: .35rem }
-.when .badge { white-space: normal }
+.when .badge { max-width: 100%; white-space: normal }
 
 @media (max-width: 40rem) {
   .filters { grid-template-columns: repeat(2, minmax(0, 1fr)) }
