@@ -1,18 +1,21 @@
 # Notes
 
 ## Open questions
+- **May two attendees have the same name?** They may, and anyone can change theirs at any time. Attendees see nothing else to tell people apart, so someone who takes Ann's name can send challenges and messages that look like hers. The alternative is unique names, or a badge number beside each.
 - **Is it ten units in all, or ten for each game system?** It's ten in all, which is within the limit on either reading. Free sessions also belong to the attendee, and not to one system.
 - **Does editing a unit also end a challenge that was already accepted?** Yes, unless its session is over, since the battle is no longer the one that both agreed to. The player is warned first.
-- **What if an organizer narrows a gap?** The brief says that the totals are *always* within it, so waiting challenges and accepted games that no longer fit lapse. Games already played keep the gap that they were sent under.
-- **What if a corrected time zone reopens a session, and a unit in one of its games was edited meanwhile?** The game lapses, which frees both players. So setting a wrong zone by mistake can also lapse a game that was really played, if a unit in it has been edited since.
+- **What if an organizer narrows a gap?** The brief says that the totals are *always* within it, so waiting challenges and accepted games that no longer fit lapse. Games already played keep the gap that they were sent under. The organizer isn't warned, and widening it again brings nothing back, so typing 5 for 50 can end many games. The alternative is to ask first, with a count.
+- **What if a corrected time zone reopens a session, and a unit in one of its games was edited meanwhile?** The game lapses, which frees both players. So setting a wrong zone by mistake can also lapse a game that was really played, if a unit in it has been edited since. There's no warning, and putting the zone back doesn't restore it. The alternative is to ask first, naming the sessions that would reopen.
+- **How much may one attendee send?** At most 20 challenges to each opponent for each session. The brief sets no limit, and that one is only to keep a list from being buried. Nobody can block anyone, and there's no limit on an account's total, so a script could still use a lot of the server's memory until it's disabled.
+- **Should each player have their own allowance of messages?** A challenge's 100 are shared, so one player can use them all and leave the other unable to reply. The alternative is 50 each.
 
 ## Rules that always hold
 Who may see and do what:
 - A visitor can only join or sign in.
 - An attendee sees the game systems and sessions, other attendees' names and units, and the sessions in which both are free.
 - Only you can change your units, or say that you're free.
-- Only its two players can see a challenge or its messages. A message is always in its real writer's name.
-- Nobody can send a challenge in your name. Only the player who was challenged can accept or decline, only the sender can withdraw, and either can call off an accepted game.
+- Only its two players can see a challenge or its messages. A message is always shown as from the account that wrote it.
+- Nobody can send a challenge from your account. Only the player who was challenged can accept or decline, only the sender can withdraw, and either can call off an accepted game.
 - Only an organizer can change the convention, its game systems or its sessions. Organizers also see email addresses, and who plays whom in accepted games. They can play too.
 - Only an admin can give out roles.
 
@@ -34,6 +37,7 @@ Battles:
 - A session that ends in the hour that's repeated when the clocks go back ends the first time round.
 - Correcting the time zone can reopen a session that the wrong zone had ended, along with its challenges. One that would have lapsed in the meantime, as by an edit to a unit, lapses then.
 - A session can't be entered once it's over, nor changed or removed after that.
+- About 600 people can join at once from one network address, such as the hall's Wi-Fi, and 600 more each hour.
 - Two game systems can't share a name, and nor can two sessions.
 - A game system can't be removed while a unit or a challenge is under it.
 - Where several choices of units make the same total, those that their owner listed first play.

@@ -20,7 +20,7 @@ src/ is the server, site/ is the page, and share/ is what both use. Start readin
 
 ## What's proved and what's tested
 
-The proofs trust Stet's store and its sign-in, and say nothing of a call that panics. A server that refused everything would pass them, so that valid requests succeed is only tested.
+The proofs trust Stet's store and its sign-in, and say nothing of a call that panics. A server that refused everything, or showed empty lists, would pass them. So it's only tested that valid requests succeed, and that lists leave nothing out. The proofs go by accounts and not by names, and two people can choose the same name.
 
 **Battles.** Proved of the battle that's offered, and of each one that's saved as a challenge:
 - Each side fields at least one whole unit, none twice, all from that player's own list and that game system. The totals are within the system's gap.
@@ -33,13 +33,13 @@ The totals in the list of opponents are proved to be the largest too. Who is in 
 - Nobody gets two accepted games in one session, and no two sessions overlap. A session that's over or canceled never changes.
 - A waiting or accepted challenge has only units that its players still list unchanged, and totals within its game system's current gap. Both players are free in its session, which isn't canceled.
 - Two players have at most one challenge waiting in a session, and nobody has one waiting where they have a game.
-- A challenge is saved only in its sender's name, and its players, units and session never change.
-- Only the challenged player accepts or declines, only the sender withdraws, and only its players call a game off, in their own name. None of that happens after its session, and once it's saved as ended it's never waiting or accepted again.
-- A challenge lapses only for a cause that's true, down to the player and the unit that are named. It's saved as expired or played only once its session is over.
-- Only a challenge's players add to its messages, each in their own name, and no message is changed or removed.
+- A challenge is saved only by its sender, and its players, units and session never change.
+- Only the challenged player accepts or declines, only the sender withdraws, and only its players call a game off. None of that happens after its session, and once it's saved as ended it's never waiting or accepted again.
+- A challenge lapses only for a cause that's true, down to the player and the unit that are named. It's saved as expired or played only once its session is over. Where the cause is a new time zone, it's only proved that the zone reopened its session, and it's tested that a challenge in which nothing changed is spared.
+- Only a challenge's players add to its messages, each as themselves, and no message is changed or removed.
 - Only you change your units or mark yourself free, and only organizers change the convention, its game systems or its sessions.
 
-Those go by the convention's clock, and working that out from the time zone is only tested. So is the wording of a reason, and showing a challenge as expired or played before that's saved. Rows that an earlier release saved aren't covered, though a new release runs `State.invariants` on them before it starts.
+Those go by the convention's clock, so a new time zone can reopen a session that was over. Working out that clock is only tested. So is the wording of a reason, and showing a challenge as expired or played before that's saved. Rows that an earlier release saved aren't covered, though a new release runs `State.invariants` on them before it starts.
 
 **Privacy.** It's proved that:
 - Your list of challenges has only your own, and the function that gives organizers their games gives only accepted ones.
