@@ -2,11 +2,8 @@
 
 ## Open questions
 - **May two attendees have the same name?** They may, and anyone can change theirs at any time. Attendees see nothing else to tell people apart, so someone who takes Ann's name can send challenges and messages that look like hers. The alternative is unique names, or a badge number beside each.
-- **Is it ten units in all, or ten for each game system?** It's ten in all, which is within the limit on either reading. Free sessions also belong to the attendee, and not to one system.
-- **Does editing a unit also end a challenge that was already accepted?** Yes, unless its session is over, since the battle is no longer the one that both agreed to. The player is warned first.
 - **What if an organizer narrows a gap?** The brief says that the totals are *always* within it, so waiting challenges and accepted games that no longer fit lapse. Games already played keep the gap that they were sent under. The organizer isn't warned, and widening it again brings nothing back, so typing 5 for 50 can end many games. The alternative is to ask first, with a count.
 - **What if a corrected time zone reopens a session, and a unit in one of its games was edited meanwhile?** The game lapses, which frees both players. So setting a wrong zone by mistake can also lapse a game that was really played, if a unit in it has been edited since. There's no warning, and putting the zone back doesn't restore it. The alternative is to ask first, naming the sessions that would reopen.
-- **How much may one attendee send?** At most 20 challenges to each opponent for each session. The brief sets no limit, and that one is only to keep a list from being buried. Nobody can block anyone, and there's no limit on an account's total, so a script could still use a lot of the server's memory until it's disabled.
 - **Should each player have their own allowance of messages?** A challenge's 100 are shared, so one player can use them all and leave the other unable to reply. The alternative is 50 each.
 
 ## Rules that always hold
@@ -20,12 +17,12 @@ Who may see and do what:
 - Only an admin can give out roles.
 
 Battles:
-- Nobody lists more than ten units.
+- Nobody lists more than ten units in all, across game systems.
 - Units are never split or counted twice. Each side fields at least one, all its own and all from the battle's game system.
 - The two totals are always within the game system's allowed gap.
 - The battle that's offered is the largest fair one: no fair battle gives either side more points.
 - Nobody holds two accepted games in one session, and no two sessions overlap.
-- A challenge lapses if either player edits or removes a unit in it.
+- A challenge lapses if either player edits or removes a unit in it. So does an accepted game whose session isn't over.
 - A waiting or accepted challenge has both players free, in a session that isn't canceled.
 - Two players have only one challenge waiting between them in each session, and nobody has one waiting where they have a game.
 - One player sends another at most 20 challenges for a session, counting those that have ended.
@@ -38,13 +35,15 @@ Battles:
 - Correcting the time zone can reopen a session that the wrong zone had ended, along with its challenges. One that would have lapsed in the meantime, as by an edit to a unit, lapses then.
 - A session can't be entered once it's over, nor changed or removed after that.
 - About 600 people can join at once from one network address, such as the hall's Wi-Fi, and 600 more each hour.
+- There's no blocking, and no limit on an account's total of challenges, since organizers can disable an account.
+- Free sessions belong to the attendee, and not to one game system.
 - Two game systems can't share a name, and nor can two sessions.
 - A game system can't be removed while a unit or a challenge is under it.
 - Where several choices of units make the same total, those that their owner listed first play.
 - A player may have several challenges waiting in one session, with different opponents.
 - A challenge can be sent or answered until its session ends. One that's still waiting then expires.
 - If a session has changed since you were shown it, you have to press again to send or accept a challenge in it.
-- Any change to a unit counts as an edit, even to its name. Saving it unchanged doesn't, and nor does adding another unit.
+- Any change to a unit counts as an edit, even to its name. Saving it unchanged doesn't, and nor does adding another unit. A player is warned before an edit that would lapse anything.
 - A challenge also lapses if its session is removed, or a player is no longer free in it. If a session is only moved, its challenges and free players move with it.
 - Disabling an account clears its free sessions, so its challenges and games lapse.
 - Accepting a game makes both players' other challenges in that session lapse. They don't come back if it's called off.
