@@ -16,6 +16,9 @@ Who may see and do what:
 - Only an organizer can change the convention, its game systems or its sessions. Organizers also see email addresses, and who plays whom in accepted games. They can play too.
 - Only an admin can give out roles.
 
+Accounts:
+- Every account has a player number. No two ever have the same one, and nobody's changes.
+
 Battles:
 - Nobody lists more than ten units in all, across game systems.
 - Units are never split or counted twice. Each side fields at least one, all its own and all from the battle's game system.
@@ -30,6 +33,7 @@ Battles:
 - A challenge's players, units and session never change once it's sent, and one that was declined, withdrawn, called off or lapsed never comes back.
 
 ## Other rules that a user would notice
+- Player numbers count up from 1 as people join or are invited, and older accounts got theirs oldest first. A withdrawn invitation's number is never used again. Everyone sees their own on their account page.
 - Sessions are shown in the convention's time zone, which is UTC until an organizer sets it. One whose end is earlier than its start runs past midnight.
 - A session that ends in the hour that's repeated when the clocks go back ends the first time round.
 - Correcting the time zone can reopen a session that the wrong zone had ended, along with its challenges. One that would have lapsed in the meantime, as by an edit to a unit, lapses then.

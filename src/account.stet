@@ -3,12 +3,25 @@ import calls { Edit }
 import server/backend { Password, Session, User }
 import ../share/joining { anyone_may_join }
 import ./account_mail
+import ./numbering
 import ./roles { Role }
 import ./state { database, State }
 
 pub type UserName = state.UserName
 
 pub fn name_of(db: State, user_id: Str) -> Text { db.names.get(user_id) else "" }
+
+pub fn number_of(db: State, user_id: Str) -> Int {
+  db.numbers.get(user_id) else panic("every account has a number")
+}
+
+// For a new account, or someone who is invited again.
+pub fn register(edit db: State, user_id: Str, name: UserName) {
+  db.names.put(user_id, name)
+  numbering.assign(edit db, user_id)
+}
+
+export query my_number(user: User, db: State) -> Int { number_of(db, user.id) }
 
 export query my_name(user: User, db: State) -> UserName { name_of(db, user.id) }
 
@@ -37,7 +50,7 @@ export mutation join(
   if not anyone_may_join { fail calls.forbidden("You need an invitation to join.") }
   account_mail.check_can_send()
   backend.sign_up_with_code(edit session, email, password, code, database, (draft, user) => {
-    draft.state.names.insert(user.id, name)
+    register(edit draft.state, user.id, name)
   })
 }
 

@@ -24,7 +24,7 @@ pub fn add_first_admin() {
     "ADMIN_PASSWORD",
     database,
     Role.admin.rank(),
-    (draft, admin) => { draft.state.names.insert(admin.id, "Admin") },
+    (draft, admin) => account.register(edit draft.state, admin.id, "Admin"),
   )
 }
 
@@ -68,7 +68,7 @@ Invitation is backend.Change {
     if @role is not :attendee { roles.check_at_least(staff.role, :admin) }
     member = password_reset.invite(edit tx, @email, members.as_staff(staff), database)
     members.set_role(edit tx, member.id, @role.rank(), members.as_staff(staff), database)
-    db.names.put(member.id, @name)
+    account.register(edit db, member.id, @name)
   }
 }
 

@@ -1,4 +1,4 @@
-// What's true of the saved challenges as a whole. invariants.stet only looks at the rows that a
+// What's true of the saved rows as a whole. invariants.stet only looks at the rows that a
 // change edits, through indexes and helpers that the mutations use too. This says the same of every
 // row with none of those, and `State.rules` proves that every change keeps it true.
 import ./challenge { Challenge, Side, Terms }
@@ -14,7 +14,19 @@ pub spec fn are_kept(db: State) -> Bool {
     and no_pair_waits_twice(db)
 }
 
-pub proof fn new_state_keeps_them() { claim are_kept(State {}) }
+// No two accounts have the same player number, and none has one that's still to be given out.
+pub spec fn numbers_differ(db: State) -> Bool {
+  (every id: Text {
+    if db.numbers.row(id) is some(number) { 1 <= number <= db.numbers.size() }
+  })
+    and (every first_id: Text, second_id: Text {
+      if first_id != second_id and db.numbers.row(first_id) is some(number) {
+        db.numbers.row(second_id) != number
+      }
+    })
+}
+
+pub proof fn new_state_keeps_them() { claim are_kept(State {}) and numbers_differ(State {}) }
 
 // ## Each challenge that's waiting or accepted
 

@@ -55,6 +55,13 @@ pub fn only_own_name(before: State, after: State, tx: Tx) -> Bool {
   after.names.all_changes(before.names, (id, _, _) => id == tx.user_id) or is_by_organizer(tx)
 }
 
+pub fn numbers_are_for_good(before: State, after: State) -> Bool {
+  after.numbers.all_old_rows(before.numbers, _ => false)
+    and after.names.all_changes(before.names, (id, old_name, _) => {
+      old_name is not none or after.numbers.has(id)
+    })
+}
+
 pub fn only_own_units(before: State, after: State, tx: Tx) -> Bool {
   after.collections.all_changes(before.collections, (id, _, _) => id == tx.user_id)
 }

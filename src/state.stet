@@ -41,6 +41,9 @@ pub type State {
 
   // By user id. Show these to others, and not email addresses.
   pub names: store.Table<Text, UserName> = store.Table(),
+
+  // By user id. A withdrawn invitation's row stays, so that its number goes to nobody else.
+  pub numbers: store.Table<Text, Int, store.InMemory, NumberIndexes> = store.Table(),
   pub systems: store.Table<Text, GameSystem, store.InMemory, SystemIndexes> = store.Table(),
   pub sessions: store.Table<Text, Session> = store.Table(),
   pub collections: store.Table<Text, Collection> = store.Table(),  // by user id
@@ -107,6 +110,12 @@ pub fn State.status_at(self, saved: Challenge, clock: HallTime) -> Status {
   }
 }
 
+pub data NumberIndexes { number: store.Index<Int> }
+
+pub NumberIndexes is store.Indexes<Text, Int> {
+  fn add_keys(edit self, _user_id: Text, number: Int) { @number.add_unique(number) }
+}
+
 pub data SystemIndexes { name: store.Index<Text> }
 
 pub SystemIndexes is store.Indexes<Text, GameSystem> {
@@ -138,6 +147,7 @@ pub State is saved_state.Stored {
     State {
       convention: _,
       names: _,
+      numbers: _,
       systems: _,
       sessions: _,
       collections: _,
@@ -148,6 +158,12 @@ pub State is saved_state.Stored {
     } = after
 
     tx.guard_rule("only an organizer can name someone else", rules.only_own_name(before, after, tx))
+
+    kept_numbers = tx.keeps_rule(
+      "a new account gets a player number, which never changes",
+      rules.numbers_are_for_good(before, after),
+    )
+    proved require kept_numbers
 
     kept_apart = tx.keeps_rule("no two sessions overlap", rules.sessions_are_apart(before, after))
     proved require kept_apart
@@ -233,6 +249,7 @@ pub State is saved_state.Stored {
     // This never runs. Only tests skip the proof, as package.stet's limits make sure.
     if not tx.skips_proof {
       proved require if promises.are_kept(before) { promises.are_kept(after) }
+      proved require if promises.numbers_differ(before) { promises.numbers_differ(after) }
     }
   }
 

@@ -1,6 +1,7 @@
 // These tests break each rule on purpose. The mutations never do, so nothing else would notice if a
 // rule were weakened or removed.
 import time
+import ./account
 import ./challenge { LapseReason, Side }
 import ./fixtures { session }
 import ./matching { units_worth }
@@ -26,6 +27,7 @@ fn challenge_to_bo(sender_id: Str, status: Status) -> Challenge {
 // Ann has challenged Bo, with 100 points against 95. Cy has challenged him too. Ed and Fay could.
 fn sample_state() -> State {
   var db = State {}
+  db.numbers.insert("ann", 1)
   db.systems.insert("saga", saga(10))
   db.sessions.insert("morning", Session { details: session("Morning", 6, 9, 12) })
   for id in ["ann", "bo", "cy", "fay"] {
@@ -85,6 +87,19 @@ fn mark(edit db: State, id: Str, status: Status) {
 test "only an organizer can name someone else" {
   expect broken_by(each("ann", "olga"), db => db.names.put("ann", "Ann")) == ""
   expect broken_by("bo", db => db.names.put("ann", "Ann")).contains("name someone else")
+}
+
+test "a new account gets a player number, which never changes" {
+  expect broken_by("di", db => account.register(edit db, "di", "Di")) == ""
+  expect broken_by("di", db => db.names.put("di", "Di")).contains("gets a player number")
+  anyone = each("ann", "olga")
+  expect broken_by(anyone, db => db.numbers.put("ann", 2)).contains("never changes")
+  expect broken_by(anyone, db => db.numbers.remove("ann")).contains("never changes")
+}
+
+test "no two accounts can be saved with one player number" {
+  numbers = sample_state().numbers
+  expect numbers.has_conflict("di", 1) and not numbers.has_conflict("di", 2)
 }
 
 test "only an organizer can change a game system" {

@@ -1,44 +1,16 @@
 #!/usr/bin/env python3
 """Fills the built server with 300 attendees who have ten units each. It checks one player's list
 of opponents against a plain search, and then has a crowd accept that player's challenges at once."""
-import datetime, json, os, random, re, subprocess, tempfile, time, urllib.error, urllib.request, uuid
+import datetime, json, random, tempfile, time, urllib.error
 from concurrent.futures import ThreadPoolExecutor
-from pathlib import Path
+from support.server import joined, running_server, signed_in
 
-URL = os.environ["URL"].rstrip("/")
-ATTENDEES, GAP, PASSWORD = 300, 2, "a-long-password"
-
-
-class Client:
-    def __init__(self):
-        self.opener = urllib.request.build_opener(urllib.request.HTTPCookieProcessor())
-
-    def call(self, path, **arguments):
-        headers = {"content-type": "application/json", "origin": URL, "idempotency-key": str(uuid.uuid4())}
-        request = urllib.request.Request(f"{URL}/_calls/{path}", json.dumps(arguments).encode(), headers)
-        return json.load(self.opener.open(request, timeout=60))
-
-
-def eventually(attempt):
-    for _ in range(3000):
-        try:
-            if found := attempt():
-                return found
-        except OSError:
-            pass
-        time.sleep(0.02)
-    raise TimeoutError("the server didn't get there in a minute")
+ATTENDEES, GAP = 300, 2
 
 
 def join(number, log, system_id, session_id):
-    """Signs someone up with the code that the server logs, and returns their client and points."""
-    client, email = Client(), f"player{number}@example.com"
-    account = dict(name=str(number), email=email, password=PASSWORD)
-    client.call("account/join", **account, code=None)
-    mail = re.compile(f'to "{email}"' + r".*?mail: +(\w{4}-\w{4}-\w{4})", re.S)
-    code = eventually(lambda: mail.search(log.read_text()))[1]
-    client.call("account/join", **account, code=code)
-
+    """Signs someone up with ten units, and returns their client and points."""
+    client = joined(str(number), log)
     values = random.Random(number).choices(range(40, 400), k=10)
     for points in values:
         client.call("units/add", details=dict(name="Unit", system_id=system_id, points=points, figures=5))
@@ -70,13 +42,15 @@ def accepts(client):
 
 
 def run_convention(log):
-    admin = Client()
-    admin.call("account/sign_in", email="admin@example.com", password=PASSWORD)
+    admin = signed_in("admin")
     system_id = admin.call("systems/add", details=dict(name="Saga", gap=GAP))
     day = str(datetime.date.today() + datetime.timedelta(days=7))
     session_id = admin.call("sessions/add", details=dict(name="Day", day=day, starts="09:00", ends="17:00"))
     with ThreadPoolExecutor(4) as pool:
         players = list(pool.map(lambda number: join(number, log, system_id, session_id), range(ATTENDEES)))
+
+    # They joined four at a time, after the admin.
+    assert sorted(client.call("account/my_number") for client, _ in players) == list(range(2, ATTENDEES + 2))
 
     me, my_values = players[0]
     started = time.monotonic()
@@ -96,16 +70,5 @@ def run_convention(log):
         assert sum(pool.map(accepts, [players[int(match["opponent"])][0] for match in matches[:40]])) == 1
 
 
-with tempfile.TemporaryDirectory() as folder:
-    log = Path(folder, "log")
-    settings = dict(DATA=f"{folder}/data", ADMIN_EMAIL="admin@example.com", ADMIN_PASSWORD=PASSWORD, SMTP="log")
-    server = subprocess.Popen([os.environ["PROGRAM"]], env=os.environ | settings, stdout=log.open("w"), stderr=subprocess.STDOUT)
-    try:
-        eventually(lambda: urllib.request.urlopen(f"{URL}/healthz"))
-        run_convention(log)
-    except BaseException:
-        print(log.read_text()[-2000:])
-        raise
-    finally:
-        server.terminate()
-        server.wait()
+with tempfile.TemporaryDirectory() as folder, running_server(folder) as log:
+    run_convention(log)

@@ -3,14 +3,20 @@ import editing { Draft }
 import widgets/toasts
 import ../../src/account
 import ./layout { Field, Shell }
+import ./parts { PlayerNumber }
 
 view AccountScreen() at "/account" in Shell {
   live name = await Server.account.my_name()
+  live number = await Server.account.my_number()
   var draft = Draft.of(@name)
   var is_changed = false
 
   <title>"Your account"</title>
   <h1>"Your account"</h1>
+  <p>
+    "Your player number is " <PlayerNumber number={@number}/>
+    ". It's shown beside your name and never changes, so a friend can tell that it's you."
+  </p>
   <form
     class="card short-form"
     edits={edit @draft}

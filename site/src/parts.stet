@@ -2,6 +2,9 @@
 import icons { Icon }
 import widgets/dialog
 
+// A name is only ever plain text, so nothing that's typed into one can look like this.
+pub view PlayerNumber(number: Int) { <span class="player-number">"#{number}"</span> }
+
 pub view FormDialog(title: Str, on.close, children: view()) {
   <dialog.Dialog aria-label={title} on.close={on.close()}>
     <div class="stack">
