@@ -1,7 +1,6 @@
 # Notes
 
 ## Open questions
-- **May two attendees have the same name?** They may, and anyone can change theirs at any time. Attendees see nothing else to tell people apart, so someone who takes Ann's name can send challenges and messages that look like hers. The alternative is unique names, or a badge number beside each.
 - **What if an organizer narrows a gap?** The brief says that the totals are *always* within it, so waiting challenges and accepted games that no longer fit lapse. Games already played keep the gap that they were sent under. The organizer isn't warned, and widening it again brings nothing back, so typing 5 for 50 can end many games. The alternative is to ask first, with a count.
 - **What if a corrected time zone reopens a session, and a unit in one of its games was edited meanwhile?** The game lapses, which frees both players. So setting a wrong zone by mistake can also lapse a game that was really played, if a unit in it has been edited since. There's no warning, and putting the zone back doesn't restore it. The alternative is to ask first, naming the sessions that would reopen.
 - **Should each player have their own allowance of messages?** A challenge's 100 are shared, so one player can use them all and leave the other unable to reply. The alternative is 50 each.
@@ -9,7 +8,7 @@
 ## Rules that always hold
 Who may see and do what:
 - A visitor can only join or sign in.
-- An attendee sees the game systems and sessions, other attendees' names and units, and the sessions in which both are free.
+- An attendee sees the game systems and sessions, other attendees' names, player numbers and units, and the sessions in which both are free.
 - Only you can change your units, or say that you're free.
 - Only its two players can see a challenge or its messages. A message is always shown as from the account that wrote it.
 - Nobody can send a challenge from your account. Only the player who was challenged can accept or decline, only the sender can withdraw, and either can call off an accepted game.
@@ -33,6 +32,7 @@ Battles:
 - A challenge's players, units and session never change once it's sent, and one that was declined, withdrawn, called off or lapsed never comes back.
 
 ## Other rules that a user would notice
+- Two people may have the same name. A player's number is shown beside it, in a badge that a typed name can't make. Sentences such as “Ann Lee declined.” have only the name.
 - Player numbers count up from 1 as people join or are invited, and older accounts got theirs oldest first. A withdrawn invitation's number is never used again. Everyone sees their own on their account page.
 - Sessions are shown in the convention's time zone, which is UTC until an organizer sets it. One whose end is earlier than its start runs past midnight.
 - A session that ends in the hour that's repeated when the clocks go back ends the first time round.

@@ -13,7 +13,7 @@
 body { background: var(--paper) }
 
 /* These hold names that people typed, which may have no spaces. */
-h1, h2, h3, p { overflow-wrap: anywhere }
+h1, h2, h3, p, bdi { overflow-wrap: anywhere }
 
 /* The frame */
 .shell > header { background: var(--banner) }

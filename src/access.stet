@@ -4,6 +4,7 @@ import calls
 import server/backend { Staff }
 import server/private_rows
 import ../share/army { Unit }
+import ./account { NameTag }
 import ./challenge { Challenge, Terms }
 import ./convention { hall_clock }
 import ./state { GameSystem, Message, Session, State }
@@ -23,9 +24,10 @@ pub fn open_session(db: State, id: Str, now: Moment) -> Session {
   session
 }
 
-pub fn opponent_name(db: State, user_id: Str, opponent_id: Str) -> Text {
+pub fn opponent(db: State, user_id: Str, opponent_id: Str) -> NameTag {
   if opponent_id == user_id { fail calls.invalid("You can't challenge yourself.") }
-  db.names.get(opponent_id) else fail calls.not_found("There's no such player.")
+  if not db.names.has(opponent_id) { fail calls.not_found("There's no such player.") }
+  account.tag_of(db, opponent_id)
 }
 
 // ## What's an attendee's own

@@ -1,5 +1,6 @@
 // Joining, signing in, and a user's own account.
 import calls { Edit }
+import fields
 import server/backend { Password, Session, User }
 import ../share/joining { anyone_may_join }
 import ./account_mail
@@ -9,10 +10,19 @@ import ./state { database, State }
 
 pub type UserName = state.UserName
 
+// How a player is shown to others. A name alone won't do, since anyone can take anyone else's.
+pub data NameTag { name: Text, number: Int }
+
+pub NameTag is fields.Fields
+
 pub fn name_of(db: State, user_id: Str) -> Text { db.names.get(user_id) else "" }
 
-pub fn number_of(db: State, user_id: Str) -> Int {
+fn number_of(db: State, user_id: Str) -> Int {
   db.numbers.get(user_id) else panic("every account has a number")
+}
+
+pub fn tag_of(db: State, user_id: Str) -> NameTag {
+  NameTag { name: name_of(db, user_id), number: number_of(db, user_id) }
 }
 
 // For a new account, or someone who is invited again.

@@ -186,7 +186,7 @@ test "an accepted game fills both schedules, until it's called off" with test_ta
     expect becomes_true(45s, () => his.is_visible("You accepted. The game is on."))
     expect becomes_true(
       15s,
-      () => hers.texts(css(".booked h3, .booked a")) == ["Morning", "Saga with bo"],
+      () => hers.texts(css(".booked h3, .booked a")) == ["Morning", "Saga with bo #3"],
     )
     expect not hers.is_visible("I'm free to play in Morning")
 

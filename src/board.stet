@@ -4,7 +4,7 @@ import server/backend { Now, Staff }
 import ../share/army { total_points }
 import ../share/timetable { SessionDetails }
 import ./access
-import ./account
+import ./account { NameTag }
 import ./challenge { Terms }
 import ./sessions
 import ./state { State }
@@ -16,8 +16,8 @@ pub data Game {
   id: Text,
   session: Text,
   system: Text,
-  challenger: Text,
-  opponent: Text,
+  challenger: NameTag,
+  opponent: NameTag,
   points: Int,
 }
 
@@ -48,8 +48,8 @@ fn listed(db: State, id: Str, terms: Terms) -> Game {
     id,
     session: db.session_of(terms).details.name,
     system: db.system_of(terms).name,
-    challenger: account.name_of(db, terms.challenger.player_id),
-    opponent: account.name_of(db, terms.opponent.player_id),
+    challenger: account.tag_of(db, terms.challenger.player_id),
+    opponent: account.tag_of(db, terms.opponent.player_id),
     points: total_points(terms.challenger.units) + total_points(terms.opponent.units),
   }
 }

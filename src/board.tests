@@ -16,7 +16,7 @@ test "organizers see the accepted games, and how many players have none" with sc
     tab = hall.admin.open_tab("/organize/games")
     expect tab.texts(css(".stats dd"))
       == ["1 game", "1 free with no game", "0 games", "3 free with no game"]
-    expect tab.texts(css("tbody tr > *")) == ["Morning", "Saga", "ann", "bo", "595"]
+    expect tab.texts(css("tbody tr > *")) == ["Morning", "Saga", "ann #2", "bo #3", "595"]
     expect ann.client.send(Server.board.overview()) fails e and e.kind is :forbidden
   })
 }

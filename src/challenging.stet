@@ -79,7 +79,7 @@ fn check_can_meet(db: State, tx: Tx, opponent_id: Str, session_id: Str) {
     }
   }
 
-  opponent = access.opponent_name(db, tx.user_id, opponent_id)
+  opponent = access.opponent(db, tx.user_id, opponent_id).name
   session = access.open_session(db, session_id, tx.now).details.name
   if not db.is_available(tx.user_id, session_id) {
     fail calls.invalid("You're no longer free in {session}.")

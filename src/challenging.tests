@@ -18,7 +18,9 @@ test "both players see a challenge from their own side, and nobody else sees it"
     (ann, bo) = (hall.attendee("ann", [100, 300]), hall.attendee("bo", [295]))
     id = ann.client.send(hall.challenge(ann, bo, hall.morning))
     (sent, received) = (ann.sees(id), bo.sees(id))
-    expect sent.stage is :sent and sent.opponent == "bo" and sent.battle.ours == [ann.unit(300)]
+    expect sent.stage is :sent
+      and sent.opponent.name == "bo"
+      and sent.battle.ours == [ann.unit(300)]
     expect received.stage is :to_answer and received.battle.ours == [bo.unit(295)]
 
     for other in [hall.attendee("cy", []).client, copy hall.admin] {
@@ -158,7 +160,7 @@ test "a player picks a session and sends a challenge, which expires with it" wit
     hall = open_hall()
     (ann, bo) = (hall.attendee("ann", [100, 300]), hall.attendee("bo", [295]))
     tab = ann.client.open_tab("/")
-    tab.click("Battle bo at Saga")
+    tab.click("Battle player 3, bo, at Saga")
     tab.click("Send challenge")
     expect tab.is_visible("Choose a session first.")
     tab.click(css(".choices strong", text: "Evening"))
@@ -169,7 +171,7 @@ test "a player picks a session and sends a challenge, which expires with it" wit
 
     theirs = bo.client.open_tab("/challenges")
     expect theirs.texts(css(".group-to_answer .number")) == ["295 v 300 pts"]
-    theirs.click("Saga with ann")
+    theirs.click("Saga with ann #2")
     expect theirs.texts(css(".ours strong")) == ["295 pts", "bo 295"]
     theirs.close()
     wait(12h)

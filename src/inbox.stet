@@ -2,7 +2,7 @@
 import server/backend { Now, User }
 import ../share/timetable { HallTime, SessionDetails }
 import ./access
-import ./account
+import ./account { NameTag }
 import ./challenge { Challenge, LapseReason, Status, Terms }
 import ./convention { hall_clock }
 import ./matching { Battle }
@@ -25,7 +25,7 @@ pub data ShownChallenge {
   explanation: Text,
   is_unread: Bool,
   opponent_id: Text,
-  opponent: Text,
+  opponent: NameTag,
   system_id: Text,
   system: Text,
   gap: Int,
@@ -58,7 +58,8 @@ export query one(user: User, db: State, now: Now, id: Text) -> ShownChallenge {
   shown(db, user.id, id, access.own_challenge(db, user.id, id), hall_clock(db, now))
 }
 
-// Whether this is one of the user's own challenges, with the units that were saved on each side.
+// Whether this is one of the user's own challenges, with the other player's own number and the
+// units that were saved on each side.
 spec fn is_theirs(db: State, user_id: Str, listed: ShownChallenge) -> Bool {
   saved = db.challenges.row(listed.id) else return false
   Terms { challenger, opponent, .. } = saved.terms
@@ -70,6 +71,7 @@ spec fn is_theirs(db: State, user_id: Str, listed: ShownChallenge) -> Bool {
 
   ours.player_id == user_id
     and theirs.player_id == listed.opponent_id
+    and db.numbers.row(theirs.player_id) == listed.opponent.number
     and ours.units == listed.battle.ours
     and theirs.units == listed.battle.theirs
 }
@@ -80,7 +82,7 @@ fn shown(db: State, user_id: Str, id: Str, saved: Challenge, clock: HallTime) ->
 
   terms = saved.terms
   (ours, theirs) = terms.sides_for(user_id)
-  opponent = account.name_of(db, theirs.player_id)
+  opponent = account.tag_of(db, theirs.player_id)
   system = db.system_of(terms)
   status = db.status_at(saved, clock)
   (stage, explanation) = describe(db, user_id, terms, status)

@@ -16,7 +16,7 @@ test "two players arrange where to meet" with test_tabs {
     tab.click("Send")
     bo.client.send(Server.messages.send(id, "See you there."))
     expect becomes_true(15s, () => tab.texts(css(".message p")) == ["Table 12?", "See you there."])
-    expect tab.texts(css(".message strong")) == ["You", "bo"] and tab.value("Message") == ""
+    expect tab.texts(css(".message strong")) == ["You", "bo #3"] and tab.value("Message") == ""
   })
 }
 

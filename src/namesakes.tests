@@ -1,6 +1,6 @@
 import calls { Edit }
 import test_tabs { BrowserTab, css }
-import server/scenarios { becomes_true }
+import server/scenarios { becomes_true, kill, start }
 import ./account
 import ./fixtures { open_hall, Player }
 import ./main { play }
@@ -19,8 +19,14 @@ test "a challenge from someone who takes Ann's name doesn't look like hers" with
     }
 
     _ = cy.client.send(Server.account.rename(Edit.of("cy", "Ann Lee")))
+    if each(true, false) {
+      kill()
+      start([])
+    }
+
     shown = bo.client.open_tab("/challenges").texts(css(".list a"))
-    expect shown.size == 2 and shown[0] != shown[1]
+    expect shown == ["Saga with Ann Lee #2", "Saga with Ann Lee #4"]
+    expect (own_number(ann), own_number(cy)) == ("#2", "#4")
   })
 }
 
@@ -63,9 +69,11 @@ test "wherever a player is shown, so is their own number, whatever they call the
       ("/", ".match h2"),
       (battle[..], "h1"),
       (battle[..], ".theirs h2"),
+      (battle[..], ".reserves"),
       (battle[..], ".list a"),
       (challenge[..], "h1"),
       (challenge[..], ".theirs h2"),
+      (challenge[..], ".card hgroup"),
       (challenge[..], ".message strong"),
       ("/challenges", ".list a"),
       ("/schedule", ".entry a"),

@@ -58,7 +58,7 @@ test "a game that's called off stays new, though an earlier read arrives after i
     bo.client.send(bo.acceptance(id))
     tab = ann.client.open_tab("/challenges")
     tab.set_network(:late_request(5s), only: "mark_read")
-    tab.click("Saga with bo")
+    tab.click("Saga with bo #3")
     expect tab.is_visible("bo accepted. The game is on.")
     tab.close()
     bo.client.send(Server.answering.call_off(id))
@@ -74,7 +74,7 @@ test "a read that's held up clears just the news that the player was shown" with
     bo.client.send(Server.messages.send(id, "I'm thinking about it."))
     tab = ann.client.open_tab("/challenges")
     tab.set_network(:late_request(5s), only: "mark_read")
-    tab.click("Saga with bo")
+    tab.click("Saga with bo #3")
     is_closed = each(true, false)
     if is_closed { tab.close() } else { tab.hide() }
 

@@ -4,7 +4,7 @@ import server/backend { Now, User }
 import ../share/army { in_system, Unit }
 import ../share/game_system { SystemDetails }
 import ./access
-import ./account
+import ./account { NameTag }
 import ./matching { are_best_totals, Battle, is_largest }
 import ./sessions { ListedSession }
 import ./state { State }
@@ -16,7 +16,7 @@ pub data Search { system_id: Text = "", session_id: Text = "", name: Text = "" }
 // One opponent in one game system. Each side is given as the points of its units.
 pub data Match {
   opponent_id: Text,
-  opponent: Text,
+  opponent: NameTag,
   system: ListedSystem,
   ours: List<Int>,
   theirs: List<Int>,
@@ -40,8 +40,8 @@ export query find(user: User, db: State, now: Now, search: Search, limit: Size) 
     .filter(system => passes(search.system_id, system.id))
     .flat_map(system => matches_in(db, user.id, system, wanted))
   prove every found in matches { shows_largest(db, user.id, found) }
-  matches.retain(found => text_search.contains(found.opponent, search.name))
-  matches.sort_by(found => (-(found.ours.sum() + found.theirs.sum()), found.opponent[..]))
+  matches.retain(found => text_search.contains(found.opponent.name, search.name))
+  matches.sort_by(found => (-(found.ours.sum() + found.theirs.sum()), found.opponent.name[..]))
   total = matches.size
   matches.truncate(limit)
   Found { matches, total, has_time: not my_sessions.is_empty(), my_systems }
@@ -67,7 +67,7 @@ fn matches_in(
     battle = battle_between(db, user_id, opponent_id, system.id, system.details.gap) else continue
     matches.push(Match {
       opponent_id,
-      opponent: account.name_of(db, opponent_id),
+      opponent: account.tag_of(db, opponent_id),
       system,
       ours: battle.ours.map(unit => unit.details.points),
       theirs: battle.theirs.map(unit => unit.details.points),
@@ -80,7 +80,7 @@ fn matches_in(
 
 // What a challenge to this opponent would be, with all the units that it was picked from.
 pub data Offer {
-  opponent: Text,
+  opponent: NameTag,
   system: SystemDetails,
   our_units: List<Unit>,
   their_units: List<Unit>,
@@ -91,11 +91,12 @@ pub data Offer {
 export query offer(user: User, db: State, now: Now, system_id: Text, opponent_id: Text) -> Offer {
   claim if succeeds {
     is_largest_between(db, user.id, opponent_id, system_id, result.battle)
+      and db.numbers.row(opponent_id) == result.opponent.number
   }
 
   system = access.system(db, system_id).details
   Offer {
-    opponent: access.opponent_name(db, user.id, opponent_id),
+    opponent: access.opponent(db, user.id, opponent_id),
     system,
     our_units: in_system(db.units_of(user.id), system_id),
     their_units: in_system(db.units_of(opponent_id), system_id),
@@ -145,6 +146,7 @@ spec fn shows_largest(db: State, user_id: Str, found: Match) -> Bool {
   (their_id, system_id) = (found.opponent_id, found.system.id)
   (ours, theirs) = (packed(db, user_id, system_id), packed(db, their_id, system_id))
   their_id != user_id
+    and db.numbers.row(their_id) == found.opponent.number
     and found.system.is_current(db)
     and are_best_totals(
       found.ours.sum(),

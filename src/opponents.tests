@@ -19,7 +19,7 @@ test "opponents are listed by the size of the battle, with its totals and bars" 
 
     tab = ann.client.open_tab("/")
     expect tab.is_visible("Our convention · 2 fair battles, largest first")
-    expect tab.texts(css(".match h2")) == ["cy", "bo"]
+    expect tab.texts(css(".match h2")) == ["cy #4", "bo #3"]
     expect tab.texts(css(".balance strong")) == ["400 pts", "390 pts", "150 pts", "150 pts"]
     expect tab.texts(css(".verdict"))
       == ["2 units against 2 · 10 pts apart", "2 units against 1 · Dead even"]
@@ -30,9 +30,9 @@ test "opponents are listed by the size of the battle, with its totals and bars" 
     expect widths[0].contains("75%") and widths[1].contains("47.5%")
 
     tab.visit("/?limit=1")
-    expect tab.texts(css(".match h2")) == ["cy"]
+    expect tab.texts(css(".match h2")) == ["cy #4"]
     tab.click("Show more")
-    expect tab.texts(css(".match h2")) == ["cy", "bo"] and not tab.is_visible("Show more")
+    expect tab.texts(css(".match h2")) == ["cy #4", "bo #3"] and not tab.is_visible("Show more")
   })
 }
 
@@ -53,12 +53,12 @@ test "game systems are never mixed, and each filter narrows the list" with test_
     tab = ann.client.open_tab("/")
     expect tab.texts(css(".balance strong:last-child")) == ["540 pts", "100 pts", "95 pts"]
     tab.type("Game system", "Saga")
-    expect tab.texts(css(".match h2")) == ["bo", "cy"]
+    expect tab.texts(css(".match h2")) == ["bo #3", "cy #4"]
     tab.type("Session", "Morning")
-    expect tab.texts(css(".match h2")) == ["bo"]
+    expect tab.texts(css(".match h2")) == ["bo #3"]
     tab.type("Session", "Any session")
     tab.type("Opponent's name", "CY")
-    expect becomes_true(2s, () => tab.texts(css(".match h2")) == ["cy"])
+    expect becomes_true(2s, () => tab.texts(css(".match h2")) == ["cy #4"])
   })
 }
 
@@ -70,7 +70,7 @@ test "a filter on a session that's removed doesn't go on hiding everyone" with t
     tab.type("Session", "Evening")
     hall.cancel(hall.evening)
     wait(20s)
-    expect tab.texts(css(".match h2")) == ["bo"]
+    expect tab.texts(css(".match h2")) == ["bo #3"]
   })
 }
 
@@ -119,14 +119,14 @@ test "a battle shows who fields what, and what's left out" with test_tabs {
     hall = open_hall()
     _ = hall.attendee("bo", [200, 193])
     tab = hall.attendee("ann", [100, 300, 50]).client.open_tab("/")
-    tab.click("Battle bo at Saga")
+    tab.click("Battle player 2, bo, at Saga")
     expect tab.texts(css(".ours strong")) == ["400 pts", "ann 100", "ann 300"]
     expect tab.texts(css(".theirs strong")) == ["393 pts", "bo 200", "bo 193"]
     expect tab.texts(css(".theirs small")) == ["200 pts · 1 figure", "193 pts · 1 figure"]
     expect tab.count(css(".figures i")) == 4
     expect tab.is_visible("7 pts apart") and tab.is_visible("10 pts allowed")
     expect tab.texts(css(".reserves p"))
-      == ["You leave out ann 50 (50 pts).", "bo leaves out nothing."]
+      == ["You leave out ann 50 (50 pts).", "bo #2 leaves out nothing."]
   })
 }
 
@@ -147,11 +147,11 @@ test "the list catches up with a newcomer, and a battle lists earlier challenges
       _ = rival.client.send(hall.challenge(rival, ann, hall.morning))
     }
 
-    expect becomes_true(20s, () => tab.texts(css(".match h2")) == ["bo", "cy"])
+    expect becomes_true(20s, () => tab.texts(css(".match h2")) == ["bo #4", "cy #3"])
     expect tab.texts(css("nav .count")) == ["2"]
     wait(1s)
-    tab.click("Battle bo at Saga")
-    expect tab.texts(css(".list a")) == ["Saga with bo"]
+    tab.click("Battle player 4, bo, at Saga")
+    expect tab.texts(css(".list a")) == ["Saga with bo #4"]
   })
 }
 
@@ -182,7 +182,7 @@ test "a battle's size counts both sides" {
     }
 
     // These come to 227, 207 and 200 points, though Di's own side is the largest.
-    expect ann.client.send(Server.opponents.find(Search {}, 10)).matches.map(it => it.opponent)
+    expect ann.client.send(Server.opponents.find(Search {}, 10)).matches.map(it => it.opponent.name)
       == ["bo", "cy", "di"]
   })
 }

@@ -9,7 +9,7 @@ import server/backend { After, Staff, Tx }
 import server/members
 import server/password_reset
 import ./account
-import ./account { UserName }
+import ./account { NameTag, UserName }
 import ./account_mail
 import ./roles
 import ./roles { Role }
@@ -30,7 +30,7 @@ pub fn add_first_admin() {
 
 pub data Person {
   key id: Text,
-  name: Text,
+  tag: NameTag,
   email: Text,
   role: Role,
   is_invited: Bool,
@@ -43,7 +43,7 @@ pub Person is fields.Fields
 export query list(staff: Staff) -> List<Person> {
   database.members().list().items.map(member => Person {
     id: member.id,
-    name: account.name_of(database.state(), member.id),
+    tag: account.tag_of(database.state(), member.id),
     email: member.name,
     role: roles.with_rank(member.role),
     is_invited: member.invited,

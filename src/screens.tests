@@ -6,7 +6,7 @@ import ../share/game_system { SystemDetails }
 import ../share/timetable { SessionDetails }
 import ./account
 import ./convention { ConventionDetails }
-import ./fixtures { open_hall, session }
+import ./fixtures { open_duel, open_hall, session }
 import ./main { play }
 import ./messages
 import ./sessions
@@ -55,6 +55,25 @@ test "every screen fits a phone, with the longest names that are allowed"
       })
 
       expect too_wide == []
+    }
+  })
+}
+
+test "the longest name doesn't push its number out of sight in the organizers' lists"
+    with scenarios, test_tabs {
+  set_time_limit(5m)
+  play(() => {
+    (hall, ann, bo, id) = open_duel()
+    bo.client.send(bo.acceptance(id))
+    _ = ann.client.send(Server.account.rename(Edit.of("ann", "W".repeat(100))))
+    tab = hall.admin.open_tab("/account")
+    tab.resize(900, 800)
+    for (page, count) in [("games", 2), ("people", 3)] {
+      tab.visit("/organize/{page}")
+      card = tab.bounding_box(css(".table-card"))
+      expect tab.bounding_boxes(css(".player-number"))
+          .count(it => { it.x + it.width <= card.x + card.width })
+        == count
     }
   })
 }

@@ -58,7 +58,7 @@ def run_convention(log):
     print(f"Finding {len(matches)} opponents took {(time.monotonic() - started) * 1000:.0f} ms.")
     assert len(matches) == ATTENDEES - 1
     for match in matches:
-        expected = largest(my_values, players[int(match["opponent"])][1])
+        expected = largest(my_values, players[int(match["opponent"]["name"])][1])
         assert (sum(match["ours"]), sum(match["theirs"])) == expected, match
 
     for match in matches[:40]:
@@ -67,7 +67,7 @@ def run_convention(log):
         seen = dict(battle=offer["battle"], session=offer["sessions"][0]["details"])
         me.call("challenging/send", **pairing, seen=seen, session_id=session_id)
     with ThreadPoolExecutor(40) as pool:
-        assert sum(pool.map(accepts, [players[int(match["opponent"])][0] for match in matches[:40]])) == 1
+        assert sum(pool.map(accepts, [players[int(match["opponent"]["name"])][0] for match in matches[:40]])) == 1
 
 
 with tempfile.TemporaryDirectory() as folder, running_server(folder) as log:

@@ -6,9 +6,11 @@ import tempfile, zipfile
 from pathlib import Path
 from support.server import joined, running_server, signed_in
 
+NUMBERS = {"Admin": 1, "ann": 2, "bo": 3, "cy": 4, "di": 5}
 
-def numbers(names):
-    return [signed_in(name).call("account/my_number") for name in names]
+
+def numbers():
+    return {person["tag"]["name"]: person["tag"]["number"] for person in signed_in("admin").call("people/list")}
 
 
 with tempfile.TemporaryDirectory() as folder:
@@ -16,8 +18,8 @@ with tempfile.TemporaryDirectory() as folder:
         saved.extractall(f"{folder}/data")
 
     with running_server(folder) as log:
-        assert numbers(["admin", "ann", "bo"]) == [1, 2, 3]
+        assert numbers() == NUMBERS
         assert joined("ed", log).call("account/my_number") == 6
 
     with running_server(folder):
-        assert numbers(["admin", "ann", "bo", "ed"]) == [1, 2, 3, 6]
+        assert numbers() == NUMBERS | {"ed": 6}

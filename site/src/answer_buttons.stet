@@ -10,7 +10,7 @@ pub view AnswerButtons(challenge: ShownChallenge) {
   action call_off() {
     skip if running
 
-    question = "Call off your game with {challenge.opponent}?"
+    question = "Call off your game with {challenge.opponent.name}?"
     if await dialog.confirm(
       question,
       accept: "Call it off",

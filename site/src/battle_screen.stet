@@ -10,6 +10,7 @@ import ../../src/opponents
 import ../../src/sessions { ListedSession }
 import ./challenges_screen { ChallengeList }
 import ./layout { Shell }
+import ./parts { PlayerName }
 import ./stages
 import ./tabletop { Tabletop }
 import ./wording
@@ -25,10 +26,10 @@ view BattleScreen(
   live arranged =
     @challenges.filter(it => it.opponent_id == opponent_id and stages.is_live(it.stage))
 
-  <title>"Challenge {@offer.opponent}"</title>
+  <title>"Challenge {@offer.opponent.name}"</title>
   <header>
     <hgroup>
-      <h1>"Challenge {@offer.opponent}"</h1>
+      <h1>"Challenge " <PlayerName tag={@offer.opponent}/></h1>
       <p>"{@offer.system.name} · The largest fair battle that your units can make"</p>
     </hgroup>
   </header>
@@ -36,7 +37,10 @@ view BattleScreen(
     <Tabletop battle={battle} opponent={@offer.opponent} gap={@offer.system.gap}/>
     <div class="reserves muted">
       <p>"You leave out {left_out(@offer.our_units, battle.ours)}."</p>
-      <p>"{@offer.opponent} leaves out {left_out(@offer.their_units, battle.theirs)}."</p>
+      <p>
+        <PlayerName tag={@offer.opponent}/>
+        " leaves out {left_out(@offer.their_units, battle.theirs)}."
+      </p>
     </div>
     if @offer.sessions.is_empty() {
       <p class="alert warning">"There's no session left in which you're both free."</p>

@@ -2,6 +2,7 @@
 import extra/data_table { DataTable }
 import ../../src/board
 import ./layout { OrganizerDesk }
+import ./parts { PlayerName }
 import ./wording
 
 view BoardScreen() at "/organize/games" in OrganizerDesk {
@@ -9,8 +10,12 @@ view BoardScreen() at "/organize/games" in OrganizerDesk {
   live columns = [
     data_table.column("session", "Session", sortable: false, filter: true),
     data_table.column("system", "Game system", filter: true),
-    data_table.column("challenger", "Challenger"),
-    data_table.column("opponent", "Opponent"),
+    data_table.column("challenger.name", "Challenger", cell_class: "wrap", also_shows: [
+      "challenger.number",
+    ]),
+    data_table.column("opponent.name", "Opponent", cell_class: "wrap", also_shows: [
+      "opponent.number",
+    ]),
     data_table.column("points", "Points in all", numeric: true),
   ]
   live table = data_table.table(@overview.games, game => game.id, @columns)
@@ -34,7 +39,15 @@ view BoardScreen() at "/organize/games" in OrganizerDesk {
       }
     </dl>
     <div class="card table-card">
-      <DataTable table={@table} label="Games" empty="No challenge has been accepted yet."/>
+      <DataTable table={@table} label="Games" empty="No challenge has been accepted yet.">
+        view cell(game, field) {
+          match field {
+            "challenger.name" => <span><PlayerName tag={game.challenger}/></span>
+            "opponent.name" => <span><PlayerName tag={game.opponent}/></span>
+            else => "{@table.cell_text(game, field)}"
+          }
+        }
+      </DataTable>
     </div>
   }
 }

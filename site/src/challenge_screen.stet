@@ -6,6 +6,7 @@ import ../../src/news { Glimpse }
 import ./answer_buttons { AnswerButtons }
 import ./conversation { Conversation }
 import ./layout { Shell }
+import ./parts { PlayerName }
 import ./stages { StageBadge }
 import ./tabletop { Tabletop }
 import ./wording
@@ -26,10 +27,10 @@ view ChallengeScreen(id: Text) at "/challenges/{id}" in Shell {
     })
   }
 
-  <title>"{@challenge.system} with {@challenge.opponent}"</title>
+  <title>"{@challenge.system} with {@challenge.opponent.name}"</title>
   <header>
     <hgroup>
-      <h1>"{@challenge.system} with {@challenge.opponent}"</h1>
+      <h1>"{@challenge.system} with " <PlayerName tag={@challenge.opponent}/></h1>
       <p>"{@challenge.session.name} · {wording.day_and_hours(@challenge.session)}"</p>
     </hgroup>
   </header>

@@ -2,6 +2,7 @@
 import avatar { Avatar }
 import ../../src/inbox { ShownChallenge }
 import ./layout { Shell }
+import ./parts { PlayerName }
 import ./stages { Group, StageBadge }
 import ./wording
 
@@ -28,9 +29,11 @@ pub view ChallengeList(challenges: [ShownChallenge], ...ul) {
   <ul class="list card" ...>
     for challenge in challenges {
       <li>
-        <Avatar name={challenge.opponent} class="wide-only"/>
+        <Avatar name={challenge.opponent.name} class="wide-only"/>
         <div>
-          <a href="/challenges/{challenge.id}">"{challenge.system} with {challenge.opponent}"</a>
+          <a href="/challenges/{challenge.id}">
+            "{challenge.system} with " <PlayerName tag={challenge.opponent}/>
+          </a>
           if challenge.is_unread { " " <span class="count">"New"</span> }
           <small>"{challenge.session.name} · {wording.day_and_hours(challenge.session)}"</small>
           if not stages.is_live(challenge.stage) { <small>{challenge.explanation}</small> }

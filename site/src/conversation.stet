@@ -2,6 +2,7 @@
 import widgets/relative_time { RelativeTime }
 import ../../src/inbox { ShownChallenge }
 import ../../src/messages { ShownMessage }
+import ./parts { PlayerName }
 import ./stages
 
 pub view Conversation(challenge: ShownChallenge, said: [ShownMessage]) {
@@ -11,12 +12,12 @@ pub view Conversation(challenge: ShownChallenge, said: [ShownMessage]) {
   <div class="card stack">
     <hgroup>
       <h2>"Messages"</h2>
-      <p>"Only you and {challenge.opponent} can read these."</p>
+      <p>"Only you and " <PlayerName tag={challenge.opponent}/> " can read these."</p>
     </hgroup>
     for i, message in said key i {
       <div class="message" class.ours={message.is_mine} class.theirs={not message.is_mine}>
         <strong>
-          if message.is_mine { "You" } else { {challenge.opponent} }
+          if message.is_mine { "You" } else { <PlayerName tag={challenge.opponent}/> }
         </strong>
         <small class="muted">" · " <RelativeTime at={message.sent_at} is_past={true}/></small>
         <p>{message.text}</p>

@@ -6,6 +6,7 @@ import ../../src/opponents { Match, Search }
 import ../../src/schedule
 import ./balance { Balance }
 import ./layout { Shell }
+import ./parts { PlayerName }
 import ./wording
 
 const page_size = 24
@@ -82,16 +83,17 @@ view OpponentsScreen(
 
 view MatchCard(candidate: Match, session_id: Str) {
   live system = candidate.system
+  live opponent = candidate.opponent
 
   <li>
     <a
       class="card match"
       href="/battle/{@system.id}/{candidate.opponent_id}?session={session_id}"
-      aria-label="Battle {candidate.opponent} at {@system.details.name}"
+      aria-label="Battle player {@opponent.number}, {@opponent.name}, at {@system.details.name}"
     >
       <div class="who">
-        <Avatar name={candidate.opponent}/>
-        <hgroup><h2>{candidate.opponent}</h2><p>{@system.details.name}</p></hgroup>
+        <Avatar name={@opponent.name}/>
+        <hgroup><h2><PlayerName tag={@opponent}/></h2><p>{@system.details.name}</p></hgroup>
         <Icon name={icons.chevron_right}/>
       </div>
       <Balance ours={candidate.ours} theirs={candidate.theirs}/>

@@ -1,9 +1,15 @@
 // Small views that several screens share.
 import icons { Icon }
 import widgets/dialog
+import ../../src/account { NameTag }
 
 // A name is only ever plain text, so nothing that's typed into one can look like this.
 pub view PlayerNumber(number: Int) { <span class="player-number">"#{number}"</span> }
+
+// The <bdi> keeps a right-to-left name from changing places with its number.
+pub view PlayerName(tag: NameTag) {
+  <bdi>{tag.name}</bdi> " " <PlayerNumber number={tag.number}/>
+}
 
 pub view FormDialog(title: Str, on.close, children: view()) {
   <dialog.Dialog aria-label={title} on.close={on.close()}>

@@ -7,24 +7,25 @@ import ../../src/account
 import ../../src/people { Person }
 import ../../src/roles { Role }
 import ./layout { Field, OrganizerDesk }
+import ./parts { PlayerName }
 
 view PeopleScreen() at "/organize/people" in OrganizerDesk {
   live everyone = await Server.people.list()
   live is_admin = await Server.account.is_admin()
   live columns = [
-    data_table.column("name", "Name"),
+    data_table.column("tag.name", "Name", cell_class: "wrap", also_shows: ["tag.number"]),
     data_table.column("email", "Email"),
     data_table.column("role", "Role", filter: true),
     data_table.actions_column("Actions"),
   ]
-  live table = data_table.table(@everyone, person => person.id, @columns, default_sort: "name")
+  live table = data_table.table(@everyone, person => person.id, @columns, default_sort: "tag.name")
 
   <title>"People"</title>
   <div class="card table-card">
     <DataTable table={@table} label="Accounts">
       view cell(person, field) {
         match field {
-          "name" => <NameCell person={person}/>
+          "tag.name" => <NameCell person={person}/>
           "actions" => if person.may_change { <PersonMenu person={person} is_admin={@is_admin}/> }
           else => "{@table.cell_text(person, field)}"
         }
@@ -36,7 +37,7 @@ view PeopleScreen() at "/organize/people" in OrganizerDesk {
 }
 
 view NameCell(person: Person) {
-  "{person.name} "
+  <span><PlayerName tag={person.tag}/></span> " "
   if person.is_invited { <span class="badge">"Invited"</span> }
   if person.is_disabled { <span class="badge danger">"Disabled"</span> }
 }
@@ -47,7 +48,7 @@ view PersonMenu(person: Person, is_admin: Bool) {
 
     detail = "They'll be signed out, and their challenges and games will lapse."
     if await dialog.confirm(
-      "Disable {person.name}?",
+      "Disable {person.tag.name}?",
       detail,
       accept: "Disable",
       is_destructive: true,

@@ -3,6 +3,7 @@ import time
 import ../../src/inbox { ShownChallenge }
 import ../../src/schedule { Slot }
 import ./layout { Shell }
+import ./parts { PlayerName }
 import ./stages { StageBadge }
 import ./wording
 
@@ -80,7 +81,9 @@ view SlotCard(slot: Slot, challenges: [ShownChallenge]) {
     }
     for challenge in challenges if challenge.stage is :to_answer | :sent | :accepted | :played {
       <div class="entry">
-        <a href="/challenges/{challenge.id}">"{challenge.system} with {challenge.opponent}"</a>
+        <a href="/challenges/{challenge.id}">
+          "{challenge.system} with " <PlayerName tag={challenge.opponent}/>
+        </a>
         <StageBadge stage={challenge.stage}/>
       </div>
     }

@@ -1,28 +1,30 @@
 // A battle as it would be set out, with a tray of figures for each unit.
 import icons { Icon }
 import ../../share/army { total_points, Unit }
+import ../../src/account { NameTag }
 import ../../src/matching { Battle }
+import ./parts { PlayerName }
 import ./wording
 
 // A horde is drawn with this many, so that its tray stays small.
 const max_figures_drawn = 30
 
-pub view Tabletop(battle: Battle, opponent: Str, gap: Int) {
+pub view Tabletop(battle: Battle, opponent: NameTag, gap: Int) {
   <div class="tabletop">
-    <Force class="force ours" title="You field" units={battle.ours}/>
+    <Force class="force ours" units={battle.ours}>"You field"</Force>
     <p class="versus">
       <Icon name={icons.swords}/>
       <strong>{wording.difference(total_points(battle.ours), total_points(battle.theirs))}</strong>
       <small>"{wording.points(gap)} allowed"</small>
     </p>
-    <Force class="force theirs" title="{opponent} fields" units={battle.theirs}/>
+    <Force class="force theirs" units={battle.theirs}><PlayerName tag={opponent}/> " fields"</Force>
   </div>
 }
 
-view Force(title: Str, units: [Unit], ...div) {
+view Force(units: [Unit], children: view(), ...div) {
   <div ...>
     <div class="heading">
-      <h2>{title}</h2>
+      <h2>children()</h2>
       <strong class="total">{wording.points(total_points(units))}</strong>
     </div>
     <ul>
