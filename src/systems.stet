@@ -4,7 +4,9 @@ import unicode
 import server/backend { Staff, Tx, User }
 import ../share/game_system { SystemDetails }
 import ./access
+import ./impact
 import ./lapsing
+import ./promises
 import ./state { GameSystem, State }
 
 pub data ListedSystem { key id: Text, details: SystemDetails }
@@ -52,6 +54,9 @@ export mutation remove(_: Staff, edit db: State, seen: Seen<ListedSystem>) {
 }
 
 fn save(edit db: State, tx: Tx, id: Str, details: SystemDetails) {
+  // Nothing lapses but what the organizer has confirmed, and so far they can confirm nothing.
+  claim if succeeds and promises.are_kept(old db) { impact.lapses_just(old db, db, 0, 0) }
+
   check_name_is_free(db, id, details.name)
   db.systems.put(id, GameSystem { details })
   lapsing.review_all(edit db, tx)
