@@ -68,6 +68,7 @@ test "only its players can tell what a waiting challenge is for, or what they sa
 }
 
 // Both of those worlds have a challenge and a message, so they wouldn't notice a count of either.
+// Organizers may count the challenges that a new gap would lapse, but no gap lapses an even one.
 test "only its players can tell that there's a waiting challenge, or a message, at all"
     with scenarios {
   set_time_limit(5m)

@@ -123,9 +123,12 @@ pub fn Player.refusal<T: Owned>(self, call: ExportCall<T>) -> Text {
   "It wasn't refused."
 }
 
+// This confirms whatever the new gap does.
 pub fn Hall.set_saga_gap(self, gap: Int) {
   saved = copy @admin.send(Server.systems.list())[1].details
-  _ = @admin.send(Server.systems.update(@saga, Edit.of(saved, SystemDetails { ..saved, gap })))
+  change = Edit.of(saved, SystemDetails { ..saved, gap })
+  confirmed = @admin.send(Server.systems.gap_impact(@saga, gap))
+  _ = @admin.send(Server.systems.update(@saga, change, confirmed))
 }
 
 pub fn Hall.set_zone(self, zone: Str) {

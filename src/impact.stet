@@ -1,5 +1,45 @@
 // What an organizer's change does to the challenges that have been arranged.
+import calls
+import ../share/confirming { Impact, unconfirmed }
+import ../share/timetable { HallTime }
+import ./challenge { Challenge }
+import ./convention { hall_clock }
+import ./matching { is_fair }
 import ./state { State }
+
+pub fn of_gap(db: State, system_id: Str, gap: Int, now: Moment) -> Impact {
+  clock = hall_clock(db, now)
+  count_lapses(db, saved => falls_outside(db, saved, system_id, gap, clock))
+}
+
+pub fn falls_outside(
+  db: State,
+  saved: Challenge,
+  system_id: Str,
+  gap: Int,
+  clock: HallTime,
+) -> Bool {
+  terms = saved.terms
+  terms.system_id == system_id
+    and saved.status.is_live()
+    and not is_fair(terms.challenger.units, terms.opponent.units, gap)
+    and not db.session_of(terms).details.is_over(clock)
+}
+
+fn count_lapses(db: State, would_lapse: fn(Challenge) -> Bool) -> Impact {
+  rows = db.challenges.all().to_list()
+  Impact {
+    games: rows.count(((_, saved)) => saved.status.is_game() and would_lapse(saved)),
+    challenges: rows.count(((_, saved)) => not saved.status.is_game() and would_lapse(saved)),
+  }
+}
+
+pub fn check_confirmed(actual: Impact, confirmed: Impact) {
+  if actual != confirmed {
+    message = "This change has to be confirmed first. Reload the page, and try again."
+    fail calls.invalid(message).with_code(unconfirmed)
+  }
+}
 
 // Whether a change lapsed just this many games, and this many other challenges. It compares the
 // rows themselves, so it doesn't depend on why they lapsed.
@@ -12,4 +52,31 @@ pub spec fn lapses_just(before: State, after: State, games: Int, challenges: Int
 
 spec fn is_lapsed(db: State, id: Text) -> Bool {
   db.challenges.row(id) is some(saved) and saved.status is :lapsed(_)
+}
+
+// If a forecast is right about each challenge, then so are its counts.
+pub proof fn counts_are_true(before: State, after: State, would_lapse: fn(Challenge) -> Bool) {
+  require every (id, saved) in before.challenges.entries() {
+    would_lapse(saved)
+      == (saved.status is :waiting | :accepted | :expired | :played and is_lapsed(after, id))
+  }
+
+  spec rows = before.challenges.entries()
+  claim lapses_just(
+    before,
+    after,
+    rows.count(((_, saved)) => saved.status.is_game() and would_lapse(saved)),
+    rows.count(((_, saved)) => not saved.status.is_game() and would_lapse(saved)),
+  )
+
+  count_same(
+    rows,
+    ((_, saved)) => saved.status.is_game() and would_lapse(saved),
+    ((id, saved)) => saved.status is :accepted | :played and is_lapsed(after, id),
+  )
+  count_same(
+    rows,
+    ((_, saved)) => not saved.status.is_game() and would_lapse(saved),
+    ((id, saved)) => saved.status is :waiting | :expired and is_lapsed(after, id),
+  )
 }

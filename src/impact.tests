@@ -1,8 +1,13 @@
-import test_tabs { BrowserTab }
-import server/scenarios
-import ./fixtures { Hall, open_hall, Player }
+import calls { Edit }
+import tasks
+import test_tabs { BrowserTab, css }
+import server/scenarios { becomes_true, wait }
+import ../share/game_system { SystemDetails }
+import ./answering
+import ./fixtures { Hall, open_duel, open_hall, Player }
 import ./inbox { Stage }
 import ./main { play }
+import ./systems
 
 with scenarios
 
@@ -20,6 +25,16 @@ fn pair(hall: Hall, ours: Int, theirs: Int) -> Pairing {
 }
 
 fn Pairing.accept(self) { @receiver.client.send(@receiver.acceptance(@id)) }
+
+fn Pairing.look(self) {
+  for player in [@sender, @receiver] { player.look_at(@id) }
+}
+
+fn Pairing.is_news(self) -> Bool {
+  [@sender, @receiver].any(player => player.sees(@id).is_unread)
+}
+
+const changed = "Things have changed, so nothing was saved."
 
 fn stages(pairings: [Pairing]) -> List<Stage> { pairings.map(it => it.sender.sees(it.id).stage) }
 
@@ -45,10 +60,119 @@ fn type_gap(hall: Hall, gap: Str) -> BrowserTab {
   tab
 }
 
+fn saga(hall: Hall) -> SystemDetails { copy hall.admin.send(Server.systems.list())[1].details }
+
+const one_of_each = "1 accepted game and 1 waiting challenge would lapse. This can't be undone."
+
 test "a mistyped gap ends nothing before the organizer has been asked" with test_tabs {
   play(() => {
     (hall, pairings) = open_saga()
-    _ = type_gap(hall, "5")
+    for pairing in pairings { pairing.look() }
+    tab = type_gap(hall, "5")
+    expect tab.is_visible("Change the gap to 5 pts?") and tab.is_visible(one_of_each)
     expect stages(pairings) == [:accepted, :accepted, :sent]
+
+    if each(true, false) {
+      tab.press("escape")
+    } else {
+      tab.click(css("[role=alertdialog] button", text: "Cancel"))
+    }
+
+    expect not tab.is_visible(one_of_each)
+    expect (tab.value("Name"), tab.value("Allowed point gap")) == ("Saga II", "5")
+    expect saga(hall) == SystemDetails { name: "Saga", gap: 50 }
+    expect stages(pairings) == [:accepted, :accepted, :sent]
+      and not pairings.any(it => it.is_news())
+
+    tab.type("Allowed point gap", "30")
+    tab.click("Save")
+    expect tab.count(css("dialog")) == 0
+      and saga(hall) == SystemDetails { name: "Saga II", gap: 30 }
+    expect stages(pairings) == [:accepted, :accepted, :sent]
+  })
+}
+
+test "if a gap's counts change while the question is open, it's asked again" with test_tabs {
+  play(() => {
+    (hall, pairings) = open_saga()
+    tab = type_gap(hall, "5")
+    pairings[2].accept()
+    tab.click("Change it")
+    expect tab.is_visible(
+      "{changed} 2 accepted games and 0 waiting challenges would lapse. This can't be undone."
+    )
+    expect saga(hall) == SystemDetails { name: "Saga", gap: 50 }
+    expect stages(pairings) == [:accepted, :accepted, :accepted]
+
+    tab.set_network(each(:ok, :lost_reply(1)))
+    tab.click("Change it")
+    expect becomes_true(45s, () => tab.count(css("dialog")) == 0)
+    expect saga(hall) == SystemDetails { name: "Saga II", gap: 5 }
+    expect stages(pairings) == [:lapsed, :accepted, :lapsed] and pairings[0].is_news()
+  })
+}
+
+test "it's asked again even if nothing would lapse any more" with test_tabs {
+  play(() => {
+    (hall, pairings) = open_saga()
+    tab = type_gap(hall, "29")
+    pairings[0].sender.client.send(Server.answering.call_off(pairings[0].id))
+    tab.click("Change it")
+    expect tab.is_visible("{changed} Nothing would lapse.") and saga(hall).gap == 50
+    tab.click("Change it")
+    expect saga(hall).gap == 29
+  })
+}
+
+test "confirming doesn't overwrite what another organizer saved meanwhile" with test_tabs {
+  play(() => {
+    (hall, pairings) = open_saga()
+    tab = type_gap(hall, "5")
+    hall.set_saga_gap(60)
+    wait(5s)
+    tab.click("Change it")
+    expect saga(hall).gap == 60 and stages(pairings) == [:accepted, :accepted, :sent]
+    expect not tab.is_visible("Change it") and tab.value("Allowed point gap") == "5"
+  })
+}
+
+test "the server refuses a gap unless its true counts are confirmed, whichever page sent it" {
+  play(() => {
+    (hall, pairings) = open_saga()
+    change = Edit.of(saga(hall), SystemDetails { name: "Saga II", gap: 5 })
+    for games in 0..3 {
+      for challenges in 0..3 {
+        if (games, challenges) == (1, 1) { continue }
+        call = Server.systems.update(hall.saga, change, Impact { games, challenges })
+        expect hall.admin.send(call) fails e and e.code == unconfirmed
+      }
+    }
+
+    // This is what a page from before there was a question sends.
+    old_call = """
+      \{"id":"{hall.saga}","change":\{"was":\{"name":"Saga","gap":50},"now":\{"name":"Saga","gap":5}}}
+      """
+    expect hall.admin.post("/_calls/systems/update", old_call).contains("has to be confirmed")
+    expect saga(hall).gap == 50 and stages(pairings) == [:accepted, :accepted, :sent]
+  })
+}
+
+test "a confirmation that races an acceptance never lapses a game that wasn't counted" {
+  play(() => {
+    (hall, ann, bo, id) = open_duel()
+    change = Edit.of(saga(hall), SystemDetails { name: "Saga", gap: 0 })
+    narrow = Server.systems.update(hall.saga, change, Impact { challenges: 1 })
+    accept = bo.acceptance(id)
+    simulate(only: [], () => {
+      replies = tasks.map_index(2, i => if i == 0 {
+        hall.admin.post_call(narrow)
+      } else {
+        bo.client.post_call(accept)
+      })
+
+      expect replies.count(reply => reply.status() == 200) == 1
+      expect (saga(hall).gap, ann.sees(id).stage)
+        == if replies[0].status() == 200 { (0, Stage.lapsed) } else { (10, Stage.accepted) }
+    })
   })
 }

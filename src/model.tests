@@ -4,6 +4,7 @@ import calls { Edit, ExportCall, Seen }
 import random
 import server/scenarios { kill, start, wait }
 import ../share/army { Unit, UnitDetails }
+import ../share/confirming { Impact }
 import ./answering
 import ./challenging
 import ./fixtures { Hall, open_hall, Player }
@@ -12,6 +13,7 @@ import ./main { play }
 import ./matching { all_totals, Battle }
 import ./opponents { Search }
 import ./schedule
+import ./systems
 import ./units
 
 // ## The model
@@ -89,6 +91,19 @@ fn Model.settle(edit self) {
   }
 }
 
+// Counts what lapses, which is what an organizer has to have been told.
+fn Model.settle_and_count(edit self) -> Impact {
+  before = copy @plans
+  @settle()
+  var impact = Impact {}
+  for i, plan in before {
+    if plan.stage is :lapsed or @plans[i].stage is not :lapsed { continue }
+    if plan.stage is :accepted | :played { impact.games += 1 } else { impact.challenges += 1 }
+  }
+
+  impact
+}
+
 fn Model.can_go_ahead(self, plan: Plan) -> Bool {
   Plan { sender, receiver, session_id, battle, .. } = plan
   @is_open(session_id)
@@ -126,11 +141,7 @@ fn World.step(edit self) {
     35..=64 => @answer(who)
     65..=82 => @change_units(who, system_id)
     83..=92 => @set_free(who, session_id, @dice.below(2) == 0)
-    93..=96 => {
-      gap = 4 * @dice.below(4)
-      @hall.set_saga_gap(gap)
-      @model.gaps[@hall.saga] = gap
-    }
+    93..=96 => @set_gap(4 * @dice.below(4))
     97 if @model.is_open(session_id) => {
       @hall.cancel(session_id)
       @model.canceled.push(session_id)
@@ -233,6 +244,13 @@ fn World.set_free(edit self, who: Int, session_id: Str, is_free: Bool) {
   } else {
     _ = @model.free.swap_remove((who, Text(session_id)))
   }
+}
+
+fn World.set_gap(edit self, gap: Int) {
+  shown = @hall.admin.send(Server.systems.gap_impact(@hall.saga, gap))
+  @hall.set_saga_gap(gap)
+  @model.gaps[@hall.saga] = gap
+  expect shown == @model.settle_and_count()
 }
 
 // ## What each player has to be shown

@@ -1,9 +1,11 @@
 // The game systems, which organizers enter and everyone reads.
 import calls { Edit, Seen }
 import unicode
-import server/backend { Staff, Tx, User }
-import ../share/game_system { SystemDetails }
+import server/backend { Now, Staff, Tx, User }
+import ../share/confirming { Impact }
+import ../share/game_system { Gap, SystemDetails }
 import ./access
+import ./convention { hall_clock }
 import ./impact
 import ./lapsing
 import ./promises
@@ -27,19 +29,25 @@ export query list(_user: User, db: State) -> List<ListedSystem> { by_name(db) }
 
 export mutation add(_: Staff, edit db: State, edit tx: Tx, details: SystemDetails) -> Text {
   id = tx.new_id()
-  save(edit db, tx, id, details)
+  save(edit db, tx, id, details, Impact {})
   id
 }
 
+export query gap_impact(_: Staff, db: State, now: Now, id: Text, gap: Gap) -> Impact {
+  impact.of_gap(db, id, gap, now)
+}
+
+// `confirmed` is what `gap_impact` gave, once the organizer has agreed to it.
 export mutation update(
   _: Staff,
   edit db: State,
   edit tx: Tx,
   id: Text,
   change: Edit<SystemDetails>,
+  confirmed: Impact = Impact {},
 ) -> SystemDetails {
   details = change.over(access.system(db, id).details)
-  save(edit db, tx, id, details)
+  save(edit db, tx, id, details, confirmed)
   details
 }
 
@@ -53,13 +61,23 @@ export mutation remove(_: Staff, edit db: State, seen: Seen<ListedSystem>) {
   db.systems.remove(id)
 }
 
-fn save(edit db: State, tx: Tx, id: Str, details: SystemDetails) {
-  // Nothing lapses but what the organizer has confirmed, and so far they can confirm nothing.
-  claim if succeeds and promises.are_kept(old db) { impact.lapses_just(old db, db, 0, 0) }
+fn save(edit db: State, tx: Tx, id: Str, details: SystemDetails, confirmed: Impact) {
+  // What lapses is just what the organizer has confirmed.
+  claim if succeeds and promises.are_kept(old db) {
+    impact.lapses_just(old db, db, confirmed.games, confirmed.challenges)
+  }
 
   check_name_is_free(db, id, details.name)
+  impact.check_confirmed(impact.of_gap(db, id, details.gap, tx.now), confirmed)
   db.systems.put(id, GameSystem { details })
   lapsing.review_all(edit db, tx)
+  proof if promises.are_kept(old db) {
+    impact.counts_are_true(
+      old db,
+      db,
+      saved => impact.falls_outside(old db, saved, id, details.gap, hall_clock(old db, tx.now)),
+    )
+  }
 }
 
 fn is_in_use(db: State, id: Str) -> Bool {

@@ -1,10 +1,12 @@
 // Where organizers enter the game systems, and the gap that each allows.
-import calls
+import calls { Edit }
 import editing { Draft }
+import form_state
 import icons { Icon }
 import widgets/dialog
 import ../../share/game_system { SystemDetails }
 import ../../src/systems { ListedSystem }
+import ./ask_first { save_if_confirmed }
 import ./layout { Field, OrganizerDesk }
 import ./parts { EditButton, FormDialog, RemoveButton, SaveOrCancel }
 import ./wording
@@ -76,15 +78,20 @@ view NewSystem(on.close) {
 view SystemEditor(system: ListedSystem, on.close) {
   var draft = Draft.of(system.details)
 
+  fn save(change: Edit<SystemDetails>) {
+    gap = form_state.typed(change).gap
+    is_saved = await save_if_confirmed(
+      "Change the gap to {wording.points(gap)}?",
+      confirmed => { await Server.systems.update(system.id, change, confirmed) },
+      () => await Server.systems.gap_impact(system.id, gap),
+      wording.gap_impact,
+    )
+
+    if is_saved { on.close() }
+  }
+
   <FormDialog title="Edit game system" on.close={on.close()}>
-    <form
-      edits={edit @draft}
-      key={system.id}
-      on.submit={
-        await Server.systems.update(system.id, form)
-        on.close()
-      }
-    >
+    <form edits={edit @draft} key={system.id} on.submit={await save(form)}>
       <SystemFields draft={edit @draft}/>
       <SaveOrCancel on.cancel={on.close()}/>
     </form>

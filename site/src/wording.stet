@@ -2,6 +2,7 @@
 import locale
 import time
 import ../../share/army { total_points }
+import ../../share/confirming { Impact }
 import ../../share/timetable { SessionDetails }
 import ../../src/matching { Battle }
 
@@ -22,6 +23,16 @@ pub fn difference(ours: Int, theirs: Int) -> Text {
 pub fn allowed_gap(gap: Int) -> Text {
   if gap == 0 { "Sides must be exactly equal" } else { "Sides may be {points(gap)} apart" }
 }
+
+pub fn gap_impact(impact: Impact) -> Text { lapses(impact, "accepted game", "waiting challenge") }
+
+fn lapses(impact: Impact, game: Str, challenge: Str) -> Text {
+  if impact.games == 0 and impact.challenges == 0 { return "Nothing would lapse." }
+  (games, challenges) = (how_many(impact.games, game), how_many(impact.challenges, challenge))
+  "{games} and {challenges} would lapse. This can't be undone."
+}
+
+fn how_many(count: Int, noun: Str) -> Text { count.with_noun(noun, "{noun}s") }
 
 pub fn hours(session: SessionDetails) -> Text {
   span = "{locale.time(session.starts)} – {locale.time(session.ends)}"
