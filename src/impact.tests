@@ -4,9 +4,10 @@ import test_tabs { BrowserTab, css }
 import server/scenarios { becomes_true, wait }
 import ../share/game_system { SystemDetails }
 import ./answering
-import ./fixtures { Hall, open_duel, open_hall, Player }
+import ./fixtures { Hall, open_duel, open_hall, Player, session }
 import ./inbox { Stage }
 import ./main { play }
+import ./sessions
 import ./systems
 
 with scenarios
@@ -174,5 +175,38 @@ test "a confirmation that races an acceptance never lapses a game that wasn't co
       expect (saga(hall).gap, ann.sees(id).stage)
         == if replies[0].status() == 200 { (0, Stage.lapsed) } else { (10, Stage.accepted) }
     })
+  })
+}
+
+// ## A new time zone
+
+// "Monday morning" runs from 09:00 to 12:00 on this day in March, and has two games.
+fn open_monday(day: Int) -> (Hall, List<Pairing>) {
+  hall = open_hall()
+  moved = Edit.of(session("Morning", 1, 10, 12), session("Monday morning", day, 9, 12))
+  _ = hall.admin.send(Server.sessions.update(hall.morning, moved))
+  games: List<Pairing> = [pair(hall, 100, 100), pair(hall, 200, 200)]
+  for game in games { game.accept() }
+  hall.cancel(hall.evening)
+  (hall, games)
+}
+
+// Types a new name, picks this zone, and presses Save.
+fn pick_zone(hall: Hall, zone: Str) -> BrowserTab {
+  tab = hall.admin.open_tab("/organize/convention")
+  tab.type("Convention name", "Skirmish")
+  tab.type("Time zone", zone)
+  tab.click(zone)
+  tab.click("Save")
+  tab
+}
+
+test "a wrong zone doesn't lapse a played game before the organizer has been asked" with test_tabs {
+  play(() => {
+    (hall, games) = open_monday(1)
+    wait(4h)
+    games[0].receiver.reprice(100, 101)
+    _ = pick_zone(hall, "America/New York")
+    expect stages(games) == [:played, :played]
   })
 }
