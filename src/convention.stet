@@ -5,6 +5,7 @@ import zone { Zone }
 import server/backend { Staff, Tx, User }
 import ../share/names { Name }
 import ../share/timetable { HallTime }
+import ./impact
 import ./lapsing
 import ./state { Convention, State }
 
@@ -39,6 +40,10 @@ export mutation update(
   edit tx: Tx,
   change: Edit<ConventionDetails>,
 ) -> ConventionDetails {
+  // It does nothing but what the organizer has confirmed, and so far they can confirm nothing.
+  claim if succeeds { impact.lapses_just(old db, db, 0, 0) }
+  claim if succeeds { impact.names_every_session(old db, db, tx.now, [], []) }
+
   typed = change.over(details_of(db.convention))
   zone = typed.zone else ""
   if tzdata.load(zone) is none {

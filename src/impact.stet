@@ -5,7 +5,7 @@ import ../share/timetable { HallTime }
 import ./challenge { Challenge }
 import ./convention { hall_clock }
 import ./matching { is_fair }
-import ./state { State }
+import ./state { Session, State }
 
 pub fn of_gap(db: State, system_id: Str, gap: Int, now: Moment) -> Impact {
   clock = hall_clock(db, now)
@@ -48,6 +48,25 @@ pub spec fn lapses_just(before: State, after: State, games: Int, challenges: Int
   games == rows.count(((id, saved)) => saved.status is :accepted | :played and is_lapsed(after, id))
     and challenges
       == rows.count(((id, saved)) => saved.status is :waiting | :expired and is_lapsed(after, id))
+}
+
+// Whether these lists name every session that a change reopened or ended, apart from canceled ones.
+pub spec fn names_every_session(
+  before: State,
+  after: State,
+  now: Moment,
+  reopened: [Text],
+  ended: [Text],
+) -> Bool {
+  every id: Text {
+    if before.sessions.row(id) is some(Session { details, is_canceled: false }) {
+      match (details.is_over(hall_clock(before, now)), details.is_over(hall_clock(after, now))) {
+        (true, false) => reopened.has(details.name)
+        (false, true) => ended.has(details.name)
+        else => true
+      }
+    }
+  }
 }
 
 spec fn is_lapsed(db: State, id: Text) -> Bool {
