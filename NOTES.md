@@ -1,7 +1,6 @@
 # Notes
 
 ## Open questions
-- **What if a corrected time zone reopens a session, and a unit in one of its games was edited meanwhile?** The game lapses, which frees both players. So setting a wrong zone by mistake can also lapse a game that was really played, if a unit in it has been edited since. There's no warning, and putting the zone back doesn't restore it. The alternative is to ask first, naming the sessions that would reopen.
 - **Should each player have their own allowance of messages?** A challenge's 100 are shared, so one player can use them all and leave the other unable to reply. The alternative is 50 each.
 
 ## Rules that always hold
@@ -9,7 +8,7 @@ Who may see and do what:
 - A visitor can only join or sign in.
 - An attendee sees the game systems and sessions, other attendees' names, player numbers and units, and the sessions in which both are free.
 - Only you can change your units, or say that you're free.
-- Only its two players can see a challenge or its messages. Organizers can learn how many a new gap would lapse, but not whose they are. A message is always shown as from the account that wrote it.
+- Only its two players can see a challenge or its messages. Organizers can learn how many a new gap or time zone would lapse, but not whose they are. A message is always shown as from the account that wrote it.
 - Nobody can send a challenge from your account. Only the player who was challenged can accept or decline, only the sender can withdraw, and either can call off an accepted game.
 - Only an organizer can change the convention, its game systems or its sessions. Organizers also see email addresses, and who plays whom in accepted games. They can play too.
 - Only an admin can give out roles.
@@ -27,7 +26,7 @@ Battles:
 - A waiting or accepted challenge has both players free, in a session that isn't canceled.
 - Two players have only one challenge waiting between them in each session, and nobody has one waiting where they have a game.
 - One player sends another at most 20 challenges for a session, counting those that have ended.
-- A new gap never lapses a game or a challenge unless the organizer was shown the true counts and confirmed them. The server refuses it otherwise.
+- A new gap or time zone never lapses a game or a challenge unless the organizer was shown the true counts and confirmed them. The server refuses it otherwise.
 - A challenge never ends without cause, or for a reason that isn't true.
 - A challenge's players, units and session never change once it's sent, and one that was declined, withdrawn, called off or lapsed never comes back.
 
@@ -37,8 +36,9 @@ Battles:
 - Sessions are shown in the convention's time zone, which is UTC until an organizer sets it. One whose end is earlier than its start runs past midnight.
 - A session that ends in the hour that's repeated when the clocks go back ends the first time round.
 - A narrower gap lapses the waiting challenges and accepted games that no longer fit, and widening it brings nothing back. Games already played keep the gap that they were sent under.
-- If a new gap would lapse anything, the organizer is asked first. Canceling saves nothing, and leaves the form as it was typed. If the counts have changed when they confirm, even to none, nothing is saved and they're asked again.
-- Correcting the time zone can reopen a session that the wrong zone had ended, along with its challenges. One that would have lapsed in the meantime, as by an edit to a unit, lapses then.
+- Correcting the time zone can reopen a session that the wrong zone had ended, along with its challenges. One that would have lapsed in the meantime, as by an edit to a unit, lapses then, even if it was really played. Putting the zone back doesn't restore it.
+- The organizer is asked first if a new gap would lapse anything, or a new time zone would reopen or end a session that hasn't been removed. Canceling saves nothing, and leaves the form as it was typed. If the counts or the sessions have changed when they confirm, even to none, nothing is saved and they're asked again.
+- A challenge that's waiting in a session that a new time zone ends expires, so it isn't counted as one that would lapse.
 - A session can't be entered once it's over, nor changed or removed after that.
 - About 600 people can join at once from one network address, such as the hall's Wi-Fi, and 600 more each hour.
 - There's no blocking, and no limit on an account's total of challenges, since organizers can disable an account.

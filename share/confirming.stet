@@ -1,7 +1,11 @@
-// What a new gap would do, which an organizer has to confirm before it's saved.
+// What a new gap or time zone would do, which an organizer has to confirm before it's saved.
 
-// How many games would lapse, and how many challenges that were never accepted.
-pub data Impact { games: Int = 0, challenges: Int = 0 }
+pub data Impact {
+  games: Int = 0,             // How many would lapse.
+  challenges: Int = 0,        // The same, of those that were never accepted.
+  reopened: List<Text> = [],  // The names of sessions, earliest first.
+  ended: List<Text> = [],
+}
 
 // The code on the refusal of a change whose impact isn't the one that was confirmed.
 pub const unconfirmed = "unconfirmed"

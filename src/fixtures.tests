@@ -131,9 +131,12 @@ pub fn Hall.set_saga_gap(self, gap: Int) {
   _ = @admin.send(Server.systems.update(@saga, change, confirmed))
 }
 
+// This confirms whatever the new zone does.
 pub fn Hall.set_zone(self, zone: Str) {
   saved = @admin.send(Server.convention.details())
-  _ = @admin.send(Server.convention.update(Edit.of(saved, ConventionDetails { ..saved, zone })))
+  change = Edit.of(saved, ConventionDetails { ..saved, zone })
+  confirmed = @admin.send(Server.convention.zone_impact(zone))
+  _ = @admin.send(Server.convention.update(change, confirmed))
 }
 
 // Ann has challenged Bo for the morning, with 300 points against 295, and leaves out a unit of 100.

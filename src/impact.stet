@@ -3,7 +3,7 @@ import calls
 import ../share/confirming { Impact, unconfirmed }
 import ../share/timetable { HallTime }
 import ./challenge { Challenge }
-import ./convention { hall_clock }
+import ./convention { clock_in, hall_clock }
 import ./matching { is_fair }
 import ./state { Session, State }
 
@@ -24,6 +24,40 @@ pub fn falls_outside(
     and saved.status.is_live()
     and not is_fair(terms.challenger.units, terms.opponent.units, gap)
     and not db.session_of(terms).details.is_over(clock)
+}
+
+pub fn of_zone(db: State, zone: Str, now: Moment) -> Impact {
+  if zone == db.convention.zone { return Impact {} }
+  (old_clock, new_clock) = (hall_clock(db, now), clock_in(zone, now))
+  Impact {
+    ..count_lapses(db, saved => comes_back_changed(db, saved, new_clock)),
+    reopened: over_only_by(db, old_clock, new_clock),
+    ended: over_only_by(db, new_clock, old_clock),
+  }
+}
+
+// A challenge is only saved as expired or played once something in it has changed.
+pub fn comes_back_changed(db: State, saved: Challenge, clock: HallTime) -> Bool {
+  saved.status is :expired | :played and not db.session_of(saved.terms).details.is_over(clock)
+}
+
+// The names of the sessions that are over by one clock, and not by the other.
+fn over_only_by(db: State, clock: HallTime, other: HallTime) -> List<Text> {
+  claim every id: Text {
+    if db.sessions.row(id) is some(Session { details, is_canceled: false })
+        and details.is_over(clock)
+        and not details.is_over(other) {
+      result.has(details.name)
+    }
+  }
+
+  db.sessions.all()
+    .values()
+    .filter(
+      it => not it.is_canceled and it.details.is_over(clock) and not it.details.is_over(other)
+    )
+    .sorted_by(it => it.details.start())
+    .map(it => it.details.name)
 }
 
 fn count_lapses(db: State, would_lapse: fn(Challenge) -> Bool) -> Impact {

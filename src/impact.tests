@@ -4,6 +4,7 @@ import test_tabs { BrowserTab, css }
 import server/scenarios { becomes_true, wait }
 import ../share/game_system { SystemDetails }
 import ./answering
+import ./convention { ConventionDetails }
 import ./fixtures { Hall, open_duel, open_hall, Player, session }
 import ./inbox { Stage }
 import ./main { play }
@@ -34,6 +35,9 @@ fn Pairing.look(self) {
 fn Pairing.is_news(self) -> Bool {
   [@sender, @receiver].any(player => player.sees(@id).is_unread)
 }
+
+// A gap's form has a Cancel of its own, under the question's.
+fn cancel(tab: BrowserTab) { tab.click(css("[role=alertdialog] button", text: "Cancel")) }
 
 const changed = "Things have changed, so nothing was saved."
 
@@ -73,11 +77,7 @@ test "a mistyped gap ends nothing before the organizer has been asked" with test
     expect tab.is_visible("Change the gap to 5 pts?") and tab.is_visible(one_of_each)
     expect stages(pairings) == [:accepted, :accepted, :sent]
 
-    if each(true, false) {
-      tab.press("escape")
-    } else {
-      tab.click(css("[role=alertdialog] button", text: "Cancel"))
-    }
+    if each(true, false) { tab.press("escape") } else { cancel(tab) }
 
     expect not tab.is_visible(one_of_each)
     expect (tab.value("Name"), tab.value("Allowed point gap")) == ("Saga II", "5")
@@ -201,12 +201,101 @@ fn pick_zone(hall: Hall, zone: Str) -> BrowserTab {
   tab
 }
 
+fn settings(hall: Hall) -> ConventionDetails { hall.admin.send(Server.convention.details()) }
+
+const untouched = ConventionDetails { name: "Our convention", zone: "UTC" }
+
 test "a wrong zone doesn't lapse a played game before the organizer has been asked" with test_tabs {
   play(() => {
     (hall, games) = open_monday(1)
     wait(4h)
     games[0].receiver.reprice(100, 101)
-    _ = pick_zone(hall, "America/New York")
-    expect stages(games) == [:played, :played]
+    tab = pick_zone(hall, "America/New York")
+    expect tab.is_visible("Change the time zone to America/New York?")
+    expect tab.is_visible(
+      "Monday morning would reopen. 1 game and 0 other challenges would lapse. This can't be undone."
+    )
+
+    cancel(tab)
+    expect settings(hall) == untouched and stages(games) == [:played, :played]
+    expect tab.value("Convention name") == "Skirmish" and not tab.is_visible("Saved.")
+    expect tab.value("Time zone") == "America/New York"
+
+    tab.click("Save")
+    tab.click("Change it")
+    expect settings(hall) == ConventionDetails { name: "Skirmish", zone: "America/New_York" }
+    expect stages(games) == [:lapsed, :accepted] and tab.is_visible("Saved.")
+  })
+}
+
+test "a zone that would end a session is asked about, but not a week earlier" with test_tabs {
+  play(() => {
+    is_today = each(true, false)
+    (hall, games) = open_monday(if is_today { 1 } else { 8 })
+    wait(1h)
+    tab = pick_zone(hall, "Asia/Tokyo")
+    if is_today {
+      expect tab.is_visible("Monday morning would end. Nothing would lapse.")
+      expect settings(hall) == untouched
+      tab.click("Change it")
+    }
+
+    expect tab.count(css("dialog")) == 0 and settings(hall).zone == "Asia/Tokyo"
+    expect stages(games) == if is_today { [:played, :played] } else { [:accepted, :accepted] }
+  })
+}
+
+test "if a zone's sessions or counts change while the question is open, it's asked again"
+    with test_tabs {
+  play(() => {
+    (hall, ann, _, id) = open_duel()
+    _ = hall.admin.send(Server.sessions.add(session("Lunch", 1, 12, 14)))
+    wait(4h + 55m)
+    tab = pick_zone(hall, "America/New York")
+    expect tab.is_visible("Morning would reopen. Nothing would lapse.")
+
+    wait(5m)
+    tab.click("Change it")
+    expect tab.is_visible("{changed} Morning and Lunch would reopen. Nothing would lapse.")
+
+    ann.reprice(300, 301)
+    tab.click("Change it")
+    expect tab.has_text(css("dialog"), "would reopen. 0 games and 1 other challenge would lapse.")
+    expect settings(hall) == untouched and ann.sees(id).stage is :expired
+
+    tab.click("Change it")
+    expect settings(hall).zone == "America/New_York" and ann.sees(id).stage is :lapsed
+  })
+}
+
+test "the server refuses a zone unless all that it does is confirmed, whichever page sent it" {
+  play(() => {
+    (hall, games) = open_monday(1)
+    wait(4h)
+    games[0].receiver.reprice(100, 101)
+    change = Edit.of(untouched, ConventionDetails { name: "Skirmish", zone: "America/New_York" })
+    truth = Impact { games: 1, reopened: ["Monday morning"] }
+    for confirmed in [
+      Impact {},
+      Impact { ..truth, games: 0 },
+      Impact { ..truth, challenges: 1 },
+      Impact { ..truth, reopened: [] },
+      Impact { ..truth, ended: ["Monday morning"] },
+    ] {
+      expect hall.admin.send(Server.convention.update(change, confirmed)) fails e
+        and e.code == unconfirmed
+    }
+
+    expect settings(hall) == untouched and stages(games) == [:played, :played]
+  })
+}
+
+test "a removed session isn't named, and an unknown zone is refused" {
+  play(() => {
+    (hall, _) = open_monday(1)
+    wait(4h)  // It's 22:00 in Tokyo, which is after the evening that was removed.
+    expect hall.admin.send(Server.convention.zone_impact("Asia/Tokyo")) == Impact {}
+    expect hall.admin.send(Server.convention.zone_impact("Middle/Earth")) fails e
+      and e.message == "Choose a time zone from the list."
   })
 }

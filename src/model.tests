@@ -7,6 +7,7 @@ import ../share/army { Unit, UnitDetails }
 import ../share/confirming { Impact }
 import ./answering
 import ./challenging
+import ./convention
 import ./fixtures { Hall, open_hall, Player }
 import ./inbox { Stage }
 import ./main { play }
@@ -27,6 +28,7 @@ data Plan {
   session_id: Text,
   battle: Battle,
   stage: Stage = :sent,
+  is_spoiled: Bool = false,  // It will lapse whenever its session isn't over.
 }
 
 fn Plan.has(self, player: Int) -> Bool { player == @sender or player == @receiver }
@@ -35,13 +37,19 @@ data Model {
   gaps: Map<Text, Int>,
   units: List<List<Unit>>,
   free: Set<(Int, Text)>,
-  over: List<Text> = [],
+  ends: Map<Text, Int>,  // The hour at which each session ends.
+  utc_hour: Int = 9,
+  hours_ahead: Int = 0,
   canceled: List<Text> = [],
   plans: List<Plan> = [],
 }
 
+fn Model.is_over(self, session_id: Str) -> Bool {
+  @utc_hour + @hours_ahead >= (@ends.get(session_id) else panic("no such session"))
+}
+
 fn Model.is_open(self, session_id: Str) -> Bool {
-  not @over.has(session_id) and not @canceled.has(session_id)
+  not @is_over(session_id) and not @canceled.has(session_id)
 }
 
 fn Model.has_game(self, player: Int, session_id: Str) -> Bool {
@@ -82,11 +90,14 @@ fn points(force: [Unit]) -> Int { force.sum(unit => unit.details.points) }
 fn Model.settle(edit self) {
   for i in 0..@plans.size {
     plan = copy @plans[i]
-    if plan.stage is not :sent | :accepted { continue }
-    if @over.has(plan.session_id) {
-      @plans[i].stage = if plan.stage is :sent { :expired } else { :played }
-    } else if not @can_go_ahead(plan) {
-      @plans[i].stage = :lapsed
+    if plan.stage is not :sent | :accepted | :expired | :played { continue }
+    is_game = plan.stage is :accepted | :played
+    is_spoiled = plan.is_spoiled or not @can_go_ahead(plan, is_game)
+    @plans[i].is_spoiled = is_spoiled
+    @plans[i].stage = match (@is_over(plan.session_id), is_spoiled) {
+      (true, _) => if is_game { :played } else { :expired }
+      (false, true) => :lapsed
+      (false, false) => if is_game { :accepted } else { :sent }
     }
   }
 }
@@ -104,14 +115,14 @@ fn Model.settle_and_count(edit self) -> Impact {
   impact
 }
 
-fn Model.can_go_ahead(self, plan: Plan) -> Bool {
+fn Model.can_go_ahead(self, plan: Plan, is_game: Bool) -> Bool {
   Plan { sender, receiver, session_id, battle, .. } = plan
-  @is_open(session_id)
+  not @canceled.has(session_id)
     and (points(battle.ours) - points(battle.theirs)).abs() <= @gap(plan.system_id)
     and battle.ours.all(unit => @units[sender].has(unit))
     and battle.theirs.all(unit => @units[receiver].has(unit))
     and [sender, receiver].all(player => @free.has((player, copy session_id)))
-    and (plan.stage is :accepted or @can_meet(sender, receiver, session_id))
+    and (is_game or not [sender, receiver].any(player => @has_game(player, session_id)))
 }
 
 // ## Steps, each taken on both
@@ -129,14 +140,15 @@ fn open_world(seed: u32) -> World {
   }
 
   gaps = Map.of([(hall.saga, 10), (hall.bolt_action, 50)], pair => pair)
-  World { hall, players, model: Model { gaps, units: listed, free }, dice: random.new(seed) }
+  ends = Map.of([(hall.morning, 12), (hall.evening, 21)], pair => pair)
+  World { hall, players, model: Model { gaps, units: listed, free, ends }, dice: random.new(seed) }
 }
 
 fn World.step(edit self) {
   who = @dice.below(4)
   session_id = copy if @dice.below(2) == 0 { @hall.morning } else { @hall.evening }
   system_id = copy if @dice.below(4) == 0 { @hall.bolt_action } else { @hall.saga }
-  match @dice.below(100) {
+  match @dice.below(108) {
     0..=34 => @challenge(who, @dice.below(4), system_id, session_id)
     35..=64 => @answer(who)
     65..=82 => @change_units(who, system_id)
@@ -146,10 +158,11 @@ fn World.step(edit self) {
       @hall.cancel(session_id)
       @model.canceled.push(session_id)
     }
-    98 if @model.over.is_empty() => {
+    98 if @model.utc_hour == 9 => {
       wait(3h)
-      @model.over.push(@hall.morning)
+      @model.utc_hour = 12
     }
+    100..=107 => @set_zone(@dice.below(3))
     else => {
       kill()
       start([])
@@ -253,6 +266,21 @@ fn World.set_gap(edit self, gap: Int) {
   expect shown == @model.settle_and_count()
 }
 
+fn World.set_zone(edit self, choice: Int) {
+  (zone, hours_ahead) = [("UTC", 0), ("America/New_York", -5), ("Asia/Tokyo", 9)][choice]
+  shown = @hall.admin.send(Server.convention.zone_impact(zone))
+  @hall.set_zone(zone)
+  before = copy @model
+  @model.hours_ahead = hours_ahead
+  var expected = @model.settle_and_count()
+  for (id, name) in [(@hall.morning, "Morning"), (@hall.evening, "Evening")] {
+    if @model.is_open(id) and not before.is_open(id) { expected.reopened.push(name) }
+    if before.is_open(id) and not @model.is_open(id) { expected.ended.push(name) }
+  }
+
+  expect shown == expected
+}
+
 // ## What each player has to be shown
 
 fn World.check_challenges(self, who: Int) {
@@ -292,7 +320,7 @@ test "the server agrees with a plain model of the convention" (seed: u32) with s
   set_time_limit(5m)
   play(() => {
     var world = open_world(seed)
-    for _ in 0..50 {
+    for _ in 0..54 {
       world.step()
       for who in 0..4 {
         world.check_challenges(who)

@@ -1,10 +1,14 @@
 // Where organizers name the convention and say what time it keeps.
+import calls { Edit }
 import editing { Draft }
+import form_state
 import text_search
 import widgets/combobox { Option, SelectField }
 import widgets/toasts
-import ../../src/convention
+import ../../src/convention { ConventionDetails }
+import ./ask_first { save_if_confirmed }
 import ./layout { Field, OrganizerDesk }
+import ./wording
 
 const max_suggestions = 30
 
@@ -15,16 +19,20 @@ view ConventionScreen() at "/organize/convention" in OrganizerDesk {
   var search = ""
   live matches = @zones.map(zone_option).filter(zone => text_search.contains(zone.label, @search))
 
+  fn save(change: Edit<ConventionDetails>) {
+    zone = form_state.typed(change).zone
+    is_saved = await save_if_confirmed(
+      "Change the time zone to {zone_option(zone else "").label}?",
+      confirmed => { await Server.convention.update(change, confirmed) },
+      () => await Server.convention.zone_impact(zone),
+      wording.zone_impact,
+    )
+
+    if is_saved { toasts.show("Saved.", kind: :success) }
+  }
+
   <title>"Convention"</title>
-  <form
-    class="card short-form"
-    edits={edit @draft}
-    key={1}
-    on.submit={
-      await Server.convention.update(form)
-      toasts.show("Saved.", kind: :success)
-    }
-  >
+  <form class="card short-form" edits={edit @draft} key={1} on.submit={await save(form)}>
     <Field label="Convention name" value={edit @draft.name} required/>
     <label>
       "Time zone"

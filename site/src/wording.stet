@@ -26,6 +26,13 @@ pub fn allowed_gap(gap: Int) -> Text {
 
 pub fn gap_impact(impact: Impact) -> Text { lapses(impact, "accepted game", "waiting challenge") }
 
+pub fn zone_impact(impact: Impact) -> Text {
+  var text = ""
+  if not impact.reopened.is_empty() { text.add("{locale.list(impact.reopened)} would reopen. ") }
+  if not impact.ended.is_empty() { text.add("{locale.list(impact.ended)} would end. ") }
+  text + lapses(impact, "game", "other challenge")
+}
+
 fn lapses(impact: Impact, game: Str, challenge: Str) -> Text {
   if impact.games == 0 and impact.challenges == 0 { return "Nothing would lapse." }
   (games, challenges) = (how_many(impact.games, game), how_many(impact.challenges, challenge))
