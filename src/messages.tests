@@ -41,3 +41,11 @@ test "messages stop at the limit, and when the challenge ends" {
     expect ann.refusal(pleading) == "This challenge has ended, so it takes no more messages."
   })
 }
+
+test "a player who writes all that they can doesn't silence the other" {
+  play(() => {
+    (_, ann, bo, id) = open_duel()
+    for _ in 0..100 { _ = bo.client.post_call(Server.messages.send(id, "Please?")) }
+    ann.client.send(Server.messages.send(id, "Table 4"))
+  })
+}
