@@ -24,6 +24,11 @@ export query list(user: User, db: State, challenge_id: Text) -> List<ShownMessag
 }
 
 export mutation send(edit db: State, edit tx: Tx, challenge_id: Text, text: MessageText) {
+  // Whether a player may write depends only on what they've written there themselves.
+  claim if is_open_to(old db, tx, challenge_id) {
+    succeeds == (written_by(old db, tx.user_id, challenge_id) < 50)
+  }
+
   saved = access.own_challenge(db, tx.user_id, challenge_id)
   if not db.status_at(saved, hall_clock(db, tx.now)).is_live() {
     fail calls.invalid("This challenge has ended, so it takes no more messages.")
@@ -36,4 +41,20 @@ export mutation send(edit db: State, edit tx: Tx, challenge_id: Text, text: Mess
   message = Message { author_id: tx.user_id, text, sent_at: tx.now }
   db.messages.insert((challenge_id, tx.new_id()), Private(challenge_id, message))
   news.tell_players(edit db, tx, challenge_id, saved.terms)
+}
+
+spec fn is_open_to(db: State, tx: Tx, challenge_id: Str) -> Bool {
+  db.challenges.row(challenge_id) is some(saved)
+    and saved.terms.involves(tx.user_id)
+    and saved.status is :waiting | :accepted
+    and db.sessions.row(saved.terms.session_id) is some(session)
+    and not session.details.is_over(hall_clock(db, tx.now))
+}
+
+spec fn written_by(db: State, player_id: Str, challenge_id: Str) -> Int {
+  reader = private_rows.read_as(challenge_id)
+  db.messages.all()
+    .under(challenge_id)
+    .values()
+    .count(stored => { stored.read(reader)?.author_id == player_id })
 }
