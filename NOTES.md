@@ -1,7 +1,7 @@
 # Notes
 
 ## Open questions
-- **Should each player have their own allowance of messages?** A challenge's 100 are shared, so one player can use them all and leave the other unable to reply. The alternative is 50 each.
+None.
 
 ## Rules that always hold
 Who may see and do what:
@@ -9,6 +9,7 @@ Who may see and do what:
 - An attendee sees the game systems and sessions, other attendees' names, player numbers and units, and the sessions in which both are free.
 - Only you can change your units, or say that you're free.
 - Only its two players can see a challenge or its messages. Organizers can learn how many a new gap or time zone would lapse, but not whose they are. A message is always shown as from the account that wrote it.
+- Nothing that your opponent writes uses up your messages.
 - Nobody can send a challenge from your account. Only the player who was challenged can accept or decline, only the sender can withdraw, and either can call off an accepted game.
 - Only an organizer can change the convention, its game systems or its sessions. Organizers also see email addresses, and who plays whom in accepted games. They can play too.
 - Only an admin can give out roles.
@@ -54,7 +55,7 @@ Battles:
 - Disabling an account clears its free sessions, so its challenges and games lapse.
 - Accepting a game makes both players' other challenges in that session lapse. They don't come back if it's called off.
 - You can't untick a session that you have a game in without calling the game off.
-- Players can exchange messages until their challenge ends, up to 100 in all.
+- Players can exchange messages until their challenge ends, up to 50 each on each challenge. Those that were saved before that limit all stay, and count toward their own writer's 50.
 - A challenge is marked as new when someone else changes it, writes about it or moves its session, and stays so until you've opened it and been shown that. No mail is sent about challenges.
 - A unit is worth 1 to 100,000 whole points. A gap is a number of points, and is set for each game system.
 - The list of opponents catches up every 15 seconds. Other screens follow changes as they happen.

@@ -73,11 +73,24 @@ pub fn messages(db: State, user_id: Str, challenge_id: Str) -> List<Message> {
       and (user_id == saved.terms.challenger.player_id or user_id == saved.terms.opponent.player_id)
   }
 
+  claim if succeeds {
+    result.count(message => message.author_id == user_id) == written_by(db, user_id, challenge_id)
+  }
+
   claim before private_rows.read_as(owner) { owner == challenge_id }
 
   _ = own_challenge(db, user_id, challenge_id)
   reader = private_rows.read_as(challenge_id)
   db.messages.all().under(challenge_id).values().filter_map(stored => copy stored.read(reader))
+}
+
+// How many of a challenge's saved messages are this player's.
+pub spec fn written_by(db: State, player_id: Str, challenge_id: Str) -> Int {
+  reader = private_rows.read_as(challenge_id)
+  db.messages.all()
+    .under(challenge_id)
+    .values()
+    .count(stored => { stored.read(reader)?.author_id == player_id })
 }
 
 // ## What organizers may see

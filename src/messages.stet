@@ -11,7 +11,8 @@ pub type MessageText = state.MessageText
 
 pub data ShownMessage { text: Text, sent_at: Moment, is_mine: Bool }
 
-const max_messages = 100
+// For each player, on each challenge.
+const max_messages = 50
 
 export query list(user: User, db: State, challenge_id: Text) -> List<ShownMessage> {
   claim before access.messages(_, reader_id, id) { reader_id == user.id and id == challenge_id }
@@ -26,7 +27,7 @@ export query list(user: User, db: State, challenge_id: Text) -> List<ShownMessag
 export mutation send(edit db: State, edit tx: Tx, challenge_id: Text, text: MessageText) {
   // Whether a player may write depends only on what they've written there themselves.
   claim if is_open_to(old db, tx, challenge_id) {
-    succeeds == (written_by(old db, tx.user_id, challenge_id) < 50)
+    succeeds == (access.written_by(old db, tx.user_id, challenge_id) < 50)
   }
 
   saved = access.own_challenge(db, tx.user_id, challenge_id)
@@ -34,8 +35,9 @@ export mutation send(edit db: State, edit tx: Tx, challenge_id: Text, text: Mess
     fail calls.invalid("This challenge has ended, so it takes no more messages.")
   }
 
-  if db.messages.count_under(challenge_id) >= max_messages {
-    fail calls.invalid("A challenge can have at most {max_messages} messages.")
+  said = access.messages(db, tx.user_id, challenge_id)
+  if said.count(message => message.author_id == tx.user_id) >= max_messages {
+    fail calls.invalid("You've used your {max_messages} messages on this challenge.")
   }
 
   message = Message { author_id: tx.user_id, text, sent_at: tx.now }
@@ -49,12 +51,4 @@ spec fn is_open_to(db: State, tx: Tx, challenge_id: Str) -> Bool {
     and saved.status is :waiting | :accepted
     and db.sessions.row(saved.terms.session_id) is some(session)
     and not session.details.is_over(hall_clock(db, tx.now))
-}
-
-spec fn written_by(db: State, player_id: Str, challenge_id: Str) -> Int {
-  reader = private_rows.read_as(challenge_id)
-  db.messages.all()
-    .under(challenge_id)
-    .values()
-    .count(stored => { stored.read(reader)?.author_id == player_id })
 }
