@@ -98,7 +98,9 @@ test "if a gap's counts change while the question is open, it's asked again" wit
     (hall, pairings) = open_saga()
     tab = type_gap(hall, "5")
     pairings[2].accept()
-    tab.click("Change it")
+
+    // A double click's second press mustn't answer the new question.
+    if each(true, false) { tab.click("Change it") } else { tab.double_click("Change it") }
     expect tab.is_visible(
       "{changed} 2 accepted games and 0 waiting challenges would lapse. This can't be undone."
     )
