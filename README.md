@@ -1,8 +1,8 @@
 # Find a Fair Battle
 
-An opponent finder for a miniature games convention. Attendees list up to ten units and the sessions when they're free. The app shows the largest even battle that they could fight with each opponent, and which units both should field. They send it as a challenge, and can message each other about where to meet. Organizers enter the game systems, point gaps and sessions, and see who plays whom.
+An opponent finder for a miniature games convention. Attendees list up to ten units and the sessions when they're free. The app shows the largest even battle that they could fight with each opponent, and which units both should field. They send it as a challenge, and can message each other about where to meet. Organizers enter the game systems, point gaps and sessions, and see who plays whom. They're asked before a new gap or time zone ends anything. Everyone has a player number, which is shown beside their name.
 
-NOTES.md has the rules, and the questions that the brief left open.
+NOTES.md has the rules.
 
 ## Starting it
 
@@ -20,7 +20,7 @@ src/ is the server, site/ is the page, and share/ is what both use. Start readin
 
 ## What's proved and what's tested
 
-The proofs trust Stet's store and its sign-in, and say nothing of a call that panics. A server that refused everything, or showed empty lists, would pass them. So it's only tested that valid requests succeed, and that lists leave nothing out. The proofs go by accounts and not by names, and two people can choose the same name.
+The proofs trust Stet's store and its sign-in, and say nothing of a call that panics. A server that refused everything, or showed empty lists, would pass them. So it's only tested that valid requests succeed, and that lists leave nothing out. The proofs go by accounts and not by names, which two people can share.
 
 **Battles.** Proved of the battle that's offered, and of each one that's saved as a challenge:
 - Each side fields at least one whole unit, none twice, all from that player's own list and that game system. The totals are within the system's gap.
@@ -28,6 +28,12 @@ The proofs trust Stet's store and its sign-in, and say nothing of a call that pa
 - A challenge is saved with the opponent and the session that its sender chose, and only if its units and its session's time are still the ones that they saw. Both players are then sent those units.
 
 The totals in the list of opponents are proved to be the largest too. Who is in that list, and in what order, is only tested.
+
+**Player numbers.** It's proved that a new account gets one, that no change alters or removes one, and that none gives two accounts the same. The number that's sent with an opponent, a battle or a challenge is proved to be that player's own. Numbering older accounts is only tested, and so are the numbers on the account page and in the organizers' lists.
+
+**Asking first.** It's proved that a new gap or time zone is only saved if the counts that come with it are exactly the games, and the other challenges, that then lapse. A new zone also has to come with the name of every session that it reopens or ends, apart from removed ones. That the page shows those to the organizer and waits for their answer is only tested, as is naming no other session.
+
+**Messages.** It's proved that a player's message on a waiting or accepted challenge is taken if they've written fewer than 50 there, and otherwise refused, whatever the other player has written.
 
 **Saved data.** Proved of every change that the server can make:
 - Nobody gets two accepted games in one session, and no two sessions overlap. A session that's over or canceled never changes.
@@ -46,11 +52,11 @@ Those go by the convention's clock, so a new time zone can reopen a session that
 - A stranger who asks for a challenge or its messages gets the same refusal as if it didn't exist.
 - Only one function can show a message, and it refuses anyone but that challenge's two players.
 
-That no other reply gives away a waiting challenge, a message or an email address is only tested. Others can tell that you've taken a game, since you're no longer offered in its session.
+That no other reply gives away a waiting challenge, a message or an email address is only tested. Others can tell that you've taken a game, since you're no longer offered in its session. Organizers can count the waiting challenges that any gap or time zone would lapse, without saving it. They're given no names, but in a small convention they might guess them.
 
 **Checked on every save, but not proved:** nobody lists more than ten units, one player sends another at most 20 challenges for a session, and only an organizer names someone else.
 
-**Only tested:** accounts and roles, marking challenges as new, the other rules in NOTES.md, and everything on the page. The tests play random conventions against a plain model, and include stale screens, lost replies, players who act at once, crashes, and a convention of 300 on the built server.
+**Only tested:** accounts and roles, marking challenges as new, the other rules in NOTES.md, and everything on the page. The tests play random conventions against a plain model, and include stale screens, lost replies, players who act at once, crashes, and on the built server, a convention of 300 and data that was saved before there were player numbers.
 
 ## Stet's page parts
 
@@ -65,3 +71,5 @@ For a hosting service, run `stet release --verify --target x86_64-linux-gnu` and
 - DATA is the folder that it saves in, which has to be on a disk that lasts. After the first start, set DATA_THERE=1, so that it won't start empty if that disk is missing. Back it up with `out/backup --from FOLDER --to NEW_FOLDER`, and never with cp.
 - ADMIN_EMAIL and ADMIN_PASSWORD add an admin. Use an address that's yours, since its mail can reset the password. If no admin can sign in, a new address adds another.
 - SMTP is the mail relay's HOST:PORT, and SMTP_LOGIN is user:password@HOST if it needs a login. MAIL_FROM is the sender's address, and SITE_URL is where a mail's links lead.
+
+A release from before player numbers won't start on data that has them. Take a backup before you upgrade from one.
