@@ -1,6 +1,7 @@
 // When a challenge may end, and why. `State.rules` asks these about every change. They don't use
 // lapsing.stet, which decides the same things, so that a slip there can't change the rules too.
 import server/saved_state { Tx }
+import ../share/timetable { HallTime }
 import ./challenge { Challenge, LapseReason, Side }
 import ./convention { hall_clock }
 import ./matching { is_fair }
@@ -18,11 +19,21 @@ pub fn are_on_time(before: State, after: State, tx: Tx) -> Bool {
 
 // A new time zone can reopen a session without any challenge's row changing.
 pub fn follow_the_zone(before: State, after: State, tx: Tx) -> Bool {
-  if after.convention.zone == before.convention.zone { return true }
-  clock = hall_clock(after, tx.now)
-  after.challenges.all().values().all(saved => {
-    session = after.sessions.get(saved.terms.session_id) else return true
-    saved.status is not :expired | :played or session.details.is_over(clock)
+  after.convention.zone == before.convention.zone
+    or not has_ended_early(after, hall_clock(after, tx.now))
+}
+
+// Whether anything is saved as expired or played in a session that isn't over.
+fn has_ended_early(db: State, clock: HallTime) -> Bool {
+  claim result == any id: Text {
+    db.challenges.row(id) is some(Challenge { terms, status: :expired | :played })
+      and db.sessions.row(terms.session_id) is some(session)
+      and not session.details.is_over(clock)
+  }
+
+  db.challenges.all().values().any(saved => {
+    session = db.sessions.get(saved.terms.session_id) else return false
+    saved.status is :expired | :played and not session.details.is_over(clock)
   })
 }
 

@@ -61,6 +61,11 @@ fn over_only_by(db: State, clock: HallTime, other: HallTime) -> List<Text> {
 }
 
 fn count_lapses(db: State, would_lapse: fn(Challenge) -> Bool) -> Impact {
+  claim result.games
+    == db.challenges.entries().count(((_, saved)) => saved.status.is_game() and would_lapse(saved))
+  claim result.challenges == db.challenges.entries()
+    .count(((_, saved)) => { not saved.status.is_game() and would_lapse(saved) })
+
   rows = db.challenges.all().to_list()
   Impact {
     games: rows.count(((_, saved)) => saved.status.is_game() and would_lapse(saved)),

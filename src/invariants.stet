@@ -88,11 +88,21 @@ pub fn is_within_gap(db: State, terms: Terms) -> Bool {
 pub fn players_are_free(before: State, after: State) -> Bool {
   all_newly_live(before, after, terms => are_both_free(after, terms))
     and after.free.all_changes(before.free, ((player_id, session_id), _, tick) => {
-      tick is not none
-        or after.challenges.all_with_key(it => it.player, player_id).values().all(saved => {
-          saved.terms.session_id != session_id or not saved.status.is_live()
-        })
+      tick is not none or not has_plans(after, player_id, session_id)
     })
+}
+
+// Whether this player has a challenge waiting or accepted in this session.
+fn has_plans(db: State, player_id: Str, session_id: Str) -> Bool {
+  claim result == any id: Text {
+    db.challenges.row(id) is some(Challenge { terms, status: :waiting | :accepted })
+      and terms.session_id == session_id
+      and (terms.challenger.player_id == player_id or terms.opponent.player_id == player_id)
+  }
+
+  db.challenges.all_with_key(it => it.player, player_id).values().any(saved => {
+    saved.status.is_live() and saved.terms.session_id == session_id
+  })
 }
 
 fn are_both_free(db: State, terms: Terms) -> Bool {
