@@ -4,6 +4,7 @@ import server/scenarios { TestClient, anonymous }
 import server/two_worlds
 import ./account { joined, signed_in }
 import ./answering
+import ./convention
 import ./fixtures { Hall, open_hall, Player, session }
 import ./main { play }
 import ./messages
@@ -64,6 +65,7 @@ test "only its players can tell what a waiting challenge is for, or what they sa
     _ = cy.client.send(hall.challenge(cy, bo, hall.morning))
     _ = cy.client.send(Server.account.rename(Edit.of("cy", "ann")))
     _ = hall.admin.send(Server.account.rename(Edit.of("Admin", "bo")))
+    for outsider in [cy.client, hall.admin] { try_new_zone(outsider) }
   })
 }
 
@@ -86,6 +88,7 @@ test "only its players can tell that there's a waiting challenge, or a message, 
     _ = cy.client.send(hall.challenge(cy, bo, hall.morning))
     _ = cy.client.send(Server.account.rename(Edit.of("cy", "ann")))
     _ = hall.admin.send(Server.account.rename(Edit.of("Admin", "bo")))
+    for outsider in [cy.client, hall.admin] { try_new_zone(outsider) }
   })
 }
 
@@ -106,6 +109,11 @@ fn try_timetable_calls(outsider: TestClient) {
     session: details,
     message_count: 0,
   }))
+}
+
+// Nor can it make up a time zone. This one would end the morning.
+fn try_new_zone(outsider: TestClient) {
+  _ = outsider.post_call(Server.convention.zone_impact("Asia/Tokyo"))
 }
 
 // List what a lower role may use after `except`, so that a route that's added later is refused too.

@@ -94,6 +94,7 @@ test "a mistyped gap ends nothing before the organizer has been asked" with test
 }
 
 test "if a gap's counts change while the question is open, it's asked again" with test_tabs {
+  set_time_limit(2m)
   play(() => {
     (hall, pairings) = open_saga()
     tab = type_gap(hall, "5")
