@@ -158,6 +158,7 @@ fn set_up_users(name: Str) -> Customer {
 // The test learns from these calls how to make each one.
 fn use_every_feature(hall: Hall, user: Player, rival: Player, name: Str) {
   user.reprice(500, 600)
+  user.client.send(Server.units.set_must_play(user.unit(100).id, true))
   user.client.send(Server.units.remove(Seen.of(user.unit(700))))
 
   withdrawn = user.client.send(hall.challenge(user, rival, hall.evening))

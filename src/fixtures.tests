@@ -66,6 +66,26 @@ pub fn Hall.attendee(self, name: Str, values: [Int]) -> Player {
   Player { client, id }
 }
 
+// The same, with units that have names of their own.
+pub fn Hall.warband(self, name: Str, listed: [(Str, Int)]) -> Player {
+  player = @attendee(name, [])
+  for (unit, points) in listed {
+    player.client.send(Server.units.add(UnitDetails { name: unit, system_id: @saga, points }))
+  }
+
+  player
+}
+
+// The hall, Ann and Bo, whose largest battle is 850 points against 855.
+pub fn open_warbands() -> (Hall, Player, Player) {
+  hall = open_hall()
+  ann = hall.warband("ann", [
+    ("Guard", 300), ("Riders", 250), ("Archers", 200), ("Levy", 100), ("Warlord", 150),
+  ])
+  bo = hall.warband("bo", [("Hirdmen", 400), ("Bondi", 295), ("Thralls", 160), ("Jarl", 90)])
+  (hall, ann, bo)
+}
+
 pub fn Hall.cancel(self, session_id: Str) {
   listed = @admin.send(Server.sessions.list()).first_where(it => it.id == session_id)
   @admin.send(Server.sessions.cancel(Seen.of(listed else panic("no such session"))))
@@ -74,6 +94,15 @@ pub fn Hall.cancel(self, session_id: Str) {
 pub fn Player.unit(self, points: Int) -> Unit {
   @client.send(Server.units.mine()).first_where(unit => unit.details.points == points)
     else panic("no such unit")
+}
+
+pub fn Player.named(self, name: Str) -> Unit {
+  @client.send(Server.units.mine()).first_where(unit => unit.details.name == name)
+    else panic("no such unit")
+}
+
+pub fn Player.mark(self, name: Str, must_play: Bool = true) {
+  @client.send(Server.units.set_must_play(@named(name).id, must_play))
 }
 
 pub fn Player.reprice(self, old_points: Int, points: Int) {

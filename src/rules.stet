@@ -66,6 +66,10 @@ pub fn only_own_units(before: State, after: State, tx: Tx) -> Bool {
   after.collections.all_changes(before.collections, (id, _, _) => id == tx.user_id)
 }
 
+pub fn only_own_marks(before: State, after: State, tx: Tx) -> Bool {
+  after.marks.all_changes(before.marks, (key, _, _) => key.0 == tx.user_id)
+}
+
 // An organizer may clear the schedule of someone who has left, but can't fill one in.
 pub fn only_own_time(before: State, after: State, tx: Tx) -> Bool {
   after.free.all_changes(before.free, (key, _, tick) => {

@@ -47,7 +47,11 @@ pub type State {
   pub systems: store.Table<Text, GameSystem, store.InMemory, SystemIndexes> = store.Table(),
   pub sessions: store.Table<Text, Session> = store.Table(),
   pub collections: store.Table<Text, Collection> = store.Table(),  // by user id
-  pub free: store.Table<(Text, Text), ()> = store.Table(),         // by user id and session id
+
+  // The units that must play, by user id and unit id. A mark isn't part of its unit, since changing
+  // one isn't an edit.
+  pub marks: store.Table<(Text, Text), ()> = store.Table(),
+  pub free: store.Table<(Text, Text), ()> = store.Table(),  // by user id and session id
   pub challenges: store.Table<Text, Challenge, store.InMemory, ChallengeIndexes> = store.Table(),
   pub unread: store.Table<(Text, Text), ()> = store.Table(),  // by user id and challenge id
 
@@ -58,6 +62,10 @@ pub type State {
 pub State is store.Tables
 
 pub fn State.units_of(self, player_id: Str) -> Units { @collections.get(player_id)?.units else [] }
+
+pub fn State.is_marked(self, player_id: Str, unit_id: Str) -> Bool {
+  @marks.has((player_id, unit_id))
+}
 
 pub fn State.is_free(self, player_id: Str, session_id: Str) -> Bool {
   @free.has((player_id, session_id))
@@ -151,6 +159,7 @@ pub State is saved_state.Stored {
       systems: _,
       sessions: _,
       collections: _,
+      marks: _,
       free: _,
       challenges: _,
       unread: _,
@@ -183,6 +192,12 @@ pub State is saved_state.Stored {
     kept_own_units =
       tx.keeps_rule("only you can change your units", rules.only_own_units(before, after, tx))
     proved require kept_own_units
+
+    kept_own_marks = tx.keeps_rule(
+      "only you can mark or unmark your units",
+      rules.only_own_marks(before, after, tx),
+    )
+    proved require kept_own_marks
 
     kept_own_time =
       tx.keeps_rule("only you can say you're free", rules.only_own_time(before, after, tx))

@@ -145,6 +145,18 @@ test "only you can change your units" {
     .contains("your units")
 }
 
+test "only you can mark or unmark your units" {
+  (player, now) = (each("ann", "bo", "olga"), Moment.epoch())
+  var marked = sample_state()
+  marked.marks.insert(("ann", "0"), ())
+  for broken in [
+    broken_by(player, db => db.marks.put(("ann", "0"), ())),
+    broken_in(marked, now, player, db => db.marks.remove(("ann", "0"))),
+  ] {
+    expect if player == "ann" { broken == "" } else { broken.contains("mark or unmark") }
+  }
+}
+
 test "only you can say you're free" {
   expect broken_by("di", db => db.free.put(("di", "morning"), ())) == ""
   expect broken_by(each("bo", "olga"), db => db.free.put(("di", "morning"), ()))

@@ -8,6 +8,21 @@ import ./state { Collection, State }
 
 export query mine(user: User, db: State) -> List<Unit> { db.units_of(user.id) }
 
+// The ids of the user's units that must play.
+export query marked(user: User, db: State) -> List<Text> {
+  db.units_of(user.id).map(unit => unit.id).filter(id => db.is_marked(user.id, id))
+}
+
+export mutation set_must_play(edit db: State, edit tx: Tx, id: Text, must_play: Bool) {
+  claim if succeeds { (db.marks.row((tx.user_id, id)) is not none) == must_play }
+
+  // It isn't an edit, so it lapses nothing and makes no news.
+  claim identical(db, State { ..old db, marks: db.marks })
+
+  _ = access.own_unit(db, tx.user_id, id)
+  if must_play { db.marks.put((tx.user_id, id), ()) } else { db.marks.remove((tx.user_id, id)) }
+}
+
 export mutation add(edit db: State, edit tx: Tx, details: UnitDetails) {
   _ = access.system(db, details.system_id)
   units = db.units_of(tx.user_id)
@@ -25,6 +40,8 @@ export mutation update(
   id: Text,
   change: Edit<UnitDetails>,
 ) -> UnitDetails {
+  claim identical(db.marks, old db.marks)
+
   saved = access.own_unit(db, tx.user_id, id)
   details = change.over(saved.details)
   _ = access.system(db, details.system_id)
@@ -38,6 +55,7 @@ export mutation remove(edit db: State, edit tx: Tx, seen: Seen<Unit>) {
   saved = access.own_unit(db, tx.user_id, seen.value.id)
   seen.check_unchanged(saved)
   units = db.units_of(tx.user_id).filter(unit => unit.id != saved.id)
+  db.marks.remove((tx.user_id, saved.id))
   save(edit db, tx, units)
 }
 
@@ -50,6 +68,8 @@ fn save(edit db: State, tx: Tx, units: Units) {
       }
     }
   }
+
+  claim identical(db.marks, old db.marks)
 
   db.collections.put(tx.user_id, Collection { units })
   lapsing.review_player(edit db, tx, tx.user_id)

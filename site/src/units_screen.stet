@@ -14,6 +14,7 @@ import ./wording
 
 view UnitsScreen() at "/units" in Shell {
   live packed = await Server.units.mine()
+  live marked = await Server.units.marked()
   live offered = await Server.systems.list()
   live challenges = await Server.inbox.list()
   live standing = @challenges.filter(it => stages.is_live(it.stage))
@@ -55,7 +56,12 @@ view UnitsScreen() at "/units" in Shell {
         <ul class="list">
           for unit in listed {
             challenge_count = @standing.count(it => it.battle.ours.has(unit))
-            <UnitRow unit={unit} offered={@offered} challenge_count={challenge_count}/>
+            <UnitRow
+              unit={unit}
+              is_marked={@marked.has(unit.id)}
+              offered={@offered}
+              challenge_count={challenge_count}
+            />
           }
         </ul>
       </article>
@@ -67,7 +73,7 @@ view UnitsScreen() at "/units" in Shell {
   }
 }
 
-view UnitRow(unit: Unit, offered: [ListedSystem], challenge_count: Int) {
+view UnitRow(unit: Unit, is_marked: Bool, offered: [ListedSystem], challenge_count: Int) {
   live name = unit.details.name
   live decision = calls.deciding_on(unit)
   live challenges = challenge_count.with_noun("challenge", "challenges")
@@ -77,6 +83,8 @@ view UnitRow(unit: Unit, offered: [ListedSystem], challenge_count: Int) {
     ""
   }
 
+  // The box shows the value that's being saved until the server replies.
+  live must_play = Server.units.set_must_play.pending_for(unit.id)?.must_play else is_marked
   var is_editing = false
 
   action remove() {
@@ -94,6 +102,15 @@ view UnitRow(unit: Unit, offered: [ListedSystem], challenge_count: Int) {
         {wording.figures(unit.details.figures)}
         if challenge_count > 0 { " · In {@challenges}" }
       </small>
+      <label class="must-play">
+        <input
+          type="checkbox"
+          aria-label="Must play: {@name}"
+          checked={@must_play}
+          on.change={Server.units.set_must_play(unit.id, checked)}
+        />
+        "Must play"
+      </label>
     </div>
     <span class="number">{wording.points(unit.details.points)}</span>
     <EditButton subject={@name} on.click={@is_editing = true}/>
