@@ -2,7 +2,7 @@
 import calls { Edit, ExportCall, Seen }
 import time
 import server/scenarios { TestClient }
-import ../share/army { Unit, UnitDetails }
+import ../share/army { total_points, Unit, UnitDetails }
 import ../share/game_system { SystemDetails }
 import ../share/timetable { SessionDetails }
 import ./account { signed_in }
@@ -124,6 +124,18 @@ pub fn Hall.challenge(self, sender: Player, opponent: Player, session_id: Str) -
 pub fn Hall.proposal(self, battle: Battle, session_id: Str) -> Seen<Proposal> {
   listed = @admin.send(Server.sessions.list())
   Seen.of(Proposal { battle, session: listed.first_where(it => it.id == session_id)?.details })
+}
+
+// A battle in words, as in "Guard, Levy (400) v Hirdmen (400)".
+pub fn in_words(found: Battle?) -> Text {
+  battle = found else return "no battle"
+  [battle.ours, battle.theirs]
+    .map(side => "{side.map(unit => unit.details.name).join(", ")} ({total_points(side)})")
+    .join(" v ")
+}
+
+pub fn Hall.offered(self, player: Player, opponent: Player) -> Text {
+  in_words(player.client.send(Server.opponents.offer(@saga, opponent.id)).battle)
 }
 
 pub fn Player.sees(self, challenge_id: Str) -> ShownChallenge {

@@ -3,7 +3,8 @@ import calls { Edit, Seen }
 import test_tabs { css }
 import server/scenarios { kill, start, wait }
 import ../share/army { UnitDetails }
-import ./fixtures { open_warbands, Player }
+import ./fixtures { in_words, open_warbands, Player }
+import ./inbox
 import ./main { play }
 import ./units
 
@@ -70,5 +71,76 @@ test "nobody can mark or unmark someone else's unit, not even an admin" {
     }
 
     expect marked(ann) == ["Warlord"]
+  })
+}
+
+// ## The battle
+
+test "a battle has the units that either player has marked, and shows which" with test_tabs {
+  play(() => {
+    (hall, ann, bo) = open_warbands()
+    expect hall.offered(ann, bo)
+      == "Guard, Riders, Archers, Levy (850) v Hirdmen, Bondi, Thralls (855)"
+    ann.mark("Warlord")
+    expect hall.offered(ann, bo) == "Guard, Riders, Warlord (700) v Hirdmen, Bondi (695)"
+    bo.mark("Jarl")
+    expect hall.offered(ann, bo) == "Guard, Archers, Warlord (650) v Hirdmen, Thralls, Jarl (650)"
+    expect hall.offered(bo, ann) == "Hirdmen, Thralls, Jarl (650) v Guard, Archers, Warlord (650)"
+
+    tab = ann.client.open_tab("/")
+    expect tab.texts(css(".balance strong")) == ["650 pts", "650 pts"]
+    tab.click("Battle player 3, bo, at Saga")
+    expect tab.texts(css(".tray strong, .tray .badge"))
+      == ["Guard", "Archers", "Warlord", "Must play", "Hirdmen", "Thralls", "Jarl", "Must play"]
+  })
+}
+
+test "a mark only counts in its unit's game system" {
+  play(() => {
+    (hall, ann, bo) = open_warbands()
+    ann.mark("Warlord")
+    unit = ann.named("Warlord")
+    moved = UnitDetails { ..unit.details, system_id: hall.bolt_action }
+    _ = ann.client.send(Server.units.update(unit.id, Edit.of(unit.details, moved)))
+    expect hall.offered(ann, bo)
+      == "Guard, Riders, Archers, Levy (850) v Hirdmen, Bondi, Thralls (855)"
+  })
+}
+
+test "where marks leave no battle, its page names them" with test_tabs {
+  play(() => {
+    (hall, ann, bo) = open_warbands()
+    for name in ["Guard", "Riders", "Archers"] { ann.mark(name) }
+    for name in ["Hirdmen", "Bondi", "Thralls", "Jarl"] { bo.mark(name) }
+    expect ann.client.open_tab("/battle/{hall.saga}/{bo.id}").texts(css(".empty")) == [
+      "Your units and theirs can't get within 10 pts of each other. Your Guard, Riders, and Archers must play. Their Hirdmen, Bondi, Thralls, and Jarl must play.",
+    ]
+  })
+}
+
+test "a new mark stops a battle from being sent only if it changes the units" with test_tabs {
+  play(() => {
+    (hall, ann, bo) = open_warbands()
+    tab = ann.client.open_tab("/battle/{hall.saga}/{bo.id}?session={hall.morning}")
+
+    // The mark is made either while the press is on its way, or just before it.
+    (name, is_on_its_way) = (each("Jarl", "Hirdmen"), each(true, false))
+    if is_on_its_way {
+      tab.set_network(:late_request(5s))
+      tab.click("Send challenge")
+    }
+
+    bo.mark(name)
+    wait(1s)
+    if not is_on_its_way { tab.click("Send challenge") }
+    wait(10s)
+    sent = ann.client.send(Server.inbox.list()).map(it => in_words(it.battle))
+    if name == "Jarl" {
+      expect sent == [] and tab.has_text(css("#notices"), "changed")
+      expect tab.texts(css(".tabletop .force strong"))
+        == ["650 pts", "Guard", "Riders", "Levy", "650 pts", "Hirdmen", "Thralls", "Jarl"]
+    } else {
+      expect sent == ["Guard, Riders, Archers, Levy (850) v Hirdmen, Bondi, Thralls (855)"]
+    }
   })
 }

@@ -7,9 +7,16 @@ pub fn units_worth(values: [Int]) -> Units {
   })
 }
 
+// The units whose points are in `marks` must play.
+fn army_worth(values: [Int], marks: [Int]) -> Army {
+  units = units_worth(values)
+  Army { marked: units.filter(unit => marks.has(unit.details.points)), units }
+}
+
 // The points of the units that each side fields, as in "60+40 v 100".
-fn picked(ours: [Int], theirs: [Int], gap: Size) -> Text {
-  battle = largest_battle(units_worth(ours), units_worth(theirs), gap) else return "no battle"
+fn picked(ours: [Int], theirs: [Int], gap: Size, marks: [Int] = []) -> Text {
+  battle =
+    largest_battle(army_worth(ours, marks), army_worth(theirs, marks), gap) else return "no battle"
   [battle.ours, battle.theirs]
     .map(side => side.map(unit => "{unit.details.points}").join("+"))
     .join(" v ")
@@ -42,34 +49,67 @@ test "two full collections whose totals alternate all the way down have no battl
   expect picked(ours, ours.map(points => points + 1), 0) == "no battle"
 }
 
-// Every total that one or more of these values add up to.
-pub fn all_totals(values: [Int]) -> Set<Int> {
-  var totals = Set<Int>()
-  for choice in 1..(1 << values.size) {
-    var total = 0
-    for i, value in values {
-      if ((choice >> i) & 1) == 1 { total += value }
+// The marked 40 takes the place of a unit that's listed before it.
+expect picked([100, 60, 40], [100], 0, marks: [40]) == "60+40 v 100"
+
+// A mark on one side can make both sides smaller, or leave no battle.
+expect picked([300, 50], [300, 55], 2, marks: [50]) == "no battle"
+expect picked([300, 205], [300, 200, 400], 0, marks: [205]) == "no battle"
+expect picked([300, 200], [400, 100, 205], 5, marks: [205]) == "300 v 100+205"
+
+// Every choice of one or more units that has all the marked ones. Those with earlier units come
+// first.
+fn all_forces(army: Army) -> List<List<Unit>> {
+  var forces = List<List<Unit>>()
+  for choice in reverse 1..(1 << army.units.size) {
+    var force = List<Unit>()
+    for i, unit in army.units {
+      if ((choice >> (army.units.size - 1 - i)) & 1) == 1 { force.push(unit) }
     }
 
-    _ = totals.add(total)
+    if army.marked.all(unit => force.has(unit)) { forces.push(force) }
   }
 
-  totals
+  forces
 }
 
-test "it agrees with trying every pair of forces" (a: List<u8>, b: List<u8>, drawn_gap: u8) {
-  ours = a[..min(a.size, 10)].map(n => Int(n) + 1)
-  theirs = b[..min(b.size, 10)].map(n => Int(n) + 1)
-  gap = Int(drawn_gap) % 12
-  their_totals = all_totals(theirs)
-  var best = 0
-  for our_total in all_totals(ours) {
+// The largest fair battle, from trying every pair of forces.
+pub fn best_by_trying(ours: Army, theirs: Army, gap: Int) -> Battle? {
+  var by_total = Map<Int, List<Unit>>()
+  for force in all_forces(theirs) { _ = by_total.get_or_insert(total_points(force), force) }
+
+  var best: Battle? = none, best_size = 0
+  for force in all_forces(ours) {
+    our_total = total_points(force)
     for their_total in (our_total - gap)..=(our_total + gap) {
-      if their_totals.has(their_total) { best = max(best, our_total + their_total) }
+      if our_total + their_total > best_size and by_total.get(their_total) is some(answer) {
+        best = Battle { ours: force, theirs: answer }
+        best_size = our_total + their_total
+      }
     }
   }
 
-  found = largest_battle(units_worth(ours), units_worth(theirs), gap)
-  expect (found.map(battle => total_points(battle.ours) + total_points(battle.theirs)) else 0)
-    == best
+  best
+}
+
+// Up to ten units. `step` picks the ones that are marked, and 0 marks none.
+fn drawn_army(drawn: [u8], step: u8) -> Army {
+  units = units_worth(drawn[..min(drawn.size, 10)].map(n => Int(n) + 1))
+  Army {
+    marked: units.filter(unit => step > 0 and unit.details.points % (Int(step) % 8 + 2) == 0),
+    units,
+  }
+}
+
+test "it agrees with trying every pair of forces" (
+  a: List<u8>,
+  b: List<u8>,
+  drawn_gap: u8,
+  step: u8,
+) {
+  gap = Int(drawn_gap) % 12
+  for marking in [0, step] {
+    (ours, theirs) = (drawn_army(a, marking), drawn_army(b, marking))
+    expect largest_battle(ours, theirs, gap) == best_by_trying(ours, theirs, gap)
+  }
 }

@@ -11,7 +11,7 @@ import ./convention
 import ./fixtures { Hall, open_hall, Player }
 import ./inbox { Stage }
 import ./main { play }
-import ./matching { all_totals, Battle }
+import ./matching { Army, Battle, best_by_trying }
 import ./opponents { Search }
 import ./schedule
 import ./systems
@@ -37,7 +37,8 @@ data Model {
   gaps: Map<Text, Int>,
   units: List<List<Unit>>,
   free: Set<(Int, Text)>,
-  ends: Map<Text, Int>,  // The hour at which each session ends.
+  ends: Map<Text, Int>,      // The hour at which each session ends.
+  marks: Set<Text> = Set(),  // by unit id
   utc_hour: Int = 9,
   hours_ahead: Int = 0,
   canceled: List<Text> = [],
@@ -64,22 +65,13 @@ fn Model.can_meet(self, first: Int, second: Int, session_id: Str) -> Bool {
     )
 }
 
-// The totals of the largest fair battle, from trying every pair of forces.
-fn Model.best(self, first: Int, second: Int, system_id: Str) -> (Int, Int)? {
-  var fair = List<(Int, Int)>()
-  for ours in @totals(first, system_id) {
-    for theirs in @totals(second, system_id) {
-      if (ours - theirs).abs() <= @gap(system_id) { fair.push((ours, theirs)) }
-    }
-  }
-
-  copy fair.max_by(((ours, theirs)) => ours + theirs)
+fn Model.best(self, first: Int, second: Int, system_id: Str) -> Battle? {
+  best_by_trying(@army(first, system_id), @army(second, system_id), @gap(system_id))
 }
 
-fn Model.totals(self, player: Int, system_id: Str) -> Set<Int> {
-  all_totals(
-    @units[player].filter(it => it.details.system_id == system_id).map(it => it.details.points)
-  )
+fn Model.army(self, player: Int, system_id: Str) -> Army {
+  listed = @units[player].filter(it => it.details.system_id == system_id)
+  Army { marked: listed.filter(it => @marks.has(it.id)), units: listed }
 }
 
 fn Model.gap(self, system_id: Str) -> Int { @gaps.get(system_id) else panic("no such system") }
@@ -148,7 +140,7 @@ fn World.step(edit self) {
   who = @dice.below(4)
   session_id = copy if @dice.below(2) == 0 { @hall.morning } else { @hall.evening }
   system_id = copy if @dice.below(4) == 0 { @hall.bolt_action } else { @hall.saga }
-  match @dice.below(108) {
+  match @dice.below(124) {
     0..=34 => @challenge(who, @dice.below(4), system_id, session_id)
     35..=64 => @answer(who)
     65..=82 => @change_units(who, system_id)
@@ -163,6 +155,7 @@ fn World.step(edit self) {
       @model.utc_hour = 12
     }
     100..=107 => @set_zone(@dice.below(3))
+    108..=123 => @mark(who, @dice.below(3) > 0)
     else => {
       kill()
       start([])
@@ -187,8 +180,7 @@ fn World.challenge(edit self, sender: Int, receiver: Int, system_id: Str, sessio
   if sender == receiver { return }
   opponent_id = @players[receiver].id
   offered = @players[sender].client.send(Server.opponents.offer(system_id, opponent_id)).battle
-  expect offered.map(it => (points(it.ours), points(it.theirs)))
-    == @model.best(sender, receiver, system_id)
+  expect offered == @model.best(sender, receiver, system_id)
 
   battle = offered else return
   is_repeat = @model.plans.any(it => {
@@ -249,6 +241,15 @@ fn World.change_units(edit self, who: Int, system_id: Str) {
   }
 }
 
+// This sometimes picks a unit that's someone else's.
+fn World.mark(edit self, who: Int, must_play: Bool) {
+  owner = if @dice.below(5) == 0 { @dice.below(4) } else { who }
+  if @model.units[owner].is_empty() { return }
+  id = copy @model.units[owner][@dice.below(@model.units[owner].size)].id
+  if @attempt(who, Server.units.set_must_play(id, must_play), owner == who) is none { return }
+  if must_play { _ = @model.marks.add(id) } else { _ = @model.marks.swap_remove(id) }
+}
+
 fn World.set_free(edit self, who: Int, session_id: Str, is_free: Bool) {
   is_allowed = @model.is_open(session_id) and (is_free or not @model.has_game(who, session_id))
   if @attempt(who, Server.schedule.set_free(session_id, is_free), is_allowed) is none { return }
@@ -305,7 +306,8 @@ fn World.check_opponents(self, who: Int) {
       .filter(((id, _)) => @model.can_meet(who, other, id))
       .map(((_, name)) => name)
     for system_id, _ in @model.gaps {
-      totals = @model.best(who, other, system_id) else continue
+      battle = @model.best(who, other, system_id) else continue
+      totals = (points(battle.ours), points(battle.theirs))
       if not names.is_empty() { expected.push((player.id, system_id, totals, names)) }
     }
   }
@@ -320,7 +322,7 @@ test "the server agrees with a plain model of the convention" (seed: u32) with s
   set_time_limit(5m)
   play(() => {
     var world = open_world(seed)
-    for _ in 0..54 {
+    for _ in 0..62 {
       world.step()
       for who in 0..4 {
         world.check_challenges(who)

@@ -5,7 +5,7 @@ import ../share/army { in_system, Unit }
 import ../share/game_system { SystemDetails }
 import ./access
 import ./account { NameTag }
-import ./matching { are_best_totals, Battle, is_largest }
+import ./matching { are_best_totals, Army, Battle, is_largest }
 import ./sessions { ListedSession }
 import ./state { State }
 import ./systems { ListedSystem }
@@ -84,6 +84,8 @@ pub data Offer {
   system: SystemDetails,
   our_units: List<Unit>,
   their_units: List<Unit>,
+  our_marked: List<Unit>,
+  their_marked: List<Unit>,
   battle: Battle?,
   sessions: List<ListedSession>,
 }
@@ -95,11 +97,14 @@ export query offer(user: User, db: State, now: Now, system_id: Text, opponent_id
   }
 
   system = access.system(db, system_id).details
+  (ours, theirs) = (army_of(db, user.id, system_id), army_of(db, opponent_id, system_id))
   Offer {
     opponent: access.opponent(db, user.id, opponent_id),
     system,
-    our_units: in_system(db.units_of(user.id), system_id),
-    their_units: in_system(db.units_of(opponent_id), system_id),
+    our_units: ours.units,
+    their_units: theirs.units,
+    our_marked: ours.marked,
+    their_marked: theirs.marked,
     battle: battle_between(db, user.id, opponent_id, system_id, system.gap),
     sessions: open_sessions(db, user.id, now)
       .filter(session => db.is_available(opponent_id, session.id)),
@@ -107,11 +112,18 @@ export query offer(user: User, db: State, now: Now, system_id: Text, opponent_id
 }
 
 pub fn battle_between(db: State, our_id: Str, their_id: Str, system_id: Str, gap: Size) -> Battle? {
-  claim is_largest(result, packed(db, our_id, system_id), packed(db, their_id, system_id), gap)
+  claim is_largest(result, army_of(db, our_id, system_id), army_of(db, their_id, system_id), gap)
 
-  ours = in_system(db.units_of(our_id), system_id)
-  theirs = in_system(db.units_of(their_id), system_id)
-  matching.largest_battle(ours, theirs, gap)
+  matching.largest_battle(army_of(db, our_id, system_id), army_of(db, their_id, system_id), gap)
+}
+
+pub fn army_of(db: State, player_id: Str, system_id: Str) -> Army {
+  // The promises below use this function too, so these tie it to the rows themselves.
+  claim result.units == packed(db, player_id, system_id)
+  claim result.marked == result.units.filter(unit => db.marks.row((player_id, unit.id)) is not none)
+
+  units = in_system(db.units_of(player_id), system_id)
+  Army { marked: units.filter(unit => db.is_marked(player_id, unit.id)), units }
 }
 
 fn open_sessions(db: State, player_id: Str, now: Moment) -> List<ListedSession> {
@@ -120,11 +132,9 @@ fn open_sessions(db: State, player_id: Str, now: Moment) -> List<ListedSession> 
 }
 
 // ## What an offer promises
-//
-// These read the rows themselves, so they don't depend on `units_of` or `in_system` being right.
 
 // Whether this is the largest fair battle from what two players list under one game system, with
-// the gap that it has now.
+// the gap that it has now and the units that they've marked.
 pub spec fn is_largest_between(
   db: State,
   our_id: Str,
@@ -133,7 +143,7 @@ pub spec fn is_largest_between(
   battle: Battle?,
 ) -> Bool {
   system = db.systems.row(system_id) else return false
-  (ours, theirs) = (packed(db, our_id, system_id), packed(db, their_id, system_id))
+  (ours, theirs) = (army_of(db, our_id, system_id), army_of(db, their_id, system_id))
   our_id != their_id and is_largest(battle, ours, theirs, system.details.gap)
 }
 
@@ -144,7 +154,7 @@ spec fn packed(db: State, player_id: Str, system_id: Str) -> [Unit] {
 
 spec fn shows_largest(db: State, user_id: Str, found: Match) -> Bool {
   (their_id, system_id) = (found.opponent_id, found.system.id)
-  (ours, theirs) = (packed(db, user_id, system_id), packed(db, their_id, system_id))
+  (ours, theirs) = (army_of(db, user_id, system_id), army_of(db, their_id, system_id))
   their_id != user_id
     and db.numbers.row(their_id) == found.opponent.number
     and found.system.is_current(db)

@@ -190,6 +190,21 @@ test "a new challenge is the largest battle from its players' own units, under t
   }
 }
 
+test "a new challenge can't leave out a unit that either player has marked" {
+  var before = sample_state()
+  before.collections.put("ed", Collection { units: units_worth([100, 500]) })
+  before.collections.put("fay", Collection { units: units_worth([100, 900]) })
+  terms = Terms {
+    ..challenge_to_bo("ed", :waiting).terms,
+    challenger: Side { player_id: "ed", units: units_worth([100]) },
+    opponent: Side { player_id: "fay", units: units_worth([100]) },
+  }
+
+  expect broken_in(before, Moment.epoch(), "ed", db => send(edit db, terms)) == ""
+  before.marks.insert((each("ed", "fay"), "1"), ())
+  expect broken_in(before, Moment.epoch(), "ed", db => send(edit db, terms)).contains("largest")
+}
+
 test "one player sends another only so many challenges for a session, however they ended" {
   ended = challenge_to_bo(
     "fay",

@@ -6,7 +6,7 @@ import ../../share/army { Unit }
 import ../../src/challenging { Proposal }
 import ../../src/inbox
 import ../../src/matching { Battle }
-import ../../src/opponents
+import ../../src/opponents { Offer }
 import ../../src/sessions { ListedSession }
 import ./challenges_screen { ChallengeList }
 import ./layout { Shell }
@@ -34,7 +34,7 @@ view BattleScreen(
     </hgroup>
   </header>
   if @offer.battle is some(battle) {
-    <Tabletop battle={battle} opponent={@offer.opponent} gap={@offer.system.gap}/>
+    <Tabletop battle={battle} opponent={@offer.opponent} gap={@offer.system.gap} marked={@offer.our_marked + @offer.their_marked}/>
     <div class="reserves muted">
       <p>"You leave out {left_out(@offer.our_units, battle.ours)}."</p>
       <p>
@@ -54,9 +54,7 @@ view BattleScreen(
       />
     }
   } else {
-    <p class="empty">
-      "Your units and theirs can't get within {wording.points(@offer.system.gap)} of each other."
-    </p>
+    <p class="empty">{why_no_battle(@offer)}</p>
   }
   if not @arranged.is_empty() {
     <h2>"Already between you"</h2>
@@ -103,6 +101,15 @@ view SendForm(
     </fieldset>
     <button class="primary">"Send challenge"</button>
   </form>
+}
+
+fn why_no_battle(offer: Offer) -> Text {
+  var text = "Your units and theirs can't get within {wording.points(offer.system.gap)} of each other."
+  for (whose, marked) in [("Your", offer.our_marked[..]), ("Their", offer.their_marked[..])] {
+    if not marked.is_empty() { text.add(" {whose} {wording.names(marked)} must play.") }
+  }
+
+  text
 }
 
 fn left_out(packed: [Unit], fielded: [Unit]) -> Text {

@@ -18,6 +18,7 @@ ul { display: grid; grid-template-columns: repeat(auto-fill, minmax(8.5rem, 1fr)
 
 .tray { display: grid; align-content: start; padding: .55rem .7rem .7rem; border-top: 4px solid var(--side); border-radius: 6px; background: var(--card); color: var(--foreground); box-shadow: 0 2px 4px #0006 }
 .tray small { color: var(--muted-foreground) }
+.tray .badge { justify-self: start; margin-top: .3rem }
 .figures { display: flex; flex-wrap: wrap; gap: 3px; margin-top: .45rem }
 i { width: .7rem; aspect-ratio: 1; border-radius: 50%; background: var(--side); box-shadow: inset 0 -2px #0004 }
 i:only-child { width: 1.3rem }

@@ -1,7 +1,7 @@
 // How the screens put figures into words.
 import locale
 import time
-import ../../share/army { total_points }
+import ../../share/army { total_points, Unit }
 import ../../share/confirming { Impact }
 import ../../share/timetable { SessionDetails }
 import ../../src/matching { Battle }
@@ -11,6 +11,8 @@ pub fn points(count: Int) -> Text {
 }
 
 pub fn figures(count: Int) -> Text { count.with_noun("figure", "figures") }
+
+pub fn names(units: [Unit]) -> Text { locale.list(units.map(unit => unit.details.name)) }
 
 pub fn totals(battle: Battle) -> Text {
   "{total_points(battle.ours).with_commas()} v {points(total_points(battle.theirs))}"
