@@ -1,11 +1,13 @@
 // An attendee's challenges, each described from their own side of the table.
 import server/backend { Now, User }
+import ../share/army { Unit }
 import ../share/timetable { HallTime, SessionDetails }
 import ./access
 import ./account { NameTag }
-import ./challenge { Challenge, LapseReason, Status, Terms }
+import ./challenge { Challenge, LapseReason, Side, Status, Terms }
 import ./convention { hall_clock }
 import ./matching { Battle }
+import ./opponents { army_of }
 import ./state { State }
 
 pub type Stage =
@@ -32,6 +34,7 @@ pub data ShownChallenge {
   session_id: Text,
   session: SessionDetails,
   battle: Battle,
+  left_out: List<Unit>,  // The user's own marked units that it lacks, while it may still be played.
 }
 
 // They're in the order of their sessions.
@@ -99,7 +102,12 @@ fn shown(db: State, user_id: Str, id: Str, saved: Challenge, clock: HallTime) ->
     session_id: terms.session_id,
     session: db.session_of(terms).details,
     battle: Battle { ours: ours.units, theirs: theirs.units },
+    left_out: if status.is_live() { marked_but_absent(db, terms.system_id, ours) } else { [] },
   }
+}
+
+fn marked_but_absent(db: State, system_id: Str, side: Side) -> List<Unit> {
+  army_of(db, side.player_id, system_id).marked.filter(unit => not side.units.has(unit))
 }
 
 // Where a challenge stands, and a sentence that tells this player why.

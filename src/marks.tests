@@ -144,3 +144,34 @@ test "a new mark stops a battle from being sent only if it changes the units" wi
     }
   })
 }
+
+// ## Challenges that have already been sent
+
+test "marking lapses nothing and makes no news, and you're told what's left out" with test_tabs {
+  play(() => {
+    (hall, ann, bo) = open_warbands()
+    id = ann.client.send(hall.challenge(ann, bo, hall.morning))
+    bo.look_at(id)
+    before = bo.sees(id)
+    for name in ["Warlord", "Guard"] { ann.mark(name) }
+    expect bo.sees(id) == before and not before.is_unread
+    expect ann.sees(id).stage is :sent
+    expect in_words(ann.sees(id).battle)
+      == "Guard, Riders, Archers, Levy (850) v Hirdmen, Bondi, Thralls (855)"
+
+    tab = ann.client.open_tab("/challenges/{id}")
+    warning = "This battle leaves out Warlord, which you've marked “Must play”."
+    expect tab.is_visible(warning)
+    bo.client.send(bo.acceptance(id))
+    wait(5s)
+    expect tab.is_visible("bo accepted. The game is on.") and tab.is_visible(warning)
+
+    for name in ["Warlord", "Guard"] { ann.mark(name, false) }
+    wait(5s)
+    expect ann.sees(id).stage is :accepted and tab.count(css(".alert")) == 0
+
+    ann.mark("Warlord")
+    wait(3h)
+    expect ann.sees(id).stage is :played and ann.sees(id).left_out == []
+  })
+}

@@ -292,11 +292,14 @@ fn World.check_challenges(self, who: Int) {
       plan.stage
     }
 
-    (plan.id, stage, if who == plan.sender { plan.battle.ours } else { plan.battle.theirs })
+    side = if who == plan.sender { plan.battle.ours } else { plan.battle.theirs }
+    left_out = @model.army(who, plan.system_id).marked
+      .filter(unit => plan.stage is :sent | :accepted and not side.has(unit))
+    (plan.id, stage, side, left_out)
   })
 
   shown = @players[who].client.send(Server.inbox.list()).sorted_by(it => it.id[..])
-  expect shown.map(it => (it.id, it.stage, it.battle.ours)) == expected
+  expect shown.map(it => (it.id, it.stage, it.battle.ours, it.left_out)) == expected
 }
 
 fn World.check_opponents(self, who: Int) {

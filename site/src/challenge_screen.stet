@@ -39,6 +39,11 @@ view ChallengeScreen(id: Text) at "/challenges/{id}" in Shell {
     <p role="status">{@challenge.explanation}</p>
     <AnswerButtons challenge={@challenge}/>
   </div>
+  if not @challenge.left_out.is_empty() {
+    <p class="alert warning">
+      "This battle leaves out {wording.names(@challenge.left_out)}, which you've marked “Must play”."
+    </p>
+  }
   <Tabletop battle={@challenge.battle} opponent={@challenge.opponent} gap={@challenge.gap}/>
   <Conversation challenge={@challenge} said={@said}/>
 }
