@@ -2,6 +2,7 @@
 import server/store
 import ../share/army { Units }
 import ../share/game_system { Gap }
+import ../share/points_limit { PointsLimit }
 import ./matching { is_fair }
 
 // How many challenges one player may send another for one session. Ended ones count too, since they
@@ -11,8 +12,16 @@ pub const max_attempts = 20
 // A side has copies of its units, so that it still shows what was agreed after they're edited.
 pub data Side { player_id: Text, units: Units } where not units.is_empty()
 
-// What a challenge proposes. `gap` is what its game system allowed when it was sent.
-pub data Terms { system_id: Text, session_id: Text, gap: Gap, challenger: Side, opponent: Side }
+// What a challenge proposes. `gap` is what its game system allowed when it was sent, and
+// `points_limit` is the limit that applied then.
+pub data Terms {
+  system_id: Text,
+  session_id: Text,
+  gap: Gap,
+  challenger: Side,
+  opponent: Side,
+  points_limit: PointsLimit? = none,
+}
   where challenger.player_id != opponent.player_id
     and is_fair(challenger.units, opponent.units, gap)
     and challenger.units.all(unit => unit.details.system_id == system_id)

@@ -1,20 +1,21 @@
 // Sending a challenge.
 import calls { Seen }
 import server/backend { Tx }
+import ../share/points_limit { PointsLimit }
 import ../share/timetable { SessionDetails }
 import ./access
 import ./challenge { Challenge, max_attempts, Side, Terms }
 import ./convention { hall_clock }
 import ./matching { Battle }
 import ./news
-import ./opponents { battle_between }
+import ./opponents { battle_between, bounds_in }
 import ./state { State }
 
 // What a sender is looking at. `session` is none until they've chosen one.
 pub data Proposal { battle: Battle, session: SessionDetails? }
 
 // The server picks the units again. `seen` only makes sure that they, and the session's time, are
-// the ones that were shown.
+// the ones that were shown. `points_limit` is the sender's own.
 export mutation send(
   edit db: State,
   edit tx: Tx,
@@ -22,6 +23,7 @@ export mutation send(
   opponent_id: Text,
   seen: Seen<Proposal>,
   session_id: Text,
+  points_limit: PointsLimit? = none,
 ) -> Text {
   // What's saved is what was asked for, and what the sender was shown.
   claim if succeeds {
@@ -34,9 +36,15 @@ export mutation send(
       and seen.value.session == session.details
   }
 
-  gap = access.system(db, system_id).details.gap
+  claim if succeeds {
+    db.challenges.row(result) is some(sent)
+      and db.systems.row(system_id) is some(system)
+      and sent.terms.points_limit == bounds_in(system.details, points_limit).points_limit
+  }
+
+  bounds = bounds_in(access.system(db, system_id).details, points_limit)
   check_can_meet(db, tx, opponent_id, session_id)
-  battle = battle_between(db, tx.user_id, opponent_id, system_id, gap)
+  battle = battle_between(db, tx.user_id, opponent_id, system_id, bounds)
     else fail calls.invalid("Your units and theirs no longer make a fair battle.")
   changed = if seen.value.battle == battle { "session" } else { "battle" }
   seen.check_unchanged(
@@ -47,7 +55,8 @@ export mutation send(
   terms = Terms {
     system_id,
     session_id,
-    gap,
+    gap: bounds.gap,
+    points_limit: bounds.points_limit,
     challenger: Side { player_id: tx.user_id, units: battle.ours },
     opponent: Side { player_id: opponent_id, units: battle.theirs },
   }

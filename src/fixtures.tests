@@ -4,6 +4,7 @@ import time
 import server/scenarios { TestClient }
 import ../share/army { total_points, Unit, UnitDetails }
 import ../share/game_system { SystemDetails }
+import ../share/points_limit { PointsLimit }
 import ../share/timetable { SessionDetails }
 import ./account { signed_in }
 import ./challenging { Proposal }
@@ -114,10 +115,16 @@ pub fn Player.reprice(self, old_points: Int, points: Int) {
 }
 
 // The call that sends the Saga battle that's on offer now.
-pub fn Hall.challenge(self, sender: Player, opponent: Player, session_id: Str) -> ExportCall<Text> {
-  battle = sender.client.send(Server.opponents.offer(@saga, opponent.id)).battle
+pub fn Hall.challenge(
+  self,
+  sender: Player,
+  opponent: Player,
+  session_id: Str,
+  limit: PointsLimit? = none,
+) -> ExportCall<Text> {
+  battle = sender.client.send(Server.opponents.offer(@saga, opponent.id, limit)).battle
     else panic("no fair battle")
-  Server.challenging.send(@saga, opponent.id, @proposal(battle, session_id), session_id)
+  Server.challenging.send(@saga, opponent.id, @proposal(battle, session_id), session_id, limit)
 }
 
 // This battle, with that session as it's shown now.
@@ -134,8 +141,8 @@ pub fn in_words(found: Battle?) -> Text {
     .join(" v ")
 }
 
-pub fn Hall.offered(self, player: Player, opponent: Player) -> Text {
-  in_words(player.client.send(Server.opponents.offer(@saga, opponent.id)).battle)
+pub fn Hall.offered(self, player: Player, opponent: Player, limit: PointsLimit? = none) -> Text {
+  in_words(player.client.send(Server.opponents.offer(@saga, opponent.id, limit)).battle)
 }
 
 pub fn Player.sees(self, challenge_id: Str) -> ShownChallenge {

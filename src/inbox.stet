@@ -1,6 +1,7 @@
 // An attendee's challenges, each described from their own side of the table.
 import server/backend { Now, User }
 import ../share/army { Unit }
+import ../share/points_limit { PointsLimit }
 import ../share/timetable { HallTime, SessionDetails }
 import ./access
 import ./account { NameTag }
@@ -31,6 +32,7 @@ pub data ShownChallenge {
   system_id: Text,
   system: Text,
   gap: Int,
+  points_limit: PointsLimit?,  // The one that applied when it was sent.
   session_id: Text,
   session: SessionDetails,
   battle: Battle,
@@ -61,8 +63,8 @@ export query one(user: User, db: State, now: Now, id: Text) -> ShownChallenge {
   shown(db, user.id, id, access.own_challenge(db, user.id, id), hall_clock(db, now))
 }
 
-// Whether this is one of the user's own challenges, with the other player's own number and the
-// units that were saved on each side.
+// Whether this is one of the user's own challenges, with the other player's own number, and the
+// units and the limit that were saved.
 spec fn is_theirs(db: State, user_id: Str, listed: ShownChallenge) -> Bool {
   saved = db.challenges.row(listed.id) else return false
   Terms { challenger, opponent, .. } = saved.terms
@@ -77,6 +79,7 @@ spec fn is_theirs(db: State, user_id: Str, listed: ShownChallenge) -> Bool {
     and db.numbers.row(theirs.player_id) == listed.opponent.number
     and ours.units == listed.battle.ours
     and theirs.units == listed.battle.theirs
+    and saved.terms.points_limit == listed.points_limit
 }
 
 fn shown(db: State, user_id: Str, id: Str, saved: Challenge, clock: HallTime) -> ShownChallenge {
@@ -99,6 +102,7 @@ fn shown(db: State, user_id: Str, id: Str, saved: Challenge, clock: HallTime) ->
     system_id: terms.system_id,
     system: system.name,
     gap: if status.is_live() { system.gap } else { terms.gap },
+    points_limit: terms.points_limit,
     session_id: terms.session_id,
     session: db.session_of(terms).details,
     battle: Battle { ours: ours.units, theirs: theirs.units },

@@ -1,12 +1,15 @@
 // Picks units from two armies for the largest battle that has all their marked units, and is within
-// a gap.
+// a gap and any points limit.
 //
 // "Largest" needs no tie-break. Given two fair battles, each side's larger total makes a fair
 // battle too, so there's always one in which both sides are as strong as they can ever be.
 import ../share/army { has_no_repeats, total_points, Unit, Units }
+import ../share/points_limit { PointsLimit }
 
 // One player's units in one game system, and those of them that must play.
 pub data Army { units: Units, marked: List<Unit> = [] }
+
+pub data Bounds { gap: Size, points_limit: PointsLimit? = none }
 
 pub data Battle { ours: Units, theirs: Units }
 
@@ -30,13 +33,13 @@ pub spec fn can_field(units: [Unit], marked: [Unit], points: Int) -> Bool {
     or (not marked.has(first) and can_field(units[1..], marked, points))
 }
 
-// Whether `found` is the largest fair battle that has these armies' marked units. It may only be
-// none if there's no such battle at all.
-pub spec fn is_largest(found: Battle?, ours: Army, theirs: Army, gap: Int) -> Bool {
-  battle = found else return is_unbeaten(0, 0, ours, theirs, gap)
+// Whether `found` is the largest fair battle that has these armies' marked units and fits the
+// limit. It may only be none if there's no such battle at all.
+pub spec fn is_largest(found: Battle?, ours: Army, theirs: Army, bounds: Bounds) -> Bool {
+  battle = found else return is_unbeaten(0, 0, ours, theirs, bounds)
   is_drawn_from(battle.ours, ours.units, ours.marked)
     and is_drawn_from(battle.theirs, theirs.units, theirs.marked)
-    and are_best_totals(worth(battle.ours), worth(battle.theirs), ours, theirs, gap)
+    and are_best_totals(worth(battle.ours), worth(battle.theirs), ours, theirs, bounds)
 }
 
 // Whether a side has only these units, and each of them that's marked.
@@ -50,10 +53,10 @@ pub spec fn are_best_totals(
   their_points: Int,
   ours: Army,
   theirs: Army,
-  gap: Int,
+  bounds: Bounds,
 ) -> Bool {
-  is_battle(our_points, their_points, ours, theirs, gap)
-    and is_unbeaten(our_points, their_points, ours, theirs, gap)
+  is_battle(our_points, their_points, ours, theirs, bounds)
+    and is_unbeaten(our_points, their_points, ours, theirs, bounds)
 }
 
 spec fn is_unbeaten(
@@ -61,49 +64,54 @@ spec fn is_unbeaten(
   their_points: Int,
   ours: Army,
   theirs: Army,
-  gap: Int,
+  bounds: Bounds,
 ) -> Bool {
   every a: Int, b: Int {
-    if is_battle(a, b, ours, theirs, gap) { a <= our_points and b <= their_points }
+    if is_battle(a, b, ours, theirs, bounds) { a <= our_points and b <= their_points }
   }
 }
 
-// Whether the sides can field `a` and `b` points, with at least one unit each and within the gap.
-spec fn is_battle(a: Int, b: Int, ours: Army, theirs: Army, gap: Int) -> Bool {
+// Whether the sides can field `a` and `b` points, with at least one unit each and in bounds.
+spec fn is_battle(a: Int, b: Int, ours: Army, theirs: Army, bounds: Bounds) -> Bool {
   a > 0
     and b > 0
     and can_field(ours.units, ours.marked, a)
     and can_field(theirs.units, theirs.marked, b)
-    and -gap <= a - b <= gap
+    and -bounds.gap <= a - b <= bounds.gap
+    and (if bounds.points_limit is some(limit) { a <= limit and b <= limit })
 }
 
-pub fn largest_battle(ours: Army, theirs: Army, gap: Size) -> Battle? {
-  claim is_largest(result, ours, theirs, gap)
+pub fn largest_battle(ours: Army, theirs: Army, bounds: Bounds) -> Battle? {
+  claim is_largest(result, ours, theirs, bounds)
 
-  (our_points, their_points) = try largest_totals(ours, theirs, gap)
+  (our_points, their_points) = try largest_totals(ours, theirs, bounds)
   Battle {
     ours: muster(ours.units, ours.marked, our_points),
     theirs: muster(theirs.units, theirs.marked, their_points),
   }
 }
 
-// Both sides start with everything, and whichever is too far ahead gives up as little as it can.
-fn largest_totals(ours: Army, theirs: Army, gap: Size) -> (Int, Int)? {
+// Both sides start with as much as the limit allows, and whichever is too far ahead gives up as
+// little as it can.
+fn largest_totals(ours: Army, theirs: Army, bounds: Bounds) -> (Int, Int)? {
   claim match result {
-    some((a, b)) => are_best_totals(a, b, ours, theirs, gap)
-    none => is_unbeaten(0, 0, ours, theirs, gap)
+    some((a, b)) => are_best_totals(a, b, ours, theirs, bounds)
+    none => is_unbeaten(0, 0, ours, theirs, bounds)
   }
 
-  var our_points = total_points(ours.units), their_points = total_points(theirs.units)
-  while (our_points - their_points).abs() > gap {
+  limit: Int = bounds.points_limit else max(total_points(ours.units), total_points(theirs.units))
+  var our_points = try strongest(ours.units, ours.marked, limit)
+  var their_points = try strongest(theirs.units, theirs.marked, limit)
+  while (our_points - their_points).abs() > bounds.gap {
     invariant can_field(ours.units, ours.marked, our_points)
     invariant can_field(theirs.units, theirs.marked, their_points)
-    invariant is_unbeaten(our_points, their_points, ours, theirs, gap)
+    invariant our_points <= limit and their_points <= limit
+    invariant is_unbeaten(our_points, their_points, ours, theirs, bounds)
 
     if our_points > their_points {
-      our_points = try strongest(ours.units, ours.marked, their_points + gap)
+      our_points = try strongest(ours.units, ours.marked, their_points + bounds.gap)
     } else {
-      their_points = try strongest(theirs.units, theirs.marked, our_points + gap)
+      their_points = try strongest(theirs.units, theirs.marked, our_points + bounds.gap)
     }
   }
 

@@ -14,9 +14,18 @@ fn army_worth(values: [Int], marks: [Int]) -> Army {
 }
 
 // The points of the units that each side fields, as in "60+40 v 100".
-fn picked(ours: [Int], theirs: [Int], gap: Size, marks: [Int] = []) -> Text {
-  battle =
-    largest_battle(army_worth(ours, marks), army_worth(theirs, marks), gap) else return "no battle"
+fn picked(
+  ours: [Int],
+  theirs: [Int],
+  gap: Size,
+  marks: [Int] = [],
+  limit: PointsLimit? = none,
+) -> Text {
+  battle = largest_battle(army_worth(ours, marks), army_worth(theirs, marks), Bounds {
+    gap,
+    points_limit: limit,
+  }) else return "no battle"
+
   [battle.ours, battle.theirs]
     .map(side => side.map(unit => "{unit.details.points}").join("+"))
     .join(" v ")
@@ -57,9 +66,14 @@ expect picked([300, 50], [300, 55], 2, marks: [50]) == "no battle"
 expect picked([300, 205], [300, 200, 400], 0, marks: [205]) == "no battle"
 expect picked([300, 200], [400, 100, 205], 5, marks: [205]) == "300 v 100+205"
 
-// Every choice of one or more units that has all the marked ones. Those with earlier units come
-// first.
-fn all_forces(army: Army) -> List<List<Unit>> {
+// A total that equals the limit fits, and the gap doesn't stretch it.
+expect picked([100, 50], [105, 50], 10, limit: 105) == "100 v 105"
+expect picked([100, 50], [105, 50], 10, limit: 104) == "50 v 50"
+expect picked([100, 50], [105, 50], 10, marks: [100], limit: 99) == "no battle"
+
+// Every choice of one or more units that has all the marked ones and fits. Those with earlier units
+// come first.
+fn all_forces(army: Army, limit: PointsLimit?) -> List<List<Unit>> {
   var forces = List<List<Unit>>()
   for choice in reverse 1..(1 << army.units.size) {
     var force = List<Unit>()
@@ -67,6 +81,7 @@ fn all_forces(army: Army) -> List<List<Unit>> {
       if ((choice >> (army.units.size - 1 - i)) & 1) == 1 { force.push(unit) }
     }
 
+    if limit is some(most) and total_points(force) > most { continue }
     if army.marked.all(unit => force.has(unit)) { forces.push(force) }
   }
 
@@ -74,12 +89,12 @@ fn all_forces(army: Army) -> List<List<Unit>> {
 }
 
 // The largest fair battle, from trying every pair of forces.
-pub fn best_by_trying(ours: Army, theirs: Army, gap: Int) -> Battle? {
+pub fn best_by_trying(ours: Army, theirs: Army, gap: Int, limit: PointsLimit?) -> Battle? {
   var by_total = Map<Int, List<Unit>>()
-  for force in all_forces(theirs) { _ = by_total.get_or_insert(total_points(force), force) }
+  for force in all_forces(theirs, limit) { _ = by_total.get_or_insert(total_points(force), force) }
 
   var best: Battle? = none, best_size = 0
-  for force in all_forces(ours) {
+  for force in all_forces(ours, limit) {
     our_total = total_points(force)
     for their_total in (our_total - gap)..=(our_total + gap) {
       if our_total + their_total > best_size and by_total.get(their_total) is some(answer) {
@@ -106,10 +121,14 @@ test "it agrees with trying every pair of forces" (
   b: List<u8>,
   drawn_gap: u8,
   step: u8,
+  drawn_limit: u16,
 ) {
   gap = Int(drawn_gap) % 12
   for marking in [0, step] {
     (ours, theirs) = (drawn_army(a, marking), drawn_army(b, marking))
-    expect largest_battle(ours, theirs, gap) == best_by_trying(ours, theirs, gap)
+    for limit in [none, PointsLimit.of(Int(drawn_limit) % 1500 + 1)] {
+      expect largest_battle(ours, theirs, Bounds { gap, points_limit: limit })
+        == best_by_trying(ours, theirs, gap, limit)
+    }
   }
 }

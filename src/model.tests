@@ -5,6 +5,7 @@ import random
 import server/scenarios { kill, start, wait }
 import ../share/army { Unit, UnitDetails }
 import ../share/confirming { Impact }
+import ../share/points_limit { PointsLimit }
 import ./answering
 import ./challenging
 import ./convention
@@ -27,6 +28,7 @@ data Plan {
   system_id: Text,
   session_id: Text,
   battle: Battle,
+  limit: PointsLimit?,
   stage: Stage = :sent,
   is_spoiled: Bool = false,  // It will lapse whenever its session isn't over.
 }
@@ -65,8 +67,8 @@ fn Model.can_meet(self, first: Int, second: Int, session_id: Str) -> Bool {
     )
 }
 
-fn Model.best(self, first: Int, second: Int, system_id: Str) -> Battle? {
-  best_by_trying(@army(first, system_id), @army(second, system_id), @gap(system_id))
+fn Model.best(self, first: Int, second: Int, system_id: Str, limit: PointsLimit?) -> Battle? {
+  best_by_trying(@army(first, system_id), @army(second, system_id), @gap(system_id), limit)
 }
 
 fn Model.army(self, player: Int, system_id: Str) -> Army {
@@ -165,6 +167,15 @@ fn World.step(edit self) {
   @model.settle()
 }
 
+// These are on and around the totals that the players' units make.
+fn World.draw_limit(edit self) -> PointsLimit? {
+  if @dice.below(2) == 0 {
+    none
+  } else {
+    PointsLimit.of([50, 104, 150, 157, 158, 210][@dice.below(6)])
+  }
+}
+
 // Sends a call, which has to succeed if the model allows it, and to be refused if not.
 fn World.attempt<T: Owned>(self, who: Int, call: ExportCall<T>, is_allowed: Bool) -> T? {
   reply = @players[who].client.send(call) catch refusal {
@@ -179,8 +190,10 @@ fn World.attempt<T: Owned>(self, who: Int, call: ExportCall<T>, is_allowed: Bool
 fn World.challenge(edit self, sender: Int, receiver: Int, system_id: Str, session_id: Str) {
   if sender == receiver { return }
   opponent_id = @players[receiver].id
-  offered = @players[sender].client.send(Server.opponents.offer(system_id, opponent_id)).battle
-  expect offered == @model.best(sender, receiver, system_id)
+  limit = @draw_limit()
+  offered =
+    @players[sender].client.send(Server.opponents.offer(system_id, opponent_id, limit)).battle
+  expect offered == @model.best(sender, receiver, system_id, limit)
 
   battle = offered else return
   is_repeat = @model.plans.any(it => {
@@ -192,10 +205,15 @@ fn World.challenge(edit self, sender: Int, receiver: Int, system_id: Str, sessio
   })
 
   is_allowed = @model.can_meet(sender, receiver, session_id) and not is_repeat and attempts < 20
-  call =
-    Server.challenging.send(system_id, opponent_id, @hall.proposal(battle, session_id), session_id)
+  call = Server.challenging.send(
+    system_id,
+    opponent_id,
+    @hall.proposal(battle, session_id),
+    session_id,
+    limit,
+  )
   id = @attempt(sender, call, is_allowed) else return
-  @model.plans.push(Plan { id, sender, receiver, system_id, session_id, battle })
+  @model.plans.push(Plan { id, sender, receiver, system_id, session_id, battle, limit })
 }
 
 // This mostly picks a recent challenge and one of its players, so that many answers count.
@@ -295,27 +313,28 @@ fn World.check_challenges(self, who: Int) {
     side = if who == plan.sender { plan.battle.ours } else { plan.battle.theirs }
     left_out = @model.army(who, plan.system_id).marked
       .filter(unit => plan.stage is :sent | :accepted and not side.has(unit))
-    (plan.id, stage, side, left_out)
+    (plan.id, stage, side, left_out, plan.limit)
   })
 
   shown = @players[who].client.send(Server.inbox.list()).sorted_by(it => it.id[..])
-  expect shown.map(it => (it.id, it.stage, it.battle.ours, it.left_out)) == expected
+  expect shown.map(it => (it.id, it.stage, it.battle.ours, it.left_out, it.points_limit))
+    == expected
 }
 
-fn World.check_opponents(self, who: Int) {
+fn World.check_opponents(self, who: Int, limit: PointsLimit?) {
   var expected = List<(Text, Text, (Int, Int), List<Text>)>()
   for other, player in @players {
     names = [(@hall.morning, Text("Morning")), (@hall.evening, Text("Evening"))]
       .filter(((id, _)) => @model.can_meet(who, other, id))
       .map(((_, name)) => name)
     for system_id, _ in @model.gaps {
-      battle = @model.best(who, other, system_id) else continue
+      battle = @model.best(who, other, system_id, limit) else continue
       totals = (points(battle.ours), points(battle.theirs))
       if not names.is_empty() { expected.push((player.id, system_id, totals, names)) }
     }
   }
 
-  shown = @players[who].client.send(Server.opponents.find(Search {}, 99)).matches
+  shown = @players[who].client.send(Server.opponents.find(Search {}, 99, limit)).matches
     .map(it => (it.opponent_id, it.system.id, (it.ours.sum(), it.theirs.sum()), it.session_names))
   expect shown.sorted() == expected.sorted()
   expect shown.map(it => -(it.2.0 + it.2.1)) == expected.map(it => -(it.2.0 + it.2.1)).sorted()
@@ -329,7 +348,8 @@ test "the server agrees with a plain model of the convention" (seed: u32) with s
       world.step()
       for who in 0..4 {
         world.check_challenges(who)
-        world.check_opponents(who)
+        limit = world.draw_limit()
+        world.check_opponents(who, limit)
       }
     }
   })

@@ -3,9 +3,10 @@ import text_search
 import server/backend { Now, User }
 import ../share/army { in_system, Unit }
 import ../share/game_system { SystemDetails }
+import ../share/points_limit { PointsLimit }
 import ./access
 import ./account { NameTag }
-import ./matching { are_best_totals, Army, Battle, is_largest }
+import ./matching { are_best_totals, Army, Battle, Bounds, is_largest }
 import ./sessions { ListedSession }
 import ./state { State }
 import ./systems { ListedSystem }
@@ -26,9 +27,17 @@ pub data Match {
 // `matches` has the largest battles, and `total` counts them all.
 pub data Found { matches: List<Match>, total: Int, has_time: Bool, my_systems: List<ListedSystem> }
 
-export query find(user: User, db: State, now: Now, search: Search, limit: Size) -> Found {
+// `limit` is how many matches to send, and `points_limit` is the user's own.
+export query find(
+  user: User,
+  db: State,
+  now: Now,
+  search: Search,
+  limit: Size,
+  points_limit: PointsLimit? = none,
+) -> Found {
   claim if succeeds {
-    every found in result.matches { shows_largest(db, user.id, found) }
+    every found in result.matches { shows_largest(db, user.id, points_limit, found) }
   }
 
   my_units = db.units_of(user.id)
@@ -38,8 +47,8 @@ export query find(user: User, db: State, now: Now, search: Search, limit: Size) 
 
   var matches = my_systems
     .filter(system => passes(search.system_id, system.id))
-    .flat_map(system => matches_in(db, user.id, system, wanted))
-  prove every found in matches { shows_largest(db, user.id, found) }
+    .flat_map(system => matches_in(db, user.id, system, wanted, points_limit))
+  prove every found in matches { shows_largest(db, user.id, points_limit, found) }
   matches.retain(found => text_search.contains(found.opponent.name, search.name))
   matches.sort_by(found => (-(found.ours.sum() + found.theirs.sum()), found.opponent.name[..]))
   total = matches.size
@@ -54,17 +63,19 @@ fn matches_in(
   user_id: Str,
   system: ListedSystem,
   wanted: [ListedSession],
+  points_limit: PointsLimit?,
 ) -> List<Match> {
   proved require system.is_current(db)
-  claim every found in result { shows_largest(db, user_id, found) }
+  claim every found in result { shows_largest(db, user_id, points_limit, found) }
 
+  bounds = bounds_in(system.details, points_limit)
   var matches = List<Match>()
   for opponent_id in db.collections.all().keys() {
-    invariant every found in matches { shows_largest(db, user_id, found) }
+    invariant every found in matches { shows_largest(db, user_id, points_limit, found) }
 
     shared = wanted.filter(session => db.is_available(opponent_id, session.id))
     if opponent_id == user_id or shared.is_empty() { continue }
-    battle = battle_between(db, user_id, opponent_id, system.id, system.details.gap) else continue
+    battle = battle_between(db, user_id, opponent_id, system.id, bounds) else continue
     matches.push(Match {
       opponent_id,
       opponent: account.tag_of(db, opponent_id),
@@ -86,17 +97,26 @@ pub data Offer {
   their_units: List<Unit>,
   our_marked: List<Unit>,
   their_marked: List<Unit>,
+  points_limit: PointsLimit?,  // The one that applies.
   battle: Battle?,
   sessions: List<ListedSession>,
 }
 
-export query offer(user: User, db: State, now: Now, system_id: Text, opponent_id: Text) -> Offer {
+export query offer(
+  user: User,
+  db: State,
+  now: Now,
+  system_id: Text,
+  opponent_id: Text,
+  points_limit: PointsLimit? = none,
+) -> Offer {
   claim if succeeds {
-    is_largest_between(db, user.id, opponent_id, system_id, result.battle)
+    is_largest_between(db, user.id, opponent_id, system_id, points_limit, result.battle)
       and db.numbers.row(opponent_id) == result.opponent.number
   }
 
   system = access.system(db, system_id).details
+  bounds = bounds_in(system, points_limit)
   (ours, theirs) = (army_of(db, user.id, system_id), army_of(db, opponent_id, system_id))
   Offer {
     opponent: access.opponent(db, user.id, opponent_id),
@@ -105,16 +125,28 @@ export query offer(user: User, db: State, now: Now, system_id: Text, opponent_id
     their_units: theirs.units,
     our_marked: ours.marked,
     their_marked: theirs.marked,
-    battle: battle_between(db, user.id, opponent_id, system_id, system.gap),
+    points_limit: bounds.points_limit,
+    battle: battle_between(db, user.id, opponent_id, system_id, bounds),
     sessions: open_sessions(db, user.id, now)
       .filter(session => db.is_available(opponent_id, session.id)),
   }
 }
 
-pub fn battle_between(db: State, our_id: Str, their_id: Str, system_id: Str, gap: Size) -> Battle? {
-  claim is_largest(result, army_of(db, our_id, system_id), army_of(db, their_id, system_id), gap)
+// What a battle in this game system has to keep to, for a player who gives this limit.
+pub fn bounds_in(system: SystemDetails, own_limit: PointsLimit?) -> Bounds {
+  Bounds { gap: system.gap, points_limit: own_limit }
+}
 
-  matching.largest_battle(army_of(db, our_id, system_id), army_of(db, their_id, system_id), gap)
+pub fn battle_between(
+  db: State,
+  our_id: Str,
+  their_id: Str,
+  system_id: Str,
+  bounds: Bounds,
+) -> Battle? {
+  claim is_largest(result, army_of(db, our_id, system_id), army_of(db, their_id, system_id), bounds)
+
+  matching.largest_battle(army_of(db, our_id, system_id), army_of(db, their_id, system_id), bounds)
 }
 
 pub fn army_of(db: State, player_id: Str, system_id: Str) -> Army {
@@ -134,17 +166,18 @@ fn open_sessions(db: State, player_id: Str, now: Moment) -> List<ListedSession> 
 // ## What an offer promises
 
 // Whether this is the largest fair battle from what two players list under one game system, with
-// the gap that it has now and the units that they've marked.
+// the gap that it has now, the units that they've marked and this limit.
 pub spec fn is_largest_between(
   db: State,
   our_id: Str,
   their_id: Str,
   system_id: Str,
+  points_limit: PointsLimit?,
   battle: Battle?,
 ) -> Bool {
   system = db.systems.row(system_id) else return false
   (ours, theirs) = (army_of(db, our_id, system_id), army_of(db, their_id, system_id))
-  our_id != their_id and is_largest(battle, ours, theirs, system.details.gap)
+  our_id != their_id and is_largest(battle, ours, theirs, bounds_in(system.details, points_limit))
 }
 
 spec fn packed(db: State, player_id: Str, system_id: Str) -> [Unit] {
@@ -152,7 +185,7 @@ spec fn packed(db: State, player_id: Str, system_id: Str) -> [Unit] {
   collection.units.filter(unit => unit.details.system_id == system_id)
 }
 
-spec fn shows_largest(db: State, user_id: Str, found: Match) -> Bool {
+spec fn shows_largest(db: State, user_id: Str, points_limit: PointsLimit?, found: Match) -> Bool {
   (their_id, system_id) = (found.opponent_id, found.system.id)
   (ours, theirs) = (army_of(db, user_id, system_id), army_of(db, their_id, system_id))
   their_id != user_id
@@ -163,6 +196,6 @@ spec fn shows_largest(db: State, user_id: Str, found: Match) -> Bool {
       found.theirs.sum(),
       ours,
       theirs,
-      found.system.details.gap,
+      bounds_in(found.system.details, points_limit),
     )
 }

@@ -3,7 +3,7 @@ import server/saved_state { Tx }
 import ../share/timetable { SessionDetails }
 import ./challenge { Challenge, max_attempts, Status, Terms }
 import ./convention { hall_clock }
-import ./matching { Battle }
+import ./matching { Battle, Bounds }
 import ./opponents { battle_between, is_largest_between }
 import ./roles { Role }
 import ./state { State }
@@ -118,14 +118,17 @@ fn is_on_offer(db: State, terms: Terms) -> Bool {
       terms.challenger.player_id,
       terms.opponent.player_id,
       terms.system_id,
+      terms.points_limit,
       Battle { ours: terms.challenger.units, theirs: terms.opponent.units },
     )
   }
 
-  Terms { system_id, gap, challenger, opponent, .. } = terms
+  Terms { system_id, gap, points_limit, challenger, opponent, .. } = terms
   db.systems.get(system_id)?.details.gap == gap
-    and battle_between(db, challenger.player_id, opponent.player_id, system_id, gap)
-      == Battle { ours: challenger.units, theirs: opponent.units }
+    and battle_between(db, challenger.player_id, opponent.player_id, system_id, Bounds {
+      gap,
+      points_limit,
+    }) == Battle { ours: challenger.units, theirs: opponent.units }
 }
 
 pub fn answers_are_in_turn(before: State, after: State, tx: Tx) -> Bool {

@@ -34,7 +34,12 @@ view BattleScreen(
     </hgroup>
   </header>
   if @offer.battle is some(battle) {
-    <Tabletop battle={battle} opponent={@offer.opponent} gap={@offer.system.gap} marked={@offer.our_marked + @offer.their_marked}/>
+    <Tabletop
+      battle={battle}
+      opponent={@offer.opponent}
+      gap={@offer.system.gap}
+      marked={@offer.our_marked + @offer.their_marked}
+    />
     <div class="reserves muted">
       <p>"You leave out {left_out(@offer.our_units, battle.ours)}."</p>
       <p>
@@ -104,7 +109,8 @@ view SendForm(
 }
 
 fn why_no_battle(offer: Offer) -> Text {
-  var text = "Your units and theirs can't get within {wording.points(offer.system.gap)} of each other."
+  var text =
+    "Your units and theirs can't get within {wording.points(offer.system.gap)} of each other."
   for (whose, marked) in [("Your", offer.our_marked[..]), ("Their", offer.their_marked[..])] {
     if not marked.is_empty() { text.add(" {whose} {wording.names(marked)} must play.") }
   }

@@ -17,7 +17,9 @@ pub view Tabletop(battle: Battle, opponent: NameTag, gap: Int, marked: [Unit] = 
       <strong>{wording.difference(total_points(battle.ours), total_points(battle.theirs))}</strong>
       <small>"{wording.points(gap)} allowed"</small>
     </p>
-    <Force class="force theirs" units={battle.theirs} marked={marked}><PlayerName tag={opponent}/> " fields"</Force>
+    <Force class="force theirs" units={battle.theirs} marked={marked}>
+      <PlayerName tag={opponent}/> " fields"
+    </Force>
   </div>
 }
 
