@@ -49,6 +49,8 @@ h1, h2, h3, p, bdi { overflow-wrap: anywhere }
 .armies { display: grid; grid-template-columns: repeat(auto-fit, minmax(min(24rem, 100%), 1fr)); gap: 1rem; align-items: start }
 .army .list { margin-block: .5rem 0 }
 .must-play { width: fit-content; margin-top: .25rem; font-size: .85rem; font-weight: 400 }
+.limit-field label { display: flex; gap: .6rem; align-items: center; white-space: nowrap }
+.limit-field input { flex: 1; width: 0; max-width: 10rem }
 .count { padding: 0 .45em; border-radius: 1em; background: var(--brass); color: var(--banner); font-size: .75rem; font-weight: 700 }
 .player-number { display: inline-block; padding: .1em .45em; border-radius: .3em; outline: 1px solid var(--brass); outline-offset: -1px; background: var(--banner); color: var(--brass); font: 700 max(.75rem, .6em) / 1.4 var(--font-sans); white-space: nowrap; vertical-align: .1em }
 .stats { gap: 1rem }

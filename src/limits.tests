@@ -1,8 +1,10 @@
 // Points limits, both a player's own and the organizers'.
-import server/scenarios
+import test_tabs { BrowserTab, css }
+import server/scenarios { wait }
 import ../share/points_limit { PointsLimit }
 import ./answering
 import ./fixtures { in_words, open_warbands, Player }
+import ./inbox
 import ./main { play }
 import ./opponents { Search }
 import ./challenging
@@ -86,5 +88,114 @@ test "challenges with different limits count together" {
 
     expect ann.refusal(hall.challenge(ann, bo, hall.morning, 700))
       .contains("already sent bo 20 challenges")
+  })
+}
+
+// ## On the page
+
+fn type_limit(tab: BrowserTab, text: Str) {
+  tab.type("Points limit", text)
+  wait(2s)
+}
+
+test "a limit narrows the list, survives a reload, and goes with the battle to its challenge"
+    with test_tabs {
+  play(() => {
+    (hall, ann, bo) = open_warbands()
+    ann.mark("Warlord")
+    _ = (hall.attendee("cy", [400]), hall.attendee("bob", [700]))
+    tab = ann.client.open_tab("/?session={hall.morning}")
+    expect tab.texts(css(".match h2")) == ["bob #5", "bo #3", "cy #4"]
+    type_limit(tab, "500")
+    expect tab.texts(css(".match h2")) == ["bo #3", "cy #4"]
+    tab.type("Opponent's name", "bo")
+    wait(2s)
+    tab.reload()
+    expect tab.value("Points limit") == "500"
+      and tab.texts(css(".balance strong")) == ["500 pts", "490 pts"]
+
+    tab.click("Battle player 3, bo, at Saga")
+    expect tab.value("Points limit") == "500"
+    expect tab.texts(css(".force strong"))
+      == ["500 pts", "Riders", "Levy", "Warlord", "490 pts", "Hirdmen", "Jarl"]
+    tab.click("Send challenge")
+    expect tab.is_visible("bo hasn't answered yet.") and tab.is_visible("Limit of 500 pts")
+    expect bo.client.open_tab(tab.address()).is_visible("Limit of 500 pts")
+  })
+}
+
+test "a limit that's typed on a battle keeps the session, and one press sends it" with test_tabs {
+  play(() => {
+    (hall, ann, bo) = open_warbands()
+    tab = ann.client.open_tab("/battle/{hall.saga}/{bo.id}")
+    expect tab.texts(css(".versus small")) == ["10 pts allowed"]
+    tab.click(css(".choices strong", text: "Evening"))
+
+    // There's no battle at 5 points, so the form goes and comes back.
+    if each(true, false) { type_limit(tab, "5") }
+    type_limit(tab, "560")
+    tab.click("Send challenge")
+    expect bo.client.send(Server.inbox.list())
+        .map(it => (it.session.name, it.points_limit, in_words(it.battle)))
+      == [("Evening", 560, "Hirdmen, Thralls (560) v Guard, Riders (550)")]
+  })
+}
+
+test "a battle that the limit in the field rules out isn't sent, however slow the network"
+    with test_tabs {
+  play(() => {
+    (hall, ann, bo) = open_warbands()
+    tab = ann.client.open_tab("/battle/{hall.saga}/{bo.id}?session={hall.morning}")
+    tab.set_network(:lost_reply(1000), only: "opponents/offer")
+    tab.type("Points limit", "560")
+    expect tab.texts(css(".total")) == ["850 pts", "855 pts"]
+    tab.click("Send challenge")
+    tab.set_network(:ok)
+    wait(30s)
+    expect bo.client.send(Server.inbox.list()).is_empty()
+      and tab.texts(css(".total")) == ["550 pts", "560 pts"]
+  })
+}
+
+test "a limit that's refused shows a message, and no battle" with test_tabs {
+  play(() => {
+    (hall, ann, bo) = open_warbands()
+    tab = ann.client.open_tab(each(Text("/"), "/battle/{hall.saga}/{bo.id}"))
+    message = "Enter a whole number from 1 to 1,000,000."
+    for text in ["0", "-5", "2.5", "1,000,001"] {
+      type_limit(tab, text)
+      expect tab.is_visible(message) and tab.count(css(".match, .tabletop, main form")) == 0
+    }
+
+    tab.reload()
+    expect tab.is_visible(message)
+    type_limit(tab, "")
+    expect not tab.is_visible(message) and tab.count(css(".match, .tabletop")) == 1
+  })
+}
+
+test "where there's no battle, its page gives the first reason that's true" with test_tabs {
+  play(() => {
+    (hall, ann, bo) = open_warbands()
+    (hers, his) = (
+      ann.client.open_tab("/battle/{hall.saga}/{bo.id}"),
+      bo.client.open_tab("/battle/{hall.saga}/{ann.id}"),
+    )
+    too_far = "Your units and theirs can't get within 10 pts of each other with a limit of"
+    type_limit(hers, "99")
+    expect hers.is_visible("{too_far} 99 pts.")
+
+    for name in ["Guard", "Warlord"] { ann.mark(name) }
+    type_limit(hers, "450")
+    expect hers.is_visible("{too_far} 450 pts. Your Guard and Warlord must play.")
+
+    type_limit(hers, "449")
+    type_limit(his, "449")
+    expect hers.is_visible("Your marked units come to 450 pts, which is over the limit of 449 pts.")
+    expect his.is_visible("Their marked units come to 450 pts, which is over the limit of 449 pts.")
+
+    for name in ["Hirdmen", "Jarl"] { bo.mark(name) }
+    wait(5s)
+    expect his.is_visible("Your marked units come to 490 pts, which is over the limit of 449 pts.")
   })
 }

@@ -2,7 +2,8 @@
 import calls
 import locale
 import router
-import ../../share/army { Unit }
+import ../../share/army { total_points, Unit }
+import ../../share/points_limit { PointsLimit }
 import ../../src/challenging { Proposal }
 import ../../src/inbox
 import ../../src/matching { Battle }
@@ -10,6 +11,7 @@ import ../../src/opponents { Offer }
 import ../../src/sessions { ListedSession }
 import ./challenges_screen { ChallengeList }
 import ./layout { Shell }
+import ./limit_field { is_refused, LimitField, read_limit }
 import ./parts { PlayerName }
 import ./stages
 import ./tabletop { Tabletop }
@@ -20,11 +22,15 @@ view BattleScreen(
   system_id: Text,
   opponent_id: Text,
   session: Text = "",
+  edit points_limit: Text = "",
 ) at "/battle/{system_id}/{opponent_id}" in Shell {
-  live offer = await Server.opponents.offer(system_id, opponent_id)
+  live offer = await Server.opponents.offer(system_id, opponent_id, read_limit(@points_limit))
   live challenges = await Server.inbox.list()
   live arranged =
     @challenges.filter(it => it.opponent_id == opponent_id and stages.is_live(it.stage))
+
+  // The form comes and goes as a limit is typed, so the session that they chose is kept here.
+  var wanted_id = session
 
   <title>"Challenge {@offer.opponent.name}"</title>
   <header>
@@ -33,11 +39,14 @@ view BattleScreen(
       <p>"{@offer.system.name} · The largest fair battle that your units can make"</p>
     </hgroup>
   </header>
-  if @offer.battle is some(battle) {
+  <LimitField typed={edit @points_limit}/>
+  if is_refused(@points_limit) {
+    <p class="empty">"Correct the limit, or clear it, to see the battle."</p>
+  } else if @offer.battle is some(battle) {
     <Tabletop
       battle={battle}
       opponent={@offer.opponent}
-      gap={@offer.system.gap}
+      gap={@offer.system.gap} points_limit={@offer.points_limit}
       marked={@offer.our_marked + @offer.their_marked}
     />
     <div class="reserves muted">
@@ -55,7 +64,8 @@ view BattleScreen(
         opponent_id={opponent_id}
         battle={battle}
         choices={@offer.sessions}
-        wanted_id={session}
+        points_limit={read_limit(@points_limit)}
+        wanted_id={edit @wanted_id}
       />
     }
   } else {
@@ -72,9 +82,10 @@ view SendForm(
   opponent_id: Str,
   battle: Battle,
   choices: [ListedSession],
-  wanted_id: Str,
+  points_limit: PointsLimit?,
+  edit wanted_id: Text,
 ) {
-  var chosen_id = Text(if choices is [only] { only.id[..] } else { wanted_id })
+  var chosen_id = Text(if choices is [only] { only.id[..] } else { @wanted_id[..] })
   live chosen = choices.first_where(choice => choice.id == @chosen_id)?.details
   live decision = calls.deciding_on(Proposal { battle, session: @chosen })
 
@@ -82,7 +93,7 @@ view SendForm(
     skip if running
 
     if @chosen is none { fail calls.invalid("Choose a session first.") }
-    id = await Server.challenging.send(system_id, opponent_id, @decision.seen, @chosen_id)
+    id = await Server.challenging.send(system_id, opponent_id, @decision.seen, @chosen_id, points_limit)
     router.push("/challenges/{id}")
   }
 
@@ -95,7 +106,10 @@ view SendForm(
             type="radio"
             name="session"
             checked={@chosen_id == choice.id}
-            on.change={@chosen_id = choice.id}
+            on.change={
+              @chosen_id = choice.id
+              @wanted_id = choice.id
+            }
           />
           <span>
             <strong>{choice.details.name}</strong>
@@ -109,9 +123,21 @@ view SendForm(
 }
 
 fn why_no_battle(offer: Offer) -> Text {
-  var text =
-    "Your units and theirs can't get within {wording.points(offer.system.gap)} of each other."
-  for (whose, marked) in [("Your", offer.our_marked[..]), ("Their", offer.their_marked[..])] {
+  sides = [("Your", offer.our_marked[..]), ("Their", offer.their_marked[..])]
+  var text = "Your units and theirs can't get within {wording.points(offer.system.gap)} of each other"
+  if offer.points_limit is some(limit) {
+    for (whose, marked) in sides {
+      if total_points(marked) > limit {
+        total = wording.points(total_points(marked))
+        return "{whose} marked units come to {total}, which is over the limit of {wording.points(limit)}."
+      }
+    }
+
+    text.add(" with a limit of {wording.points(limit)}")
+  }
+
+  text.add(".")
+  for (whose, marked) in sides {
     if not marked.is_empty() { text.add(" {whose} {wording.names(marked)} must play.") }
   }
 

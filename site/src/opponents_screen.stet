@@ -6,6 +6,7 @@ import ../../src/opponents { Match, Search }
 import ../../src/schedule
 import ./balance { Balance }
 import ./layout { Shell }
+import ./limit_field { is_refused, LimitField, read_limit }
 import ./parts { PlayerName }
 import ./wording
 
@@ -15,6 +16,7 @@ view OpponentsScreen(
   edit system: Text = "",
   edit session: Text = "",
   edit name: Text = "",
+  edit points_limit: Text = "",
   edit limit: Size = page_size,
 ) at "/" in Shell {
   live hall = await Server.convention.details()
@@ -22,6 +24,7 @@ view OpponentsScreen(
   live found = await Server.opponents.find(
     Search { system_id: @system, session_id: @session, name: @name },
     @limit,
+    read_limit(@points_limit),
   )
 
   // A filter whose choice has gone would look empty, and yet match nobody.
@@ -38,7 +41,7 @@ view OpponentsScreen(
       <h1>"Choose your opponent"</h1>
       <p>
         {@hall.name}
-        if @found.total > 0 {
+        if @found.total > 0 and not is_refused(@points_limit) {
           " · {@found.total.with_noun("fair battle", "fair battles")}, largest first"
         }
       </p>
@@ -64,15 +67,18 @@ view OpponentsScreen(
           <option value={slot.session.id}>{slot.session.details.name}</option>
         }
       </select>
+      <LimitField typed={edit @points_limit}/>
     </div>
+    if is_refused(@points_limit) { return }
     if @found.matches.is_empty() {
       <p class="empty">
         "Nobody matches yet. More free sessions or a few small units will widen the field."
+        if not @points_limit.is_blank() { " So may a higher limit." }
       </p>
     }
     <ul class="matches">
       for candidate in @found.matches key (candidate.system.id, candidate.opponent_id) {
-        <MatchCard candidate={candidate} session_id={@session}/>
+        <MatchCard candidate={candidate} session_id={@session} points_limit={@points_limit}/>
       }
     </ul>
     if @found.total > @found.matches.size {
@@ -81,14 +87,14 @@ view OpponentsScreen(
   }
 }
 
-view MatchCard(candidate: Match, session_id: Str) {
+view MatchCard(candidate: Match, session_id: Str, points_limit: Str) {
   live system = candidate.system
   live opponent = candidate.opponent
 
   <li>
     <a
       class="card match"
-      href="/battle/{@system.id}/{candidate.opponent_id}?session={session_id}"
+      href="/battle/{@system.id}/{candidate.opponent_id}?session={session_id}&points_limit={points_limit}"
       aria-label="Battle player {@opponent.number}, {@opponent.name}, at {@system.details.name}"
     >
       <div class="who">

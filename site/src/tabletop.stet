@@ -1,6 +1,7 @@
 // A battle as it would be set out, with a tray of figures for each unit.
 import icons { Icon }
 import ../../share/army { total_points, Unit }
+import ../../share/points_limit { PointsLimit }
 import ../../src/account { NameTag }
 import ../../src/matching { Battle }
 import ./parts { PlayerName }
@@ -9,13 +10,14 @@ import ./wording
 // A horde is drawn with this many, so that its tray stays small.
 const max_figures_drawn = 30
 
-pub view Tabletop(battle: Battle, opponent: NameTag, gap: Int, marked: [Unit] = []) {
+pub view Tabletop(battle: Battle, opponent: NameTag, gap: Int, points_limit: PointsLimit?, marked: [Unit] = []) {
   <div class="tabletop">
     <Force class="force ours" units={battle.ours} marked={marked}>"You field"</Force>
     <p class="versus">
       <Icon name={icons.swords}/>
       <strong>{wording.difference(total_points(battle.ours), total_points(battle.theirs))}</strong>
       <small>"{wording.points(gap)} allowed"</small>
+      if points_limit is some(limit) { <small>"Limit of {wording.points(limit)}"</small> }
     </p>
     <Force class="force theirs" units={battle.theirs} marked={marked}>
       <PlayerName tag={opponent}/> " fields"
