@@ -1,4 +1,5 @@
-// What a new gap or time zone would do, which an organizer has to confirm before it's saved.
+// What a new gap, points limit or time zone would do, which an organizer has to confirm before it's
+// saved.
 
 pub data Impact {
   games: Int = 0,             // How many would lapse.

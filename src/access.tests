@@ -2,6 +2,8 @@ import calls { Edit, Seen }
 import server/access_test { Customer }
 import server/scenarios { TestClient, anonymous }
 import server/two_worlds
+import ../share/game_system { SystemDetails }
+import ../share/points_limit { PointsLimit }
 import ./account { joined, signed_in }
 import ./answering
 import ./convention
@@ -12,6 +14,8 @@ import ./news { Glimpse }
 import ./people { id_of, invited }
 import ./sessions { ListedSession }
 import ./units
+import ./systems
+import ./opponents
 
 // This fails if a user can see or change what's another's, or use what's only for staff. It finds
 // each export by itself. What the app is meant to share is listed here.
@@ -42,7 +46,13 @@ test "only organizers can tell what an attendee's email address is" with scenari
       () => admin.post_call(Server.people.invite("Ann", "ann@example.com", :attendee)),
       () => admin.post_call(Server.people.invite("Ann", "amy@example.com", :attendee)),
     )
-    for outsider in [bo, anonymous()] { try_timetable_calls(outsider) }
+    saga = admin.send(Server.systems.add(SystemDetails { name: "Saga", gap: 10 }))
+    ann_id = admin.send(Server.people.list()).first_where(it => it.tag.name == "Ann")?.id
+      else panic("she's invited")
+    for outsider in [bo, anonymous()] {
+      try_timetable_calls(outsider)
+      try_limits(outsider, saga, ann_id)
+    }
   })
 }
 
@@ -65,19 +75,22 @@ test "only its players can tell what a waiting challenge is for, or what they sa
     _ = cy.client.send(hall.challenge(cy, bo, hall.morning))
     _ = cy.client.send(Server.account.rename(Edit.of("cy", "ann")))
     _ = hall.admin.send(Server.account.rename(Edit.of("Admin", "bo")))
-    for outsider in [cy.client, hall.admin] { try_new_zone(outsider) }
+    for outsider in [cy.client, hall.admin] {
+      try_new_zone(outsider)
+      try_limits(outsider, hall.saga, ann.id)
+    }
   })
 }
 
 // Both of those worlds have a challenge and a message, so they wouldn't notice a count of either.
-// Organizers may count the challenges that a new gap would lapse, but no gap lapses an even one.
+// Organizers may count the challenges that a new gap or limit would lapse, but none lapses 1 point
+// against 1.
 test "only its players can tell that there's a waiting challenge, or a message, at all"
     with scenarios {
   set_time_limit(5m)
   two_worlds.run(play, worlds => {
     hall = open_hall()
-    (ann, bo, cy) =
-      (hall.attendee("ann", [100]), hall.attendee("bo", [100]), hall.attendee("cy", [100]))
+    (ann, bo, cy) = (hall.attendee("ann", [1]), hall.attendee("bo", [1]), hall.attendee("cy", [1]))
     _ = worlds.secretly(
       owner: bo.client,
       outsiders: [cy.client, hall.admin],
@@ -88,7 +101,10 @@ test "only its players can tell that there's a waiting challenge, or a message, 
     _ = cy.client.send(hall.challenge(cy, bo, hall.morning))
     _ = cy.client.send(Server.account.rename(Edit.of("cy", "ann")))
     _ = hall.admin.send(Server.account.rename(Edit.of("Admin", "bo")))
-    for outsider in [cy.client, hall.admin] { try_new_zone(outsider) }
+    for outsider in [cy.client, hall.admin] {
+      try_new_zone(outsider)
+      try_limits(outsider, hall.saga, ann.id)
+    }
   })
 }
 
@@ -114,6 +130,15 @@ fn try_timetable_calls(outsider: TestClient) {
 // Nor can it make up a time zone. This one would end the morning.
 fn try_new_zone(outsider: TestClient) {
   _ = outsider.post_call(Server.convention.zone_impact("Asia/Tokyo"))
+}
+
+// These have too many combinations of arguments for it to try them all.
+fn try_limits(outsider: TestClient, system_id: Str, player_id: Str) {
+  for limit in [none, PointsLimit.of(1), PointsLimit.of(100)] {
+    details = SystemDetails { name: "Saga", gap: 0, points_limit: limit }
+    _ = outsider.post_call(Server.systems.update_impact(system_id, details))
+    _ = outsider.post_call(Server.opponents.offer(system_id, player_id, limit))
+  }
 }
 
 // List what a lower role may use after `except`, so that a route that's added later is refused too.

@@ -56,6 +56,7 @@ pub type LapseReason =
   | gap_narrowed
   | session_canceled
   | zone_corrected  // It was saved as expired or played, and a new time zone reopened its session.
+  | limit_lowered   // Its game system was given a points limit, or a lower one.
 
 // Whether it may still be played.
 pub fn Status.is_live(self) -> Bool { self is :waiting | :accepted }

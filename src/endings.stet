@@ -4,7 +4,7 @@ import server/saved_state { Tx }
 import ../share/timetable { HallTime }
 import ./challenge { Challenge, LapseReason, Side }
 import ./convention { hall_clock }
-import ./matching { is_fair }
+import ./matching { is_fair, is_within_limit }
 import ./state { State }
 
 // Only the end of its session makes a challenge expire or count as played. Everything else that can
@@ -54,6 +54,12 @@ fn is_true(reason: LapseReason, previous: Challenge, before: State, after: State
     :session_canceled => after.sessions.get(terms.session_id)?.is_canceled == true
     :gap_narrowed => after.systems.get(terms.system_id) is some(system)
       and not is_fair(terms.challenger.units, terms.opponent.units, system.details.gap)
+    // Where the gap rules it out too, that's the reason to give.
+    :limit_lowered => after.systems.get(terms.system_id) is some(system)
+      and is_fair(terms.challenger.units, terms.opponent.units, system.details.gap)
+      and not is_within_limit(
+        terms.challenger.units, terms.opponent.units, system.details.points_limit,
+      )
     :unit_changed(player_id, name) =>
       terms.involves(player_id) and has_lost(after, terms.sides_for(player_id).0, name)
     :not_free(player_id) => {

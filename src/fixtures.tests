@@ -3,6 +3,7 @@ import calls { Edit, ExportCall, Seen }
 import time
 import server/scenarios { TestClient }
 import ../share/army { total_points, Unit, UnitDetails }
+import ../share/confirming { Impact }
 import ../share/game_system { SystemDetails }
 import ../share/points_limit { PointsLimit }
 import ../share/timetable { SessionDetails }
@@ -171,12 +172,21 @@ pub fn Player.refusal<T: Owned>(self, call: ExportCall<T>) -> Text {
   "It wasn't refused."
 }
 
-// This confirms whatever the new gap does.
-pub fn Hall.set_saga_gap(self, gap: Int) {
-  saved = copy @admin.send(Server.systems.list())[1].details
-  change = Edit.of(saved, SystemDetails { ..saved, gap })
-  confirmed = @admin.send(Server.systems.gap_impact(@saga, gap))
-  _ = @admin.send(Server.systems.update(@saga, change, confirmed))
+pub fn Hall.saga_details(self) -> SystemDetails {
+  copy @admin.send(Server.systems.list())[1].details
+}
+
+// This confirms whatever the change does, and returns that.
+pub fn Hall.set_saga(self, details: SystemDetails) -> Impact {
+  confirmed = @admin.send(Server.systems.update_impact(@saga, details))
+  _ = @admin.send(Server.systems.update(@saga, Edit.of(@saga_details(), details), confirmed))
+  confirmed
+}
+
+pub fn Hall.set_saga_gap(self, gap: Int) { _ = @set_saga(SystemDetails { ..@saga_details(), gap }) }
+
+pub fn Hall.set_saga_limit(self, points_limit: PointsLimit?) {
+  _ = @set_saga(SystemDetails { ..@saga_details(), points_limit })
 }
 
 // This confirms whatever the new zone does.

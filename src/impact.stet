@@ -1,28 +1,30 @@
 // What an organizer's change does to the challenges that have been arranged.
 import calls
 import ../share/confirming { Impact, unconfirmed }
+import ../share/game_system { SystemDetails }
 import ../share/timetable { HallTime }
 import ./challenge { Challenge }
 import ./convention { clock_in, hall_clock }
-import ./matching { is_fair }
+import ./matching { is_fair, is_within_limit }
 import ./state { Session, State }
 
-pub fn of_gap(db: State, system_id: Str, gap: Int, now: Moment) -> Impact {
+pub fn of_system(db: State, system_id: Str, details: SystemDetails, now: Moment) -> Impact {
   clock = hall_clock(db, now)
-  count_lapses(db, saved => falls_outside(db, saved, system_id, gap, clock))
+  count_lapses(db, saved => falls_outside(db, saved, system_id, details, clock))
 }
 
 pub fn falls_outside(
   db: State,
   saved: Challenge,
   system_id: Str,
-  gap: Int,
+  details: SystemDetails,
   clock: HallTime,
 ) -> Bool {
   terms = saved.terms
   terms.system_id == system_id
     and saved.status.is_live()
-    and not is_fair(terms.challenger.units, terms.opponent.units, gap)
+    and not (is_fair(terms.challenger.units, terms.opponent.units, details.gap)
+      and is_within_limit(terms.challenger.units, terms.opponent.units, details.points_limit))
     and not db.session_of(terms).details.is_over(clock)
 }
 

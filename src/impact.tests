@@ -65,7 +65,7 @@ fn type_gap(hall: Hall, gap: Str) -> BrowserTab {
   tab
 }
 
-fn saga(hall: Hall) -> SystemDetails { copy hall.admin.send(Server.systems.list())[1].details }
+fn saga(hall: Hall) -> SystemDetails { hall.saga_details() }
 
 const one_of_each = "1 accepted game and 1 waiting challenge would lapse. This can't be undone."
 
@@ -177,6 +177,120 @@ test "a confirmation that races an acceptance never lapses a game that wasn't co
       expect replies.count(reply => reply.status() == 200) == 1
       expect (saga(hall).gap, ann.sees(id).stage)
         == if replies[0].status() == 200 { (0, Stage.lapsed) } else { (10, Stage.accepted) }
+    })
+  })
+}
+
+// ## A new points limit
+
+// There's a game of 900 against 900 in a session that's over. Then come games of 850 against 855
+// and of 800 against 795, and a waiting challenge of 800 against 805, all for the evening.
+fn open_large_games() -> (Hall, List<Pairing>) {
+  hall = open_hall()
+  var pairings: List<Pairing> = [pair(hall, 900, 900)]
+  for (name, ours, theirs) in [("a", 850, 855), ("b", 800, 795), ("c", 800, 805)] {
+    (sender, receiver) = (hall.attendee("{name}1", [ours]), hall.attendee("{name}2", [theirs]))
+    id = sender.client.send(hall.challenge(sender, receiver, hall.evening))
+    pairings.push(Pairing { id, sender, receiver })
+  }
+
+  for game in pairings[..3] { game.accept() }
+  wait(3h)
+  for pairing in pairings { pairing.look() }
+  (hall, pairings)
+}
+
+// What both of its players are told.
+fn Pairing.explanation(self) -> Text {
+  expect @sender.sees(@id).explanation == @receiver.sees(@id).explanation
+  @sender.sees(@id).explanation
+}
+
+const over_limit = "The organizers set a points limit that this battle is over."
+
+test "a new limit asks first, in one question with any new gap" with test_tabs {
+  set_time_limit(2m)
+  play(() => {
+    (hall, pairings) = open_large_games()
+    tab = hall.admin.open_tab("/organize/systems")
+    tab.click("Edit Saga")
+    tab.type("Points limit", "800")
+    tab.click("Save")
+    expect tab.is_visible("Change the points limit to 800 pts?") and tab.is_visible(one_of_each)
+    cancel(tab)
+
+    tab.type("Allowed point gap", "0")
+    tab.click("Save")
+    expect tab.is_visible("Change the gap to 0 pts and the points limit to 800 pts?")
+    expect tab.is_visible(
+      "2 accepted games and 1 waiting challenge would lapse. This can't be undone."
+    )
+    cancel(tab)
+    expect saga(hall) == SystemDetails { name: "Saga", gap: 10 }
+    expect stages(pairings) == [:played, :accepted, :accepted, :sent]
+      and not pairings.any(it => it.is_news())
+
+    tab.type("Allowed point gap", "10")
+    tab.click("Save")
+    tab.click("Change it")
+    expect saga(hall) == SystemDetails { name: "Saga", gap: 10, points_limit: 800 }
+    expect stages(pairings) == [:played, :lapsed, :accepted, :lapsed]
+    for lapsed in [pairings[1], pairings[3]] {
+      expect lapsed.explanation() == over_limit
+      expect lapsed.sender.sees(lapsed.id).is_unread and lapsed.receiver.sees(lapsed.id).is_unread
+    }
+
+    // Raising or clearing it asks nothing, and brings nothing back.
+    wait(1s)
+    tab.click("Edit Saga")
+    (text, limit) = each(("1,000", some(1000)), ("", none))
+    tab.type("Points limit", text)
+    tab.click("Save")
+    expect tab.count(css("dialog")) == 0 and saga(hall).points_limit == limit
+    expect stages(pairings) == [:played, :lapsed, :accepted, :lapsed]
+  })
+}
+
+test "where a new gap and a new limit both rule a challenge out, the reason is the gap" {
+  play(() => {
+    (hall, pairings) = open_large_games()
+    (gap, reason) = each((4, "The organizers narrowed the allowed point gap."), (5, over_limit))
+    expect hall.set_saga(SystemDetails { name: "Saga", gap, points_limit: 799 })
+      == Impact { games: 2, challenges: 1 }
+    expect pairings[1..].all(it => it.explanation() == reason)
+  })
+}
+
+test "the server refuses a limit unless its true counts are confirmed" {
+  play(() => {
+    (hall, pairings) = open_large_games()
+    change = Edit.of(saga(hall), SystemDetails { ..saga(hall), points_limit: 800 })
+    for confirmed in [Impact {}, Impact { games: 1 }, Impact { games: 2, challenges: 1 }] {
+      expect hall.admin.send(Server.systems.update(hall.saga, change, confirmed)) fails e
+        and e.code == unconfirmed
+    }
+
+    expect saga(hall).points_limit is none
+      and stages(pairings) == [:played, :accepted, :accepted, :sent]
+  })
+}
+
+test "a limit that races a challenge never leaves a side over it" {
+  play(() => {
+    hall = open_hall()
+    (ann, bo) = (hall.attendee("ann", [100, 300]), hall.attendee("bo", [100, 300]))
+    change = Edit.of(saga(hall), SystemDetails { ..saga(hall), points_limit: 300 })
+    (lower, send) =
+      (Server.systems.update(hall.saga, change), hall.challenge(ann, bo, hall.morning))
+    simulate(only: [], () => {
+      replies = tasks.map_index(2, i => if i == 0 {
+        hall.admin.post_call(lower)
+      } else {
+        ann.client.post_call(send)
+      })
+
+      expect replies.count(reply => reply.status() == 200) == 1
+      expect ann.client.send(Server.inbox.list()).is_empty() == (saga(hall).points_limit == 300)
     })
   })
 }

@@ -140,6 +140,7 @@ fn explain_lapse(reason: LapseReason, user_id: Str, opponent: Str) -> Text {
     :not_free(player_id) if player_id == user_id => "You were no longer free in this session."
     :not_free(_) => "{opponent} is no longer free in this session."
     :gap_narrowed => "The organizers narrowed the allowed point gap."
+    :limit_lowered => "The organizers set a points limit that this battle is over."
     :session_canceled => "The organizers canceled the session."
     :zone_corrected => "Something in it had changed, and then a new time zone reopened its session."
   }

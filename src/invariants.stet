@@ -1,7 +1,7 @@
 // How the rows have to agree with one another. `State.invariants` asks each of these about every
 // change. Most can be broken from either of two tables, so they look at the changes to both.
 import ./challenge { Challenge, Side, Terms }
-import ./matching { is_fair }
+import ./matching { is_fair, is_within_limit }
 import ./state { State }
 
 pub fn one_game_a_session(before: State, after: State) -> Bool {
@@ -83,6 +83,33 @@ pub fn totals_are_within_gap(before: State, after: State) -> Bool {
 pub fn is_within_gap(db: State, terms: Terms) -> Bool {
   db.systems.get(terms.system_id) is some(system)
     and is_fair(terms.challenger.units, terms.opponent.units, system.details.gap)
+}
+
+pub fn sides_fit_the_limit(before: State, after: State) -> Bool {
+  all_newly_live(before, after, terms => fits_the_limit(after, terms))
+    and after.systems.all_changes(
+      before.systems,
+      (system_id, _, _) => all_fit_the_limit(after, system_id),
+    )
+}
+
+fn all_fit_the_limit(db: State, system_id: Str) -> Bool {
+  claim result == every id: Text {
+    if db.challenges.row(id) is some(Challenge { terms, status: :waiting | :accepted }) {
+      terms.system_id != system_id or fits_the_limit(db, terms)
+    }
+  }
+
+  db.challenges.all().values().all(saved => {
+    saved.terms.system_id != system_id
+      or not saved.status.is_live()
+      or fits_the_limit(db, saved.terms)
+  })
+}
+
+pub fn fits_the_limit(db: State, terms: Terms) -> Bool {
+  db.systems.get(terms.system_id) is some(system)
+    and is_within_limit(terms.challenger.units, terms.opponent.units, system.details.points_limit)
 }
 
 pub fn players_are_free(before: State, after: State) -> Bool {

@@ -5,8 +5,8 @@ import ../share/timetable { HallTime }
 import ./challenge { Challenge, LapseReason, Side, Terms }
 import ./convention { hall_clock }
 import ./endings { has_lost }
-import ./invariants { is_listed, is_within_gap }
-import ./matching { is_fair }
+import ./invariants { fits_the_limit, is_listed, is_within_gap }
+import ./matching { is_fair, is_within_limit }
 import ./news
 import ./state { State }
 
@@ -122,8 +122,10 @@ fn obstacle(db: State, saved: Challenge) -> LapseReason? {
 
   terms = saved.terms
   if db.session_of(terms).is_canceled { return :session_canceled }
-  if not is_fair(terms.challenger.units, terms.opponent.units, db.system_of(terms).gap) {
-    return :gap_narrowed
+  system = db.system_of(terms)
+  if not is_fair(terms.challenger.units, terms.opponent.units, system.gap) { return :gap_narrowed }
+  if not is_within_limit(terms.challenger.units, terms.opponent.units, system.points_limit) {
+    return :limit_lowered
   }
 
   obstacle_for(db, saved, terms.challenger) else obstacle_for(db, saved, terms.opponent)
@@ -163,8 +165,8 @@ spec fn is_same_or_ended(old_row: Challenge?, new_row: Challenge?) -> Bool {
     and (identical(current.status, previous.status) or has_ended)
 }
 
-// If it's still live, then its units are as their owners list them, it's within the gap, and both
-// players are free in a session that's still on.
+// If it's still live, then its units are as their owners list them, it's within the gap and the
+// limit, and both players are free in a session that's still on.
 spec fn is_sound(db: State, row: Challenge?) -> Bool {
   saved = row else return true
   terms = saved.terms
@@ -172,6 +174,7 @@ spec fn is_sound(db: State, row: Challenge?) -> Bool {
     or (is_listed(db, terms.challenger)
       and is_listed(db, terms.opponent)
       and is_within_gap(db, terms)
+      and fits_the_limit(db, terms)
       and db.free.row((terms.challenger.player_id, terms.session_id)) is not none
       and db.free.row((terms.opponent.player_id, terms.session_id)) is not none
       and db.sessions.row(terms.session_id) is some(session)
@@ -208,6 +211,7 @@ spec fn is_cause(db: State, saved: Challenge, reason: LapseReason) -> Bool {
   match reason {
     :session_canceled => db.sessions.row(terms.session_id) is some(session) and session.is_canceled
     :gap_narrowed => db.systems.row(terms.system_id) is not none and not is_within_gap(db, terms)
+    :limit_lowered => is_within_gap(db, terms) and not fits_the_limit(db, terms)
     :unit_changed(player_id, name) => (player_id == terms.challenger.player_id
         and has_lost(db, terms.challenger, name))
       or (player_id == terms.opponent.player_id and has_lost(db, terms.opponent, name))

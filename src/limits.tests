@@ -8,6 +8,7 @@ import ./inbox
 import ./main { play }
 import ./opponents { Search }
 import ./challenging
+import ./systems
 
 with scenarios
 
@@ -197,5 +198,56 @@ test "where there's no battle, its page gives the first reason that's true" with
     for name in ["Hirdmen", "Jarl"] { bo.mark(name) }
     wait(5s)
     expect his.is_visible("Your marked units come to 490 pts, which is over the limit of 449 pts.")
+  })
+}
+
+// ## The organizers' limit
+
+test "the lower of the two limits applies, and a challenge keeps it" {
+  play(() => {
+    (hall, ann, bo) = open_warbands()
+    hall.set_saga_limit(700)
+    expect hall.offered(ann, bo, 500) == "Guard, Archers (500) v Hirdmen, Jarl (490)"
+    own: PointsLimit? = each(none, 900)
+    expect listed(ann, own) == [("bo", 700, 695)]
+    id = ann.client.send(hall.challenge(ann, bo, hall.morning, own))
+    expect in_words(ann.sees(id).battle) == "Guard, Riders, Warlord (700) v Hirdmen, Bondi (695)"
+    expect ann.sees(id).points_limit == 700
+
+    hall.set_saga_limit(none)
+    expect ann.sees(id).stage is :sent and bo.sees(id).points_limit == 700
+  })
+}
+
+test "a new limit stops a battle from being sent only if it changes the units" {
+  play(() => {
+    (hall, ann, bo) = open_warbands()
+    seen = hall.challenge(ann, bo, hall.morning)
+    hall.set_saga_limit(854)
+    expect ann.refusal(seen).starts_with("This battle has changed")
+    hall.set_saga_limit(855)
+    expect ann.sees(ann.client.send(seen)).points_limit == 855
+  })
+}
+
+test "an organizer's limit has to be a whole number from 1 to 1,000,000" with test_tabs {
+  play(() => {
+    (hall, _, _) = open_warbands()
+    tab = hall.admin.open_tab("/organize/systems")
+    tab.click("Add a game system")
+    tab.type("Name", "Epic")
+    tab.type("Allowed point gap", "5")
+    for text in ["0", "-5", "2.5", "1000001"] {
+      tab.type("Points limit", text)
+      tab.click("Save")
+      expect tab.count(css(".field-error")) == 1
+      body = `{"details":{"name":"Epic","gap":5,"points_limit":` + text + "}}"
+      expect hall.admin.post("/_calls/systems/add", body).status() == 400
+    }
+
+    tab.type("Points limit", "1,000,000")
+    tab.click("Save")
+    expect hall.admin.send(Server.systems.list()).map(it => it.details.points_limit)
+      == [none, 1_000_000, none]
   })
 }

@@ -4,7 +4,7 @@
 // "Largest" needs no tie-break. Given two fair battles, each side's larger total makes a fair
 // battle too, so there's always one in which both sides are as strong as they can ever be.
 import ../share/army { has_no_repeats, total_points, Unit, Units }
-import ../share/points_limit { PointsLimit }
+import ../share/points_limit { fits, PointsLimit }
 
 // One player's units in one game system, and those of them that must play.
 pub data Army { units: Units, marked: List<Unit> = [] }
@@ -20,6 +20,12 @@ pub fn is_fair(ours: [Unit], theirs: [Unit], gap: Int) -> Bool {
   claim result == (-gap <= worth(ours) - worth(theirs) <= gap)
 
   (total_points(ours) - total_points(theirs)).abs() <= gap
+}
+
+pub fn is_within_limit(ours: [Unit], theirs: [Unit], limit: PointsLimit?) -> Bool {
+  claim result == if limit is some(most) { worth(ours) <= most and worth(theirs) <= most }
+
+  fits(total_points(ours), limit) and fits(total_points(theirs), limit)
 }
 
 // Whether some of these units, each taken whole and at most once, come to exactly `points`. Only

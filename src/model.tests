@@ -5,6 +5,7 @@ import random
 import server/scenarios { kill, start, wait }
 import ../share/army { Unit, UnitDetails }
 import ../share/confirming { Impact }
+import ../share/game_system { SystemDetails }
 import ../share/points_limit { PointsLimit }
 import ./answering
 import ./challenging
@@ -15,7 +16,6 @@ import ./main { play }
 import ./matching { Army, Battle, best_by_trying }
 import ./opponents { Search }
 import ./schedule
-import ./systems
 import ./units
 
 // ## The model
@@ -39,7 +39,8 @@ data Model {
   gaps: Map<Text, Int>,
   units: List<List<Unit>>,
   free: Set<(Int, Text)>,
-  ends: Map<Text, Int>,      // The hour at which each session ends.
+  ends: Map<Text, Int>,  // The hour at which each session ends.
+  limits: Map<Text, PointsLimit?> = Map(),
   marks: Set<Text> = Set(),  // by unit id
   utc_hour: Int = 9,
   hours_ahead: Int = 0,
@@ -68,7 +69,12 @@ fn Model.can_meet(self, first: Int, second: Int, session_id: Str) -> Bool {
 }
 
 fn Model.best(self, first: Int, second: Int, system_id: Str, limit: PointsLimit?) -> Battle? {
-  best_by_trying(@army(first, system_id), @army(second, system_id), @gap(system_id), limit)
+  best_by_trying(
+    @army(first, system_id),
+    @army(second, system_id),
+    @gap(system_id),
+    @limit(system_id, limit),
+  )
 }
 
 fn Model.army(self, player: Int, system_id: Str) -> Army {
@@ -77,6 +83,11 @@ fn Model.army(self, player: Int, system_id: Str) -> Army {
 }
 
 fn Model.gap(self, system_id: Str) -> Int { @gaps.get(system_id) else panic("no such system") }
+
+// The lower of a player's own limit and the game system's.
+fn Model.limit(self, system_id: Str, own: PointsLimit?) -> PointsLimit? {
+  copy [own, @limits.get(system_id) else none].filter_map(it => it).min()
+}
 
 fn points(force: [Unit]) -> Int { force.sum(unit => unit.details.points) }
 
@@ -113,6 +124,8 @@ fn Model.can_go_ahead(self, plan: Plan, is_game: Bool) -> Bool {
   Plan { sender, receiver, session_id, battle, .. } = plan
   not @canceled.has(session_id)
     and (points(battle.ours) - points(battle.theirs)).abs() <= @gap(plan.system_id)
+    and max(points(battle.ours), points(battle.theirs))
+      <= (@limit(plan.system_id, none) else 1_000_000)
     and battle.ours.all(unit => @units[sender].has(unit))
     and battle.theirs.all(unit => @units[receiver].has(unit))
     and [sender, receiver].all(player => @free.has((player, copy session_id)))
@@ -142,12 +155,12 @@ fn World.step(edit self) {
   who = @dice.below(4)
   session_id = copy if @dice.below(2) == 0 { @hall.morning } else { @hall.evening }
   system_id = copy if @dice.below(4) == 0 { @hall.bolt_action } else { @hall.saga }
-  match @dice.below(124) {
+  match @dice.below(132) {
     0..=34 => @challenge(who, @dice.below(4), system_id, session_id)
     35..=64 => @answer(who)
     65..=82 => @change_units(who, system_id)
     83..=92 => @set_free(who, session_id, @dice.below(2) == 0)
-    93..=96 => @set_gap(4 * @dice.below(4))
+    93..=96 => @set_saga(4 * @dice.below(4), @hall.saga_details().points_limit)
     97 if @model.is_open(session_id) => {
       @hall.cancel(session_id)
       @model.canceled.push(session_id)
@@ -158,6 +171,8 @@ fn World.step(edit self) {
     }
     100..=107 => @set_zone(@dice.below(3))
     108..=123 => @mark(who, @dice.below(3) > 0)
+    124..=128 => @set_saga(@hall.saga_details().gap, @draw_limit())
+    129..=131 => @set_saga(4 * @dice.below(4), @draw_limit())
     else => {
       kill()
       start([])
@@ -213,7 +228,15 @@ fn World.challenge(edit self, sender: Int, receiver: Int, system_id: Str, sessio
     limit,
   )
   id = @attempt(sender, call, is_allowed) else return
-  @model.plans.push(Plan { id, sender, receiver, system_id, session_id, battle, limit })
+  @model.plans.push(Plan {
+    id,
+    sender,
+    receiver,
+    system_id,
+    session_id,
+    battle,
+    limit: @model.limit(system_id, limit),
+  })
 }
 
 // This mostly picks a recent challenge and one of its players, so that many answers count.
@@ -278,9 +301,9 @@ fn World.set_free(edit self, who: Int, session_id: Str, is_free: Bool) {
   }
 }
 
-fn World.set_gap(edit self, gap: Int) {
-  shown = @hall.admin.send(Server.systems.gap_impact(@hall.saga, gap))
-  @hall.set_saga_gap(gap)
+fn World.set_saga(edit self, gap: Int, limit: PointsLimit?) {
+  shown = @hall.set_saga(SystemDetails { name: "Saga", gap, points_limit: limit })
+  @model.limits[@hall.saga] = limit
   @model.gaps[@hall.saga] = gap
   expect shown == @model.settle_and_count()
 }
@@ -344,7 +367,7 @@ test "the server agrees with a plain model of the convention" (seed: u32) with s
   set_time_limit(5m)
   play(() => {
     var world = open_world(seed)
-    for _ in 0..62 {
+    for _ in 0..66 {
       world.step()
       for who in 0..4 {
         world.check_challenges(who)

@@ -3,7 +3,7 @@ import text_search
 import server/backend { Now, User }
 import ../share/army { in_system, Unit }
 import ../share/game_system { SystemDetails }
-import ../share/points_limit { PointsLimit }
+import ../share/points_limit { lower, PointsLimit }
 import ./access
 import ./account { NameTag }
 import ./matching { are_best_totals, Army, Battle, Bounds, is_largest }
@@ -134,7 +134,9 @@ export query offer(
 
 // What a battle in this game system has to keep to, for a player who gives this limit.
 pub fn bounds_in(system: SystemDetails, own_limit: PointsLimit?) -> Bounds {
-  Bounds { gap: system.gap, points_limit: own_limit }
+  claim result.gap == system.gap and result.points_limit == lower(own_limit, system.points_limit)
+
+  Bounds { gap: system.gap, points_limit: lower(own_limit, system.points_limit) }
 }
 
 pub fn battle_between(
@@ -166,7 +168,7 @@ fn open_sessions(db: State, player_id: Str, now: Moment) -> List<ListedSession> 
 // ## What an offer promises
 
 // Whether this is the largest fair battle from what two players list under one game system, with
-// the gap that it has now, the units that they've marked and this limit.
+// the gap that it has now, the units that they've marked, and the lower of its limit and this one.
 pub spec fn is_largest_between(
   db: State,
   our_id: Str,

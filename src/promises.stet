@@ -7,6 +7,7 @@ import ./state { State }
 pub spec fn are_kept(db: State) -> Bool {
   every_live(db, terms => has_units(db, terms.challenger) and has_units(db, terms.opponent))
     and every_live(db, terms => is_even(db, terms))
+    and every_live(db, terms => is_small_enough(db, terms))
     and every_live(db, terms => has_time(db, terms))
     and every_live(db, terms => has_session(db, terms))
     and nobody_has_two_games(db)
@@ -47,6 +48,12 @@ spec fn has_units(db: State, side: Side) -> Bool {
 spec fn is_even(db: State, terms: Terms) -> Bool {
   system = db.systems.row(terms.system_id) else return false
   -system.details.gap <= points(terms.challenger) - points(terms.opponent) <= system.details.gap
+}
+
+spec fn is_small_enough(db: State, terms: Terms) -> Bool {
+  system = db.systems.row(terms.system_id) else return false
+  limit = system.details.points_limit else return true
+  points(terms.challenger) <= limit and points(terms.opponent) <= limit
 }
 
 spec fn points(side: Side) -> Int { side.units.sum(unit => unit.details.points) }

@@ -3,8 +3,8 @@ import server/saved_state { Tx }
 import ../share/timetable { SessionDetails }
 import ./challenge { Challenge, max_attempts, Status, Terms }
 import ./convention { hall_clock }
-import ./matching { Battle, Bounds }
-import ./opponents { battle_between, is_largest_between }
+import ./matching { Battle }
+import ./opponents { battle_between, bounds_in, is_largest_between }
 import ./roles { Role }
 import ./state { State }
 
@@ -124,11 +124,11 @@ fn is_on_offer(db: State, terms: Terms) -> Bool {
   }
 
   Terms { system_id, gap, points_limit, challenger, opponent, .. } = terms
-  db.systems.get(system_id)?.details.gap == gap
-    and battle_between(db, challenger.player_id, opponent.player_id, system_id, Bounds {
-      gap,
-      points_limit,
-    }) == Battle { ours: challenger.units, theirs: opponent.units }
+  system = db.systems.get(system_id) else return false
+  bounds = bounds_in(system.details, points_limit)
+  (bounds.gap, bounds.points_limit) == (gap, points_limit)
+    and battle_between(db, challenger.player_id, opponent.player_id, system_id, bounds)
+      == Battle { ours: challenger.units, theirs: opponent.units }
 }
 
 pub fn answers_are_in_turn(before: State, after: State, tx: Tx) -> Bool {

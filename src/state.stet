@@ -288,6 +288,12 @@ pub State is saved_state.Stored {
     )
     proved require kept_gap
 
+    kept_limit = checks.keeps_rule(
+      "neither side is over its game system's points limit",
+      invariants.sides_fit_the_limit(before, after),
+    )
+    proved require kept_limit
+
     kept_free = checks.keeps_rule(
       "a challenge lapses if a player is no longer free",
       invariants.players_are_free(before, after),

@@ -1,12 +1,15 @@
 // These tests break each rule on purpose. The mutations never do, so nothing else would notice if a
 // rule were weakened or removed.
 import time
+import ../share/points_limit { PointsLimit }
 import ./account
 import ./challenge { LapseReason, Side }
 import ./fixtures { session }
 import ./matching { units_worth }
 
-fn saga(gap: Int) -> GameSystem { GameSystem { details: SystemDetails { name: "Saga", gap } } }
+fn saga(gap: Int, limit: PointsLimit? = none) -> GameSystem {
+  GameSystem { details: SystemDetails { name: "Saga", gap, points_limit: limit } }
+}
 
 fn side(player_id: Str) -> Side {
   Side { player_id, units: units_worth(if player_id == "ann" { [100] } else { [95] }) }
@@ -235,6 +238,34 @@ test "the two totals stay within the allowed gap" {
   expect broken_by("olga", db => db.systems.put("saga", saga(4))).contains("allowed gap")
 }
 
+test "neither side stays over its game system's points limit" {
+  expect broken_by("olga", db => db.systems.put("saga", saga(10, 100))) == ""
+  expect broken_by("olga", db => db.systems.put("saga", saga(10, 99))).contains("points limit")
+
+  var before = sample_state()
+  before.systems.put("saga", saga(10, 99))
+  var after = copy before
+  even = challenge_to_bo("fay", :waiting).terms
+  send(
+    edit after,
+    each(Terms { ..even, challenger: side("ann") }, Terms { ..even, opponent: side("ann") }),
+  )
+  expect not invariants.sides_fit_the_limit(before, after)
+}
+
+test "a new challenge keeps a limit that it fits, and that's no higher than its game system's" {
+  var before = sample_state()
+  before.systems.put("saga", saga(10, 200))
+  from_fay = challenge_to_bo("fay", :waiting).terms
+  limit: PointsLimit? = each(none, 94, 95, 200, 201)
+  broken = broken_in(before, Moment.epoch(), "fay", db => send(edit db, Terms {
+    ..from_fay,
+    points_limit: limit,
+  }))
+
+  expect if limit == 95 or limit == 200 { broken == "" } else { broken.contains("largest") }
+}
+
 test "only the right player answers a challenge" {
   for (status, right_player) in [(Status.accepted, "bo"), (:declined, "bo"), (:withdrawn, "ann")] {
     for player in ["ann", "bo", "olga"] {
@@ -311,6 +342,7 @@ test "a game is called off in the name of the player who did it" {
 const reasons: List<LapseReason> = [
   :session_canceled,
   :gap_narrowed,
+  :limit_lowered,
   :unit_changed("ann", "Unit"),
   :unit_changed("bo", "Unit"),
   :unit_changed("ann", "Another unit"),
@@ -337,6 +369,7 @@ fn allowed_reasons(user_id: Str, make_edit: fn(edit State)) -> List<LapseReason>
 test "a game never lapses without cause" {
   expect allowed_reasons(each("ann", "di", "olga"), _ => {}) == []
   expect allowed_reasons("olga", db => db.systems.put("saga", saga(5))) == []
+  expect allowed_reasons("olga", db => db.systems.put("saga", saga(10, 100))) == []
   expect allowed_reasons("olga", db => { db.convention.zone = "Asia/Tokyo" }) == []
   grown = Collection { units: units_worth([100, 40]) }
   expect allowed_reasons("ann", db => db.collections.put("ann", grown)) == []
@@ -347,6 +380,8 @@ test "a game lapses for what really happened, and for nothing else" {
   canceled = Session { details: session("Morning", 6, 9, 12), is_canceled: true }
   expect allowed_reasons("olga", db => db.sessions.put("morning", canceled)) == [:session_canceled]
   expect allowed_reasons("olga", db => db.systems.put("saga", saga(4))) == [:gap_narrowed]
+  expect allowed_reasons("olga", db => db.systems.put("saga", saga(5, 99))) == [:limit_lowered]
+  expect allowed_reasons("olga", db => db.systems.put("saga", saga(4, 99))) == [:gap_narrowed]
   expect allowed_reasons(player, db => db.collections.put(player, edited))
     == [:unit_changed(player, "Unit")]
   expect allowed_reasons("olga", db => db.free.remove((player, "morning"))) == [:not_free(player)]

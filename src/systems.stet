@@ -3,7 +3,7 @@ import calls { Edit, Seen }
 import unicode
 import server/backend { Now, Staff, Tx, User }
 import ../share/confirming { Impact }
-import ../share/game_system { Gap, SystemDetails }
+import ../share/game_system { SystemDetails }
 import ./access
 import ./convention { hall_clock }
 import ./impact
@@ -33,11 +33,17 @@ export mutation add(_: Staff, edit db: State, edit tx: Tx, details: SystemDetail
   id
 }
 
-export query gap_impact(_: Staff, db: State, now: Now, id: Text, gap: Gap) -> Impact {
-  impact.of_gap(db, id, gap, now)
+export query update_impact(
+  _: Staff,
+  db: State,
+  now: Now,
+  id: Text,
+  details: SystemDetails,
+) -> Impact {
+  impact.of_system(db, id, details, now)
 }
 
-// `confirmed` is what `gap_impact` gave, once the organizer has agreed to it.
+// `confirmed` is what `update_impact` gave, once the organizer has agreed to it.
 export mutation update(
   _: Staff,
   edit db: State,
@@ -68,14 +74,14 @@ fn save(edit db: State, tx: Tx, id: Str, details: SystemDetails, confirmed: Impa
   }
 
   check_name_is_free(db, id, details.name)
-  impact.check_confirmed(impact.of_gap(db, id, details.gap, tx.now), confirmed)
+  impact.check_confirmed(impact.of_system(db, id, details, tx.now), confirmed)
   db.systems.put(id, GameSystem { details })
   lapsing.review_all(edit db, tx)
   proof if promises.are_kept(old db) {
     impact.counts_are_true(
       old db,
       db,
-      saved => impact.falls_outside(old db, saved, id, details.gap, hall_clock(old db, tx.now)),
+      saved => impact.falls_outside(old db, saved, id, details, hall_clock(old db, tx.now)),
     )
   }
 }

@@ -46,7 +46,8 @@ view BattleScreen(
     <Tabletop
       battle={battle}
       opponent={@offer.opponent}
-      gap={@offer.system.gap} points_limit={@offer.points_limit}
+      gap={@offer.system.gap}
+      points_limit={@offer.points_limit}
       marked={@offer.our_marked + @offer.their_marked}
     />
     <div class="reserves muted">
@@ -93,7 +94,9 @@ view SendForm(
     skip if running
 
     if @chosen is none { fail calls.invalid("Choose a session first.") }
-    id = await Server.challenging.send(system_id, opponent_id, @decision.seen, @chosen_id, points_limit)
+    id = await Server.challenging.send(
+      system_id, opponent_id, @decision.seen, @chosen_id, points_limit,
+    )
     router.push("/challenges/{id}")
   }
 
@@ -124,7 +127,8 @@ view SendForm(
 
 fn why_no_battle(offer: Offer) -> Text {
   sides = [("Your", offer.our_marked[..]), ("Their", offer.their_marked[..])]
-  var text = "Your units and theirs can't get within {wording.points(offer.system.gap)} of each other"
+  var text =
+    "Your units and theirs can't get within {wording.points(offer.system.gap)} of each other"
   if offer.points_limit is some(limit) {
     for (whose, marked) in sides {
       if total_points(marked) > limit {

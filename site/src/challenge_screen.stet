@@ -44,6 +44,11 @@ view ChallengeScreen(id: Text) at "/challenges/{id}" in Shell {
       "This battle leaves out {wording.names(@challenge.left_out)}, which you've marked “Must play”."
     </p>
   }
-  <Tabletop battle={@challenge.battle} opponent={@challenge.opponent} gap={@challenge.gap} points_limit={@challenge.points_limit}/>
+  <Tabletop
+    battle={@challenge.battle}
+    opponent={@challenge.opponent}
+    gap={@challenge.gap}
+    points_limit={@challenge.points_limit}
+  />
   <Conversation challenge={@challenge} said={@said}/>
 }

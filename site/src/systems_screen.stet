@@ -1,4 +1,4 @@
-// Where organizers enter the game systems, and the gap that each allows.
+// Where organizers enter the game systems, and the gap and the points limit that each allows.
 import calls { Edit }
 import editing { Draft }
 import form_state
@@ -79,12 +79,12 @@ view SystemEditor(system: ListedSystem, on.close) {
   var draft = Draft.of(system.details)
 
   fn save(change: Edit<SystemDetails>) {
-    gap = form_state.typed(change).gap
+    typed = form_state.typed(change)
     is_saved = await save_if_confirmed(
-      "Change the gap to {wording.points(gap)}?",
+      question(system.details, typed),
       confirmed => { await Server.systems.update(system.id, change, confirmed) },
-      () => await Server.systems.gap_impact(system.id, gap),
-      wording.gap_impact,
+      () => await Server.systems.update_impact(system.id, typed),
+      wording.system_impact,
     )
 
     if is_saved { on.close() }
@@ -98,6 +98,13 @@ view SystemEditor(system: ListedSystem, on.close) {
   </FormDialog>
 }
 
+fn question(saved: SystemDetails, typed: SystemDetails) -> Text {
+  gap = "the gap to {wording.points(typed.gap)}"
+  if typed.points_limit == saved.points_limit { return "Change {gap}?" }
+  limit = "the points limit to {typed.points_limit.map(most => wording.points(most)) else "none"}"
+  if typed.gap == saved.gap { "Change {limit}?" } else { "Change {gap} and {limit}?" }
+}
+
 view SystemFields(edit draft: Draft<SystemDetails>) {
   <Field label="Name" value={edit @draft.name} required autofocus/>
   <Field
@@ -106,5 +113,11 @@ view SystemFields(edit draft: Draft<SystemDetails>) {
     inputmode="numeric"
     value={edit @draft.gap}
     required
+  />
+  <Field
+    label="Points limit"
+    hint="The most that either side may field. Leave it empty for none."
+    inputmode="numeric"
+    value={edit @draft.points_limit}
   />
 }

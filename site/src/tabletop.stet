@@ -10,7 +10,13 @@ import ./wording
 // A horde is drawn with this many, so that its tray stays small.
 const max_figures_drawn = 30
 
-pub view Tabletop(battle: Battle, opponent: NameTag, gap: Int, points_limit: PointsLimit?, marked: [Unit] = []) {
+pub view Tabletop(
+  battle: Battle,
+  opponent: NameTag,
+  gap: Int,
+  points_limit: PointsLimit?,
+  marked: [Unit] = [],
+) {
   <div class="tabletop">
     <Force class="force ours" units={battle.ours} marked={marked}>"You field"</Force>
     <p class="versus">

@@ -26,7 +26,9 @@ pub fn allowed_gap(gap: Int) -> Text {
   if gap == 0 { "Sides must be exactly equal" } else { "Sides may be {points(gap)} apart" }
 }
 
-pub fn gap_impact(impact: Impact) -> Text { lapses(impact, "accepted game", "waiting challenge") }
+pub fn system_impact(impact: Impact) -> Text {
+  lapses(impact, "accepted game", "waiting challenge")
+}
 
 pub fn zone_impact(impact: Impact) -> Text {
   var text = ""
