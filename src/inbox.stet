@@ -33,6 +33,7 @@ pub data ShownChallenge {
   system: Text,
   gap: Int,
   points_limit: PointsLimit?,  // The one that applied when it was sent.
+  system_limit: PointsLimit?,  // Its game system's current one, while it may still be played.
   session_id: Text,
   session: SessionDetails,
   battle: Battle,
@@ -103,6 +104,7 @@ fn shown(db: State, user_id: Str, id: Str, saved: Challenge, clock: HallTime) ->
     system: system.name,
     gap: if status.is_live() { system.gap } else { terms.gap },
     points_limit: terms.points_limit,
+    system_limit: if status.is_live() { system.points_limit } else { none },
     session_id: terms.session_id,
     session: db.session_of(terms).details,
     battle: Battle { ours: ours.units, theirs: theirs.units },

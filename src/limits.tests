@@ -251,3 +251,28 @@ test "an organizer's limit has to be a whole number from 1 to 1,000,000" with te
       == [none, 1_000_000, none]
   })
 }
+
+test "attendees see the organizers' limit wherever they see the current gap" with test_tabs {
+  play(() => {
+    (hall, ann, bo) = open_warbands()
+    older = ann.client.send(hall.challenge(ann, bo, hall.evening))
+    hall.set_saga_limit(900)
+    summary = "Sides may be 10 pts apart · Limit of 900 pts"
+    expect hall.admin.open_tab("/organize/systems").is_visible(summary)
+    tab = ann.client.open_tab("/units")
+    expect tab.is_visible(summary)
+
+    current = "The organizers' limit for Saga is 900 pts."
+    for (own, applied) in [("", "900"), ("1000", "900"), ("500", "500")] {
+      tab.visit("/battle/{hall.saga}/{bo.id}?points_limit={own}")
+      expect tab.has_text(css("main"), current)
+      expect tab.texts(css(".versus small")) == ["10 pts allowed", "Limit of {applied} pts"]
+    }
+
+    // It was sent with no limit, and its game system's is only shown while it may be played.
+    tab.visit("/challenges/{older}")
+    expect tab.texts(css(".versus small")) == ["10 pts allowed"] and tab.is_visible(current)
+    tab.click("Withdraw")
+    expect not tab.is_visible(current)
+  })
+}

@@ -2,6 +2,7 @@
 import calls { Edit }
 import test_tabs { css }
 import server/scenarios
+import ../share/army { UnitDetails }
 import ../share/game_system { SystemDetails }
 import ../share/timetable { SessionDetails }
 import ./account
@@ -11,6 +12,7 @@ import ./main { play }
 import ./messages
 import ./sessions
 import ./systems
+import ./units
 
 test "every screen fits a phone, with the longest names that are allowed"
     with scenarios, test_tabs {
@@ -21,6 +23,7 @@ test "every screen fits a phone, with the longest names that are allowed"
     _ = hall.admin.send(Server.systems.update(hall.saga, Edit.of(saga, SystemDetails {
       ..saga,
       name: long,
+      points_limit: 1_000_000,
     })))
 
     _ = hall.admin.send(Server.sessions.update(hall.morning, Edit.of(morning, SessionDetails {
@@ -37,13 +40,23 @@ test "every screen fits a phone, with the longest names that are allowed"
     (ann, bo) = (hall.attendee("ann", [100]), hall.attendee("bo", [100]))
     _ = bo.client.send(Server.account.rename(Edit.of("bo", "W".repeat(100))))
     id = bo.client.send(hall.challenge(bo, ann, hall.morning))
+    ann.client.send(Server.units.add(UnitDetails { name: long, system_id: hall.saga, points: 5 }))
+    ann.mark(long)
     bo.client.send(Server.messages.send(id, "W".repeat(500)))
 
     battle = "/battle/{hall.saga}/{bo.id}"
     for (client, addresses) in [
       (
         copy ann.client,
-        List<Text>() + ["/", battle, "/challenges", "/challenges/{id}", "/schedule", "/units"],
+        List<Text>() + [
+          "/",
+          battle,
+          "{battle}?points_limit=5",
+          "/challenges",
+          "/challenges/{id}",
+          "/schedule",
+          "/units",
+        ],
       ),
       (copy hall.admin, ["games", "systems", "sessions", "people"].map(page => "/organize/{page}")),
     ] {

@@ -40,6 +40,11 @@ view BattleScreen(
     </hgroup>
   </header>
   <LimitField typed={edit @points_limit}/>
+  if @offer.system.points_limit is some(limit) {
+    <p class="muted">
+      "{wording.organizers_limit(@offer.system.name, limit)} If you give one too, the lower applies."
+    </p>
+  }
   if is_refused(@points_limit) {
     <p class="empty">"Correct the limit, or clear it, to see the battle."</p>
   } else if @offer.battle is some(battle) {

@@ -50,5 +50,8 @@ view ChallengeScreen(id: Text) at "/challenges/{id}" in Shell {
     gap={@challenge.gap}
     points_limit={@challenge.points_limit}
   />
+  if @challenge.system_limit is some(limit) {
+    <p class="muted">{wording.organizers_limit(@challenge.system, limit)}</p>
+  }
   <Conversation challenge={@challenge} said={@said}/>
 }

@@ -1,4 +1,4 @@
-.filters { display: grid; grid-template-columns: repeat(4, minmax(0, 1fr)); gap: .5rem 1rem; align-items: start }
+.filters { display: grid; grid-template-columns: repeat(3, minmax(0, 1fr)) minmax(12rem, 1fr); gap: .5rem 1rem; align-items: start }
 .filters > * { width: 100% }
 .matches { display: grid; grid-template-columns: repeat(auto-fill, minmax(min(19rem, 100%), 1fr)); gap: 1rem; padding: 0; list-style: none }
 .match { display: grid; gap: .75rem; align-content: start; height: 100%; color: inherit; text-decoration: none; overflow-wrap: anywhere }

@@ -41,7 +41,7 @@ view SystemRow(system: ListedSystem) {
   var is_editing = false
 
   <li>
-    <div><strong>{@name}</strong><small>{wording.allowed_gap(system.details.gap)}</small></div>
+    <div><strong>{@name}</strong><small>{wording.gap_and_limit(system.details)}</small></div>
     <EditButton subject={@name} on.click={@is_editing = true}/>
     <RemoveButton
       subject={@name}

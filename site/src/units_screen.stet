@@ -49,7 +49,7 @@ view UnitsScreen() at "/units" in Shell {
         <header class="row">
           <hgroup>
             <h2>{system.details.name}</h2>
-            <p>{wording.allowed_gap(system.details.gap)}</p>
+            <p>{wording.gap_and_limit(system.details)}</p>
           </hgroup>
           <strong class="end total">{wording.points(army.total_points(listed))}</strong>
         </header>

@@ -3,6 +3,7 @@ import locale
 import time
 import ../../share/army { total_points, Unit }
 import ../../share/confirming { Impact }
+import ../../share/game_system { SystemDetails }
 import ../../share/timetable { SessionDetails }
 import ../../src/matching { Battle }
 
@@ -22,8 +23,17 @@ pub fn difference(ours: Int, theirs: Int) -> Text {
   if ours == theirs { "Dead even" } else { "{points((ours - theirs).abs())} apart" }
 }
 
-pub fn allowed_gap(gap: Int) -> Text {
+pub fn gap_and_limit(system: SystemDetails) -> Text {
+  gap = allowed_gap(system.gap)
+  if system.points_limit is some(limit) { "{gap} · Limit of {points(limit)}" } else { gap }
+}
+
+fn allowed_gap(gap: Int) -> Text {
   if gap == 0 { "Sides must be exactly equal" } else { "Sides may be {points(gap)} apart" }
+}
+
+pub fn organizers_limit(system: Str, limit: Int) -> Text {
+  "The organizers' limit for {system} is {points(limit)}."
 }
 
 pub fn system_impact(impact: Impact) -> Text {
