@@ -1,6 +1,7 @@
 #!/usr/bin/env python3
 """Fills the built server with 300 attendees who have ten units each. It checks one player's list
-of opponents against a plain search, and then has a crowd accept that player's challenges at once."""
+of opponents against a plain search, has a crowd accept that player's challenges at once, and checks
+the list again with marked units and a points limit."""
 import datetime, json, random, tempfile, time, urllib.error
 from concurrent.futures import ThreadPoolExecutor
 from support.server import joined, running_server, signed_in
@@ -18,17 +19,32 @@ def join(number, log, system_id, session_id):
     return client, values
 
 
-def totals(values):
-    found = {0}
-    for points in values:
+def totals(values, marked):
+    """The last `marked` units must play."""
+    optional = len(values) - marked
+    found = {sum(values[optional:])}
+    for points in values[:optional]:
         found |= {total + points for total in found}
     return found - {0}
 
 
-def largest(ours, theirs):
-    their_totals = totals(theirs)
-    fair = [(a, b) for a in totals(ours) for b in range(a - GAP, a + GAP + 1) if b in their_totals]
-    return max(fair, key=sum)
+def largest(ours, theirs, marked=0, limit=1_000_000):
+    their_totals = totals(theirs, marked)
+    fair = [(a, b) for a in totals(ours, marked) for b in range(a - GAP, a + GAP + 1) if b in their_totals]
+    return max((pair for pair in fair if max(pair) <= limit), key=sum, default=None)
+
+
+def check_marks_and_limit(players):
+    """Everyone marks their last two units, and the first player asks for 700 points."""
+    for client, _ in players:
+        for unit in client.call("units/mine")[-2:]:
+            client.call("units/set_must_play", id=unit["id"], must_play=True)
+    me, my_values = players[0]
+    matches = me.call("opponents/find", search={}, limit=ATTENDEES, points_limit=700)["matches"]
+    found = {int(match["opponent"]["name"]): (sum(match["ours"]), sum(match["theirs"])) for match in matches}
+    assert 0 < len(found) < ATTENDEES - 1
+    for number in range(1, ATTENDEES):
+        assert found.get(number) == largest(my_values, players[number][1], marked=2, limit=700), number
 
 
 def accepts(client):
@@ -68,6 +84,12 @@ def run_convention(log):
         me.call("challenging/send", **pairing, seen=seen, session_id=session_id)
     with ThreadPoolExecutor(40) as pool:
         assert sum(pool.map(accepts, [players[int(match["opponent"]["name"])][0] for match in matches[:40]])) == 1
+
+    # Two of them now have a game, so this needs another session.
+    session_id = admin.call("sessions/add", details=dict(name="Night", day=day, starts="18:00", ends="22:00"))
+    for client, _ in players:
+        client.call("schedule/set_free", session_id=session_id, is_free=True)
+    check_marks_and_limit(players)
 
 
 with tempfile.TemporaryDirectory() as folder, running_server(folder) as log:
