@@ -8,7 +8,7 @@ import ./challenge { Challenge, max_attempts, Side, Terms }
 import ./convention { hall_clock }
 import ./matching { Battle }
 import ./news
-import ./opponents { battle_between, bounds_in }
+import ./opponents { battle_between, bounds_in, is_as_asked }
 import ./state { State }
 
 // What a sender is looking at. `session` is none until they've chosen one.
@@ -36,10 +36,13 @@ export mutation send(
       and seen.value.session == session.details
   }
 
+  // It keeps the limit that applied, and both sides fit that and have their marked units.
   claim if succeeds {
     db.challenges.row(result) is some(sent)
       and db.systems.row(system_id) is some(system)
       and sent.terms.points_limit == bounds_in(system.details, points_limit).points_limit
+      and is_as_asked(old db, tx.user_id, system_id, points_limit, sent.terms.challenger.units)
+      and is_as_asked(old db, opponent_id, system_id, points_limit, sent.terms.opponent.units)
   }
 
   bounds = bounds_in(access.system(db, system_id).details, points_limit)

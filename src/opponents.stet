@@ -115,6 +115,11 @@ export query offer(
       and db.numbers.row(opponent_id) == result.opponent.number
   }
 
+  claim if succeeds and result.battle is some(battle) {
+    is_as_asked(db, user.id, system_id, points_limit, battle.ours)
+      and is_as_asked(db, opponent_id, system_id, points_limit, battle.theirs)
+  }
+
   system = access.system(db, system_id).details
   bounds = bounds_in(system, points_limit)
   (ours, theirs) = (army_of(db, user.id, system_id), army_of(db, opponent_id, system_id))
@@ -180,6 +185,24 @@ pub spec fn is_largest_between(
   system = db.systems.row(system_id) else return false
   (ours, theirs) = (army_of(db, our_id, system_id), army_of(db, their_id, system_id))
   our_id != their_id and is_largest(battle, ours, theirs, bounds_in(system.details, points_limit))
+}
+
+// Nobody is put in a battle without a unit that they've marked, or in one that's larger than the
+// sender or the organizers allow. This reads the rows, and doesn't depend on how units are picked.
+pub spec fn is_as_asked(
+  db: State,
+  player_id: Str,
+  system_id: Str,
+  own_limit: PointsLimit?,
+  side: [Unit],
+) -> Bool {
+  system = db.systems.row(system_id) else return false
+  points = side.sum(unit => unit.details.points)
+  (if own_limit is some(most) { points <= most })
+    and (if system.details.points_limit is some(most) { points <= most })
+    and (every unit in packed(db, player_id, system_id) {
+      if db.marks.row((player_id, unit.id)) is not none { side.has(unit) }
+    })
 }
 
 spec fn packed(db: State, player_id: Str, system_id: Str) -> [Unit] {
