@@ -1,6 +1,6 @@
 # Find a Fair Battle
 
-An opponent finder for a miniature games convention. Attendees list up to ten units and the sessions when they're free. The app shows the largest even battle that they could fight with each opponent, and which units both should field. They send it as a challenge, and can message each other about where to meet. Organizers enter the game systems, point gaps and sessions, and see who plays whom. They're asked before a new gap or time zone ends anything. Everyone has a player number, which is shown beside their name.
+An opponent finder for a miniature games convention. Attendees list up to ten units and the sessions when they're free. The app shows the largest even battle that they could fight with each opponent, and which units both should field. They can mark units that must play, and ask for a points limit. They send it as a challenge, and can message each other about where to meet. Organizers enter the game systems, point gaps, points limits and sessions, and see who plays whom. They're asked before a new gap, limit or time zone ends anything. Everyone has a player number, which is shown beside their name.
 
 NOTES.md has the rules.
 
@@ -24,26 +24,29 @@ The proofs trust Stet's store and its sign-in, and say nothing of a call that pa
 
 **Battles.** Proved of the battle that's offered, and of each one that's saved as a challenge:
 - Each side fields at least one whole unit, none twice, all from that player's own list and that game system. The totals are within the system's gap.
-- No fair battle between those two lists gives either side more points, and an offer is only empty if there's no fair battle.
-- A challenge is saved with the opponent and the session that its sender chose, and only if its units and its session's time are still the ones that they saw. Both players are then sent those units.
+- It has every unit that either player has then marked in that game system. Neither side is over the sender's points limit, or the system's.
+- No fair battle that has those units and fits those limits gives either side more points, and an offer is only empty if there's no such battle.
+- A challenge is saved with the opponent and the session that its sender chose, and only if its units and its session's time are still the ones that they saw. It keeps the lower of the two limits, and both players are then sent those units and that limit.
 
-The totals in the list of opponents are proved to be the largest too. Who is in that list, and in what order, is only tested.
+The totals in the list of opponents are proved to be the largest too, with the same marks and limits. Who is in that list, and in what order, is only tested. So are which units play where several choices make one total, the reason that's given when there's no battle, and that the page sends the limit that was typed.
+
+**Marks.** It's proved that marking or unmarking a unit changes nothing but marks, so it lapses nothing and makes no news, and that editing a unit changes no mark. Showing which units are marked, and which of them a challenge leaves out, is only tested.
 
 **Player numbers.** It's proved that a new account gets one, that no change alters or removes one, and that none gives two accounts the same. The number that's sent with an opponent, a battle or a challenge is proved to be that player's own. Numbering older accounts is only tested, and so are the numbers on the account page and in the organizers' lists.
 
-**Asking first.** It's proved that a new gap or time zone is only saved if the counts that come with it are exactly the games, and the other challenges, that then lapse. A new zone also has to come with the name of every session that it reopens or ends, apart from removed ones. That the page shows those to the organizer and waits for their answer is only tested, as is naming no other session.
+**Asking first.** It's proved that a new gap, points limit or time zone is only saved if the counts that come with it are exactly the games, and the other challenges, that then lapse. A new zone also has to come with the name of every session that it reopens or ends, apart from removed ones. That the page shows those to the organizer and waits for their answer is only tested, as is naming no other session.
 
 **Messages.** It's proved that a player's message on a waiting or accepted challenge is taken if they've written fewer than 50 there, and otherwise refused, whatever the other player has written.
 
 **Saved data.** Proved of every change that the server can make:
 - Nobody gets two accepted games in one session, and no two sessions overlap. A session that's over or canceled never changes.
-- A waiting or accepted challenge has only units that its players still list unchanged, and totals within its game system's current gap. Both players are free in its session, which isn't canceled.
+- A waiting or accepted challenge has only units that its players still list unchanged, and totals within its game system's current gap and points limit. Both players are free in its session, which isn't canceled.
 - Two players have at most one challenge waiting in a session, and nobody has one waiting where they have a game.
-- A challenge is saved only by its sender, and its players, units and session never change.
+- A challenge is saved only by its sender, and its players, units, session and points limit never change.
 - Only the challenged player accepts or declines, only the sender withdraws, and only its players call a game off. None of that happens after its session, and once it's saved as ended it's never waiting or accepted again.
-- A challenge lapses only for a cause that's true, down to the player and the unit that are named. It's saved as expired or played only once its session is over. Where the cause is a new time zone, it's only proved that the zone reopened its session, and it's tested that a challenge in which nothing changed is spared.
+- A challenge lapses only for a cause that's true, down to the player and the unit that are named. A points limit is never given as the cause where the gap rules it out too. It's saved as expired or played only once its session is over. Where the cause is a new time zone, it's only proved that the zone reopened its session, and it's tested that a challenge in which nothing changed is spared.
 - Only a challenge's players add to its messages, each as themselves, and no message is changed or removed.
-- Only you change your units or mark yourself free, and only organizers change the convention, its game systems or its sessions.
+- Only you change your units, mark or unmark them, or say that you're free, and only organizers change the convention, its game systems or its sessions.
 
 Those go by the convention's clock, so a new time zone can reopen a session that was over. Working out that clock is only tested. So is the wording of a reason, and showing a challenge as expired or played before that's saved. Rows that an earlier release saved aren't covered, though a new release runs `State.invariants` on them before it starts.
 
@@ -52,11 +55,11 @@ Those go by the convention's clock, so a new time zone can reopen a session that
 - A stranger who asks for a challenge or its messages gets the same refusal as if it didn't exist.
 - Only one function can show a message, and it refuses anyone but that challenge's two players.
 
-That no other reply gives away a waiting challenge, a message or an email address is only tested. Others can tell that you've taken a game, since you're no longer offered in its session. Organizers can count the waiting challenges that any gap or time zone would lapse, without saving it. They're given no names, but in a small convention they might guess them.
+That no other reply gives away a waiting challenge, a message or an email address is only tested. Others can tell that you've taken a game, since you're no longer offered in its session. Organizers can count the waiting challenges that any gap, points limit or time zone would lapse, without saving it. By trying limits, they can learn how many are waiting in a game system and how large each is. They're given no names, but they can see everyone's units, and so might guess them.
 
 **Checked on every save, but not proved:** nobody lists more than ten units, one player sends another at most 20 challenges for a session, and only an organizer names someone else.
 
-**Only tested:** accounts and roles, marking challenges as new, the other rules in NOTES.md, and everything on the page. The tests play random conventions against a plain model, and include stale screens, lost replies, players who act at once, crashes, and on the built server, a convention of 300 and data that was saved before there were player numbers.
+**Only tested:** accounts and roles, marking challenges as new, the other rules in NOTES.md, and everything on the page. The tests play random conventions against a plain model, and include stale screens, lost replies, players who act at once, crashes, and on the built server, a convention of 300 and data that was saved before there were player numbers, or marks and limits.
 
 ## Stet's page parts
 
@@ -72,4 +75,4 @@ For a hosting service, run `stet release --verify --target x86_64-linux-gnu` and
 - ADMIN_EMAIL and ADMIN_PASSWORD add an admin. Use an address that's yours, since its mail can reset the password. If no admin can sign in, a new address adds another.
 - SMTP is the mail relay's HOST:PORT, and SMTP_LOGIN is user:password@HOST if it needs a login. MAIL_FROM is the sender's address, and SITE_URL is where a mail's links lead.
 
-A release from before player numbers won't start on data that has them. Take a backup before you upgrade from one.
+A release from before player numbers, or from before marks and points limits, won't start on data that has them. Take a backup before you upgrade from one.
