@@ -1,7 +1,7 @@
 # Notes
 
 ## Open questions
-None.
+- Should a suggestion be sent even if its battle couldn't be sent as an ordinary challenge any more? That happens when either player has since marked a unit that it leaves out, or when a larger battle has become possible, as after a new unit or a wider gap. A suggestion can't change the units, and every new challenge has to have the marked units and be the largest battle. So for now it's refused, with the reason, and the first challenge can still be accepted or declined.
 
 ## Rules that always hold
 Who may see and do what:
@@ -10,7 +10,7 @@ Who may see and do what:
 - Only you can change your units, mark or unmark them, or say that you're free.
 - Only its two players can see a challenge or its messages. Organizers can learn how many a new gap, points limit or time zone would lapse, but not whose they are. A message is always shown as from the account that wrote it.
 - Nothing that your opponent writes uses up your messages.
-- Nobody can send a challenge from your account. Only the player who was challenged can accept or decline, only the sender can withdraw, and either can call off an accepted game.
+- Nobody can send a challenge from your account. Only the player who was challenged can accept, decline or suggest another session, only the sender can withdraw, and either can call off an accepted game.
 - Only an organizer can change the convention, its game systems or its sessions. Organizers also see email addresses, and who plays whom in accepted games. They can play too.
 - Only an admin can give out roles.
 
@@ -22,7 +22,7 @@ Battles:
 - Units are never split or counted twice. Each side fields at least one, all its own and all from the battle's game system.
 - The two totals are always within the game system's allowed gap.
 - No battle is offered or sent that leaves out a unit that's then marked “Must play” in its game system, or has a side over the points limit. That's the lower of the sender's and the game system's, and a total equal to it fits.
-- The battle that's offered is the largest such one: no fair battle with the marked units and within the limit gives either side more points.
+- The battle that's offered or sent is the largest such one: no fair battle with the marked units and within the limit gives either side more points.
 - No waiting or accepted challenge has a side over its game system's current limit.
 - Nobody holds two accepted games in one session, and no two sessions overlap.
 - A challenge lapses if either player edits or removes a unit in it. So does an accepted game whose session isn't over.
@@ -30,6 +30,8 @@ Battles:
 - Two players have only one challenge waiting between them in each session, and nobody has one waiting where they have a game.
 - One player sends another at most 20 challenges for a session, counting those that have ended.
 - A new gap, points limit or time zone never lapses a game or a challenge unless the organizer was shown the true counts and confirmed them. The server refuses it otherwise.
+- A suggestion declines a waiting challenge and sends exactly one new one, for another session, or it does neither. The new one is no game until the other player accepts it.
+- A suggestion never has other units than the challenge that it answers. Its points limit is the lower of that one's and the game system's current one.
 - A challenge never ends without cause, or for a reason that isn't true.
 - A challenge's players, units, session and points limit never change once it's sent, and one that was declined, withdrawn, called off or lapsed never comes back.
 
@@ -49,18 +51,20 @@ Battles:
 - Free sessions belong to the attendee, and not to one game system.
 - Two game systems can't share a name, and nor can two sessions.
 - A game system can't be removed while a unit or a challenge is under it.
-- Where several choices of units have the marked ones and make the same total, those that their owner listed first play.
+- Where several choices of units have the marked ones and make the same total, those that their owner listed first play. A suggestion keeps its units, even if another choice would now be picked for the same totals.
 - Units start unmarked. A mark stays when its unit is edited, even into another game system.
 - Marking or unmarking isn't an edit, so it lapses nothing and makes no news. A waiting or accepted challenge tells you which of your own marked units it leaves out, and can still be accepted and played.
 - A points limit is a whole number from 1 to 1,000,000, or empty for none. While a player's field has anything else, it shows a message in place of the opponents or the battle.
-- A player's limit is kept in the page's address, so it survives a reload and carries over from the list to a battle. It applies only to the challenge that's sent with it.
+- A player's limit is kept in the page's address, so it survives a reload and carries over from the list to a battle. It applies only to the challenge that's sent with it, and to the suggestions that follow from that.
 - If there's no battle, its page gives the first reason that's true: your marked units are over the limit, theirs are, or no choice of units gets within the gap.
 - A new mark or limit only stops a battle from being sent if it changes the units.
 - A challenge shows both players the limit that applied when it was sent, if there was one. While it's waiting or accepted it shows its game system's current gap, and so also the organizers' current limit, on a line of its own.
 - Challenges with different limits count together, toward the one that may be waiting and toward the 20.
+- A suggestion is an ordinary challenge from the player who made it. It starts with no messages, and counts toward their 20.
+- The sessions to suggest are those that aren't over, in which both players are free, neither has a game, and no challenge is waiting between them. They're listed even if the 20, a mark or a larger battle would stop the suggestion, and the player is told that when they send it.
 - A player may have several challenges waiting in one session, with different opponents.
 - A challenge can be sent or answered until its session ends. One that's still waiting then expires.
-- If a session has changed since you were shown it, you have to press again to send or accept a challenge in it.
+- If a session has changed since you were shown it, you have to press again to send, suggest or accept a challenge in it.
 - Any change to a unit counts as an edit, even to its name. Saving it unchanged doesn't, and nor does adding another unit. A player is warned before an edit that would lapse anything.
 - A challenge also lapses if its session is removed, or a player is no longer free in it. If a session is only moved, its challenges and free players move with it.
 - Disabling an account clears its free sessions, so its challenges and games lapse.
