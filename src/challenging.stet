@@ -45,6 +45,18 @@ export mutation send(
       and is_as_asked(old db, opponent_id, system_id, points_limit, sent.terms.opponent.units)
   }
 
+  // Where several choices of units make the largest battle, it has the one that's on offer.
+  claim if succeeds {
+    db.systems.row(system_id) is some(system)
+      and seen.value.battle == battle_between(
+        old db,
+        tx.user_id,
+        opponent_id,
+        system_id,
+        bounds_in(system.details, points_limit),
+      )
+  }
+
   bounds = bounds_in(access.system(db, system_id).details, points_limit)
   check_can_meet(db, tx, opponent_id, session_id)
   battle = battle_between(db, tx.user_id, opponent_id, system_id, bounds)

@@ -97,6 +97,23 @@ pub fn largest_battle(ours: Army, theirs: Army, bounds: Bounds) -> Battle? {
   }
 }
 
+// Whether a battle is as large as the one that would be picked, and has the marked units too. It
+// may make the same totals from other units.
+pub fn is_unsurpassed(battle: Battle, ours: Army, theirs: Army, bounds: Bounds) -> Bool {
+  claim result == is_largest(battle, ours, theirs, bounds)
+
+  ours.can_send(battle.ours)
+    and theirs.can_send(battle.theirs)
+    and largest_totals(ours, theirs, bounds)
+      == (total_points(battle.ours), total_points(battle.theirs))
+}
+
+fn Army.can_send(self, side: [Unit]) -> Bool {
+  claim result == is_drawn_from(side, @units, @marked)
+
+  side.all(unit => @units.has(unit)) and @units.all(unit => side.has(unit) or not @marked.has(unit))
+}
+
 // Both sides start with as much as the limit allows, and whichever is too far ahead gives up as
 // little as it can.
 fn largest_totals(ours: Army, theirs: Army, bounds: Bounds) -> (Int, Int)? {

@@ -71,6 +71,19 @@ expect picked([100, 50], [105, 50], 10, limit: 105) == "100 v 105"
 expect picked([100, 50], [105, 50], 10, limit: 104) == "50 v 50"
 expect picked([100, 50], [105, 50], 10, marks: [100], limit: 99) == "no battle"
 
+test "a battle is unsurpassed if it has the largest totals and the marked units" {
+  (ours, theirs) = (army_worth([100, 60, 40], []), army_worth([100], []))
+  (first, rest) = (
+    Battle { ours: ours.units[..1], theirs: theirs.units },
+    Battle { ours: ours.units[1..], theirs: theirs.units },
+  )
+
+  expect is_unsurpassed(each(first, rest), ours, theirs, Bounds { gap: 0 })
+  expect not is_unsurpassed(first, ours, theirs, Bounds { gap: 40 })
+  expect not is_unsurpassed(first, army_worth([100, 60, 40], [40]), theirs, Bounds { gap: 0 })
+  expect not is_unsurpassed(rest, army_worth([100], []), theirs, Bounds { gap: 0 })
+}
+
 // Every choice of one or more units that has all the marked ones and fits. Those with earlier units
 // come first.
 fn all_forces(army: Army, limit: PointsLimit?) -> List<List<Unit>> {

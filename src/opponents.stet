@@ -6,6 +6,7 @@ import ../share/game_system { SystemDetails }
 import ../share/points_limit { lower, PointsLimit }
 import ./access
 import ./account { NameTag }
+import ./challenge { Side }
 import ./matching { are_best_totals, Army, Battle, Bounds, is_largest }
 import ./sessions { ListedSession }
 import ./state { State }
@@ -154,6 +155,16 @@ pub fn battle_between(
   claim is_largest(result, army_of(db, our_id, system_id), army_of(db, their_id, system_id), bounds)
 
   matching.largest_battle(army_of(db, our_id, system_id), army_of(db, their_id, system_id), bounds)
+}
+
+// Whether these two sides are the largest fair battle that their players can make now.
+pub fn is_largest_now(db: State, system_id: Str, ours: Side, theirs: Side, bounds: Bounds) -> Bool {
+  matching.is_unsurpassed(
+    Battle { ours: ours.units, theirs: theirs.units },
+    army_of(db, ours.player_id, system_id),
+    army_of(db, theirs.player_id, system_id),
+    bounds,
+  )
 }
 
 pub fn army_of(db: State, player_id: Str, system_id: Str) -> Army {

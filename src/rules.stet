@@ -4,7 +4,7 @@ import ../share/timetable { SessionDetails }
 import ./challenge { Challenge, max_attempts, Status, Terms }
 import ./convention { hall_clock }
 import ./matching { Battle }
-import ./opponents { battle_between, bounds_in, is_largest_between }
+import ./opponents { bounds_in, is_largest_between, is_largest_now }
 import ./roles { Role }
 import ./state { State }
 
@@ -106,12 +106,12 @@ pub fn nobody_is_flooded(before: State, after: State) -> Bool {
 pub fn battles_are_largest(before: State, after: State) -> Bool {
   after.challenges.all_changes(before.challenges, (_, old_row, new_row) => {
     (none, some(sent)) = (old_row, new_row) else return true
-    is_on_offer(before, sent.terms)
+    may_be_sent(before, sent.terms)
   })
 }
 
-fn is_on_offer(db: State, terms: Terms) -> Bool {
-  // This uses the same picker as the mutations, so the claim says what passing it means.
+fn may_be_sent(db: State, terms: Terms) -> Bool {
+  // This uses the same search as the mutations, so the claim says what passing it means.
   claim if result {
     is_largest_between(
       db,
@@ -127,8 +127,7 @@ fn is_on_offer(db: State, terms: Terms) -> Bool {
   system = db.systems.get(system_id) else return false
   bounds = bounds_in(system.details, points_limit)
   (bounds.gap, bounds.points_limit) == (gap, points_limit)
-    and battle_between(db, challenger.player_id, opponent.player_id, system_id, bounds)
-      == Battle { ours: challenger.units, theirs: opponent.units }
+    and is_largest_now(db, system_id, challenger, opponent, bounds)
 }
 
 pub fn answers_are_in_turn(before: State, after: State, tx: Tx) -> Bool {

@@ -193,6 +193,18 @@ test "a new challenge is the largest battle from its players' own units, under t
   }
 }
 
+test "a new challenge may make the largest totals from any of its players' units" {
+  var before = sample_state()
+  listed = units_worth([100, 60, 40])
+  before.collections.put("ed", Collection { units: listed })
+  terms = Terms {
+    ..challenge_to_bo("fay", :waiting).terms,
+    challenger: Side { player_id: "ed", units: each(listed[..1], listed[1..]) },
+  }
+
+  expect broken_in(before, Moment.epoch(), "ed", db => send(edit db, terms)) == ""
+}
+
 test "a new challenge can't leave out a unit that either player has marked" {
   var before = sample_state()
   before.collections.put("ed", Collection { units: units_worth([100, 500]) })
