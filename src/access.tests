@@ -13,6 +13,7 @@ import ./messages
 import ./news { Glimpse }
 import ./people { id_of, invited }
 import ./sessions { ListedSession }
+import ./suggesting
 import ./units
 import ./systems
 import ./opponents
@@ -120,6 +121,7 @@ fn try_timetable_calls(outsider: TestClient) {
   })))
 
   _ = outsider.post_call(Server.answering.accept("1", Seen.of(details)))
+  _ = outsider.post_call(Server.suggesting.send("1", "1", Seen.of(some(details))))
   _ = outsider.post_call(Server.news.mark_read("1", Glimpse {
     stage: :sent,
     session: details,
@@ -193,6 +195,10 @@ fn use_every_feature(hall: Hall, user: Player, rival: Player, name: Str) {
   called_off = rival.client.send(hall.challenge(rival, user, hall.evening))
   user.client.send(user.acceptance(called_off))
   user.client.send(Server.answering.call_off(called_off))
+  moved = rival.client.send(hall.challenge(rival, user, hall.morning))
+  user.client.send(
+    Server.answering.withdraw(user.client.send(hall.suggestion(moved, hall.evening)))
+  )
   waiting = rival.client.send(hall.challenge(rival, user, hall.evening))
   user.client.send(Server.messages.send(waiting, "This is {name}."))
   user.look_at(waiting)

@@ -48,7 +48,7 @@ export mutation call_off(edit db: State, edit tx: Tx, id: Text) {
   news.announce(edit db, tx, id, Challenge { ..saved, status: :called_off(tx.user_id) })
 }
 
-fn check_is_still(db: State, tx: Tx, saved: Challenge, expected: Status) {
+pub fn check_is_still(db: State, tx: Tx, saved: Challenge, expected: Status) {
   proved require expected.is_live()
   claim if succeeds {
     saved.status == expected

@@ -67,22 +67,25 @@ export mutation send(
     "This {changed} has changed since you saw it. Look it over, and send it again.",
   )
 
-  terms = Terms {
+  post(edit db, edit tx, Terms {
     system_id,
     session_id,
     gap: bounds.gap,
     points_limit: bounds.points_limit,
     challenger: Side { player_id: tx.user_id, units: battle.ours },
     opponent: Side { player_id: opponent_id, units: battle.theirs },
-  }
+  })
+}
 
+// Saves a new challenge, tells the other player, and returns its id.
+pub fn post(edit db: State, edit tx: Tx, terms: Terms) -> Text {
   id = tx.new_id()
   db.challenges.insert(id, Challenge { terms, status: :waiting })
   news.tell_players(edit db, tx, id, terms)
   id
 }
 
-fn check_can_meet(db: State, tx: Tx, opponent_id: Str, session_id: Str) {
+pub fn check_can_meet(db: State, tx: Tx, opponent_id: Str, session_id: Str) {
   claim if succeeds {
     db.sessions.row(session_id) is some(session)
       and not session.is_canceled

@@ -18,6 +18,7 @@ import ./opponents
 import ./people { invited }
 import ./schedule
 import ./sessions
+import ./suggesting
 import ./systems
 import ./units
 import ./answering
@@ -132,6 +133,12 @@ pub fn Hall.challenge(
 pub fn Hall.proposal(self, battle: Battle, session_id: Str) -> Seen<Proposal> {
   listed = @admin.send(Server.sessions.list())
   Seen.of(Proposal { battle, session: listed.first_where(it => it.id == session_id)?.details })
+}
+
+// The call that answers a challenge by suggesting this session, as it's shown now.
+pub fn Hall.suggestion(self, challenge_id: Str, session_id: Str) -> ExportCall<Text> {
+  listed = @admin.send(Server.sessions.list()).first_where(it => it.id == session_id)
+  Server.suggesting.send(challenge_id, session_id, Seen.of(listed?.details))
 }
 
 // A battle in words, as in "Guard, Levy (400) v Hirdmen (400)".

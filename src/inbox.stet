@@ -112,7 +112,7 @@ fn shown(db: State, user_id: Str, id: Str, saved: Challenge, clock: HallTime) ->
   }
 }
 
-fn marked_but_absent(db: State, system_id: Str, side: Side) -> List<Unit> {
+pub fn marked_but_absent(db: State, system_id: Str, side: Side) -> List<Unit> {
   army_of(db, side.player_id, system_id).marked.filter(unit => not side.units.has(unit))
 }
 

@@ -16,6 +16,7 @@ import ./reset
 import ./schedule
 import ./sessions
 import ./state { database }
+import ./suggesting
 import ./systems
 import ./units
 
@@ -41,6 +42,7 @@ pub fn add(edit router: backend.Router) {
   reset.add_routes(edit router)
   schedule.add_routes(edit router)
   sessions.add_routes(edit router)
+  suggesting.add_routes(edit router)
   systems.add_routes(edit router)
   units.add_routes(edit router)
   backend.add_sign_out(edit router, database)

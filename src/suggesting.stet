@@ -1,0 +1,70 @@
+// Answering a challenge by sending the same battle back for another session.
+import calls { Seen }
+import server/backend { Tx }
+import ../share/timetable { SessionDetails }
+import ./access
+import ./account
+import ./answering
+import ./challenge { Terms }
+import ./challenging
+import ./inbox
+import ./opponents { bounds_in, is_largest_now }
+import ./matching { Bounds }
+import ./state { State }
+
+// Declines the challenge `id`, and returns the new one's id. `seen` is the chosen session as it was
+// shown, which is none until the player has chosen one.
+export mutation send(
+  edit db: State,
+  edit tx: Tx,
+  id: Text,
+  session_id: Text,
+  seen: Seen<SessionDetails?>,
+) -> Text {
+  saved = access.received_challenge(db, tx.user_id, id)
+  answering.check_is_still(db, tx, saved, :waiting)
+  first = saved.terms
+  if session_id == first.session_id {
+    fail calls.invalid("This challenge is already for that session. Choose another.")
+  }
+
+  challenging.check_can_meet(db, tx, first.challenger.player_id, session_id)
+  bounds = bounds_in(db.system_of(first), first.points_limit)
+  check_can_resend(db, first, bounds)
+  seen.check_unchanged(
+    db.sessions.get(session_id)?.details,
+    "This session has changed since you saw it. Check its time, and send it again.",
+  )
+
+  answering.decline(edit db, edit tx, id)
+  challenging.post(edit db, edit tx, Terms {
+    system_id: first.system_id,
+    session_id,
+    gap: bounds.gap,
+    points_limit: bounds.points_limit,
+    challenger: first.opponent,
+    opponent: first.challenger,
+  })
+}
+
+// A waiting challenge outlasts a new mark, a new unit or a wider gap. But a new one has to have the
+// marked units and be the largest battle, and a suggestion can't pick other units to get there.
+fn check_can_resend(db: State, first: Terms, bounds: Bounds) {
+  (ours, theirs) = (first.opponent, first.challenger)
+  for (side, who) in [
+    (ours, Text("you've")),
+    (theirs, "{account.name_of(db, theirs.player_id)} has"),
+  ] {
+    if inbox.marked_but_absent(db, first.system_id, side).first() is some(unit) {
+      fail calls.invalid(
+        "This battle can't be sent again, since it leaves out {unit.details.name}, which {who} marked “Must play”."
+      )
+    }
+  }
+
+  if not is_largest_now(db, first.system_id, ours, theirs, bounds) {
+    fail calls.invalid(
+      "This battle can't be sent again, since your units and theirs now make a larger one."
+    )
+  }
+}
