@@ -13,6 +13,7 @@ import ./challenges_screen { ChallengeList }
 import ./layout { Shell }
 import ./limit_field { is_refused, LimitField, read_limit }
 import ./parts { PlayerName }
+import ./session_choices { SessionChoices }
 import ./stages
 import ./tabletop { Tabletop }
 import ./wording
@@ -106,26 +107,15 @@ view SendForm(
   }
 
   <form class="card" on.submit={send()}>
-    <fieldset class="choices">
-      <legend>"When will you play?"</legend>
-      for choice in choices {
-        <label>
-          <input
-            type="radio"
-            name="session"
-            checked={@chosen_id == choice.id}
-            on.change={
-              @chosen_id = choice.id
-              @wanted_id = choice.id
-            }
-          />
-          <span>
-            <strong>{choice.details.name}</strong>
-            <small>{wording.day_and_hours(choice.details)}</small>
-          </span>
-        </label>
+    <SessionChoices
+      legend="When will you play?"
+      choices={choices}
+      chosen_id={@chosen_id}
+      on.choose={
+        @chosen_id = value
+        @wanted_id = value
       }
-    </fieldset>
+    />
     <button class="primary">"Send challenge"</button>
   </form>
 }
