@@ -133,8 +133,7 @@ export query offer(
     their_marked: theirs.marked,
     points_limit: bounds.points_limit,
     battle: battle_between(db, user.id, opponent_id, system_id, bounds),
-    sessions: open_sessions(db, user.id, now)
-      .filter(session => db.is_available(opponent_id, session.id)),
+    sessions: shared_sessions(db, user.id, opponent_id, now),
   }
 }
 
@@ -179,6 +178,11 @@ pub fn army_of(db: State, player_id: Str, system_id: Str) -> Army {
 fn open_sessions(db: State, player_id: Str, now: Moment) -> List<ListedSession> {
   sessions.in_order(db, now)
     .filter(session => not session.is_over and db.is_available(player_id, session.id))
+}
+
+// The sessions in which both players could take on a game.
+pub fn shared_sessions(db: State, our_id: Str, their_id: Str, now: Moment) -> List<ListedSession> {
+  open_sessions(db, our_id, now).filter(session => db.is_available(their_id, session.id))
 }
 
 // ## What an offer promises

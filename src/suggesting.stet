@@ -1,6 +1,6 @@
 // Answering a challenge by sending the same battle back for another session.
 import calls { Seen }
-import server/backend { Tx }
+import server/backend { Now, Tx, User }
 import ../share/timetable { SessionDetails }
 import ./access
 import ./account
@@ -8,9 +8,22 @@ import ./answering
 import ./challenge { Terms }
 import ./challenging
 import ./inbox
-import ./opponents { bounds_in, is_largest_now }
 import ./matching { Bounds }
+import ./opponents { bounds_in, is_largest_now, shared_sessions }
+import ./sessions { ListedSession }
 import ./state { State }
+
+// The other sessions that a waiting challenge could be played in. Its own is left out because it's
+// waiting there.
+export query choices(user: User, db: State, now: Now, id: Text) -> List<ListedSession> {
+  saved = access.own_challenge(db, user.id, id)
+  if saved.status is not :waiting { return [] }
+  opponent_id = saved.terms.sides_for(user.id).1.player_id
+  waiting = access.own_challenges(db, user.id)
+    .filter(((_, other)) => other.status is :waiting and other.terms.involves(opponent_id))
+  shared_sessions(db, user.id, opponent_id, now)
+    .filter(session => not waiting.any(((_, other)) => other.terms.session_id == session.id))
+}
 
 // Declines the challenge `id`, and returns the new one's id. `seen` is the chosen session as it was
 // shown, which is none until the player has chosen one.

@@ -1,10 +1,11 @@
 import calls { Edit }
 import tasks
-import server/scenarios { kill, start, wait }
+import test_tabs { BrowserTab, css }
+import server/scenarios { becomes_true, kill, start, wait }
 import ../share/army { UnitDetails }
 import ../share/points_limit { PointsLimit }
 import ./fixtures { Hall, in_words, open_duel, open_warbands, Player, session }
-import ./inbox { Stage }
+import ./inbox
 import ./main { play }
 import ./messages
 import ./schedule
@@ -153,6 +154,7 @@ test "only the player who was challenged can suggest, and only another session w
     expect ann.refusal(suggestion) == "Only the player who was challenged can answer."
     for stranger in [hall.attendee("cy", [300]).client, copy hall.admin] {
       expect stranger.send(suggestion) fails e and e.kind is :not_found
+      expect stranger.send(Server.suggesting.choices(first)) fails e and e.kind is :not_found
     }
 
     expect bo.refusal(hall.suggestion(first, hall.morning))
@@ -284,4 +286,143 @@ test "a suggestion is saved whole and once, even if the server crashes or its di
     _ = retrying.send(call)
     expect summary(ann) == ["Morning declined", "Evening to_answer"]
   })
+}
+
+// ## Through the page
+
+fn listed(tab: BrowserTab) -> List<Text> { tab.texts(css(".choices strong")) }
+
+fn choose(tab: BrowserTab, name: Str) { tab.click(css(".choices strong", text: name)) }
+
+test "a player picks another session, and lands on their own challenge for it" with test_tabs {
+  play(() => {
+    (_, ann, bo, first, _) = open_day(560)
+    hers = ann.client.open_tab("/challenges/{first}")
+    his = bo.client.open_tab("/challenges/{first}")
+    expect listed(his) == ["Afternoon", "Evening"]
+      and not hers.is_visible("Suggest another session")
+    his.click("Send suggestion")
+    expect his.is_visible("Choose a session first.")
+
+    choose(his, "Evening")
+    his.set_network(each(:ok, :lost_reply(1)))
+    if each(true, false) {
+      his.click("Send suggestion")
+    } else {
+      his.double_click("Send suggestion")
+    }
+
+    expect becomes_true(45s, () => his.is_visible("ann hasn't answered yet."))
+    expect his.is_visible("Evening · Mon, Mar 1 · 6:00 PM – 9:00 PM")
+    expect his.texts(css(".total")) == ["560 pts", "550 pts"] and his.is_visible("Limit of 560 pts")
+    expect not his.is_visible("Suggest another session")
+    expect summary(ann) == ["Morning declined", "Evening to_answer"]
+
+    expect becomes_true(15s, () => hers.is_visible("bo declined."))
+    hers.visit(his.address())
+    expect listed(hers) == ["Morning", "Afternoon"]
+  })
+}
+
+test "a session isn't listed if a challenge is waiting between them there, or either has a game"
+    with test_tabs {
+  play(() => {
+    (hall, ann, bo, first, afternoon) = open_day()
+    cy = hall.attendee("cy", [300])
+    _ = bo.client.send(hall.challenge(bo, hall.attendee("di", [400]), hall.evening))
+    (sender, receiver) = each((copy ann, copy bo), (copy bo, copy ann))
+    _ = sender.client.send(hall.challenge(sender, receiver, afternoon))
+    tab = bo.client.open_tab("/challenges/{first}")
+    expect listed(tab) == ["Evening"]
+
+    ann.client.send(ann.acceptance(cy.client.send(hall.challenge(cy, ann, hall.evening))))
+    expect becomes_true(15s, () => tab.is_visible("There's no other session that you can suggest."))
+    expect listed(tab) == [] and not tab.is_visible("Send suggestion")
+    (button, outcome) =
+      each(("Accept", "You accepted. The game is on."), ("Decline", "You declined."))
+    tab.click(button)
+    expect tab.is_visible(outcome) and not tab.is_visible("Suggest another session")
+  })
+}
+
+test "a session isn't listed once it's over or canceled, or if either player isn't free"
+    with test_tabs {
+  play(() => {
+    (hall, ann, bo, first, afternoon) = open_day()
+    second = bo.client.send(hall.suggestion(first, hall.evening))
+    wait(3h)
+    expect listed(ann.client.open_tab("/challenges/{second}")) == ["Afternoon"]
+    match each(0..3) {
+      0 => hall.cancel(afternoon)
+      1 => ann.client.send(Server.schedule.set_free(afternoon, false))
+      else => bo.client.send(Server.schedule.set_free(afternoon, false))
+    }
+
+    expect listed(ann.client.open_tab("/challenges/{second}")) == []
+  })
+}
+
+test "a player is told that the other is no longer free, and can suggest another session"
+    with test_tabs {
+  play(() => {
+    (hall, ann, bo, first, _) = open_day()
+    tab = bo.client.open_tab("/challenges/{first}")
+    choose(tab, "Evening")
+    press_around(tab, () => ann.client.send(Server.schedule.set_free(hall.evening, false)))
+    expect tab.is_visible("ann is no longer free in Evening.") and listed(tab) == ["Afternoon"]
+    expect summary(ann) == ["Morning sent"]
+
+    choose(tab, "Afternoon")
+    tab.click("Send suggestion")
+    expect summary(ann) == ["Morning declined", "Afternoon to_answer"]
+  })
+}
+
+test "a player is told why, even if the refusal leaves nothing to suggest" with test_tabs {
+  play(() => {
+    (hall, ann, bo, first) = open_duel()
+    (call, reason, after) = each(
+      (Server.schedule.set_free(hall.evening, false), "ann is no longer free in Evening.", "sent"),
+      (Server.answering.withdraw(first), "You can't do that now. ann withdrew it.", "withdrawn"),
+    )
+
+    tab = bo.client.open_tab("/challenges/{first}")
+    tab.set_network(:late_request(2s))
+    tab.click("Send suggestion")
+    ann.client.send(call)
+    tab.set_network(:ok)
+    wait(4s)
+    expect tab.is_visible(reason) and not tab.is_visible("Send suggestion")
+    expect summary(ann) == ["Morning {after}"]
+  })
+}
+
+test "a session that has moved since it was shown takes a second press" with test_tabs {
+  play(() => {
+    (hall, ann, bo, first, _) = open_day()
+    tab = bo.client.open_tab("/challenges/{first}")
+    choose(tab, "Evening")
+    press_around(tab, () => move_evening(hall))
+    expect summary(ann) == ["Morning sent"] and tab.is_visible("Mon, Mar 1 · 7:00 PM – 10:00 PM")
+
+    tab.click("Send suggestion")
+    expect tab.is_visible("Evening · Mon, Mar 1 · 7:00 PM – 10:00 PM")
+    expect summary(ann) == ["Morning declined", "Evening to_answer"]
+  })
+}
+
+// Sends the suggestion. The change is made either while that's on its way, or just before the
+// press.
+fn press_around(tab: BrowserTab, change: fn()) {
+  is_on_its_way = each(true, false)
+  if is_on_its_way {
+    tab.set_network(:late_request(5s))
+    tab.click("Send suggestion")
+    tab.set_network(:ok)
+  }
+
+  change()
+  wait(1s)
+  if not is_on_its_way { tab.click("Send suggestion") }
+  wait(10s)
 }

@@ -3,17 +3,20 @@ import tab
 import ../../src/inbox
 import ../../src/messages
 import ../../src/news { Glimpse }
+import ../../src/suggesting
 import ./answer_buttons { AnswerButtons }
 import ./conversation { Conversation }
 import ./layout { Shell }
 import ./parts { PlayerName }
 import ./stages { StageBadge }
+import ./suggestion_form { SuggestionForm }
 import ./tabletop { Tabletop }
 import ./wording
 
 view ChallengeScreen(id: Text) at "/challenges/{id}" in Shell {
   live challenge = await Server.inbox.one(id)
   live said = await Server.messages.list(id)
+  live other_sessions = await Server.suggesting.choices(id)
 
   task mark_read {
     run while tab.visible
@@ -53,5 +56,6 @@ view ChallengeScreen(id: Text) at "/challenges/{id}" in Shell {
   if @challenge.system_limit is some(limit) {
     <p class="muted">{wording.organizers_limit(@challenge.system, limit)}</p>
   }
+  <SuggestionForm challenge={@challenge} choices={@other_sessions}/>
   <Conversation challenge={@challenge} said={@said}/>
 }
