@@ -16,6 +16,7 @@ import ./main { play }
 import ./matching { Army, Battle, best_by_trying }
 import ./opponents { Search }
 import ./schedule
+import ./suggesting
 import ./units
 
 // ## The model
@@ -66,6 +67,31 @@ fn Model.can_meet(self, first: Int, second: Int, session_id: Str) -> Bool {
     and [first, second].all(
       it => @free.has((it, Text(session_id))) and not @has_game(it, session_id)
     )
+}
+
+fn Model.is_waiting_between(self, first: Int, second: Int, session_id: Str) -> Bool {
+  @plans.any(it => {
+    it.stage is :sent and it.has(first) and it.has(second) and it.session_id == session_id
+  })
+}
+
+fn Model.can_challenge(self, sender: Int, receiver: Int, session_id: Str) -> Bool {
+  attempts = @plans.count(it => {
+    (it.sender, it.receiver) == (sender, receiver) and it.session_id == session_id
+  })
+
+  @can_meet(sender, receiver, session_id)
+    and not @is_waiting_between(sender, receiver, session_id)
+    and attempts < 20
+}
+
+// Whether this has both players' marked units, and no battle that has them is larger.
+fn Model.is_still_best(self, plan: Plan) -> Bool {
+  Plan { sender, receiver, system_id, battle, limit, .. } = plan
+  best = @best(sender, receiver, system_id, limit) else return false
+  @army(sender, system_id).marked.all(unit => battle.ours.has(unit))
+    and @army(receiver, system_id).marked.all(unit => battle.theirs.has(unit))
+    and (points(best.ours), points(best.theirs)) == (points(battle.ours), points(battle.theirs))
 }
 
 fn Model.best(self, first: Int, second: Int, system_id: Str, limit: PointsLimit?) -> Battle? {
@@ -155,7 +181,7 @@ fn World.step(edit self) {
   who = @dice.below(4)
   session_id = copy if @dice.below(2) == 0 { @hall.morning } else { @hall.evening }
   system_id = copy if @dice.below(4) == 0 { @hall.bolt_action } else { @hall.saga }
-  match @dice.below(132) {
+  match @dice.below(152) {
     0..=34 => @challenge(who, @dice.below(4), system_id, session_id)
     35..=64 => @answer(who)
     65..=82 => @change_units(who, system_id)
@@ -173,6 +199,7 @@ fn World.step(edit self) {
     108..=123 => @mark(who, @dice.below(3) > 0)
     124..=128 => @set_saga(@hall.saga_details().gap, @draw_limit())
     129..=131 => @set_saga(4 * @dice.below(4), @draw_limit())
+    132..=151 => @suggest(who, session_id)
     else => {
       kill()
       start([])
@@ -211,15 +238,7 @@ fn World.challenge(edit self, sender: Int, receiver: Int, system_id: Str, sessio
   expect offered == @model.best(sender, receiver, system_id, limit)
 
   battle = offered else return
-  is_repeat = @model.plans.any(it => {
-    it.stage is :sent and it.has(sender) and it.has(receiver) and it.session_id == session_id
-  })
-
-  attempts = @model.plans.count(it => {
-    (it.sender, it.receiver) == (sender, receiver) and it.session_id == session_id
-  })
-
-  is_allowed = @model.can_meet(sender, receiver, session_id) and not is_repeat and attempts < 20
+  is_allowed = @model.can_challenge(sender, receiver, session_id)
   call = Server.challenging.send(
     system_id,
     opponent_id,
@@ -262,6 +281,45 @@ fn World.answer(edit self, anyone: Int) {
   }
 
   if @attempt(who, call, is_allowed) is not none { @model.plans[at].stage = stage }
+}
+
+// This mostly picks a waiting challenge, its receiver and its other session.
+fn World.suggest(edit self, anyone: Int, any_session: Str) {
+  if @model.plans.is_empty() { return }
+  from = @dice.below(@model.plans.size)
+  at = from + (@model.plans[from..].find_where(it => it.stage is :sent) else 0)
+  plan = copy @model.plans[at]
+  who = if @dice.below(5) == 0 { anyone } else { plan.receiver }
+  other_session = if plan.session_id == @hall.morning { @hall.evening } else { @hall.morning }
+  session_id = Text(if @dice.below(5) == 0 { any_session } else { other_session[..] })
+
+  if plan.stage is :sent {
+    expected = [@hall.morning, @hall.evening].filter(id => {
+      id != plan.session_id
+        and @model.can_meet(plan.sender, plan.receiver, id)
+        and not @model.is_waiting_between(plan.sender, plan.receiver, id)
+    })
+
+    shown = @players[plan.receiver].client.send(Server.suggesting.choices(plan.id))
+    expect shown.map(it => it.id) == expected
+  }
+
+  is_allowed = plan.stage is :sent
+    and who == plan.receiver
+    and session_id != plan.session_id
+    and @model.can_challenge(who, plan.sender, session_id)
+    and @model.is_still_best(plan)
+  id = @attempt(who, @hall.suggestion(plan.id, session_id), is_allowed) else return
+  @model.plans[at].stage = :declined
+  @model.plans.push(Plan {
+    id,
+    sender: plan.receiver,
+    receiver: plan.sender,
+    system_id: plan.system_id,
+    session_id,
+    battle: Battle { ours: plan.battle.theirs, theirs: plan.battle.ours },
+    limit: @model.limit(plan.system_id, plan.limit),
+  })
 }
 
 fn World.change_units(edit self, who: Int, system_id: Str) {
@@ -367,7 +425,7 @@ test "the server agrees with a plain model of the convention" (seed: u32) with s
   set_time_limit(5m)
   play(() => {
     var world = open_world(seed)
-    for _ in 0..66 {
+    for _ in 0..76 {
       world.step()
       for who in 0..4 {
         world.check_challenges(who)
