@@ -29,7 +29,7 @@ test "each route keeps users apart" with scenarios {
     :shared("/_calls/sessions/list"),
     :shared("/_calls/systems/list"),
     :shared("/_calls/opponents/*"),
-    :shared_reply("/_calls/schedule/mine"),  // It lists the sessions, which are everyone's.
+    :shared_reply("/_calls/schedule/mine"),       // It lists the sessions, which are everyone's.
     :shared_reply("/_calls/suggesting/choices"),  // So does this, to a challenge's own players.
     :shared_input("/*", "system_id"),
     :shared_input("/*", "session_id"),

@@ -188,13 +188,27 @@ fn is_waiting_in(db: State, player_id: Str, session_id: Str) -> Bool {
 pub fn one_waiting_a_pair(before: State, after: State) -> Bool {
   after.challenges.all_changes(before.challenges, (id, _, changed) => {
     some(Challenge { terms, status: :waiting }) = changed else return true
-    senders = after.challenges.all_with_key(it => it.player, terms.challenger.player_id).to_list()
-    not senders.any(((other_id, other)) => {
-      other_id != id
-        and other.status is :waiting
-        and other.terms.session_id == terms.session_id
-        and other.terms.involves(terms.opponent.player_id)
-    })
+    not is_repeat(after, id, terms)
+  })
+}
+
+// Whether these two players have another challenge waiting in this session.
+fn is_repeat(db: State, id: Str, terms: Terms) -> Bool {
+  claim result == any other_id: Text {
+    other_id != id
+      and db.challenges.row(other_id) is some(other)
+      and other.status is :waiting
+      and other.terms.session_id == terms.session_id
+      and other.terms.involves(terms.challenger.player_id)
+      and other.terms.involves(terms.opponent.player_id)
+  }
+
+  senders = db.challenges.all_with_key(it => it.player, terms.challenger.player_id).to_list()
+  senders.any(((other_id, other)) => {
+    other_id != id
+      and other.status is :waiting
+      and other.terms.session_id == terms.session_id
+      and other.terms.involves(terms.opponent.player_id)
   })
 }
 

@@ -1,10 +1,11 @@
-// Proves that a stranger learns nothing by asking for a challenge or its messages. Nothing calls
-// this code.
+// Proves that a stranger learns nothing by asking for a challenge, its messages or the sessions
+// that could be suggested for it. Nothing calls this code.
 import server/backend { Now, User }
 import ./challenge { Challenge }
 import ./inbox
 import ./messages
 import ./state { Message, State }
+import ./suggesting
 
 type Outcome<T, E> = replied(T) | refused(E)
 
@@ -18,7 +19,7 @@ fn is_player(user: User, row: Challenge?) -> Bool {
     and (saved.terms.challenger.player_id == user.id or saved.terms.opponent.player_id == user.id)
 }
 
-// Whatever someone else's challenge and its messages are, asking for either gets the same refusal
+// Whatever someone else's challenge and its messages are, asking about it gets the same refusal
 // as it would if there were no such challenge.
 pub fn strangers_learn_nothing(db: State, user: User, now: Now, id: Text) -> ProofOnly<Bool>
     fails nothing {
@@ -30,5 +31,13 @@ pub fn strangers_learn_nothing(db: State, user: User, now: Now, id: Text) -> Pro
     (outcome(() => inbox.one(user, db, now, id)), outcome(() => inbox.one(user, empty, now, id)))
   (said, nothing_said) =
     (outcome(() => messages.list(user, db, id)), outcome(() => messages.list(user, empty, id)))
-  proof_only(identical(challenge, no_challenge) and identical(said, nothing_said))
+  (choices, no_choices) = (
+    outcome(() => suggesting.choices(user, db, now, id)),
+    outcome(() => suggesting.choices(user, empty, now, id)),
+  )
+  proof_only(
+    identical(challenge, no_challenge)
+      and identical(said, nothing_said)
+      and identical(choices, no_choices)
+  )
 }

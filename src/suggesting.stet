@@ -1,15 +1,16 @@
 // Answering a challenge by sending the same battle back for another session.
 import calls { Seen }
 import server/backend { Now, Tx, User }
+import ../share/points_limit { lower }
 import ../share/timetable { SessionDetails }
 import ./access
 import ./account
 import ./answering
-import ./challenge { Terms }
+import ./challenge { Challenge, Terms }
 import ./challenging
 import ./inbox
 import ./matching { Bounds }
-import ./opponents { bounds_in, is_largest_now, shared_sessions }
+import ./opponents { bounds_in, is_as_asked, is_largest_now, shared_sessions }
 import ./sessions { ListedSession }
 import ./state { State }
 
@@ -34,6 +35,50 @@ export mutation send(
   session_id: Text,
   seen: Seen<SessionDetails?>,
 ) -> Text {
+  // It declines one challenge and sends one, or it does neither. No other challenge changes, and
+  // nor does any message.
+  claim if fails { identical(db, old db) }
+  claim if succeeds {
+    (old db).challenges.row(id) is some(Challenge { terms, status: :waiting })
+      and terms.opponent.player_id == tx.user_id
+      and db.challenges.row(id) == Challenge { terms, status: :declined }
+      and (old db).challenges.row(result) is none
+  }
+
+  claim if succeeds {
+    identical(db, State { ..old db, challenges: db.challenges, unread: db.unread })
+      and (every other: Text {
+        other == id
+          or other == result
+          or identical(db.challenges.row(other), (old db).challenges.row(other))
+      })
+  }
+
+  // The same units go back, under the lower limit, for the other session as it was shown.
+  claim if succeeds {
+    (old db).challenges.row(id) is some(answered)
+      and db.challenges.row(result) is some(Challenge { terms, status: :waiting })
+      and (terms.challenger, terms.opponent) == (answered.terms.opponent, answered.terms.challenger)
+      and terms.system_id == answered.terms.system_id
+      and db.systems.row(terms.system_id) is some(system)
+      and terms.points_limit == lower(answered.terms.points_limit, system.details.points_limit)
+      and terms.session_id == session_id
+      and session_id != answered.terms.session_id
+      and db.sessions.row(session_id) is some(session)
+      and seen.value == session.details
+  }
+
+  // Nobody gains or loses a game by it, or is asked to play without a marked unit or over a limit.
+  claim every player_id: Text, any_session: Text {
+    db.is_playing(player_id, any_session) == (old db).is_playing(player_id, any_session)
+  }
+
+  claim if succeeds and db.challenges.row(result) is some(Challenge { terms, .. }) {
+    every side in [terms.challenger, terms.opponent] {
+      is_as_asked(old db, side.player_id, terms.system_id, terms.points_limit, side.units)
+    }
+  }
+
   saved = access.received_challenge(db, tx.user_id, id)
   answering.check_is_still(db, tx, saved, :waiting)
   first = saved.terms
