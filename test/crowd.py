@@ -1,7 +1,7 @@
 #!/usr/bin/env python3
 """Fills the built server with 300 attendees who have ten units each. It checks one player's list
-of opponents against a plain search, has a crowd accept that player's challenges at once, and checks
-the list again with marked units and a points limit."""
+of opponents against a plain search, has a crowd accept that player's challenges at once, and then
+suggest another session at once, and checks the list again with marked units and a points limit."""
 import datetime, json, random, tempfile, time, urllib.error
 from concurrent.futures import ThreadPoolExecutor
 from support.server import joined, running_server, signed_in
@@ -57,6 +57,22 @@ def accepts(client):
     return True
 
 
+def challenge_each(me, system_id, matches, session_id):
+    for match in matches:
+        pairing = dict(system_id=system_id, opponent_id=match["opponent_id"])
+        offer = me.call("opponents/offer", **pairing)
+        seen = dict(battle=offer["battle"], session=offer["sessions"][0]["details"])
+        me.call("challenging/send", **pairing, seen=seen, session_id=session_id)
+
+
+def suggests(client):
+    """Returns the new challenge's id, and the battle as the first one's sender saw it."""
+    [challenge] = [it for it in client.call("inbox/list") if it["stage"] == "to_answer"]
+    [session] = client.call("suggesting/choices", id=challenge["id"])
+    sent_id = client.call("suggesting/send", id=challenge["id"], session_id=session["id"], seen=session["details"])
+    return sent_id, dict(ours=challenge["battle"]["theirs"], theirs=challenge["battle"]["ours"])
+
+
 def run_convention(log):
     admin = signed_in("admin")
     system_id = admin.call("systems/add", details=dict(name="Saga", gap=GAP))
@@ -77,18 +93,24 @@ def run_convention(log):
         expected = largest(my_values, players[int(match["opponent"]["name"])][1])
         assert (sum(match["ours"]), sum(match["theirs"])) == expected, match
 
-    for match in matches[:40]:
-        pairing = dict(system_id=system_id, opponent_id=match["opponent_id"])
-        offer = me.call("opponents/offer", **pairing)
-        seen = dict(battle=offer["battle"], session=offer["sessions"][0]["details"])
-        me.call("challenging/send", **pairing, seen=seen, session_id=session_id)
+    crowd = [players[int(match["opponent"]["name"])][0] for match in matches[:40]]
+    challenge_each(me, system_id, matches[:40], session_id)
     with ThreadPoolExecutor(40) as pool:
-        assert sum(pool.map(accepts, [players[int(match["opponent"]["name"])][0] for match in matches[:40]])) == 1
+        assert sum(pool.map(accepts, crowd)) == 1
 
     # Two of them now have a game, so this needs another session.
     session_id = admin.call("sessions/add", details=dict(name="Night", day=day, starts="18:00", ends="22:00"))
     for client, _ in players:
         client.call("schedule/set_free", session_id=session_id, is_free=True)
+
+    challenge_each(me, system_id, matches[:40], session_id)
+    session_id = admin.call("sessions/add", details=dict(name="Late", day=day, starts="22:00", ends="23:00"))
+    for client in [me] + crowd:
+        client.call("schedule/set_free", session_id=session_id, is_free=True)
+    with ThreadPoolExecutor(40) as pool:
+        expected = dict(pool.map(suggests, crowd))
+    assert {it["id"]: it["battle"] for it in me.call("inbox/list") if it["stage"] == "to_answer"} == expected
+
     check_marks_and_limit(players)
 
 
