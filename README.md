@@ -1,6 +1,6 @@
 # Find a Fair Battle
 
-An opponent finder for a miniature games convention. Attendees list up to ten units and the sessions when they're free. The app shows the largest even battle that they could fight with each opponent, and which units both should field. They can mark units that must play, and ask for a points limit. They send it as a challenge, and can message each other about where to meet. Organizers enter the game systems, point gaps, points limits and sessions, and see who plays whom. They're asked before a new gap, limit or time zone ends anything. Everyone has a player number, which is shown beside their name.
+An opponent finder for a miniature games convention. Attendees list up to ten units and the sessions when they're free. The app shows the largest even battle that they could fight with each opponent, and which units both should field. They can mark units that must play, and ask for a points limit. They send it as a challenge, and can message each other about where to meet. The player who's challenged can accept, decline, or send the same battle back for another session. Organizers enter the game systems, point gaps, points limits and sessions, and see who plays whom. They're asked before a new gap, limit or time zone ends anything. Everyone has a player number, which is shown beside their name.
 
 NOTES.md has the rules.
 
@@ -26,9 +26,16 @@ The proofs trust Stet's store and its sign-in, and say nothing of a call that pa
 - Each side fields at least one whole unit, none twice, all from that player's own list and that game system. The totals are within the system's gap.
 - It has every unit that either player has then marked in that game system. Neither side is over the sender's points limit, or the system's.
 - No fair battle that has those units and fits those limits gives either side more points, and an offer is only empty if there's no such battle.
-- A challenge is saved with the opponent and the session that its sender chose, and only if its units and its session's time are still the ones that they saw. It keeps the lower of the two limits, and both players are then sent those units and that limit.
+- A challenge that's sent from an offer is saved with the opponent and the session that its sender chose, and only if its units and its session's time are still the ones that they saw. It keeps the lower of the two limits, and both players are then sent those units and that limit.
 
-The totals in the list of opponents are proved to be the largest too, with the same marks and limits. Who is in that list, and in what order, is only tested. So are which units play where several choices make one total, the reason that's given when there's no battle, and that the page sends the limit that was typed.
+The totals in the list of opponents are proved to be the largest too, with the same marks and limits. Who is in that list, and in what order, is only tested. So are which units are picked where several choices make one total, the reason that's given when there's no battle, and that the page sends the limit that was typed.
+
+**Suggesting another session.** It's proved that:
+- A suggestion declines a waiting challenge and sends exactly one new one, or else changes nothing. No other challenge changes, and no message does.
+- Each player has the same units in the new one, under the lower of the first one's limit and the game system's current one. It's for the other session that was chosen, and only if that's still as the player saw it.
+- Only the player who was challenged can make one. The new challenge is waiting, and nobody gains or loses a game by it.
+
+What's proved of battles above holds for a suggestion too, because that's checked on every call: one that leaves out a unit that has since been marked, or is no longer the largest battle, is refused. Which sessions are listed, the reason that's given for a refusal, and that no valid suggestion is refused, are only tested.
 
 **Marks.** It's proved that marking or unmarking a unit changes nothing but marks, so it lapses nothing and makes no news, and that editing a unit changes no mark. Showing which units are marked, and which of them a challenge leaves out, is only tested.
 
@@ -52,7 +59,7 @@ Those go by the convention's clock, so a new time zone can reopen a session that
 
 **Privacy.** It's proved that:
 - Your list of challenges has only your own, and the function that gives organizers their games gives only accepted ones.
-- A stranger who asks for a challenge or its messages gets the same refusal as if it didn't exist.
+- A stranger who asks for a challenge, its messages or the sessions to suggest for it gets the same refusal as if it didn't exist.
 - Only one function can show a message, and it refuses anyone but that challenge's two players.
 
 That no other reply gives away a waiting challenge, a message or an email address is only tested. Others can tell that you've taken a game, since you're no longer offered in its session. Organizers can count the waiting challenges that any gap, points limit or time zone would lapse, without saving it. By trying limits, they can learn how many are waiting in a game system and how large each is. They're given no names, but they can see everyone's units, and so might guess them.
