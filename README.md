@@ -20,30 +20,34 @@ src/ is the server, site/ is the page, and share/ is what both use. Start readin
 
 ## What's proved and what's tested
 
-The proofs trust Stet's store and its sign-in, and say nothing of a call that panics. A server that refused everything, or showed empty lists, would pass them. So it's only tested that valid requests succeed, and that lists leave nothing out. The proofs go by accounts and not by names, which two people can share.
+The proofs trust Stet's store and its sign-in, and say nothing of a call that panics. Most of them say what can't happen, so a server that refused or ignored a request, or showed empty lists, could pass. Unless it says otherwise below, it's only tested that a valid request does what was asked, and that lists leave nothing out. The proofs go by accounts and not by names, which two people can share.
 
 **Battles.** Proved of the battle that's offered, and of each one that's saved as a challenge:
 - Each side fields at least one whole unit, none twice, all from that player's own list and that game system. The totals are within the system's gap.
 - It has every unit that either player has then marked in that game system. Neither side is over the sender's points limit, or the system's.
 - No fair battle that has those units and fits those limits gives either side more points, and an offer is only empty if there's no such battle.
-- A challenge that's sent from an offer is saved with the opponent and the session that its sender chose, and only if its units and its session's time are still the ones that they saw. It keeps the lower of the two limits, and both players are then sent those units and that limit.
+- A challenge that's sent from an offer is saved with the opponent and the session that its sender chose, and only if its units and its session's time are still the ones that they saw. It keeps the lower of the two limits. When either player opens it, the server gives them those units and that limit.
 
-The totals in the list of opponents are proved to be the largest too, with the same marks and limits. Who is in that list, and in what order, is only tested. So are which units are picked where several choices make one total, the reason that's given when there's no battle, and that the page sends the limit that was typed.
+The totals in the list of opponents are proved to be the largest too, with the same marks and limits. Who is in that list, and in what order, is only tested. So are which units are picked where several choices make one total, the reason that's given when there's no battle, and that the page sends the limit that was typed. It's also only tested that a challenge shows the right session, and can't be accepted at a time that the player hasn't seen.
 
 **Suggesting another session.** It's proved that:
 - A suggestion declines a waiting challenge and sends exactly one new one, or else changes nothing. No other challenge changes, and no message does.
 - Each player has the same units in the new one, under the lower of the first one's limit and the game system's current one. It's for the other session that was chosen, and only if that's still as the player saw it.
 - Only the player who was challenged can make one. The new challenge is waiting, and nobody gains or loses a game by it.
 
-What's proved of battles above holds for a suggestion too, because that's checked on every call: one that leaves out a unit that has since been marked, or is no longer the largest battle, is refused. Which sessions are listed, the reason that's given for a refusal, and that no valid suggestion is refused, are only tested.
+A suggestion also keeps the rules for battles above. That's checked on every call: it's refused if it leaves out a unit that has since been marked, or is no longer the largest battle. Which sessions are listed, and the reason that's given for a refusal, are only tested.
 
 **Marks.** It's proved that marking or unmarking a unit changes nothing but marks, so it lapses nothing and makes no news, and that editing a unit changes no mark. Showing which units are marked, and which of them a challenge leaves out, is only tested.
 
-**Player numbers.** It's proved that a new account gets one, that no change alters or removes one, and that none gives two accounts the same. The number that's sent with an opponent, a battle or a challenge is proved to be that player's own. Numbering older accounts is only tested, and so are the numbers on the account page and in the organizers' lists.
+**Player numbers.** It's proved that a number never changes, and that no two accounts get the same one. The number that comes with an opponent, a battle or a challenge is proved to be that player's own. A new account gets its number when its name is saved, which is proved too. It's only tested that joining or being invited saves the name, that older accounts get numbers, and that the account page and the organizers' lists show the right numbers.
 
-**Asking first.** It's proved that a new gap, points limit or time zone is only saved if the counts that come with it are exactly the games, and the other challenges, that then lapse. A new zone also has to come with the name of every session that it reopens or ends, apart from removed ones. That the page shows those to the organizer and waits for their answer is only tested, as is naming no other session.
+**Asking first.** If a new gap, points limit or time zone would lapse anything, it's only saved once the organizer has confirmed how many games and other challenges that is.
+- For a time zone, it's proved that the request has to carry the true counts, and name every session that would reopen or end, apart from removed ones. That it names no other session is only tested.
+- For a gap or a limit, it's proved that the step that saves it has to be given the true counts. That those are the ones from the organizer's request is only tested.
 
-**Messages.** It's proved that a player's message on a waiting or accepted challenge is taken if they've written fewer than 50 there, and otherwise refused, whatever the other player has written.
+That the page shows the counts and waits for an answer is only tested.
+
+**Messages.** It's proved that a player's message on a waiting or accepted challenge is allowed if they've written fewer than 50 there, and otherwise refused, whatever the other player has written. It's only tested that an allowed message is saved as it was typed, and shown under the right player's name.
 
 **Saved data.** Proved of every change that the server can make:
 - Nobody gets two accepted games in one session, and no two sessions overlap. A session that's over or canceled never changes.
@@ -51,7 +55,8 @@ What's proved of battles above holds for a suggestion too, because that's checke
 - Two players have at most one challenge waiting in a session, and nobody has one waiting where they have a game.
 - A challenge is saved only by its sender, and its players, units, session and points limit never change.
 - Only the challenged player accepts or declines, only the sender withdraws, and only its players call a game off. None of that happens after its session, and once it's saved as ended it's never waiting or accepted again.
-- A challenge lapses only for a cause that's true, down to the player and the unit that are named. A points limit is never given as the cause where the gap rules it out too. It's saved as expired or played only once its session is over. Where the cause is a new time zone, it's only proved that the zone reopened its session, and it's tested that a challenge in which nothing changed is spared.
+- A challenge lapses only for a cause that's true, down to the player and the unit that are named. If both the gap and a points limit rule it out, the limit isn't blamed. Where the cause is a new time zone, it's only proved that the zone reopened its session. That it spares a challenge in which nothing changed is tested.
+- A challenge is saved as expired or played only once its session is over.
 - Only a challenge's players add to its messages, each as themselves, and no message is changed or removed.
 - Only you change your units, mark or unmark them, or say that you're free, and only organizers change the convention, its game systems or its sessions.
 
@@ -62,7 +67,7 @@ Those go by the convention's clock, so a new time zone can reopen a session that
 - A stranger who asks for a challenge, its messages or the sessions to suggest for it gets the same refusal as if it didn't exist.
 - Only one function can show a message, and it refuses anyone but that challenge's two players.
 
-That no other reply gives away a waiting challenge, a message or an email address is only tested. Others can tell that you've taken a game, since you're no longer offered in its session. Organizers can count the waiting challenges that any gap, points limit or time zone would lapse, without saving it. By trying limits, they can learn how many are waiting in a game system and how large each is. They're given no names, but they can see everyone's units, and so might guess them.
+That no other reply gives away a waiting challenge, a message or an email address is only tested. Others can tell that you've taken a game, since you're no longer offered in its session. Organizers can ask how many waiting challenges a gap, points limit or time zone would lapse, without saving it. By trying several, they can learn how many are waiting in a game system and how large each is. They're given no names, but everyone's units are on show, so they can often work out who the two players are.
 
 **Checked on every save, but not proved:** nobody lists more than ten units, one player sends another at most 20 challenges for a session, and only an organizer names someone else.
 
