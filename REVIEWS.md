@@ -1,5 +1,41 @@
 # Reviews
 
+## 2027-01-08, second review, of b9fb657
+
+The code is the same as in the review below, so its bugs and questions still stand. I looked where it didn't, and found three small bugs, all on the page, and one question for the owner. I found no unfair battle, double booking, lost data or panic.
+
+### Bugs
+
+**1. An organizer who confirms a new gap or limit is told that it may not have been saved, when it has.**
+- Input: Saga's gap is 10. Ann lists Guard 300, Riders 250, Archers 200, Levy 100 and Warlord 150, and Bo lists Hirdmen 400, Bondi 295, Thralls 160 and Jarl 90. Ann challenges Bo, and he accepts. On Systems, an organizer presses “Edit Saga”, types a gap of 2, and presses Save and then “Change it”.
+- Right answer: the form closes with no warning, as it does when there's nothing to confirm. The gap was saved and the game has lapsed for good, so the organizer mustn't be left thinking that it might still be on.
+- What it did: it saved the gap, lapsed the game, and showed “This page has changed, and your text may not have been saved. You had typed: “2””. The row did show the new gap. The notice was still there 20 seconds later, and followed them to Games. It came every time, whether they confirmed after 1 second or 12, and for a points limit of 500 too. A confirmed time zone rightly says “Saved.”
+
+**2. A stray space makes the search for an opponent find nobody.**
+- Input: Ann has the units above, and “Cy Lee” lists one of 300. They share a free session. On Opponents, she searches for “Cy Lee ”, with a space at the end, as a phone's keyboard adds after a suggested word.
+- Right answer: Cy Lee is listed, as he is without the space. The organizers' search of People finds him with the same text.
+- What it did: it said “Nobody matches yet. More free sessions or a few small units will widen the field.” So she's told that she has no battle with him, and to change her sessions or units. “ Cy” did the same. And someone who joined as “Ed  Ørsted”, with two spaces, is shown with one, but isn't found by “Ed Ørsted”.
+
+**3. A unit's name can turn the app's words and points backwards too.** This is like bug 2 below, but the player's name is an ordinary one.
+- Input: Cy lists Spears 300, then “Bows” followed by the invisible character U+202E at 120, and then Axes 75. Di lists a unit of 300, and opens their battle in Chromium.
+- Right answer: “Cy #5 leaves out Bows (120 pts) and Axes (75 pts).”, or else the name is refused. What one attendee types shouldn't change how the rest of another's page reads.
+- What it did: it showed “Cy #5 leaves out Bows.(stp 57) sexA dna (stp 021)”. The battle and its totals stayed right.
+
+### For the owner to decide
+
+**Should a message count as read while it's off the screen?** NOTES.md says that a challenge stays new “until you've opened it and been shown that”. With the game in bug 1, Ann writes “I am running an hour late”. On a screen of 390 by 740, Bo opens the challenge that's marked as new. He sees “You accepted. The game is on.” and the units. Her message is about 240 pixels below the bottom edge, nothing above it says that there is one, and the mark is cleared. A second message that came while that page was open was marked as read too, with no scrolling. No mail is sent, so he may never see either.
+
+### What I tried
+
+All of it was on the built server, with the page in Chromium.
+- **Accounts:** joining and accepting an invitation on the page, joining while invited, inviting a member again, disabling or withdrawing an invitee, odd addresses, and ADMIN_EMAIL set to an attendee's or a disabled admin's. Two admins who demoted each other at once left one. A new password signed out another device, and Back after signing out showed nothing private.
+- **Mail:** through a relay that refused, deferred or hung on some addresses, a good one's code came at once. One that was asked for while the relay was down came after the server was killed and restarted.
+- **One network address:** behind a proxy, 590 people joined at once. Their codes took 50 s in all, from a relay that took half a second for each. When they all signed in at once, 59 with a wrong password, every right one worked, and the last answer took 50 s.
+- **The page:** two organizers editing one game system, one unit in two tabs, typing while a message is sent, ticks on a slow or dead network, a session that ends or is removed under an open dialog, a zone that's typed but not picked, 22 odd addresses, browsers in six time zones and languages, and the longest names at widths from 320.
+- **Size:** with 500 attendees, 7,246 challenges and a script refreshing everyone's queries, a gap that lapsed 5,151 of them took 0.6 s. No refresh took a second, and everyone's challenges were the same after a kill.
+- **Restarts:** 12 kills while two players suggested sessions back and forth lost no answered suggestion, and always left just one waiting. A second server that reached the same data through a link refused to start, as did one with DATA_THERE=1 and no data.
+- **Not tried:** backups and the Dockerfile, since `stet deploy docker` needs a tool that this copy of Stet lacks. `stet release` passed in a scratch copy, but lacked the tool for `--verify`.
+
 ## 2027-01-08, of df5dcbc
 
 Two small bugs, both on the page, and two questions for the owner. I found no unfair battle, double booking, lost data or panic.
