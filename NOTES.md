@@ -1,14 +1,15 @@
 # Notes
 
 ## Open questions
-- Should a suggestion be sent even if its battle couldn't be sent as an ordinary challenge any more? That happens when either player has since marked a unit that it leaves out, or when a larger battle has become possible, as after a new unit or a wider gap. A suggestion can't change the units, and every new challenge has to have the marked units and be the largest battle. So for now it's refused, with the reason, and the first challenge can still be accepted or declined.
+None.
 
 ## Rules that always hold
 Who may see and do what:
 - A visitor can only join or sign in.
 - An attendee sees the game systems and sessions, other attendees' names, player numbers and units, which of those must play, and the sessions in which both are free.
 - Only you can change your units, mark or unmark them, or say that you're free.
-- Only its two players can see a challenge or its messages. Organizers can learn how many a new gap, points limit or time zone would lapse, but not whose they are. A message is always shown as from the account that wrote it.
+- Only its two players can see a challenge or its messages. A message is always shown as from the account that wrote it.
+- Organizers are never given the players of a waiting challenge. They can learn how many a new gap, points limit or time zone would lapse. By asking about several they can often work the players out, and the owner has settled that this is acceptable.
 - Nothing that your opponent writes uses up your messages.
 - Nobody can send a challenge from your account. Only the player who was challenged can accept, decline or suggest another session, only the sender can withdraw, and either can call off an accepted game.
 - Only an organizer can change the convention, its game systems or its sessions. Organizers also see email addresses, and who plays whom in accepted games. They can play too.
@@ -61,6 +62,7 @@ Battles:
 - A challenge shows both players the limit that applied when it was sent, if there was one. While it's waiting or accepted it shows its game system's current gap, and so also the organizers' current limit, on a line of its own.
 - Challenges with different limits count together, toward the one that may be waiting and toward the 20.
 - A suggestion is an ordinary challenge from the player who made it. It starts with no messages, and counts toward their 20.
+- A suggestion is refused, with the reason, if it leaves out a unit that's now marked or is no longer the largest battle. The owner has settled that. The first challenge can still be accepted or declined.
 - The sessions to suggest are those that aren't over, in which both players are free, neither has a game, and no challenge is waiting between them. They're listed even if the 20, a mark or a larger battle would stop the suggestion, and the player is told that when they send it.
 - A player may have several challenges waiting in one session, with different opponents.
 - A challenge can be sent or answered until its session ends. One that's still waiting then expires.
