@@ -1,7 +1,7 @@
 import calls { Edit }
-import test_tabs { css }
+import test_tabs { BrowserTab, css }
 import server/scenarios { becomes_true, wait }
-import ./fixtures { open_duel, session }
+import ./fixtures { Hall, open_duel, open_warbands, Player, session }
 import ./main { play }
 import ./messages
 import ./sessions
@@ -94,5 +94,63 @@ test "a read that's held up clears just the news that the player was shown" with
     expect ann.sees(id).is_unread == (change != 0)
     if is_closed { _ = ann.client.open_tab("/challenges/{id}") } else { tab.show() }
     expect becomes_true(15s, () => not ann.sees(id).is_unread)
+  })
+}
+
+// ## Messages that are off the screen
+
+// The page is in a window of 390 by 740, whose bottom 60 pixels have the menu.
+fn is_in_sight(tab: BrowserTab, target: Str) -> Bool {
+  tab.count(target) > 0
+    and tab.bounding_boxes(target).any(box => box.y >= 0.0 and box.y + box.height <= 680.0)
+}
+
+fn message(text: Str) -> Text { css(".message p", text: text) }
+
+// Bo has accepted Ann's challenge. This returns the hall, Ann, Bo and the game's id.
+fn open_game() -> (Hall, Player, Player, Text) {
+  (hall, ann, bo) = open_warbands()
+  id = ann.client.send(hall.challenge(ann, bo, hall.morning))
+  bo.client.send(bo.acceptance(id))
+  bo.look_at(id)
+  (hall, ann, bo, id)
+}
+
+fn open_on_phone(player: Player) -> BrowserTab {
+  tab = player.client.open_tab("/challenges")
+  tab.resize(390, 740)
+  tab.click(css("main li a"))
+  tab
+}
+
+test "on a phone, a notice takes a player to a message that's below the units" with test_tabs {
+  set_time_limit(2m)
+  play(() => {
+    (_, ann, bo, id) = open_game()
+    ann.client.send(Server.messages.send(id, "I am running an hour late"))
+    tab = open_on_phone(bo)
+    for text in ["I am running an hour late", "Table 4"] {
+      if text == "Table 4" { ann.client.send(Server.messages.send(id, text)) }
+      wait(20s)
+      expect is_in_sight(tab, css(".toast", showing: text)) and not is_in_sight(tab, message(text))
+      tab.click("Read")
+      expect becomes_true(
+        2s,
+        () => is_in_sight(tab, message(text)) and tab.count(css(".toast")) == 0,
+      )
+      expect not bo.sees(id).is_unread
+      tab.scroll_by(message(text), 0.0, -5000.0)
+    }
+  })
+}
+
+test "there's no notice without a message from the other player" with test_tabs {
+  set_time_limit(2m)
+  play(() => {
+    (_, ann, bo, id) = open_game()
+    if each(true, false) { bo.client.send(Server.messages.send(id, "Table 4")) }
+    ann.client.send(Server.answering.call_off(id))
+    tab = open_on_phone(bo)
+    expect becomes_true(2s, () => not bo.sees(id).is_unread) and tab.count(css(".toast")) == 0
   })
 }
