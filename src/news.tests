@@ -1,4 +1,5 @@
 import calls { Edit }
+import random
 import test_tabs { BrowserTab, css }
 import server/scenarios { becomes_true, wait }
 import ./fixtures { Hall, open_duel, open_warbands, Player, session }
@@ -99,10 +100,12 @@ test "a read that's held up clears just the news that the player was shown" with
 
 // ## Messages that are off the screen
 
-// The page is in a window of 390 by 740, whose bottom 60 pixels have the menu.
-fn is_in_sight(tab: BrowserTab, target: Str) -> Bool {
+// Whether all of it is inside a window of this height, and clear of the menu.
+fn is_in_sight(tab: BrowserTab, target: Str, height: Int = 740) -> Bool {
+  menu = tab.bounding_box(css(".shell > header nav"))
   tab.count(target) > 0
-    and tab.bounding_boxes(target).any(box => box.y >= 0.0 and box.y + box.height <= 680.0)
+    and tab.bounding_boxes(target)
+      .any(box => box.y >= 0.0 and box.y + box.height <= F64(height) and not box.overlaps(menu))
 }
 
 fn message(text: Str) -> Text { css(".message p", text: text) }
@@ -152,5 +155,34 @@ test "there's no notice without a message from the other player" with test_tabs 
     ann.client.send(Server.answering.call_off(id))
     tab = open_on_phone(bo)
     expect becomes_true(2s, () => not bo.sees(id).is_unread) and tab.count(css(".toast")) == 0
+  })
+}
+
+// Either player writes at any length, while Bo's page is at any size and position, or is hidden.
+test "a message is only read once it's in sight, or a notice of it is" with test_tabs {
+  set_time_limit(5m)
+  play(() => {
+    (_, ann, bo, id) = open_game()
+    var dice = random.new(each(0..5))
+    tab = bo.client.open_tab("/challenges/{id}")
+    for round in 0..8 {
+      (width, height) = [(390, 740), (320, 480), (740, 360), (1280, 1600)][dice.below(4)]
+      tab.resize(width, height)
+      tab.scroll_by(css("h1"), 0.0, F64(dice.below(3) * dice.below(900)))
+      absence = dice.below(3)
+      if absence == 1 { tab.hide() } else if absence == 2 { tab.visit("/challenges") }
+
+      label = "Message {round}."
+      ann.client.send(Server.messages.send(id, label + " Blah".repeat(dice.below(2) * 95)))
+      for _ in 0..dice.below(3) { bo.client.send(Server.messages.send(id, "Yes. ".repeat(99))) }
+      if absence > 0 {
+        wait(5s)
+        expect bo.sees(id).is_unread
+        if absence == 1 { tab.show() } else { tab.click(css("main li a")) }
+      }
+
+      expect becomes_true(15s, () => not bo.sees(id).is_unread)
+      expect is_in_sight(tab, css(".message p, .toast", showing: label), height: height)
+    }
   })
 }
