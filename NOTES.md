@@ -11,6 +11,7 @@ Who may see and do what:
 - Only its two players can see a challenge or its messages. A message is always shown as from the account that wrote it.
 - Organizers are never given the players of a waiting challenge. They can learn how many a new gap, points limit or time zone would lapse. By asking about several they can often work the players out, and the owner has settled that this is acceptable.
 - Nothing that your opponent writes uses up your messages.
+- A message never stops being new before its reader's screen has shown it, or a notice of it.
 - Nobody can send a challenge from your account. Only the player who was challenged can accept, decline or suggest another session, only the sender can withdraw, and either can call off an accepted game.
 - Only an organizer can change the convention, its game systems or its sessions. Organizers also see email addresses, and who plays whom in accepted games. They can play too.
 - Only an admin can give out roles.
@@ -74,5 +75,6 @@ Battles:
 - You can't untick a session that you have a game in without calling the game off.
 - Players can exchange messages until their challenge ends, up to 50 each on each challenge. Those that were saved before that limit all stay, and count toward their own writer's 50.
 - A challenge is marked as new when someone else changes it, writes about it or moves its session, and stays so until you've opened it and been shown that. No mail is sent about challenges.
+- While you have a new challenge open, your opponent's newest message gets a notice if it hasn't been on the screen, even if the news is something else. The notice quotes its start and has a button that goes to it, and the mark then clears. It stays until the message has been on the screen, or you dismiss it or leave.
 - A unit is worth 1 to 100,000 whole points. A gap is a number of points, and is set for each game system.
 - The list of opponents catches up every 15 seconds. Other screens follow changes as they happen.

@@ -13,7 +13,7 @@
 body { background: var(--paper) }
 
 /* These hold names that people typed, which may have no spaces. */
-h1, h2, h3, p, bdi { overflow-wrap: anywhere }
+h1, h2, h3, p, bdi, .toast { overflow-wrap: anywhere }
 
 /* The frame */
 .shell > header { background: var(--banner) }
@@ -32,6 +32,7 @@ h1, h2, h3, p, bdi { overflow-wrap: anywhere }
   .shell > header nav { background: var(--banner) }
   .shell > header nav a { position: relative }
   nav .count { position: absolute; top: .2rem; inset-inline-start: calc(50% + .6rem) }
+  .toasts { --toasts-inset: auto 1rem 4.5rem auto }  /* This keeps them off the menu. */
 }
 
 .desk-links { display: flex; gap: clamp(.75rem, 3vw, 1.5rem); overflow-x: auto; border-bottom: 1px solid var(--border) }

@@ -64,7 +64,7 @@ test "every screen fits a phone, with the longest names that are allowed"
       tab.resize(390, 800)
       too_wide = addresses.filter(address => {
         tab.visit(address)
-        tab.overflows_horizontally(css("html"))
+        tab.overflows_horizontally(css("html, .toast"))
       })
 
       expect too_wide == []

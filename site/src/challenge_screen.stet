@@ -7,6 +7,7 @@ import ../../src/suggesting
 import ./answer_buttons { AnswerButtons }
 import ./conversation { Conversation }
 import ./layout { Shell }
+import ./message_notice { message_notice }
 import ./parts { PlayerName }
 import ./stages { StageBadge }
 import ./suggestion_form { SuggestionForm }
@@ -17,12 +18,17 @@ view ChallengeScreen(id: Text) at "/challenges/{id}" in Shell {
   live challenge = await Server.inbox.one(id)
   live said = await Server.messages.list(id)
   live other_sessions = await Server.suggesting.choices(id)
+  live notice = message_notice(@challenge.opponent.name, @said)
 
   task mark_read {
     run while tab.visible
     restart on @challenge, @said
 
     if not @challenge.is_unread { return }
+
+    // The messages may be off the screen, so the notice has to be drawn before they count as read.
+    @notice.show()
+    _ = await Window.next_frame()
     await Server.news.mark_read(id, Glimpse {
       stage: @challenge.stage,
       session: @challenge.session,
@@ -57,5 +63,5 @@ view ChallengeScreen(id: Text) at "/challenges/{id}" in Shell {
     <p class="muted">{wording.organizers_limit(@challenge.system, limit)}</p>
   }
   <SuggestionForm challenge={@challenge} choices={@other_sessions}/>
-  <Conversation challenge={@challenge} said={@said}/>
+  <Conversation challenge={@challenge} said={@said} on.sight={@notice.saw(value)}/>
 }

@@ -1,12 +1,23 @@
 // The messages between a challenge's two players.
+import browser
 import widgets/relative_time { RelativeTime }
 import ../../src/inbox { ShownChallenge }
 import ../../src/messages { ShownMessage }
 import ./parts { PlayerName }
 import ./stages
 
-pub view Conversation(challenge: ShownChallenge, said: [ShownMessage]) {
+// `on.sight` is given the position of each of the opponent's messages that comes fully onto the
+// screen, clear of the menu bars.
+pub view Conversation(challenge: ShownChallenge, said: [ShownMessage], on.sight: Int) {
   live is_open = stages.is_live(challenge.stage)
+
+  fn watch(message: HTMLElement, position: Int) {
+    IntersectionObserver(
+      sightings => if sightings.any(it => it.intersection_ratio >= 0.99) { on.sight(position) },
+      root_margin: "-72px 0px",
+      threshold: 0.99,
+    ).observe(message)
+  }
 
   if said.is_empty() and not @is_open { return }
   <div class="card stack">
@@ -15,7 +26,13 @@ pub view Conversation(challenge: ShownChallenge, said: [ShownMessage]) {
       <p>"Only you and " <PlayerName tag={challenge.opponent}/> " can read these."</p>
     </hgroup>
     for i, message in said key i {
-      <div class="message" class.ours={message.is_mine} class.theirs={not message.is_mine}>
+      <div
+        id="message-{i}"
+        class="message"
+        class.ours={message.is_mine}
+        class.theirs={not message.is_mine}
+        on.mount={if not message.is_mine { watch(element, i) }}
+      >
         <strong>
           if message.is_mine { "You" } else { <PlayerName tag={challenge.opponent}/> }
         </strong>
