@@ -1,6 +1,7 @@
 // What the scenes start from. Their clock starts on Monday 2027-03-01, just after 09:00 UTC.
 import calls { Edit, ExportCall, Seen }
 import time
+import test_tabs { BrowserTab, css }
 import server/scenarios { TestClient }
 import ../share/army { total_points, Unit, UnitDetails }
 import ../share/confirming { Impact }
@@ -177,6 +178,11 @@ pub fn Player.acceptance(self, challenge_id: Str) -> ExportCall<()> {
 pub fn Player.refusal<T: Owned>(self, call: ExportCall<T>) -> Text {
   _ = @client.send(call) catch e { return e.message }
   "It wasn't refused."
+}
+
+// The errors and warnings that the page shows about what was sent or typed.
+pub fn warnings(tab: BrowserTab) -> List<Text> {
+  tab.texts(css("#notices > *, .form-error, .field-error"))
 }
 
 pub fn Hall.saga_details(self) -> SystemDetails {

@@ -5,7 +5,7 @@ import server/scenarios { becomes_true, wait }
 import ../share/game_system { SystemDetails }
 import ./answering
 import ./convention { ConventionDetails }
-import ./fixtures { Hall, open_duel, open_hall, Player, session }
+import ./fixtures { Hall, open_duel, open_hall, open_warbands, Player, session, warnings }
 import ./inbox { Stage }
 import ./main { play }
 import ./sessions
@@ -272,6 +272,35 @@ test "the server refuses a limit unless its true counts are confirmed" {
 
     expect saga(hall).points_limit is none
       and stages(pairings) == [:played, :accepted, :accepted, :sent]
+  })
+}
+
+test "a gap or a limit that's confirmed closes the form with no warning" with test_tabs {
+  set_time_limit(2m)
+  play(() => {
+    (hall, ann, bo) = open_warbands()
+    id = ann.client.send(hall.challenge(ann, bo, hall.morning))
+    bo.client.send(bo.acceptance(id))
+    (field, typed, row) = each(
+      ("Allowed point gap", "2", "Sides may be 2 pts apart"),
+      ("Points limit", "500", "Sides may be 10 pts apart · Limit of 500 pts"),
+    )
+    tab = hall.admin.open_tab("/organize/systems")
+    tab.click("Edit Saga")
+    tab.type(field, typed)
+    tab.click("Save")
+    if each(true, false) {
+      cancel(tab)
+      expect tab.value(field) == typed and saga(hall) == SystemDetails { name: "Saga", gap: 10 }
+      tab.click("Save")
+    }
+
+    tab.click("Change it")
+    expect tab.count(css("dialog")) == 0 and tab.is_visible(row) and ann.sees(id).stage is :lapsed
+    expect warnings(tab) == []
+    tab.click("Games")
+    wait(20s)
+    expect warnings(tab) == []
   })
 }
 
