@@ -1,7 +1,7 @@
 // What the scenes start from. Their clock starts on Monday 2027-03-01, just after 09:00 UTC.
 import calls { Edit, ExportCall, Seen }
-import time
 import test_tabs { BrowserTab, css }
+import time
 import server/scenarios { TestClient }
 import ../share/army { total_points, Unit, UnitDetails }
 import ../share/confirming { Impact }

@@ -113,6 +113,7 @@ test "if a gap's counts change while the question is open, it's asked again" wit
     expect becomes_true(45s, () => tab.count(css("dialog")) == 0)
     expect saga(hall) == SystemDetails { name: "Saga II", gap: 5 }
     expect stages(pairings) == [:lapsed, :accepted, :lapsed] and pairings[0].is_news()
+    expect warnings(tab) == []
   })
 }
 
