@@ -77,17 +77,26 @@ view NewSystem(on.close) {
 
 view SystemEditor(system: ListedSystem, on.close) {
   var draft = Draft.of(system.details)
+  var is_saved = false
 
   fn save(change: Edit<SystemDetails>) {
     typed = form_state.typed(change)
-    is_saved = await save_if_confirmed(
+    @is_saved = await save_if_confirmed(
       question(system.details, typed),
       confirmed => { await Server.systems.update(system.id, change, confirmed) },
       () => await Server.systems.update_impact(system.id, typed),
       wording.system_impact,
     )
+  }
 
-    if is_saved { on.close() }
+  // The server refuses the first try of a change that needs confirming. If the form went before
+  // that press had ended, the page would warn that the text wasn't saved, though a later try saved
+  // it.
+  task close {
+    run while @is_saved
+
+    await sleep(0s)
+    on.close()
   }
 
   <FormDialog title="Edit game system" on.close={on.close()}>
