@@ -1,7 +1,9 @@
+import calls { ExportCall }
 import tasks
-import test_tabs { css }
+import test_tabs { BrowserTab, css }
 import server/scenarios { wait }
-import ./fixtures { open_hall }
+import ./answering
+import ./fixtures { Hall, open_hall, open_warbands, Player, warnings }
 import ./main { play }
 import ./systems
 
@@ -82,5 +84,112 @@ test "a unit needs a game system, which then can't be removed" {
     tank = UnitDetails { name: "Tank", system_id: bolt_action.id, points: 9 }
     expect ann.send(Server.units.add(tank)) fails e
       and e.message == "That game system has been removed."
+  })
+}
+
+// ## Warning of a lapse
+
+const in_one = "It's in 1 challenge, which will lapse even if already accepted."
+const in_two = "It's in 2 challenges, which will lapse even if already accepted."
+
+// Presses a button, either four seconds after someone else's call or while that's overtaking it.
+fn press_after<T: Owned>(tab: BrowserTab, button: Str, other: Player, call: ExportCall<T>) -> T {
+  timing = each(0..3)
+  if timing == 0 {
+    tab.set_network(:late_request(1s))
+    tab.click(button)
+  }
+
+  reply = other.client.send(call)
+  wait(4s)
+  if timing == 1 { tab.click(button) }
+  if timing == 2 { tab.double_click(button) }  // Its second press mustn't count as confirming.
+  reply
+}
+
+fn Player.unit_points(self) -> List<Int> {
+  @client.send(Server.units.mine()).map(unit => unit.details.points)
+}
+
+test "a challenge that arrives during a removal's question is warned of first" with test_tabs {
+  set_time_limit(2m)
+  play(() => {
+    (hall, ann, bo) = open_warbands()
+    tab = bo.client.open_tab("/units")
+    tab.click("Remove Hirdmen")
+    id = press_after(tab, "Remove", ann, hall.challenge(ann, bo, hall.morning))
+    expect bo.unit_points() == [400, 295, 160, 90] and ann.sees(id).stage is :sent
+    expect tab.has_text(css("dialog"), in_one)
+
+    wait(1s)
+    if each(true, false) {
+      tab.click("Remove")
+      expect bo.unit_points() == [295, 160, 90] and ann.sees(id).stage is :lapsed
+    } else {
+      tab.click("Cancel")
+      expect bo.unit_points() == [400, 295, 160, 90] and ann.sees(id).stage is :sent
+    }
+
+    expect tab.count(css("dialog")) == 0 and warnings(tab) == []
+  })
+}
+
+test "one press removes a unit that the new challenge leaves out" with test_tabs {
+  play(() => {
+    (hall, ann, bo) = open_warbands()
+    tab = bo.client.open_tab("/units")
+    tab.click("Remove Jarl")
+    id = press_after(tab, "Remove", ann, hall.challenge(ann, bo, hall.morning))
+    expect bo.unit_points() == [400, 295, 160] and ann.sees(id).stage is :sent
+    expect tab.count(css("dialog")) == 0
+  })
+}
+
+// Ann's challenge is waiting, and Bo has typed 390 points for his Hirdmen. This also returns its
+// id.
+fn start_edit() -> (Hall, Player, Player, Text, BrowserTab) {
+  (hall, ann, bo) = open_warbands()
+  id = ann.client.send(hall.challenge(ann, bo, hall.morning))
+  tab = bo.client.open_tab("/units")
+  tab.click("Edit Hirdmen")
+  expect tab.is_visible(in_one)
+  tab.type("Points", "390")
+  (hall, ann, bo, id, tab)
+}
+
+test "a challenge that arrives during an edit is warned of first" with test_tabs {
+  set_time_limit(2m)
+  play(() => {
+    (hall, ann, bo, id, tab) = start_edit()
+    cy = hall.attendee("cy", [400])
+    late_id = press_after(tab, "Save", cy, hall.challenge(cy, bo, hall.morning))
+    expect bo.unit_points() == [400, 295, 160, 90]
+    expect ann.sees(id).stage is :sent and cy.sees(late_id).stage is :sent
+    expect tab.has_text(css(".form-error"), in_two) and tab.value("Points") == "390"
+
+    wait(1s)
+    tab.click("Save")
+    expect bo.unit_points() == [390, 295, 160, 90]
+    expect ann.sees(id).stage is :lapsed and cy.sees(late_id).stage is :lapsed
+    expect tab.count(css("dialog")) == 0 and warnings(tab) == []
+  })
+}
+
+test "one press saves an edit that lapses fewer challenges than it warned of" with test_tabs {
+  play(() => {
+    (_, ann, bo, id, tab) = start_edit()
+    press_after(tab, "Save", ann, Server.answering.withdraw(id))
+    expect bo.unit_points() == [390, 295, 160, 90] and tab.count(css("dialog")) == 0
+  })
+}
+
+test "a warning that has been taken back doesn't cover a later challenge" with test_tabs {
+  play(() => {
+    (hall, ann, bo, id, tab) = start_edit()
+    ann.client.send(Server.answering.withdraw(id))
+    wait(2s)
+    expect not tab.is_visible(in_one)
+    later_id = press_after(tab, "Save", ann, hall.challenge(ann, bo, hall.evening))
+    expect ann.sees(later_id).stage is :sent and tab.has_text(css(".form-error"), in_one)
   })
 }
