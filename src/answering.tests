@@ -59,10 +59,8 @@ test "an acceptance that races an edit never leaves a game with the edited unit"
   play(() => {
     (_, ann, bo, id) = open_duel()
     (unit, accept) = (ann.unit(300), bo.acceptance(id))
-    change = Server.units.update(unit.id, Edit.of(unit.details, UnitDetails {
-      ..unit.details,
-      points: 301,
-    }))
+    repriced = UnitDetails { ..unit.details, points: 301 }
+    change = Server.units.update(unit.id, Edit.of(unit.details, repriced), warned: 1)
 
     simulate(only: [], () => {
       replies = tasks.map_index(2, i => if i == 0 {

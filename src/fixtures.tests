@@ -109,12 +109,11 @@ pub fn Player.mark(self, name: Str, must_play: Bool = true) {
   @client.send(Server.units.set_must_play(@named(name).id, must_play))
 }
 
+// They've been warned that it may lapse all of their challenges.
 pub fn Player.reprice(self, old_points: Int, points: Int) {
   unit = @unit(old_points)
-  _ = @client.send(Server.units.update(unit.id, Edit.of(unit.details, UnitDetails {
-    ..unit.details,
-    points,
-  })))
+  change = Edit.of(unit.details, UnitDetails { ..unit.details, points })
+  _ = @client.send(Server.units.update(unit.id, change, @client.send(Server.inbox.list()).size))
 }
 
 // The call that sends the Saga battle that's on offer now.

@@ -91,6 +91,11 @@ pub spec fn lapses_just(before: State, after: State, games: Int, challenges: Int
       == rows.count(((id, saved)) => saved.status is :waiting | :expired and is_lapsed(after, id))
 }
 
+// Whether a change lapsed no more challenges than this, whoever's they were and whatever the reason.
+pub spec fn lapses_at_most(before: State, after: State, most: Int) -> Bool {
+  before.challenges.entries().count(((id, saved)) => saved.status is not :lapsed(_) and is_lapsed(after, id)) <= most
+}
+
 // Whether these lists name every session that a change reopened or ended, apart from canceled ones.
 pub spec fn names_every_session(
   before: State,

@@ -28,7 +28,7 @@ test "a challenge lapses if either player changes anything about a unit in it" {
       else => details.system_id = hall.bolt_action
     }
 
-    _ = owner.client.send(Server.units.update(unit.id, Edit.of(unit.details, details)))
+    _ = owner.client.send(Server.units.update(unit.id, Edit.of(unit.details, details), warned: 1))
     expect ann.sees(id).stage is :lapsed and bo.sees(id).stage is :lapsed
   })
 }
@@ -54,7 +54,7 @@ test "it stands if a unit is saved unchanged, or one that isn't in it changes" {
     bo.client.send(Server.schedule.set_free(hall.evening, false))
     expect ann.sees(id).stage is :sent
 
-    ann.client.send(Server.units.remove(Seen.of(ann.unit(300))))
+    ann.client.send(Server.units.remove(Seen.of(ann.unit(300)), warned: 1))
     expect ann.sees(id).explanation == "You edited or removed “ann 300”."
   })
 }

@@ -325,19 +325,35 @@ fn World.suggest(edit self, anyone: Int, any_session: Str) {
 fn World.change_units(edit self, who: Int, system_id: Str) {
   details = UnitDetails { name: "Levy", system_id, points: [50, 100, 108][@dice.below(3)] }
   client = @players[who].client
-  edit listed = @model.units[who]
+  listed = copy @model.units[who]
   at = @dice.below(listed.size + 2)
   if at >= listed.size {
     if listed.size == 10 { return }
     client.send(Server.units.add(details))
-    listed.push(Unit { id: client.send(Server.units.mine())[listed.size].id, details })
-  } else if @dice.below(3) == 0 {
-    client.send(Server.units.remove(Seen.of(listed[at])))
-    listed.remove(at)
-  } else {
-    _ = client.send(Server.units.update(listed[at].id, Edit.of(listed[at].details, details)))
-    listed[at].details = details
+    @model.units[who].push(Unit { id: client.send(Server.units.mine())[listed.size].id, details })
+    return
   }
+
+  is_removal = @dice.below(3) == 0
+  var changed = copy @model
+  if is_removal { changed.units[who].remove(at) } else { changed.units[who][at].details = details }
+  Impact { games, challenges, .. } = changed.settle_and_count()
+
+  // The player was warned of the true count, or of one more or one fewer.
+  warned = Size.of(games + challenges + @dice.below(3) - 1) else 0
+  is_allowed = warned >= games + challenges
+  unit = listed[at]
+  if is_removal {
+    _ = @attempt(who, Server.units.remove(Seen.of(unit), warned), is_allowed)
+  } else {
+    _ = @attempt(
+      who,
+      Server.units.update(unit.id, Edit.of(unit.details, details), warned),
+      is_allowed,
+    )
+  }
+
+  if is_allowed { @model = changed }
 }
 
 // This sometimes picks a unit that's someone else's.

@@ -3,7 +3,9 @@ import calls { Edit, Seen }
 import server/backend { Tx, User }
 import ../share/army { max_units, Unit, UnitDetails, Units }
 import ./access
+import ./impact
 import ./lapsing
+import ./promises
 import ./state { Collection, State }
 
 export query mine(user: User, db: State) -> List<Unit> { db.units_of(user.id) }
@@ -34,12 +36,15 @@ export mutation add(edit db: State, edit tx: Tx, details: UnitDetails) {
   save(edit db, tx, units + [added])
 }
 
+// `warned` is how many challenges the user has been told that this will lapse.
 export mutation update(
   edit db: State,
   edit tx: Tx,
   id: Text,
   change: Edit<UnitDetails>,
+  warned: Size = 0,
 ) -> UnitDetails {
+  claim if succeeds and promises.are_kept(old db) { impact.lapses_at_most(old db, db, warned) }
   claim identical(db.marks, old db.marks)
 
   saved = access.own_unit(db, tx.user_id, id)
@@ -51,7 +56,9 @@ export mutation update(
   details
 }
 
-export mutation remove(edit db: State, edit tx: Tx, seen: Seen<Unit>) {
+export mutation remove(edit db: State, edit tx: Tx, seen: Seen<Unit>, warned: Size = 0) {
+  claim if succeeds and promises.are_kept(old db) { impact.lapses_at_most(old db, db, warned) }
+
   saved = access.own_unit(db, tx.user_id, seen.value.id)
   seen.check_unchanged(saved)
   units = db.units_of(tx.user_id).filter(unit => unit.id != saved.id)

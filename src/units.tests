@@ -6,6 +6,7 @@ import ./answering
 import ./fixtures { Hall, open_hall, open_warbands, Player, warnings }
 import ./main { play }
 import ./systems
+import ./inbox
 
 with scenarios
 
@@ -191,5 +192,49 @@ test "a warning that has been taken back doesn't cover a later challenge" with t
     expect not tab.is_visible(in_one)
     later_id = press_after(tab, "Save", ann, hall.challenge(ann, bo, hall.evening))
     expect ann.sees(later_id).stage is :sent and tab.has_text(css(".form-error"), in_one)
+  })
+}
+
+test "a removal that races a challenge never lapses it unwarned" {
+  play(() => {
+    (hall, ann, bo) = open_warbands()
+    remove = Server.units.remove(Seen.of(bo.named("Hirdmen")))
+    send = hall.challenge(ann, bo, hall.morning)
+    simulate(only: [], () => {
+      replies = tasks.map_index(2, i => if i == 0 {
+        bo.client.post_call(remove)
+      } else {
+        ann.client.post_call(send)
+      })
+
+      expect replies.count(reply => reply.status() == 200) == 1
+      expect ann.client.send(Server.inbox.list()).map(it => it.stage is :sent)
+        == if bo.unit_points().has(400) { [true] } else { [] }
+    })
+  })
+}
+
+test "the server counts games and waiting challenges, but none that has ended" {
+  play(() => {
+    (hall, ann, bo) = open_warbands()
+    cy = hall.attendee("cy", [400])
+    ids = [
+      ann.client.send(hall.challenge(ann, bo, hall.morning)),
+      bo.client.send(hall.challenge(bo, cy, hall.evening)),
+    ]
+    cy.client.send(cy.acceptance(ids[1]))
+    count: Size = each(2, 1)
+    if count == 1 { wait(3h) }
+
+    unit = bo.named("Hirdmen")
+    _ = bo.client.send(Server.units.update(unit.id, Edit.of(unit.details, unit.details), warned: 0))
+    for warned in 0..count {
+      expect bo.client.send(Server.units.remove(Seen.of(unit), warned)) fails e
+        and e.code == "unconfirmed"
+    }
+
+    expect bo.unit_points().has(400) and ids.all(id => bo.sees(id).stage is not :lapsed)
+    bo.client.send(Server.units.remove(Seen.of(unit), count))
+    expect ids.count(id => bo.sees(id).stage is :lapsed) == count
   })
 }
