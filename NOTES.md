@@ -28,6 +28,7 @@ Battles:
 - No waiting or accepted challenge has a side over its game system's current limit.
 - Nobody holds two accepted games in one session, and no two sessions overlap.
 - A challenge lapses if either player edits or removes a unit in it. So does an accepted game whose session isn't over.
+- Editing or removing a unit never lapses more challenges than its owner was warned of. The server refuses it otherwise.
 - A waiting or accepted challenge has both players free, in a session that isn't canceled.
 - Two players have only one challenge waiting between them in each session, and nobody has one waiting where they have a game.
 - One player sends another at most 20 challenges for a session, counting those that have ended.
@@ -68,7 +69,8 @@ Battles:
 - A player may have several challenges waiting in one session, with different opponents.
 - A challenge can be sent or answered until its session ends. One that's still waiting then expires.
 - If a session has changed since you were shown it, you have to press again to send, suggest or accept a challenge in it.
-- Any change to a unit counts as an edit, even to its name. Saving it unchanged doesn't, and nor does adding another unit. A player is warned before an edit that would lapse anything.
+- Any change to a unit counts as an edit, even to its name. Saving it unchanged doesn't, and nor does adding another unit.
+- A player is warned of how many challenges an edit or a removal would lapse, accepted games included. If that has risen since the form or the question opened, nothing changes, and they're shown the new count and have to press again. That's so even if the form's warning had already caught up. If it has fallen, one press will do.
 - A challenge also lapses if its session is removed, or a player is no longer free in it. If a session is only moved, its challenges and free players move with it.
 - Disabling an account clears its free sessions, so its challenges and games lapse.
 - Accepting a game makes both players' other challenges in that session lapse. They don't come back if it's called off.

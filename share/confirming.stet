@@ -8,5 +8,6 @@ pub data Impact {
   ended: List<Text> = [],
 }
 
-// The code on the refusal of a change whose impact isn't the one that was confirmed.
+// The code on the refusal of a change whose impact isn't the one that was confirmed, or of a change
+// to a unit that would lapse more than its owner was warned of.
 pub const unconfirmed = "unconfirmed"

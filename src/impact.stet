@@ -1,5 +1,6 @@
-// What an organizer's change does to the challenges that have been arranged.
+// What a change does to the challenges that have been arranged.
 import calls
+import ../share/army { Unit }
 import ../share/confirming { Impact, unconfirmed }
 import ../share/game_system { SystemDetails }
 import ../share/timetable { HallTime }
@@ -41,6 +42,27 @@ pub fn of_zone(db: State, zone: Str, now: Moment) -> Impact {
 // A challenge is only saved as expired or played once something in it has changed.
 pub fn comes_back_changed(db: State, saved: Challenge, clock: HallTime) -> Bool {
   saved.status is :expired | :played and not db.session_of(saved.terms).details.is_over(clock)
+}
+
+// The ids of the challenges that would lapse if a player listed just these units.
+pub fn of_units(db: State, player_id: Str, units: [Unit], now: Moment) -> List<Text> {
+  claim every id: Text {
+    if loses_a_unit(db, id, player_id, units, hall_clock(db, now)) { result.has(id) }
+  }
+
+  clock = hall_clock(db, now)
+  db.challenges
+    .all_with_key(it => it.player, player_id)
+    .keys()
+    .filter(id => loses_a_unit(db, id, player_id, units, clock))
+}
+
+fn loses_a_unit(db: State, id: Text, player_id: Str, units: [Unit], clock: HallTime) -> Bool {
+  Challenge { terms, status } = db.challenges.get(id) else return false
+  status.is_live()
+    and terms.involves(player_id)
+    and not terms.sides_for(player_id).0.units.all(unit => units.has(unit))
+    and not db.session_of(terms).details.is_over(clock)
 }
 
 // The names of the sessions that are over by one clock, and not by the other.
@@ -91,9 +113,12 @@ pub spec fn lapses_just(before: State, after: State, games: Int, challenges: Int
       == rows.count(((id, saved)) => saved.status is :waiting | :expired and is_lapsed(after, id))
 }
 
-// Whether a change lapsed no more challenges than this, whoever's they were and whatever the reason.
+// Whether a change lapsed no more challenges than this, whoever's they were and whatever the
+// reason.
 pub spec fn lapses_at_most(before: State, after: State, most: Int) -> Bool {
-  before.challenges.entries().count(((id, saved)) => saved.status is not :lapsed(_) and is_lapsed(after, id)) <= most
+  before.challenges.entries()
+      .count(((id, saved)) => saved.status is not :lapsed(_) and is_lapsed(after, id))
+    <= most
 }
 
 // Whether these lists name every session that a change reopened or ended, apart from canceled ones.
@@ -144,4 +169,17 @@ pub proof fn counts_are_true(before: State, after: State, would_lapse: fn(Challe
     ((_, saved)) => not saved.status.is_game() and would_lapse(saved),
     ((id, saved)) => saved.status is :waiting | :expired and is_lapsed(after, id),
   )
+}
+
+// If a forecast lists each challenge that lapses, then no more lapse than it lists.
+pub proof fn none_is_missed(before: State, after: State, forecast: [Text]) {
+  require every (id, saved) in before.challenges.entries() {
+    if saved.status is not :lapsed(_) and is_lapsed(after, id) { forecast.has(id) }
+  }
+
+  claim lapses_at_most(before, after, forecast.size)
+
+  spec lapsed = before.challenges.entries()
+    .filter(((id, saved)) => saved.status is not :lapsed(_) and is_lapsed(after, id))
+  pigeonhole(lapsed, row => row.0, forecast)
 }

@@ -2,6 +2,7 @@
 import calls { Edit, Seen }
 import server/backend { Tx, User }
 import ../share/army { max_units, Unit, UnitDetails, Units }
+import ../share/confirming { unconfirmed }
 import ./access
 import ./impact
 import ./lapsing
@@ -33,7 +34,7 @@ export mutation add(edit db: State, edit tx: Tx, details: UnitDetails) {
   }
 
   added = Unit { id: tx.new_id(), details }
-  save(edit db, tx, units + [added])
+  save(edit db, tx, units + [added], 0)
 }
 
 // `warned` is how many challenges the user has been told that this will lapse.
@@ -52,7 +53,7 @@ export mutation update(
   _ = access.system(db, details.system_id)
   units =
     db.units_of(tx.user_id).map(unit => if unit.id == id { Unit { id, details } } else { unit })
-  save(edit db, tx, units)
+  save(edit db, tx, units, warned)
   details
 }
 
@@ -63,21 +64,29 @@ export mutation remove(edit db: State, edit tx: Tx, seen: Seen<Unit>, warned: Si
   seen.check_unchanged(saved)
   units = db.units_of(tx.user_id).filter(unit => unit.id != saved.id)
   db.marks.remove((tx.user_id, saved.id))
-  save(edit db, tx, units)
+  save(edit db, tx, units, warned)
 }
 
-fn save(edit db: State, tx: Tx, units: Units) {
+fn save(edit db: State, tx: Tx, units: Units, warned: Size) {
   // Nobody is left expecting to face a unit that this player has since changed or taken home.
   claim every id: Text {
-    if db.challenges.row(id) is some(saved) and saved.status is :waiting | :accepted {
+    if succeeds and db.challenges.row(id) is some(saved) and saved.status is :waiting | :accepted {
       every side in [saved.terms.challenger, saved.terms.opponent] {
         side.player_id != tx.user_id or side.units.all(unit => units.has(unit))
       }
     }
   }
 
+  claim if succeeds and promises.are_kept(old db) { impact.lapses_at_most(old db, db, warned) }
   claim identical(db.marks, old db.marks)
+
+  would_lapse = impact.of_units(db, tx.user_id, units, tx.now)
+  if would_lapse.size > warned {
+    message = "This would lapse a challenge that you haven't been warned of. Reload the page, and try again."
+    fail calls.invalid(message).with_code(unconfirmed)
+  }
 
   db.collections.put(tx.user_id, Collection { units })
   lapsing.review_player(edit db, tx, tx.user_id)
+  proof if promises.are_kept(old db) { impact.none_is_missed(old db, db, would_lapse) }
 }

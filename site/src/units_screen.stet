@@ -3,13 +3,13 @@ import calls
 import icons { Icon }
 import widgets/dialog
 import ../../share/army { max_units, Unit }
+import ../../share/confirming { unconfirmed }
 import ../../src/inbox
 import ../../src/systems { ListedSystem }
 import ../../src/units
 import ./layout { Shell }
 import ./parts { EditButton, RemoveButton }
-import ./stages
-import ./unit_forms { NewUnit, UnitEditor }
+import ./unit_forms { count_challenges, NewUnit, UnitEditor }
 import ./wording
 
 view UnitsScreen() at "/units" in Shell {
@@ -17,7 +17,6 @@ view UnitsScreen() at "/units" in Shell {
   live marked = await Server.units.marked()
   live offered = await Server.systems.list()
   live challenges = await Server.inbox.list()
-  live standing = @challenges.filter(it => stages.is_live(it.stage))
   var is_adding = false
 
   <title>"My units"</title>
@@ -55,12 +54,11 @@ view UnitsScreen() at "/units" in Shell {
         </header>
         <ul class="list">
           for unit in listed {
-            challenge_count = @standing.count(it => it.battle.ours.has(unit))
             <UnitRow
               unit={unit}
               is_marked={@marked.has(unit.id)}
               offered={@offered}
-              challenge_count={challenge_count}
+              challenge_count={count_challenges(unit, @challenges)}
             />
           }
         </ul>
@@ -73,15 +71,10 @@ view UnitsScreen() at "/units" in Shell {
   }
 }
 
-view UnitRow(unit: Unit, is_marked: Bool, offered: [ListedSystem], challenge_count: Int) {
+view UnitRow(unit: Unit, is_marked: Bool, offered: [ListedSystem], challenge_count: Size) {
   live name = unit.details.name
   live decision = calls.deciding_on(unit)
   live challenges = challenge_count.with_noun("challenge", "challenges")
-  live warning = if challenge_count > 0 {
-    "It's in {@challenges}, which will lapse even if already accepted."
-  } else {
-    ""
-  }
 
   // The box shows the value that's being saved until the server replies.
   live must_play = Server.units.set_must_play.pending_for(unit.id)?.must_play else is_marked
@@ -90,8 +83,27 @@ view UnitRow(unit: Unit, is_marked: Bool, offered: [ListedSystem], challenge_cou
   action remove() {
     skip if running
 
-    if await dialog.confirm("Remove {@name}?", @warning, accept: "Remove", is_destructive: true) {
-      await Server.units.remove(@decision.seen)
+    // A question doesn't change while it's open, so it only warns of the count that it began with.
+    var warned = challenge_count, preface = ""
+    loop {
+      detail = "{preface}{wording.unit_impact(warned)}"
+      if not await dialog.confirm(
+        "Remove {@name}?",
+        detail,
+        accept: "Remove",
+        is_destructive: true,
+      ) {
+        return
+      }
+
+      await Server.units.remove(@decision.seen, warned) catch refusal {
+        if refusal.code != unconfirmed { fail refusal }
+        warned = count_challenges(unit, await Server.inbox.list())
+        preface = "Things have changed, so nothing was removed. "
+        continue
+      }
+
+      return
     }
   }
 
@@ -116,7 +128,12 @@ view UnitRow(unit: Unit, is_marked: Bool, offered: [ListedSystem], challenge_cou
     <EditButton subject={@name} on.click={@is_editing = true}/>
     <RemoveButton subject={@name} on.click={remove()}/>
     if @is_editing {
-      <UnitEditor unit={unit} offered={offered} warning={@warning} on.close={@is_editing = false}/>
+      <UnitEditor
+        unit={unit}
+        offered={offered}
+        challenge_count={challenge_count}
+        on.close={@is_editing = false}
+      />
     }
   </li>
 }

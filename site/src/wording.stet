@@ -36,6 +36,12 @@ pub fn organizers_limit(system: Str, limit: Int) -> Text {
   "The organizers' limit for {system} is {points(limit)}."
 }
 
+// The warning for a unit that's in this many challenges.
+pub fn unit_impact(challenge_count: Int) -> Text {
+  if challenge_count == 0 { return "" }
+  "It's in {how_many(challenge_count, "challenge")}, which will lapse even if already accepted."
+}
+
 pub fn system_impact(impact: Impact) -> Text {
   lapses(impact, "accepted game", "waiting challenge")
 }
