@@ -1,8 +1,9 @@
-import calls { Seen }
+import calls { Edit, Seen }
 import test_tabs { css }
 import server/scenarios { becomes_true, wait }
 import ../share/army { UnitDetails }
-import ./fixtures { open_hall }
+import ./account
+import ./fixtures { open_hall, open_warbands }
 import ./main { play }
 import ./schedule
 import ./units
@@ -202,5 +203,27 @@ test "a tray has a base for each figure, up to thirty" with test_tabs {
 
     tab = ann.client.open_tab("/battle/{hall.saga}/{bo.id}")
     expect tab.count(css(".ours .figures i")) == 37 and tab.is_visible("50 pts · 45 figures")
+  })
+}
+
+test "stray and repeated spaces don't count, in the search or in the name" with test_tabs {
+  play(() => {
+    (hall, ann, _) = open_warbands()
+    for (account, name) in [("cy", "Cy Lee"), ("ed", "Ed  Ørsted")] {
+      _ = hall.attendee(account, [300]).client.send(Server.account.rename(Edit.of(account, name)))
+    }
+
+    tab = ann.client.open_tab("/")
+    for (searches, expected) in [
+      ("Cy Lee | Cy|cy  lee|Cy\u{A0}Lee\u{3000}", "Cy Lee #4"),
+      ("Ed Ørsted|Ed  Ørsted", "Ed Ørsted #5"),
+      (" ", "bo #3, Cy Lee #4, Ed Ørsted #5"),
+      ("CyLee", ""),
+    ] {
+      for search in searches.split('|') {
+        tab.type("Opponent's name", search)
+        expect tab.texts(css(".match h2")).join(", ") == expected
+      }
+    }
   })
 }
