@@ -79,4 +79,5 @@ Battles:
 - A challenge is marked as new when someone else changes it, writes about it or moves its session, and stays so until you've opened it and been shown that. No mail is sent about challenges.
 - While you have a new challenge open, your opponent's newest message gets a notice if it hasn't been on the screen, even if the news is something else. The notice quotes its start and has a button that goes to it, and the mark then clears. It stays until the message has been on the screen, or you dismiss it or leave.
 - A unit is worth 1 to 100,000 whole points. A gap is a number of points, and is set for each game system.
+- Searching for an opponent or a time zone ignores case, accents and spaces at either end. A run of spaces counts as one, in the search and in the name.
 - The list of opponents catches up every 15 seconds. Other screens follow changes as they happen.

@@ -1,9 +1,9 @@
 // Finds an attendee's possible opponents, and the battle that they'd fight with each.
-import text_search
 import server/backend { Now, User }
 import ../share/army { in_system, Unit }
 import ../share/game_system { SystemDetails }
 import ../share/points_limit { lower, PointsLimit }
+import ../share/searching
 import ./access
 import ./account { NameTag }
 import ./challenge { Side }
@@ -50,7 +50,7 @@ export query find(
     .filter(system => passes(search.system_id, system.id))
     .flat_map(system => matches_in(db, user.id, system, wanted, points_limit))
   prove every found in matches { shows_largest(db, user.id, points_limit, found) }
-  matches.retain(found => text_search.contains(found.opponent.name, search.name))
+  matches.retain(found => searching.is_match(found.opponent.name, search.name))
   matches.sort_by(found => (-(found.ours.sum() + found.theirs.sum()), found.opponent.name[..]))
   total = matches.size
   matches.truncate(limit)

@@ -2,9 +2,9 @@
 import calls { Edit }
 import editing { Draft }
 import form_state
-import text_search
 import widgets/combobox { Option, SelectField }
 import widgets/toasts
+import ../../share/searching
 import ../../src/convention { ConventionDetails }
 import ./ask_first { save_if_confirmed }
 import ./layout { Field, OrganizerDesk }
@@ -17,7 +17,7 @@ view ConventionScreen() at "/organize/convention" in OrganizerDesk {
   live zones = await Server.convention.zones()
   var draft = Draft.of(@saved)
   var search = ""
-  live matches = @zones.map(zone_option).filter(zone => text_search.contains(zone.label, @search))
+  live matches = @zones.map(zone_option).filter(zone => searching.is_match(zone.label, @search))
 
   fn save(change: Edit<ConventionDetails>) {
     zone = form_state.typed(change).zone
