@@ -1,0 +1,118 @@
+import calls { Edit }
+import test_tabs { css }
+import server/scenarios { anonymous, checkpoint, wait }
+import ../share/army { UnitDetails }
+import ../share/game_system { SystemDetails }
+import ./account
+import ./convention { ConventionDetails }
+import ./fixtures { Hall, open_hall, Player, session, warnings }
+import ./main { play }
+import ./people
+import ./sessions
+import ./systems
+import ./units
+
+with scenarios
+
+// The ways in which a name can be entered.
+type Way =
+  | join
+  | invite
+  | rename
+  | add_unit
+  | edit_unit
+  | add_system
+  | edit_system
+  | add_session
+  | edit_session
+  | convention
+
+// Cy lists one unit of 300.
+fn enter(hall: Hall, cy: Player, way: Way, name: Str) {
+  (admin, unit, saga) = (hall.admin, cy.unit(300), hall.saga_details())
+  renamed = UnitDetails { ..unit.details, name }
+  match way {
+    :join => anonymous().send(Server.account.join(name, "di@example.com", "a-password", none))
+    :invite => admin.send(Server.people.invite(name, "ed@example.com", :attendee))
+    :rename => _ = cy.client.send(Server.account.rename(Edit.of("cy", name)))
+    :add_unit => cy.client.send(Server.units.add(renamed))
+    :edit_unit => _ = cy.client.send(Server.units.update(unit.id, Edit.of(unit.details, renamed)))
+    :add_system => _ = admin.send(Server.systems.add(SystemDetails { name, gap: 0 }))
+    :edit_system => _ =
+      admin.send(Server.systems.update(hall.saga, Edit.of(saga, SystemDetails { ..saga, name })))
+    :add_session => _ = admin.send(Server.sessions.add(session(name, 2, 10, 12)))
+    :edit_session => {
+      change = Edit.of(session("Morning", 1, 10, 12), session(name, 1, 10, 12))
+      _ = admin.send(Server.sessions.update(hall.morning, change))
+    }
+    :convention => {
+      saved = admin.send(Server.convention.details())
+      _ = admin.send(Server.convention.update(Edit.of(saved, ConventionDetails { ..saved, name })))
+    }
+  }
+}
+
+const disturbing =
+  "That name has a hidden character that could garble the text around it. Try typing it afresh."
+
+const invisible = "Enter a name with something in it that can be seen."
+
+test "a name that would garble the page, or can't be seen, is refused however it's entered" {
+  play(() => {
+    hall = open_hall()
+    (cy, since) = (hall.attendee("cy", [300]), checkpoint())
+    for (name, reason) in [
+      ("Bows\u{202E}", disturbing),
+      ("Cy\u{2069}\u{202E}", disturbing),
+      ("\u{200B}", invisible),
+      ("\u{2060}\u{200B} ", invisible),
+    ] {
+      for way in Way.all {
+        expect enter(hall, cy, way, name) fails e and (e.message, e.field) == (reason, some("name"))
+      }
+    }
+
+    wait(20s)
+    expect since.outgoing_calls("MAIL di@example.com").is_empty()
+    expect since.outgoing_calls("MAIL ed@example.com").is_empty()
+  })
+}
+
+test "names in Hebrew or Persian, or with emoji, are kept as they're typed" {
+  play(() => {
+    hall = open_hall()
+    cy = hall.attendee("cy", [300])
+    name = each("דוד", "علی\u{200C}رضا", "\u{1F409}", "Ann \u{1F469}\u{200D}\u{1F680}")
+    for way in Way.all.filter(it => it is not :add_system | :add_session) {
+      enter(hall, cy, way, name)
+    }
+
+    expect cy.client.send(Server.account.my_name()) == name
+    expect cy.client.send(Server.units.mine()).map(unit => unit.details.name) == [name, name]
+    expect hall.admin.send(Server.people.list()).count(it => it.tag.name == name) == 2
+  })
+}
+
+test "a form shows why a name is refused, and takes a corrected one" with test_tabs {
+  play(() => {
+    hall = open_hall()
+    cy = hall.attendee("cy", [300])
+    (client, address, opener, field, button) = each(
+      (copy cy.client, "/units", "Edit cy 300", "Name", "Save"),
+      (copy cy.client, "/account", "", "Your name", "Change name"),
+      (copy hall.admin, "/organize/systems", "Edit Saga", "Name", "Save"),
+      (copy hall.admin, "/organize/sessions", "Edit Morning", "Name", "Save"),
+      (copy hall.admin, "/organize/convention", "", "Convention name", "Save"),
+    )
+    tab = client.open_tab(address)
+    if not opener.is_empty() { tab.click(opener) }
+    tab.type(field, "Bows\u{202E}")
+    tab.click(button)
+    expect warnings(tab) == [disturbing]
+
+    wait(1s)
+    tab.type(field, "Bows")
+    tab.click(button)
+    expect warnings(tab) == [] and tab.count(css("dialog")) == 0
+  })
+}
