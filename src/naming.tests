@@ -14,6 +14,43 @@ import ./units
 
 with scenarios
 
+fn chars_in(property: Str) -> List<Char> {
+  ranges = unicode.property_ranges(property) else panic("Unicode has that property")
+  var found = List<Char>()
+  for range in ranges.chunks(2) {
+    for code in range[0]..=range[1] { found.push(Char.of(u32(code)) else continue) }
+  }
+
+  expect not found.is_empty()
+  found
+}
+
+test "no character that sets the direction of text or breaks a line gets into a name" {
+  for c in chars_in(each("Bidi_Control", "Cc", "Zl", "Zp")) {
+    expect ["{c}Cy", "C{c}y", "Cy{c}"].all(name => not is_readable(name))
+  }
+}
+
+test "no space or invisible character makes a name, alone or with others" {
+  for c in chars_in(each("White_Space", "Default_Ignorable_Code_Point", "Cf")) + ['\u{2800}'] {
+    expect not is_readable("{c}") and not is_readable(" {c}\u{200B}")
+  }
+}
+
+// These have variation selectors, a flag's tags, accents, and Khmer's and Mongolian's separators.
+expect is_readable(
+  each(
+    "\u{2694}\u{FE0F}",
+    "1\u{FE0F}\u{20E3}",
+    "\u{1F3F4}\u{E0067}\u{E0062}\u{E0077}\u{E006C}\u{E0073}\u{E007F}",
+    "Rene\u{301}",
+    "हिन्दी",
+    "សុខ\u{200B}ដារា",
+    "\u{182C}\u{1820}\u{1837}\u{180E}\u{1820}",
+    "?",
+  )
+)
+
 // The ways in which a name can be entered.
 type Way =
   | join
@@ -66,8 +103,11 @@ test "a name that would garble the page, or can't be seen, is refused however it
       ("Cy\u{2069}\u{202E}", disturbing),
       ("\u{200B}", invisible),
       ("\u{2060}\u{200B} ", invisible),
+      ("\u{FE0F}\u{E0020}", invisible),
     ] {
       for way in Way.all {
+        // A call can't be built from a name that its type refuses. The next test sends those.
+        if way is :join | :invite | :rename and account.UserName.of(name) is none { continue }
         expect enter(hall, cy, way, name) fails e and (e.message, e.field) == (reason, some("name"))
       }
     }
@@ -75,6 +115,21 @@ test "a name that would garble the page, or can't be seen, is refused however it
     wait(20s)
     expect since.outgoing_calls("MAIL di@example.com").is_empty()
     expect since.outgoing_calls("MAIL ed@example.com").is_empty()
+  })
+}
+
+test "a player can't be named with a zero-width space" {
+  play(() => {
+    hall = open_hall()
+    (cy, name) = (hall.attendee("cy", []), each("\u{200B}", "\u{2060}\u{200B} "))
+    fields = `"name":"` + name + `","email":"di@example.com"`
+    for reply in [
+      anonymous().post("/_calls/account/join", "\{{fields},\"password\":\"a-password\"}"),
+      hall.admin.post("/_calls/people/invite", "\{{fields},\"role\":\"attendee\"}"),
+      cy.client.post("/_calls/account/rename", `{"change":{"was":"cy","now":"` + name + `"}}`),
+    ] {
+      expect reply.status() == 400 and reply.contains("Enter a name")
+    }
   })
 }
 

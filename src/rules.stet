@@ -4,6 +4,7 @@ import ../share/timetable { SessionDetails }
 import ./challenge { Challenge, max_attempts, Status, Terms }
 import ./convention { hall_clock }
 import ./matching { Battle }
+import ./naming { is_readable }
 import ./opponents { bounds_in, is_largest_between, is_largest_now }
 import ./roles { Role }
 import ./state { State }
@@ -47,6 +48,31 @@ pub fn past_sessions_are_fixed(before: State, after: State, tx: Tx) -> Bool {
       and not previous.details.is_over(clock)
       and not current.details.is_over(clock)
   })
+}
+
+// ## Names of every kind
+
+// A name that's already saved may stay as it is.
+pub fn new_names_are_readable(before: State, after: State) -> Bool {
+  (after.convention.name == before.convention.name or is_readable(after.convention.name))
+    and after.names.all_new_values(before.names, name => name, name => is_readable(name))
+    and after.systems.all_new_values(
+      before.systems,
+      it => it.details.name,
+      name => is_readable(name),
+    )
+    and after.sessions.all_new_values(
+      before.sessions,
+      it => it.details.name,
+      name => is_readable(name),
+    )
+    and after.collections.all_changes(before.collections, (player_id, _, _) => {
+      after.units_of(player_id).all(unit => {
+        is_readable(unit.details.name)
+          or before.units_of(player_id)
+            .any(it => it.id == unit.id and it.details.name == unit.details.name)
+      })
+    })
 }
 
 // ## Attendees

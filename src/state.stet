@@ -168,6 +168,12 @@ pub State is saved_state.Stored {
 
     tx.guard_rule("only an organizer can name someone else", rules.only_own_name(before, after, tx))
 
+    kept_names = tx.keeps_rule(
+      "a new name can be seen, and doesn't disturb the text round it",
+      rules.new_names_are_readable(before, after),
+    )
+    proved require kept_names
+
     kept_numbers = tx.keeps_rule(
       "a new account gets a player number, which never changes",
       rules.numbers_are_for_good(before, after),

@@ -92,6 +92,31 @@ test "only an organizer can name someone else" {
   expect broken_by("bo", db => db.names.put("ann", "Ann")).contains("name someone else")
 }
 
+fn set_name(edit db: State, kind: Int, name: Str) {
+  match kind {
+    0 => db.convention.name = name
+    1 => db.names.put("olga", name)
+    2 => db.systems.put("new", GameSystem { details: SystemDetails { name, gap: 0 } })
+    3 => db.sessions.put("new", Session { details: session(name, 7, 9, 12) })
+    else => {
+      var units = units_worth([100])
+      units[0].details.name = name
+      db.collections.put("olga", Collection { units })
+    }
+  }
+}
+
+test "a new name of any kind has to be readable, but a saved one may stay" {
+  (kind, bad) = (each(0..5), each("Bows\u{202E}", "\u{3164}"))
+  var before = sample_state()
+  before.numbers.insert("olga", 2)
+  expect broken_in(before, Moment.epoch(), "olga", db => set_name(edit db, kind, "Bows")) == ""
+  expect broken_in(before, Moment.epoch(), "olga", db => set_name(edit db, kind, bad))
+    .contains("a new name")
+  set_name(edit before, kind, bad)
+  expect broken_in(before, Moment.epoch(), "olga", db => set_name(edit db, kind, bad)) == ""
+}
+
 test "a new account gets a player number, which never changes" {
   expect broken_by("di", db => account.register(edit db, "di", "Di")) == ""
   expect broken_by("di", db => db.names.put("di", "Di")).contains("gets a player number")
