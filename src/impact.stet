@@ -57,7 +57,7 @@ pub fn of_units(db: State, player_id: Str, units: [Unit], now: Moment) -> List<T
     .filter(id => loses_a_unit(db, id, player_id, units, clock))
 }
 
-fn loses_a_unit(db: State, id: Text, player_id: Str, units: [Unit], clock: HallTime) -> Bool {
+pub fn loses_a_unit(db: State, id: Text, player_id: Str, units: [Unit], clock: HallTime) -> Bool {
   Challenge { terms, status } = db.challenges.get(id) else return false
   status.is_live()
     and terms.involves(player_id)

@@ -4,6 +4,8 @@ import server/backend { Tx, User }
 import ../share/army { max_units, Unit, UnitDetails, Units }
 import ../share/confirming { unconfirmed }
 import ./access
+import ./challenge { Challenge }
+import ./convention { hall_clock }
 import ./impact
 import ./lapsing
 import ./promises
@@ -34,7 +36,7 @@ export mutation add(edit db: State, edit tx: Tx, details: UnitDetails) {
   }
 
   added = Unit { id: tx.new_id(), details }
-  save(edit db, tx, units + [added], 0)
+  save(edit db, tx, units + [added])
 }
 
 // `warned` is how many challenges the user has been told that this will lapse.
@@ -53,7 +55,7 @@ export mutation update(
   _ = access.system(db, details.system_id)
   units =
     db.units_of(tx.user_id).map(unit => if unit.id == id { Unit { id, details } } else { unit })
-  save(edit db, tx, units, warned)
+  save_if_warned(edit db, tx, units, warned)
   details
 }
 
@@ -64,19 +66,10 @@ export mutation remove(edit db: State, edit tx: Tx, seen: Seen<Unit>, warned: Si
   seen.check_unchanged(saved)
   units = db.units_of(tx.user_id).filter(unit => unit.id != saved.id)
   db.marks.remove((tx.user_id, saved.id))
-  save(edit db, tx, units, warned)
+  save_if_warned(edit db, tx, units, warned)
 }
 
-fn save(edit db: State, tx: Tx, units: Units, warned: Size) {
-  // Nobody is left expecting to face a unit that this player has since changed or taken home.
-  claim every id: Text {
-    if succeeds and db.challenges.row(id) is some(saved) and saved.status is :waiting | :accepted {
-      every side in [saved.terms.challenger, saved.terms.opponent] {
-        side.player_id != tx.user_id or side.units.all(unit => units.has(unit))
-      }
-    }
-  }
-
+fn save_if_warned(edit db: State, tx: Tx, units: Units, warned: Size) {
   claim if succeeds and promises.are_kept(old db) { impact.lapses_at_most(old db, db, warned) }
   claim identical(db.marks, old db.marks)
 
@@ -86,7 +79,32 @@ fn save(edit db: State, tx: Tx, units: Units, warned: Size) {
     fail calls.invalid(message).with_code(unconfirmed)
   }
 
+  save(edit db, tx, units)
+  proof if promises.are_kept(old db) { impact.none_is_missed(old db, db, would_lapse) }
+}
+
+fn save(edit db: State, tx: Tx, units: Units) {
+  // Nobody is left expecting to face a unit that this player has since changed or taken home.
+  claim every id: Text {
+    if db.challenges.row(id) is some(saved) and saved.status is :waiting | :accepted {
+      every side in [saved.terms.challenger, saved.terms.opponent] {
+        side.player_id != tx.user_id or side.units.all(unit => units.has(unit))
+      }
+    }
+  }
+
+  // Nothing lapses but the challenges that such a unit was in.
+  claim every id: Text {
+    if promises.are_kept(old db)
+        and (old db).challenges.row(id) is some(previous)
+        and previous.status is not :lapsed(_)
+        and db.challenges.row(id) is some(Challenge { status: :lapsed(_), .. }) {
+      impact.loses_a_unit(old db, id, tx.user_id, units, hall_clock(old db, tx.now))
+    }
+  }
+
+  claim identical(db.marks, old db.marks)
+
   db.collections.put(tx.user_id, Collection { units })
   lapsing.review_player(edit db, tx, tx.user_id)
-  proof if promises.are_kept(old db) { impact.none_is_missed(old db, db, would_lapse) }
 }
