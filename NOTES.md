@@ -19,6 +19,9 @@ Who may see and do what:
 Accounts:
 - Every account has a player number. No two ever have the same one, and nobody's changes.
 
+Names:
+- No invisible character in a newly entered name, of any kind, changes how the text around it reads, and none is only spaces and invisible characters. Such a name is refused, with the reason.
+
 Battles:
 - Nobody lists more than ten units in all, across game systems.
 - Units are never split or counted twice. Each side fields at least one, all its own and all from the battle's game system.
@@ -40,6 +43,7 @@ Battles:
 
 ## Other rules that a user would notice
 - Two people may have the same name. A player's number is shown beside it, in a badge that a typed name can't make. Sentences such as “Ann Lee declined.” have only the name.
+- A name that was saved before invisible characters were checked stays, and is shown as it was. Whatever has it can be edited without changing it.
 - Player numbers count up from 1 as people join or are invited, and older accounts got theirs oldest first. A withdrawn invitation's number is never used again. Everyone sees their own on their account page.
 - Sessions are shown in the convention's time zone, which is UTC until an organizer sets it. One whose end is earlier than its start runs past midnight.
 - A session that ends in the hour that's repeated when the clocks go back ends the first time round.

@@ -4,6 +4,7 @@ import fields
 import server/backend { Password, Session, User }
 import ../share/joining { anyone_may_join }
 import ./account_mail
+import ./naming
 import ./numbering
 import ./roles { Role }
 import ./state { database, State }
@@ -27,6 +28,8 @@ pub fn tag_of(db: State, user_id: Str) -> NameTag {
 
 // For a new account, or someone who is invited again.
 pub fn register(edit db: State, user_id: Str, name: UserName) {
+  require naming.is_readable(name)
+
   db.names.put(user_id, name)
   numbering.assign(edit db, user_id)
 }
@@ -36,7 +39,9 @@ export query my_number(user: User, db: State) -> Int { number_of(db, user.id) }
 export query my_name(user: User, db: State) -> UserName { name_of(db, user.id) }
 
 export mutation rename(user: User, edit db: State, change: Edit<UserName>) -> UserName {
-  name = change.over(db.names.get(user.id) else panic("every account has a name"))
+  saved = db.names.get(user.id) else panic("every account has a name")
+  name = change.over(saved)
+  naming.check(name, saved)
   db.names.put(user.id, name)
   name
 }
@@ -58,6 +63,7 @@ export mutation join(
   safe to repeat
 
   if not anyone_may_join { fail calls.forbidden("You need an invitation to join.") }
+  naming.check(name)
   account_mail.check_can_send()
   backend.sign_up_with_code(edit session, email, password, code, database, (draft, user) => {
     register(edit draft.state, user.id, name)

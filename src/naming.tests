@@ -163,7 +163,11 @@ test "a form shows why a name is refused, and takes a corrected one" with test_t
     if not opener.is_empty() { tab.click(opener) }
     tab.type(field, "Bows\u{202E}")
     tab.click(button)
-    expect warnings(tab) == [disturbing]
+
+    // A form that edits a single text has no field names, so the reason is at its end, with a
+    // label.
+    expect warnings(tab)
+      == [if address == "/account" { "Name: {disturbing}" } else { Text(disturbing) }]
 
     wait(1s)
     tab.type(field, "Bows")

@@ -8,6 +8,7 @@ import ./access
 import ./convention { hall_clock }
 import ./impact
 import ./lapsing
+import ./naming
 import ./promises
 import ./state { GameSystem, State }
 
@@ -28,6 +29,7 @@ pub fn by_name(db: State) -> List<ListedSystem> {
 export query list(_user: User, db: State) -> List<ListedSystem> { by_name(db) }
 
 export mutation add(_: Staff, edit db: State, edit tx: Tx, details: SystemDetails) -> Text {
+  naming.check(details.name)
   id = tx.new_id()
   save(edit db, tx, id, details, Impact {})
   id
@@ -52,7 +54,9 @@ export mutation update(
   change: Edit<SystemDetails>,
   confirmed: Impact = Impact {},
 ) -> SystemDetails {
-  details = change.over(access.system(db, id).details)
+  previous = access.system(db, id).details
+  details = change.over(previous)
+  naming.check(details.name, previous.name)
   save(edit db, tx, id, details, confirmed)
   details
 }
