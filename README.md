@@ -4,6 +4,8 @@ An opponent finder for a miniature games convention. Attendees list up to ten un
 
 NOTES.md has the rules.
 
+A new name of any kind needs one character that can be seen. It can't have a control character, a line break, a direction mark, or a formatting character that acts on what follows it. Joiners and the other invisible parts of emoji and scripts are allowed. That rule goes by Unicode's tables, so it doesn't stop a character that some font draws as a blank, two names that look alike, or visible right-to-left letters changing places with the punctuation beside them. Names that were saved before it are shown as they were, until someone changes them.
+
 ## Starting it
 
     ADMIN_EMAIL=you@example.com ADMIN_PASSWORD=a-long-password stet run --watch
@@ -47,6 +49,10 @@ A suggestion also keeps the rules for battles above. That's checked on every cal
 
 That the page shows the counts and waits for an answer is only tested.
 
+**Editing and removing units.** It's proved that neither lapses more challenges than the count in its request. It's only tested that the page sends the count that it showed, and that a request with a high enough count goes through. A challenge whose session is over isn't counted, though a new time zone that reopens the session would lapse it.
+
+**Names.** It's proved that no change saves a new name for a player, a unit, a game system, a session or the convention unless it passes the rule above. For a new account, that's checked as it's saved. That the rule picks out the right characters is only tested, against Unicode's lists, and so is the reason that's shown.
+
 **Messages.** It's proved that a player's message on a waiting or accepted challenge is allowed if they've written fewer than 50 there, and otherwise refused, whatever the other player has written. It's only tested that an allowed message is saved as it was typed, and shown under the right player's name.
 
 **Saved data.** Proved of every change that the server can make:
@@ -71,7 +77,7 @@ That no other reply gives away a waiting challenge, a message or an email addres
 
 **Checked on every save, but not proved:** nobody lists more than ten units, one player sends another at most 20 challenges for a session, and only an organizer names someone else.
 
-**Only tested:** accounts and roles, marking challenges as new, the other rules in NOTES.md, and everything on the page. The tests play random conventions against a plain model, and include stale screens, lost replies, players who act at once, crashes, and on the built server, a convention of 300 and data that was saved before there were player numbers, or marks and limits.
+**Only tested:** accounts and roles, marking challenges as new and showing a notice of a message first, searching, the other rules in NOTES.md, and everything on the page. The tests play random conventions against a plain model, and include stale screens, lost replies, players who act at once, crashes, and on the built server, a convention of 300 and data that was saved before there were player numbers, or marks and limits, or the rule for names.
 
 ## Stet's page parts
 
