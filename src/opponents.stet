@@ -50,7 +50,8 @@ export query find(
     .filter(system => passes(search.system_id, system.id))
     .flat_map(system => matches_in(db, user.id, system, wanted, points_limit))
   prove every found in matches { shows_largest(db, user.id, points_limit, found) }
-  matches.retain(found => searching.is_match(found.opponent.name, search.name))
+  name = searching.Query(search.name)
+  matches.retain(found => name.matches(found.opponent.name))
   matches.sort_by(found => (-(found.ours.sum() + found.theirs.sum()), found.opponent.name[..]))
   total = matches.size
   matches.truncate(limit)

@@ -17,7 +17,8 @@ view ConventionScreen() at "/organize/convention" in OrganizerDesk {
   live zones = await Server.convention.zones()
   var draft = Draft.of(@saved)
   var search = ""
-  live matches = @zones.map(zone_option).filter(zone => searching.is_match(zone.label, @search))
+  live wanted = searching.Query(@search)
+  live matches = @zones.map(zone_option).filter(zone => @wanted.matches(zone.label))
 
   fn save(change: Edit<ConventionDetails>) {
     zone = form_state.typed(change).zone
