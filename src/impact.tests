@@ -129,6 +129,26 @@ test "it's asked again even if nothing would lapse any more" with test_tabs {
   })
 }
 
+test "a name that's taken is refused before any question is asked" with test_tabs {
+  play(() => {
+    (hall, ann, bo) = open_warbands()
+    _ = ann.client.send(hall.challenge(ann, bo, hall.morning))
+    tab = hall.admin.open_tab("/organize/systems")
+    tab.click("Edit Saga")
+    tab.type("Name", "bolt action")
+    tab.type("Allowed point gap", "2")
+    tab.click("Save")
+    expect warnings(tab) == ["Bolt Action is already listed."] and not tab.is_visible("Change it")
+
+    tab.type("Name", "Saga")
+    tab.click("Save")
+    expect tab.is_visible("Change the gap to 2 pts?")
+    expect tab.is_visible(
+      "0 accepted games and 1 waiting challenge would lapse. This can't be undone."
+    )
+  })
+}
+
 test "confirming doesn't overwrite what another organizer saved meanwhile" with test_tabs {
   play(() => {
     (hall, pairings) = open_saga()

@@ -133,6 +133,22 @@ test "a player can't be named with a zero-width space" {
   })
 }
 
+test "the account page takes a name of up to 100 characters that isn't blank" with test_tabs {
+  play(() => {
+    bo = open_hall().attendee("bo", []).client
+    tab = bo.open_tab("/account")
+    for name in ["a".repeat(101), "\u{200B}"] {
+      tab.type("Your name", name)
+      tab.click("Change name")
+      expect warnings(tab) == ["Enter a name of up to 100 characters."]
+    }
+
+    tab.type("Your name", "a".repeat(100))
+    tab.click("Change name")
+    expect bo.send(Server.account.my_name()) == "a".repeat(100)
+  })
+}
+
 test "names in Hebrew or Persian, or with emoji, are kept as they're typed" {
   play(() => {
     hall = open_hall()

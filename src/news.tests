@@ -147,6 +147,31 @@ test "on a phone, a notice takes a player to a message that's below the units" w
   })
 }
 
+test "a notice counts and quotes the opponent's messages, and stays dismissed" with test_tabs {
+  set_time_limit(2m)
+  play(() => {
+    (hall, ann, bo) = open_warbands()
+    id = ann.client.send(hall.challenge(ann, bo, hall.morning))
+    for text in [Text("Hello"), "a" + "é".repeat(60)] {
+      ann.client.send(Server.messages.send(id, text))
+    }
+
+    bo.client.send(Server.messages.send(id, "Yes"))
+    tab = open_on_phone(bo)
+    quote = "a" + "é".repeat(49) + "…"
+    expect becomes_true(2s, () => tab.is_visible("ann has written 2 messages. The newest: {quote}"))
+    tab.click("Dismiss")
+    wait(20s)
+    expect tab.count(css(".toast")) == 0 and not bo.sees(id).is_unread
+
+    ann.client.send(Server.messages.send(id, "Table 4"))
+    expect becomes_true(
+      15s,
+      () => tab.is_visible("ann has written 3 messages. The newest: Table 4"),
+    )
+  })
+}
+
 test "there's no notice without a message from the other player" with test_tabs {
   set_time_limit(2m)
   play(() => {

@@ -37,6 +37,22 @@ test "opponents are listed by the size of the battle, with its totals and bars" 
   })
 }
 
+test "the address says how many matches to list, apart from their points limit" with test_tabs {
+  play(() => {
+    (hall, ann, _) = open_warbands()
+    for name in ["ed", "di", "cy"] { _ = hall.attendee(name, [300]) }
+    tab = ann.client.open_tab("/?limit=2&points_limit=300")
+    expect tab.is_visible("Our convention · 4 fair battles, largest first")
+    expect tab.texts(css(".match h2")) == ["cy #6", "di #5"]
+    expect tab.texts(css(".balance strong")) == ["300 pts", "300 pts", "300 pts", "300 pts"]
+
+    tab.click("Show more")
+    expect tab.texts(css(".match h2")) == ["cy #6", "di #5", "ed #4", "bo #3"]
+    expect tab.texts(css(".balance strong"))[4..] == ["300 pts", "300 pts", "300 pts", "295 pts"]
+    expect tab.address() == "/?limit=26&points_limit=300"
+  })
+}
+
 test "game systems are never mixed, and each filter narrows the list" with test_tabs {
   play(() => {
     hall = open_hall()

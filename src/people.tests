@@ -1,10 +1,14 @@
 import test_tabs { open_tab }
 import server/scenarios { TestClient, anonymous, checkpoint }
 import ./account { mailed_code, signed_in }
+import ./fixtures { open_warbands }
 import ./main { play }
+import ./opponents { Search }
 import ./people
 import ./reset
 import ./roles { Role }
+import ./schedule
+import ./units
 
 // Returns someone whom the admin has invited, and their account's id.
 pub fn invited(name: Str, role: Role = :attendee) -> (TestClient, Text) {
@@ -58,5 +62,27 @@ test "an admin can disable another, even the first, but not themselves" with sce
     ann.send(Server.people.set_disabled(id_of(ann, "admin"), true))
     expect first.send(Server.people.list()) fails e and e.kind is :signed_out
     expect ann.send(Server.people.set_disabled(ann_id, true)) fails e and e.kind is :forbidden
+  })
+}
+
+test "someone who is enabled again has their units, but no free session or game" with scenarios {
+  play(() => {
+    (hall, ann, bo) = open_warbands()
+    id = ann.client.send(hall.challenge(ann, bo, hall.morning))
+    bo.client.send(bo.acceptance(id))
+    for is_disabled in [true, false] {
+      hall.admin.send(Server.people.set_disabled(bo.id, is_disabled))
+    }
+
+    back = signed_in("bo")
+    expect back.send(Server.units.mine()).size == 4
+    expect not back.send(Server.schedule.mine()).any(slot => slot.is_free)
+    expect ann.client.send(Server.opponents.find(Search {}, 10)).total == 0
+    expect ann.sees(id).explanation == "bo is no longer free in this session."
+
+    back.send(Server.schedule.set_free(hall.morning, true))
+    found = ann.client.send(Server.opponents.find(Search {}, 10))
+    expect found.matches.map(it => (it.ours.sum(), it.theirs.sum())) == [(850, 855)]
+    expect ann.sees(id).stage is :lapsed
   })
 }

@@ -35,6 +35,39 @@ test "an attendee adds, edits and removes units, and each system has its total" 
   })
 }
 
+test "a new unit starts with one figure in the last unit's game system, and has limits"
+    with test_tabs {
+  play(() => {
+    (_, _, bo) = open_warbands()
+    tab = bo.client.open_tab("/units")
+    tab.click("Add a unit")
+    expect tab.texts(css("option:checked")) == ["Saga"] and tab.value("Figures") == "1"
+    expect tab.attribute("Name", "placeholder") == "Spearmen"
+    tab.type("Name", "a".repeat(61))
+    tab.type("Points", "5")
+    tab.type("Figures", "1000")
+    tab.click("Save")
+    expect warnings(tab)
+      == ["Enter a name of up to 60 characters.", "Enter a whole number from 1 to 999."]
+
+    tab.type("Name", "a".repeat(60))
+    tab.type("Figures", "999")
+    tab.click("Save")
+    expect bo.named("a".repeat(60)).details.figures == 999
+
+    tab.click("Add a unit")
+    tab.type("Name", "Rifles")
+    tab.type("Game system", "Bolt Action")
+    tab.type("Points", "120")
+    tab.click("Save")
+    tab.click("Add a unit")
+    expect tab.texts(css("option:checked")) == ["Bolt Action"]
+    tab.click("Cancel")
+    tab.click("Edit Rifles")
+    expect tab.attribute("Name", "placeholder") is none
+  })
+}
+
 test "of three units that are sent at once for the tenth place, one is listed" with test_tabs {
   play(() => {
     hall = open_hall()
@@ -135,6 +168,29 @@ test "a challenge that arrives during a removal's question is warned of first" w
   })
 }
 
+test "a removal is asked about again each time that its count has risen" with test_tabs {
+  play(() => {
+    (hall, ann, bo) = open_warbands()
+    tab = bo.client.open_tab("/units")
+    tab.click("Remove Hirdmen")
+    first_id = ann.client.send(hall.challenge(ann, bo, hall.morning))
+    tab.click("Remove")
+    expect tab.is_visible("Things have changed, so nothing was removed. {in_one}")
+
+    cy = hall.attendee("cy", [400])
+    ids = [first_id, cy.client.send(hall.challenge(cy, bo, hall.morning))]
+    wait(1s)
+    tab.click("Remove")
+    expect tab.is_visible("Things have changed, so nothing was removed. {in_two}")
+    expect ids.all(id => bo.sees(id).stage is :to_answer)
+
+    wait(1s)
+    tab.click("Remove")
+    expect bo.unit_points() == [295, 160, 90] and ids.all(id => bo.sees(id).stage is :lapsed)
+    expect tab.count(css("dialog")) == 0 and warnings(tab) == []
+  })
+}
+
 test "one press removes a unit that the new challenge leaves out" with test_tabs {
   play(() => {
     (hall, ann, bo) = open_warbands()
@@ -173,6 +229,32 @@ test "a challenge that arrives during an edit is warned of first" with test_tabs
     expect bo.unit_points() == [390, 295, 160, 90]
     expect ann.sees(id).stage is :lapsed and cy.sees(late_id).stage is :lapsed
     expect tab.count(css("dialog")) == 0 and warnings(tab) == []
+  })
+}
+
+test "a press that's refused for its name doesn't count as a warning" with test_tabs {
+  play(() => {
+    (hall, ann, bo) = open_warbands()
+    tab = bo.client.open_tab("/units")
+    tab.click("Edit Hirdmen")
+    tab.type("Name", "Hird\u{202E}")
+    id = ann.client.send(hall.challenge(ann, bo, hall.morning))
+    tab.click("Save")
+    expect warnings(tab) == [
+      "That name has a hidden character that could garble the text around it. Try typing it afresh.",
+    ]
+
+    wait(1s)
+    tab.type("Name", "Hird")
+    tab.click("Save")
+    expect warnings(tab)
+      == ["Things have changed, so nothing was saved. {in_one} Press Save again to go ahead."]
+    expect ann.sees(id).stage is :sent
+
+    wait(1s)
+    tab.click("Save")
+    expect bo.unit(400).details.name == "Hird"
+    expect ann.sees(id).explanation == "bo edited or removed “Hirdmen”."
   })
 }
 
