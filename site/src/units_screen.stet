@@ -1,15 +1,13 @@
 // The units that an attendee packed, under their game systems.
-import calls
 import icons { Icon }
-import widgets/dialog
 import ../../share/army { max_units, Unit }
-import ../../share/confirming { unconfirmed }
 import ../../src/inbox
 import ../../src/systems { ListedSystem }
 import ../../src/units
+import ./ask_first { count_challenges, unit_removal }
 import ./layout { Shell }
 import ./parts { EditButton, RemoveButton }
-import ./unit_forms { count_challenges, NewUnit, UnitEditor }
+import ./unit_forms { NewUnit, UnitEditor }
 import ./wording
 
 view UnitsScreen() at "/units" in Shell {
@@ -73,39 +71,12 @@ view UnitsScreen() at "/units" in Shell {
 
 view UnitRow(unit: Unit, is_marked: Bool, offered: [ListedSystem], challenge_count: Size) {
   live name = unit.details.name
-  live decision = calls.deciding_on(unit)
+  live removal = unit_removal(unit, challenge_count)
   live challenges = challenge_count.with_noun("challenge", "challenges")
 
   // The box shows the value that's being saved until the server replies.
   live must_play = Server.units.set_must_play.pending_for(unit.id)?.must_play else is_marked
   var is_editing = false
-
-  action remove() {
-    skip if running
-
-    // A question doesn't change while it's open, so it only warns of the count that it began with.
-    var warned = challenge_count, preface = ""
-    loop {
-      detail = "{preface}{wording.unit_impact(warned)}"
-      if not await dialog.confirm(
-        "Remove {@name}?",
-        detail,
-        accept: "Remove",
-        is_destructive: true,
-      ) {
-        return
-      }
-
-      await Server.units.remove(@decision.seen, warned) catch refusal {
-        if refusal.code != unconfirmed { fail refusal }
-        warned = count_challenges(unit, await Server.inbox.list())
-        preface = "Things have changed, so nothing was removed. "
-        continue
-      }
-
-      return
-    }
-  }
 
   <li>
     <div>
@@ -126,7 +97,7 @@ view UnitRow(unit: Unit, is_marked: Bool, offered: [ListedSystem], challenge_cou
     </div>
     <span class="number">{wording.points(unit.details.points)}</span>
     <EditButton subject={@name} on.click={@is_editing = true}/>
-    <RemoveButton subject={@name} on.click={remove()}/>
+    <RemoveButton subject={@name} on.click={@removal.ask()}/>
     if @is_editing {
       <UnitEditor
         unit={unit}
