@@ -68,6 +68,23 @@ test "a new unit starts with one figure in the last unit's game system, and has 
   })
 }
 
+test "a new unit's game system keeps up with the list until the player picks one" with test_tabs {
+  play(() => {
+    hall = open_hall()
+    ann = hall.attendee("ann", [])
+    tab = ann.client.open_tab("/units")
+    tab.click("Add a unit")
+    tab.type("Name", "Rifles")
+    tab.type("Points", "120")
+    expect tab.texts(css("option:checked")) == ["Bolt Action"]
+    hall.admin.send(Server.systems.remove(Seen.of(hall.admin.send(Server.systems.list())[0])))
+    wait(5s)
+    expect tab.texts(css("option:checked")) == ["Saga"]
+    tab.click("Save")
+    expect ann.named("Rifles").details.system_id == hall.saga
+  })
+}
+
 test "of three units that are sent at once for the tenth place, one is listed" with test_tabs {
   play(() => {
     hall = open_hall()
