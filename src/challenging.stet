@@ -4,11 +4,11 @@ import server/backend { Tx }
 import ../share/points_limit { PointsLimit }
 import ../share/timetable { SessionDetails }
 import ./access
+import ./battles { battle_between, bounds_in, is_as_asked }
 import ./challenge { Challenge, max_attempts, Side, Terms }
 import ./convention { hall_clock }
 import ./matching { Battle }
 import ./news
-import ./opponents { battle_between, bounds_in, is_as_asked }
 import ./state { State }
 
 // What a sender is looking at. `session` is none until they've chosen one.

@@ -5,10 +5,10 @@ import ../share/points_limit { PointsLimit }
 import ../share/timetable { HallTime, SessionDetails }
 import ./access
 import ./account { NameTag }
+import ./battles { army_of }
 import ./challenge { Challenge, LapseReason, Side, Status, Terms }
 import ./convention { hall_clock }
 import ./matching { Battle }
-import ./opponents { army_of }
 import ./state { State }
 
 pub type Stage =

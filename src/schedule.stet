@@ -17,6 +17,17 @@ export query mine(user: User, db: State, now: Now) -> List<Slot> {
   })
 }
 
+// The sessions in which this player could take on a game.
+pub fn open_sessions(db: State, player_id: Str, now: Moment) -> List<ListedSession> {
+  sessions.in_order(db, now)
+    .filter(session => not session.is_over and db.is_available(player_id, session.id))
+}
+
+// The sessions in which both players could take on a game.
+pub fn shared_sessions(db: State, our_id: Str, their_id: Str, now: Moment) -> List<ListedSession> {
+  open_sessions(db, our_id, now).filter(session => db.is_available(their_id, session.id))
+}
+
 export mutation set_free(edit db: State, edit tx: Tx, session_id: Text, is_free: Bool) {
   session = access.open_session(db, session_id, tx.now).details
   if is_free {

@@ -6,11 +6,12 @@ import ../share/timetable { SessionDetails }
 import ./access
 import ./account
 import ./answering
+import ./battles { bounds_in, is_as_asked, is_largest_now }
 import ./challenge { Challenge, Terms }
 import ./challenging
 import ./inbox
 import ./matching { Bounds }
-import ./opponents { bounds_in, is_as_asked, is_largest_now, shared_sessions }
+import ./schedule { shared_sessions }
 import ./sessions { ListedSession }
 import ./state { State }
 

@@ -53,7 +53,14 @@ pub view UnitEditor(unit: Unit, offered: [ListedSystem], challenge_count: Size, 
 
 // `children` is the field for its game system.
 view UnitFields(edit draft: Draft<UnitDetails>, example_name: Str? = none, children: view()) {
-  <Field label="Name" placeholder={example_name} value={edit @draft.name} required autofocus autocomplete="off"/>
+  <Field
+    label="Name"
+    placeholder={example_name}
+    value={edit @draft.name}
+    required
+    autofocus
+    autocomplete="off"
+  />
   children()
   <div class="field-pair">
     <Field
