@@ -30,19 +30,23 @@ pub data Match {
 // `matches` has the largest battles, and `total` counts them all.
 pub data Found { matches: List<Match>, total: Int, has_time: Bool, my_systems: List<ListedSystem> }
 
-// `limit` is how many matches to send, and `points_limit` is the user's own.
+pub type MatchCount = Size
+
+// `points_limit` is the user's own. `limit` isn't points, as it is elsewhere, but it keeps its name
+// because calls are made by their parameters' names.
 export query find(
   user: User,
   db: State,
   now: Now,
   search: Search,
-  limit: Size,
+  limit: MatchCount,
   points_limit: PointsLimit? = none,
 ) -> Found {
   claim if succeeds {
     every found in result.matches { shows_largest(db, user.id, points_limit, found) }
   }
 
+  max_matches = limit
   my_units = db.units_of(user.id)
   my_systems = systems.by_name(db).filter(system => not in_system(my_units, system.id).is_empty())
   my_sessions = open_sessions(db, user.id, now)
@@ -56,7 +60,7 @@ export query find(
   matches.retain(found => name.matches(found.opponent.name))
   matches.sort_by(found => (-(found.ours.sum() + found.theirs.sum()), found.opponent.name[..]))
   total = matches.size
-  matches.truncate(limit)
+  matches.truncate(max_matches)
   Found { matches, total, has_time: not my_sessions.is_empty(), my_systems }
 }
 

@@ -2,7 +2,7 @@
 import avatar { Avatar }
 import icons { Icon }
 import ../../src/convention
-import ../../src/opponents { Match, Search }
+import ../../src/opponents { Match, MatchCount, Search }
 import ../../src/schedule
 import ./balance { Balance }
 import ./layout { Shell }
@@ -10,14 +10,15 @@ import ./limit_field { is_refused, LimitField, read_limit }
 import ./parts { PlayerName }
 import ./wording
 
-const page_size = 24
+const matches_per_page: MatchCount = 24
 
+// `limit` isn't points, as it is elsewhere, but it keeps its name because that's in the address.
 view OpponentsScreen(
   edit system: Text = "",
   edit session: Text = "",
   edit name: Text = "",
   edit points_limit: Text = "",
-  edit limit: Size = page_size,
+  edit limit: MatchCount = matches_per_page,
 ) at "/" in Shell {
   live hall = await Server.convention.details()
   live slots = await Server.schedule.mine()
@@ -81,10 +82,12 @@ view OpponentsScreen(
         <MatchCard candidate={candidate} session_id={@session} points_limit={@points_limit}/>
       }
     </ul>
-    if @found.total > @found.matches.size {
-      <button on.click={@limit += page_size}>"Show more"</button>
-    }
+    if @found.total > @found.matches.size { <ShowMore max_matches={edit @limit}/> }
   }
+}
+
+view ShowMore(edit max_matches: MatchCount) {
+  <button on.click={@max_matches += matches_per_page}>"Show more"</button>
 }
 
 view MatchCard(candidate: Match, session_id: Str, points_limit: Str) {
