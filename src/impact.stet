@@ -1,5 +1,6 @@
-// What a change does to the challenges that have been arranged.
-import calls
+// What a change would do to the challenges that have been arranged, and the refusal of one that
+// would do more than was agreed to.
+import calls { CallError }
 import ../share/army { Unit }
 import ../share/confirming { Impact, unconfirmed }
 import ../share/game_system { SystemDetails }
@@ -9,9 +10,15 @@ import ./convention { clock_in, hall_clock }
 import ./matching { is_fair, is_within_limit }
 import ./state { Session, State }
 
+// ## Forecasts
+// Each gives an `Impact`, by counting the challenges that pass the test which follows it.
+
 pub fn of_system(db: State, system_id: Str, details: SystemDetails, now: Moment) -> Impact {
   clock = hall_clock(db, now)
-  count_lapses(db, saved => falls_outside(db, saved, system_id, details, clock))
+  count_lapses(
+    db.challenges.all().to_list(),
+    saved => falls_outside(db, saved, system_id, details, clock),
+  )
 }
 
 pub fn falls_outside(
@@ -33,7 +40,10 @@ pub fn of_zone(db: State, zone: Str, now: Moment) -> Impact {
   if zone == db.convention.zone { return Impact {} }
   (old_clock, new_clock) = (hall_clock(db, now), clock_in(zone, now))
   Impact {
-    ..count_lapses(db, saved => comes_back_changed(db, saved, new_clock)),
+    ..count_lapses(
+      db.challenges.all().to_list(),
+      saved => comes_back_changed(db, saved, new_clock),
+    ),
     reopened: over_only_by(db, old_clock, new_clock),
     ended: over_only_by(db, new_clock, old_clock),
   }
@@ -42,27 +52,6 @@ pub fn of_zone(db: State, zone: Str, now: Moment) -> Impact {
 // A challenge is only saved as expired or played once something in it has changed.
 pub fn comes_back_changed(db: State, saved: Challenge, clock: HallTime) -> Bool {
   saved.status is :expired | :played and not db.session_of(saved.terms).details.is_over(clock)
-}
-
-// The ids of the challenges that would lapse if a player listed just these units.
-pub fn of_units(db: State, player_id: Str, units: [Unit], now: Moment) -> List<Text> {
-  claim every id: Text {
-    if loses_a_unit(db, id, player_id, units, hall_clock(db, now)) { result.has(id) }
-  }
-
-  clock = hall_clock(db, now)
-  db.challenges
-    .all_with_key(it => it.player, player_id)
-    .keys()
-    .filter(id => loses_a_unit(db, id, player_id, units, clock))
-}
-
-pub fn loses_a_unit(db: State, id: Text, player_id: Str, units: [Unit], clock: HallTime) -> Bool {
-  Challenge { terms, status } = db.challenges.get(id) else return false
-  status.is_live()
-    and terms.involves(player_id)
-    and not terms.sides_for(player_id).0.units.all(unit => units.has(unit))
-    and not db.session_of(terms).details.is_over(clock)
 }
 
 // The names of the sessions that are over by one clock, and not by the other.
@@ -84,25 +73,65 @@ fn over_only_by(db: State, clock: HallTime, other: HallTime) -> List<Text> {
     .map(it => it.details.name)
 }
 
-fn count_lapses(db: State, would_lapse: fn(Challenge) -> Bool) -> Impact {
-  claim result.games
-    == db.challenges.entries().count(((_, saved)) => saved.status.is_game() and would_lapse(saved))
-  claim result.challenges == db.challenges.entries()
-    .count(((_, saved)) => { not saved.status.is_game() and would_lapse(saved) })
+// If a player listed just these units. It only looks at their own challenges, since it's asked at
+// every edit, and the claim says that this misses none.
+pub fn of_units(db: State, player_id: Str, units: [Unit], now: Moment) -> Impact {
+  claim db.challenges.entries()
+      .count(((_, saved)) => loses_a_unit(db, saved, player_id, units, hall_clock(db, now)))
+    <= result.games + result.challenges
 
-  rows = db.challenges.all().to_list()
+  clock = hall_clock(db, now)
+  own = db.challenges.all_with_key(it => it.player, player_id).to_list()
+  proof fewer_rows_suffice(db, own, saved => loses_a_unit(db, saved, player_id, units, clock))
+  count_lapses(own, saved => loses_a_unit(db, saved, player_id, units, clock))
+}
+
+pub fn loses_a_unit(
+  db: State,
+  saved: Challenge,
+  player_id: Str,
+  units: [Unit],
+  clock: HallTime,
+) -> Bool {
+  terms = saved.terms
+  saved.status.is_live()
+    and terms.involves(player_id)
+    and not terms.sides_for(player_id).0.units.all(unit => units.has(unit))
+    and not db.session_of(terms).details.is_over(clock)
+}
+
+fn count_lapses(rows: [(Text, Challenge)], would_lapse: fn(Challenge) -> Bool) -> Impact {
+  claim result.games == rows.count(((_, saved)) => saved.status.is_game() and would_lapse(saved))
+  claim result.challenges
+    == rows.count(((_, saved)) => not saved.status.is_game() and would_lapse(saved))
+
   Impact {
     games: rows.count(((_, saved)) => saved.status.is_game() and would_lapse(saved)),
     challenges: rows.count(((_, saved)) => not saved.status.is_game() and would_lapse(saved)),
   }
 }
 
+// ## Refusals
+
+// An organizer confirms exactly what will happen.
 pub fn check_confirmed(actual: Impact, confirmed: Impact) {
-  if actual != confirmed {
-    message = "This change has to be confirmed first. Reload the page, and try again."
-    fail calls.invalid(message).with_code(unconfirmed)
+  if actual != confirmed { fail refusal("This change has to be confirmed first.") }
+}
+
+// A player is warned of the most that may lapse, games included.
+pub fn check_warned(actual: Impact, warned: Size) {
+  if actual.games + actual.challenges > warned {
+    fail refusal("This would lapse a challenge that you haven't been warned of.")
   }
 }
+
+// The page knows this code, and asks again. Only a page that's out of date shows the message.
+fn refusal(reason: Str) -> CallError {
+  calls.invalid("{reason} Reload the page, and try again.").with_code(unconfirmed)
+}
+
+// ## What a change promises
+// The mutations claim these. None of them uses a forecast.
 
 // Whether a change lapsed just this many games, and this many other challenges. It compares the
 // rows themselves, so it doesn't depend on why they lapsed.
@@ -144,6 +173,8 @@ spec fn is_lapsed(db: State, id: Text) -> Bool {
   db.challenges.row(id) is some(saved) and saved.status is :lapsed(_)
 }
 
+// ## Proofs that lead from a forecast to a promise
+
 // If a forecast is right about each challenge, then so are its counts.
 pub proof fn counts_are_true(before: State, after: State, would_lapse: fn(Challenge) -> Bool) {
   require every (id, saved) in before.challenges.entries() {
@@ -171,15 +202,34 @@ pub proof fn counts_are_true(before: State, after: State, would_lapse: fn(Challe
   )
 }
 
-// If a forecast lists each challenge that lapses, then no more lapse than it lists.
-pub proof fn none_is_missed(before: State, after: State, forecast: [Text]) {
+// If a forecast's test passes each challenge that lapses, then no more lapse than pass it.
+pub proof fn none_is_missed(before: State, after: State, would_lapse: fn(Challenge) -> Bool) {
   require every (id, saved) in before.challenges.entries() {
-    if saved.status is not :lapsed(_) and is_lapsed(after, id) { forecast.has(id) }
+    if saved.status is not :lapsed(_) and is_lapsed(after, id) { would_lapse(saved) }
   }
 
-  claim lapses_at_most(before, after, forecast.size)
+  spec rows = before.challenges.entries()
+  claim lapses_at_most(before, after, rows.count(((_, saved)) => would_lapse(saved)))
+}
 
-  spec lapsed = before.challenges.entries()
-    .filter(((id, saved)) => saved.status is not :lapsed(_) and is_lapsed(after, id))
-  pigeonhole(lapsed, row => row.0, forecast)
+// If `rows` has every challenge that passes a forecast's test, then counting just those misses
+// none.
+proof fn fewer_rows_suffice(
+  db: State,
+  rows: [(Text, Challenge)],
+  would_lapse: fn(Challenge) -> Bool,
+) {
+  require every (id, saved) in db.challenges.entries() {
+    if would_lapse(saved) {
+      any row in rows { row.0 == id and would_lapse(row.1) }
+    }
+  }
+
+  claim db.challenges.entries().count(((_, saved)) => would_lapse(saved))
+    <= rows.count(((_, saved)) => saved.status.is_game() and would_lapse(saved))
+      + rows.count(((_, saved)) => not saved.status.is_game() and would_lapse(saved))
+
+  spec passing = db.challenges.entries().filter(((_, saved)) => would_lapse(saved))
+  spec counted = rows.filter(((_, saved)) => would_lapse(saved))
+  pigeonhole(passing, row => row.0, counted.map(row => row.0))
 }

@@ -2,7 +2,6 @@
 import calls { Edit, Seen }
 import server/backend { Tx, User }
 import ../share/army { max_units, Unit, UnitDetails, Units }
-import ../share/confirming { unconfirmed }
 import ./access
 import ./challenge { Challenge }
 import ./convention { hall_clock }
@@ -76,14 +75,15 @@ fn save_if_warned(edit db: State, tx: Tx, units: Units, warned: Size) {
   claim if succeeds and promises.are_kept(old db) { impact.lapses_at_most(old db, db, warned) }
   claim identical(db.marks, old db.marks)
 
-  would_lapse = impact.of_units(db, tx.user_id, units, tx.now)
-  if would_lapse.size > warned {
-    message = "This would lapse a challenge that you haven't been warned of. Reload the page, and try again."
-    fail calls.invalid(message).with_code(unconfirmed)
-  }
-
+  impact.check_warned(impact.of_units(db, tx.user_id, units, tx.now), warned)
   save(edit db, tx, units)
-  proof if promises.are_kept(old db) { impact.none_is_missed(old db, db, would_lapse) }
+  proof if promises.are_kept(old db) {
+    impact.none_is_missed(
+      old db,
+      db,
+      saved => impact.loses_a_unit(old db, saved, tx.user_id, units, hall_clock(old db, tx.now)),
+    )
+  }
 }
 
 fn save(edit db: State, tx: Tx, units: Units) {
@@ -102,7 +102,7 @@ fn save(edit db: State, tx: Tx, units: Units) {
         and (old db).challenges.row(id) is some(previous)
         and previous.status is not :lapsed(_)
         and db.challenges.row(id) is some(Challenge { status: :lapsed(_), .. }) {
-      impact.loses_a_unit(old db, id, tx.user_id, units, hall_clock(old db, tx.now))
+      impact.loses_a_unit(old db, previous, tx.user_id, units, hall_clock(old db, tx.now))
     }
   }
 
