@@ -86,6 +86,11 @@ fn save_if_warned(edit db: State, tx: Tx, units: Units, warned: Size) {
   }
 }
 
+// `State.rules` is proved afresh for each mutation that gets here, and its proof that a lapse's
+// reason is true (`kept_reasons`) takes a long search. Harmless edits to this file have twice put
+// that past the prover's limit. So if it's "not proved yet" with no counterexample, try
+// `stet prove --thorough` and commit what that saves in proofs/, or else word the edit another way.
+// Having `review_player` claim `endings.is_true` of each lapse didn't make the search any shorter.
 fn save(edit db: State, tx: Tx, units: Units) {
   // Nobody is left expecting to face a unit that this player has since changed or taken home.
   claim every id: Text {
