@@ -3,13 +3,11 @@ import calls { Edit }
 import fields
 import server/backend { Password, Session, User }
 import ../share/joining { anyone_may_join }
+import ../share/names { UserName }
 import ./account_mail
-import ./naming
 import ./numbering
 import ./roles { Role }
 import ./state { database, State }
-
-pub type UserName = state.UserName
 
 // How a player is shown to others. A name alone won't do, since anyone can take anyone else's.
 pub data NameTag { name: Text, number: Int }
@@ -28,7 +26,7 @@ pub fn tag_of(db: State, user_id: Str) -> NameTag {
 
 // For a new account, or someone who is invited again.
 pub fn register(edit db: State, user_id: Str, name: UserName) {
-  require naming.is_readable(name)
+  require names.is_readable(name)
 
   db.names.put(user_id, name)
   numbering.assign(edit db, user_id)
@@ -41,7 +39,7 @@ export query my_name(user: User, db: State) -> UserName { name_of(db, user.id) }
 export mutation rename(user: User, edit db: State, change: Edit<UserName>) -> UserName {
   saved = db.names.get(user.id) else panic("every account has a name")
   name = change.over(saved)
-  naming.check(name, saved)
+  names.check(name, saved)
   db.names.put(user.id, name)
   name
 }
@@ -63,7 +61,7 @@ export mutation join(
   safe to repeat
 
   if not anyone_may_join { fail calls.forbidden("You need an invitation to join.") }
-  naming.check(name)
+  names.check(name)
   account_mail.check_can_send()
   backend.sign_up_with_code(edit session, email, password, code, database, (draft, user) => {
     register(edit draft.state, user.id, name)

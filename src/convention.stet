@@ -8,7 +8,6 @@ import ../share/names { Name }
 import ../share/timetable { HallTime }
 import ./impact
 import ./lapsing
-import ./naming
 import ./state { Convention, State }
 
 // `zone` is none while nothing is picked in the form.
@@ -58,7 +57,7 @@ export mutation update(
   }
 
   typed = change.over(details_of(db.convention))
-  naming.check(typed.name, db.convention.name)
+  names.check(typed.name, db.convention.name)
   zone = known_zone(typed.zone)
   impact.check_confirmed(impact.of_zone(db, zone, tx.now), confirmed)
   is_new_zone = zone != db.convention.zone

@@ -8,10 +8,10 @@ import fields
 import server/backend { After, Staff, Tx }
 import server/members
 import server/password_reset
+import ../share/names { UserName }
 import ./account
-import ./account { NameTag, UserName }
+import ./account { NameTag }
 import ./account_mail
-import ./naming
 import ./roles
 import ./roles { Role }
 import ./schedule
@@ -67,7 +67,7 @@ data Invitation { name: UserName, email: Text, role: Role }
 Invitation is backend.Change {
   fn save(self, staff: Staff, edit db: State, edit tx: Tx) {
     if @role is not :attendee { roles.check_at_least(staff.role, :admin) }
-    naming.check(@name)
+    names.check(@name)
     member = password_reset.invite(edit tx, @email, members.as_staff(staff), database)
     members.set_role(edit tx, member.id, @role.rank(), members.as_staff(staff), database)
     account.register(edit db, member.id, @name)

@@ -1,11 +1,11 @@
 // Who may change what, and how. `State.rules` asks each of these about every change.
 import server/saved_state { Tx }
+import ../share/names { is_readable }
 import ../share/timetable { SessionDetails }
 import ./battles { bounds_in, is_largest_between, is_largest_now }
 import ./challenge { Challenge, max_attempts, Status, Terms }
 import ./convention { hall_clock }
 import ./matching { Battle }
-import ./naming { is_readable }
 import ./roles { Role }
 import ./state { State }
 

@@ -2,11 +2,11 @@
 import calls { Edit, Seen }
 import unicode
 import server/backend { Now, Staff, Tx, User }
+import ../share/names
 import ../share/timetable { SessionDetails }
 import ./access
 import ./convention { hall_clock }
 import ./lapsing
-import ./naming
 import ./news
 import ./state { Session, State }
 
@@ -28,7 +28,7 @@ pub fn in_order(db: State, now: Moment) -> List<ListedSession> {
 export query list(_user: User, db: State, now: Now) -> List<ListedSession> { in_order(db, now) }
 
 export mutation add(_: Staff, edit db: State, edit tx: Tx, details: SessionDetails) -> Text {
-  naming.check(details.name)
+  names.check(details.name)
   id = tx.new_id()
   check_fits(db, id, details, tx.now)
   db.sessions.insert(id, Session { details })
@@ -44,7 +44,7 @@ export mutation update(
 ) -> SessionDetails {
   previous = access.open_session(db, id, tx.now).details
   details = change.over(previous)
-  naming.check(details.name, previous.name)
+  names.check(details.name, previous.name)
   check_fits(db, id, details, tx.now)
   db.sessions.put(id, Session { details })
   if details != previous { news.tell_session(edit db, tx, id) }

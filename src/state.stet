@@ -7,7 +7,7 @@ import server/saved_state
 import server/store
 import ../share/army { Units }
 import ../share/game_system { SystemDetails }
-import ../share/names { Name }
+import ../share/names { Name, UserName }
 import ../share/timetable { HallTime, SessionDetails }
 import ./challenge { Challenge, ChallengeIndexes, Status, Terms }
 import ./endings
@@ -15,10 +15,6 @@ import ./invariants
 import ./promises
 import ./roles { Role }
 import ./rules
-
-// A form shows the message that follows each `where`.
-pub type UserName = Text
-  where not it.is_blank() and it.char_count() <= 100, "Enter a name of up to 100 characters."
 
 // A row's `details` are the part that a form may set.
 pub data GameSystem { details: SystemDetails }
@@ -29,6 +25,7 @@ pub data Session { details: SessionDetails, is_canceled: Bool = false }
 // All the units that one attendee packed, whichever game systems they're for.
 pub data Collection { units: Units }
 
+// A form shows the message that follows the `where`.
 pub type MessageText = Text
   where not it.is_blank() and it.char_count() <= 500, "Write a message of up to 500 characters."
 

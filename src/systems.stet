@@ -4,11 +4,11 @@ import unicode
 import server/backend { Now, Staff, Tx, User }
 import ../share/confirming { Impact }
 import ../share/game_system { SystemDetails }
+import ../share/names
 import ./access
 import ./convention { hall_clock }
 import ./impact
 import ./lapsing
-import ./naming
 import ./promises
 import ./state { GameSystem, State }
 
@@ -29,7 +29,7 @@ pub fn by_name(db: State) -> List<ListedSystem> {
 export query list(_user: User, db: State) -> List<ListedSystem> { by_name(db) }
 
 export mutation add(_: Staff, edit db: State, edit tx: Tx, details: SystemDetails) -> Text {
-  naming.check(details.name)
+  names.check(details.name)
   id = tx.new_id()
   save(edit db, tx, id, details, Impact {})
   id
@@ -56,7 +56,7 @@ export mutation update(
 ) -> SystemDetails {
   previous = access.system(db, id).details
   details = change.over(previous)
-  naming.check(details.name, previous.name)
+  names.check(details.name, previous.name)
   save(edit db, tx, id, details, confirmed)
   details
 }

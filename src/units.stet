@@ -2,12 +2,12 @@
 import calls { Edit, Seen }
 import server/backend { Tx, User }
 import ../share/army { max_units, Unit, UnitDetails, Units }
+import ../share/names
 import ./access
 import ./challenge { Challenge }
 import ./convention { hall_clock }
 import ./impact
 import ./lapsing
-import ./naming
 import ./promises
 import ./state { Collection, State }
 
@@ -35,7 +35,7 @@ export mutation add(edit db: State, edit tx: Tx, details: UnitDetails) {
     fail calls.invalid("You've already listed {max_units} units. Remove one to make room.")
   }
 
-  naming.check(details.name)
+  names.check(details.name)
   added = Unit { id: tx.new_id(), details }
   save(edit db, tx, units + [added])
 }
@@ -53,7 +53,7 @@ export mutation update(
 
   saved = access.own_unit(db, tx.user_id, id)
   details = change.over(saved.details)
-  naming.check(details.name, saved.details.name)
+  names.check(details.name, saved.details.name)
   _ = access.system(db, details.system_id)
   units =
     db.units_of(tx.user_id).map(unit => if unit.id == id { Unit { id, details } } else { unit })

@@ -2,6 +2,7 @@
 import calls
 import icons { Icon }
 import ../../share/joining { anyone_may_join }
+import ../../share/names { UserName }
 import ../../src/account
 import ./layout { Field }
 
@@ -55,7 +56,7 @@ view SignInForm() {
 view JoinForm() {
   var needs_code = false
 
-  action join(name: account.UserName, email: Text, password: Text, code: Text?) {
+  action join(name: UserName, email: Text, password: Text, code: Text?) {
     skip if running
 
     await Server.account.join(name, email, password, code) catch error {

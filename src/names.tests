@@ -1,8 +1,11 @@
+// The rules in share/names.stet.
 import calls { Edit }
 import test_tabs { css }
+import unicode
 import server/scenarios { anonymous, checkpoint, wait }
 import ../share/army { UnitDetails }
 import ../share/game_system { SystemDetails }
+import ../share/names { is_readable, Name, UserName }
 import ./account
 import ./convention { ConventionDetails }
 import ./fixtures { Hall, open_hall, Player, session, warnings }
@@ -94,6 +97,11 @@ const disturbing =
 
 const invisible = "Enter a name with something in it that can be seen."
 
+// These aren't UserNames at all, so a person gets that type's message, and anything else `check`'s.
+const zero_width = ["\u{200B}", "\u{2060}\u{200B} "]
+
+expect zero_width.all(name => UserName.of(name) is none and Name.of(name) is not none)
+
 test "a name that would garble the page, or can't be seen, is refused however it's entered" {
   play(() => {
     hall = open_hall()
@@ -101,13 +109,9 @@ test "a name that would garble the page, or can't be seen, is refused however it
     for (name, reason) in [
       ("Bows\u{202E}", disturbing),
       ("Cy\u{2069}\u{202E}", disturbing),
-      ("\u{200B}", invisible),
-      ("\u{2060}\u{200B} ", invisible),
       ("\u{FE0F}\u{E0020}", invisible),
     ] {
       for way in Way.all {
-        // A call can't be built from a name that its type refuses. The next test sends those.
-        if way is :join | :invite | :rename and account.UserName.of(name) is none { continue }
         expect enter(hall, cy, way, name) fails e and (e.message, e.field) == (reason, some("name"))
       }
     }
@@ -118,17 +122,23 @@ test "a name that would garble the page, or can't be seen, is refused however it
   })
 }
 
-test "a player can't be named with a zero-width space" {
+test "nothing can be named with a zero-width space, whichever rule refuses it" {
   play(() => {
     hall = open_hall()
-    (cy, name) = (hall.attendee("cy", []), each("\u{200B}", "\u{2060}\u{200B} "))
+    (cy, name) = (hall.attendee("cy", [300]), zero_width[each(0..2)])
+    for way in Way.all.filter(it => it is not :join | :invite | :rename) {
+      expect enter(hall, cy, way, name) fails e
+        and (e.message, e.field) == (invisible, some("name"))
+    }
+
+    // A call can't be built from a name that its type refuses, so these are written out.
     fields = `"name":"` + name + `","email":"di@example.com"`
     for reply in [
       anonymous().post("/_calls/account/join", "\{{fields},\"password\":\"a-password\"}"),
       hall.admin.post("/_calls/people/invite", "\{{fields},\"role\":\"attendee\"}"),
       cy.client.post("/_calls/account/rename", `{"change":{"was":"cy","now":"` + name + `"}}`),
     ] {
-      expect reply.status() == 400 and reply.contains("Enter a name")
+      expect reply.status() == 400 and reply.contains("Enter a name of up to 100 characters.")
     }
   })
 }
