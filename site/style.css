@@ -32,7 +32,7 @@ h1, h2, h3, p, bdi, .toast { overflow-wrap: anywhere }
   .shell > header nav { background: var(--banner) }
   .shell > header nav a { position: relative }
   nav .count { position: absolute; top: .2rem; inset-inline-start: calc(50% + .6rem) }
-  .toasts { --toasts-inset: auto 1rem 4.5rem auto }  /* This keeps them off the menu. */
+  .toasts { --toasts-inset: auto 1rem 4.5rem auto }  /* This keeps them off the menu, as `bar_clearance` in conversation.stet does messages. */
 }
 
 .desk-links { display: flex; gap: clamp(.75rem, 3vw, 1.5rem); overflow-x: auto; border-bottom: 1px solid var(--border) }
