@@ -8,6 +8,7 @@ import ./main { play }
 import ./opponents
 import ./schedule
 import ./sessions
+import ./staging { race }
 import ./units
 
 with scenarios
@@ -62,13 +63,7 @@ test "an acceptance that races an edit never leaves a game with the edited unit"
     repriced = UnitDetails { ..unit.details, points: 301 }
     change = Server.units.update(unit.id, Edit.of(unit.details, repriced), warned: 1)
 
-    simulate(only: [], () => {
-      replies = tasks.map_index(2, i => if i == 0 {
-        ann.client.post_call(change)
-      } else {
-        bo.client.post_call(accept)
-      })
-
+    race((ann.client, change), (bo.client, accept), replies => {
       expect replies[0].status() == 200
       expect replies[1].status() == 200 or replies[1].contains("ann edited or removed")
       expect bo.sees(id).explanation == "ann edited or removed “ann 300”."
@@ -79,9 +74,7 @@ test "an acceptance that races an edit never leaves a game with the edited unit"
 test "of an acceptance and a withdrawal that race, the one that succeeds stands" {
   play(() => {
     (_, ann, bo, id) = open_duel()
-    racers = [(copy ann, Server.answering.withdraw(id)), (copy bo, bo.acceptance(id))]
-    simulate(only: [], () => {
-      replies = tasks.map_index(2, i => racers[i].0.client.post_call(racers[i].1))
+    race((ann.client, Server.answering.withdraw(id)), (bo.client, bo.acceptance(id)), replies => {
       expect replies.count(reply => reply.status() == 200) == 1
       expect replies.count(reply => reply.contains("You can't do that now.")) == 1
       expect ann.sees(id).stage == if replies[0].status() == 200 { :withdrawn } else { :accepted }

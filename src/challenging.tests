@@ -1,5 +1,4 @@
 import calls { Edit }
-import tasks
 import test_tabs { css }
 import server/scenarios { kill, start, wait }
 import ./account
@@ -9,6 +8,7 @@ import ./inbox
 import ./main { play }
 import ./schedule
 import ./sessions
+import ./staging { race }
 
 with scenarios
 
@@ -114,13 +114,8 @@ test "if two players challenge each other at once, one challenge is saved" {
   play(() => {
     hall = open_hall()
     (ann, bo) = (hall.attendee("ann", [100]), hall.attendee("bo", [100]))
-    racers = [
-      (copy ann, hall.challenge(ann, bo, hall.morning)),
-      (copy bo, hall.challenge(bo, ann, hall.morning)),
-    ]
-
-    simulate(only: [], () => {
-      replies = tasks.map_index(2, i => racers[i].0.client.post_call(racers[i].1))
+    (hers, his) = (hall.challenge(ann, bo, hall.morning), hall.challenge(bo, ann, hall.morning))
+    race((ann.client, hers), (bo.client, his), replies => {
       expect replies.count(reply => reply.status() == 200) == 1
       expect replies.count(reply => reply.contains("already have a challenge waiting")) == 1
       expect ann.client.send(Server.inbox.list()).size == 1

@@ -1,5 +1,4 @@
 import calls { Edit }
-import tasks
 import test_tabs { BrowserTab, css }
 import server/scenarios { becomes_true, wait }
 import ../share/game_system { SystemDetails }
@@ -9,6 +8,7 @@ import ./fixtures { Hall, open_duel, open_hall, open_warbands, Player, session, 
 import ./inbox { Stage }
 import ./main { play }
 import ./sessions
+import ./staging { race }
 import ./systems
 
 with scenarios
@@ -188,13 +188,7 @@ test "a confirmation that races an acceptance never lapses a game that wasn't co
     change = Edit.of(saga(hall), SystemDetails { name: "Saga", gap: 0 })
     narrow = Server.systems.update(hall.saga, change, Impact { challenges: 1 })
     accept = bo.acceptance(id)
-    simulate(only: [], () => {
-      replies = tasks.map_index(2, i => if i == 0 {
-        hall.admin.post_call(narrow)
-      } else {
-        bo.client.post_call(accept)
-      })
-
+    race((hall.admin, narrow), (bo.client, accept), replies => {
       expect replies.count(reply => reply.status() == 200) == 1
       expect (saga(hall).gap, ann.sees(id).stage)
         == if replies[0].status() == 200 { (0, Stage.lapsed) } else { (10, Stage.accepted) }
@@ -332,13 +326,7 @@ test "a limit that races a challenge never leaves a side over it" {
     change = Edit.of(saga(hall), SystemDetails { ..saga(hall), points_limit: 300 })
     (lower, send) =
       (Server.systems.update(hall.saga, change), hall.challenge(ann, bo, hall.morning))
-    simulate(only: [], () => {
-      replies = tasks.map_index(2, i => if i == 0 {
-        hall.admin.post_call(lower)
-      } else {
-        ann.client.post_call(send)
-      })
-
+    race((hall.admin, lower), (ann.client, send), replies => {
       expect replies.count(reply => reply.status() == 200) == 1
       expect ann.client.send(Server.inbox.list()).is_empty() == (saga(hall).points_limit == 300)
     })

@@ -1,5 +1,4 @@
 import calls { Edit }
-import tasks
 import test_tabs { BrowserTab, css }
 import server/scenarios { becomes_true, kill, start, wait }
 import ../share/army { UnitDetails }
@@ -10,6 +9,7 @@ import ./main { play }
 import ./messages
 import ./schedule
 import ./sessions
+import ./staging { race }
 import ./units
 
 with scenarios
@@ -240,12 +240,9 @@ test "a suggestion keeps its units where others would now be picked for the same
 test "of two suggestions that are sent at once, one is saved" {
   play(() => {
     (hall, ann, bo, first, afternoon) = open_day()
-    racers = [
-      hall.suggestion(first, hall.evening),
-      hall.suggestion(first, each(afternoon, hall.evening)),
-    ]
-    simulate(only: [], () => {
-      replies = tasks.map_index(2, i => bo.client.post_call(racers[i]))
+    one = hall.suggestion(first, hall.evening)
+    another = hall.suggestion(first, each(afternoon, hall.evening))
+    race((bo.client, one), (bo.client, another), replies => {
       expect replies.count(reply => reply.status() == 200) == 1
       expect replies.count(reply => reply.contains("You can't do that now. You declined.")) == 1
       expect ann.client.send(Server.inbox.list()).map(it => it.stage) == [:declined, :to_answer]
@@ -257,13 +254,7 @@ test "of a suggestion and a withdrawal that race, the one that succeeds stands" 
   play(() => {
     (hall, ann, bo, first) = open_duel()
     suggestion = hall.suggestion(first, hall.evening)
-    simulate(only: [], () => {
-      replies = tasks.map_index(2, i => if i == 0 {
-        ann.client.post_call(Server.answering.withdraw(first))
-      } else {
-        bo.client.post_call(suggestion)
-      })
-
+    race((ann.client, Server.answering.withdraw(first)), (bo.client, suggestion), replies => {
       expect replies.count(reply => reply.status() == 200) == 1
       expect summary(ann).join(", ")
         == if replies[0].status() == 200 {

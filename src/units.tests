@@ -5,6 +5,7 @@ import server/scenarios { wait }
 import ./answering
 import ./fixtures { Hall, open_hall, open_warbands, Player, warnings }
 import ./main { play }
+import ./staging { race }
 import ./systems
 import ./inbox
 
@@ -299,13 +300,7 @@ test "a removal that races a challenge never lapses it unwarned" {
     (hall, ann, bo) = open_warbands()
     remove = Server.units.remove(Seen.of(bo.named("Hirdmen")))
     send = hall.challenge(ann, bo, hall.morning)
-    simulate(only: [], () => {
-      replies = tasks.map_index(2, i => if i == 0 {
-        bo.client.post_call(remove)
-      } else {
-        ann.client.post_call(send)
-      })
-
+    race((bo.client, remove), (ann.client, send), replies => {
       expect replies.count(reply => reply.status() == 200) == 1
       expect ann.client.send(Server.inbox.list()).map(it => it.stage is :sent)
         == if bo.unit_points().has(400) { [true] } else { [] }
