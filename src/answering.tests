@@ -7,7 +7,6 @@ import ./fixtures { open_duel, session }
 import ./main { play }
 import ./opponents
 import ./schedule
-import ./sessions
 import ./staging { race }
 import ./units
 
@@ -136,8 +135,7 @@ test "nobody accepts a time that they haven't seen" {
   play(() => {
     (hall, _, bo, id) = open_duel()
     accept = bo.acceptance(id)
-    moved = Edit.of(bo.sees(id).session, session("Morning", 2, 7, 9))
-    _ = hall.admin.send(Server.sessions.update(hall.morning, moved))
+    hall.edit_session(hall.morning, session("Morning", 2, 7, 9))
     expect bo.refusal(accept).starts_with("This session has changed")
   })
 }

@@ -7,7 +7,6 @@ import ./fixtures { open_duel, open_hall, session }
 import ./inbox
 import ./main { play }
 import ./schedule
-import ./sessions
 import ./staging { race }
 
 with scenarios
@@ -201,8 +200,7 @@ test "a session that moves while a challenge is being sent has to be looked at a
     tab = ann.client.open_tab("/battle/{hall.saga}/{bo.id}?session={hall.evening}")
     tab.set_network(:late_request(2s))
     tab.click("Send challenge")
-    moved = Edit.of(session("Evening", 1, 18, 21), session("Evening", 2, 18, 21))
-    _ = hall.admin.send(Server.sessions.update(hall.evening, moved))
+    hall.edit_session(hall.evening, session("Evening", 2, 18, 21))
     wait(10s)
     expect bo.client.send(Server.inbox.list()).is_empty()
     expect tab.is_visible("Tue, Mar 2 · 6:00 PM – 9:00 PM")
@@ -236,9 +234,7 @@ test "neither player agrees to a session that has changed since they looked" wit
       tab.click(button)
     }
 
-    _ = hall.admin.send(
-      Server.sessions.update(hall.morning, Edit.of(ann.sees(id).session, changed))
-    )
+    hall.edit_session(hall.morning, changed)
     wait(1s)
     if not is_on_its_way { tab.click(button) }
     wait(10s)

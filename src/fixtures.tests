@@ -18,7 +18,7 @@ import ./news { Glimpse }
 import ./opponents
 import ./people { invited }
 import ./schedule
-import ./sessions
+import ./sessions { ListedSession }
 import ./suggesting
 import ./systems
 import ./units
@@ -90,9 +90,19 @@ pub fn open_warbands() -> (Hall, Player, Player) {
   (hall, ann, bo)
 }
 
+// Gives a session these details, in place of those that it has now.
+pub fn Hall.edit_session(self, session_id: Str, details: SessionDetails) {
+  change = Edit.of(@listed(session_id).details, details)
+  _ = @admin.send(Server.sessions.update(session_id, change))
+}
+
 pub fn Hall.cancel(self, session_id: Str) {
-  listed = @admin.send(Server.sessions.list()).first_where(it => it.id == session_id)
-  @admin.send(Server.sessions.cancel(Seen.of(listed else panic("no such session"))))
+  @admin.send(Server.sessions.cancel(Seen.of(@listed(session_id))))
+}
+
+fn Hall.listed(self, session_id: Str) -> ListedSession {
+  @admin.send(Server.sessions.list()).first_where(it => it.id == session_id)
+    else panic("no such session")
 }
 
 pub fn Player.unit(self, points: Int) -> Unit {

@@ -65,8 +65,6 @@ fn type_gap(hall: Hall, gap: Str) -> BrowserTab {
   tab
 }
 
-fn saga(hall: Hall) -> SystemDetails { hall.saga_details() }
-
 const one_of_each = "1 accepted game and 1 waiting challenge would lapse. This can't be undone."
 
 test "a mistyped gap ends nothing before the organizer has been asked" with test_tabs {
@@ -81,14 +79,14 @@ test "a mistyped gap ends nothing before the organizer has been asked" with test
 
     expect not tab.is_visible(one_of_each)
     expect (tab.value("Name"), tab.value("Allowed point gap")) == ("Saga II", "5")
-    expect saga(hall) == SystemDetails { name: "Saga", gap: 50 }
+    expect hall.saga_details() == SystemDetails { name: "Saga", gap: 50 }
     expect stages(pairings) == [:accepted, :accepted, :sent]
       and not pairings.any(it => it.is_news())
 
     tab.type("Allowed point gap", "30")
     tab.click("Save")
     expect tab.count(css("dialog")) == 0
-      and saga(hall) == SystemDetails { name: "Saga II", gap: 30 }
+      and hall.saga_details() == SystemDetails { name: "Saga II", gap: 30 }
     expect stages(pairings) == [:accepted, :accepted, :sent]
   })
 }
@@ -105,13 +103,13 @@ test "if a gap's counts change while the question is open, it's asked again" wit
     expect tab.is_visible(
       "{changed} 2 accepted games and 0 waiting challenges would lapse. This can't be undone."
     )
-    expect saga(hall) == SystemDetails { name: "Saga", gap: 50 }
+    expect hall.saga_details() == SystemDetails { name: "Saga", gap: 50 }
     expect stages(pairings) == [:accepted, :accepted, :accepted]
 
     tab.set_network(each(:ok, :lost_reply(1)))
     tab.click("Change it")
     expect becomes_true(45s, () => tab.count(css("dialog")) == 0)
-    expect saga(hall) == SystemDetails { name: "Saga II", gap: 5 }
+    expect hall.saga_details() == SystemDetails { name: "Saga II", gap: 5 }
     expect stages(pairings) == [:lapsed, :accepted, :lapsed] and pairings[0].is_news()
     expect warnings(tab) == []
   })
@@ -123,9 +121,9 @@ test "it's asked again even if nothing would lapse any more" with test_tabs {
     tab = type_gap(hall, "29")
     pairings[0].sender.client.send(Server.answering.call_off(pairings[0].id))
     tab.click("Change it")
-    expect tab.is_visible("{changed} Nothing would lapse.") and saga(hall).gap == 50
+    expect tab.is_visible("{changed} Nothing would lapse.") and hall.saga_details().gap == 50
     tab.click("Change it")
-    expect saga(hall).gap == 29
+    expect hall.saga_details().gap == 29
   })
 }
 
@@ -156,7 +154,7 @@ test "confirming doesn't overwrite what another organizer saved meanwhile" with 
     hall.set_saga_gap(60)
     wait(5s)
     tab.click("Change it")
-    expect saga(hall).gap == 60 and stages(pairings) == [:accepted, :accepted, :sent]
+    expect hall.saga_details().gap == 60 and stages(pairings) == [:accepted, :accepted, :sent]
     expect not tab.is_visible("Change it") and tab.value("Allowed point gap") == "5"
   })
 }
@@ -164,7 +162,7 @@ test "confirming doesn't overwrite what another organizer saved meanwhile" with 
 test "the server refuses a gap unless its true counts are confirmed, whichever page sent it" {
   play(() => {
     (hall, pairings) = open_saga()
-    change = Edit.of(saga(hall), SystemDetails { name: "Saga II", gap: 5 })
+    change = Edit.of(hall.saga_details(), SystemDetails { name: "Saga II", gap: 5 })
     for games in 0..3 {
       for challenges in 0..3 {
         if (games, challenges) == (1, 1) { continue }
@@ -178,19 +176,19 @@ test "the server refuses a gap unless its true counts are confirmed, whichever p
       \{"id":"{hall.saga}","change":\{"was":\{"name":"Saga","gap":50},"now":\{"name":"Saga","gap":5}}}
       """
     expect hall.admin.post("/_calls/systems/update", old_call).contains("has to be confirmed")
-    expect saga(hall).gap == 50 and stages(pairings) == [:accepted, :accepted, :sent]
+    expect hall.saga_details().gap == 50 and stages(pairings) == [:accepted, :accepted, :sent]
   })
 }
 
 test "a confirmation that races an acceptance never lapses a game that wasn't counted" {
   play(() => {
     (hall, ann, bo, id) = open_duel()
-    change = Edit.of(saga(hall), SystemDetails { name: "Saga", gap: 0 })
+    change = Edit.of(hall.saga_details(), SystemDetails { name: "Saga", gap: 0 })
     narrow = Server.systems.update(hall.saga, change, Impact { challenges: 1 })
     accept = bo.acceptance(id)
     race((hall.admin, narrow), (bo.client, accept), replies => {
       expect replies.count(reply => reply.status() == 200) == 1
-      expect (saga(hall).gap, ann.sees(id).stage)
+      expect (hall.saga_details().gap, ann.sees(id).stage)
         == if replies[0].status() == 200 { (0, Stage.lapsed) } else { (10, Stage.accepted) }
     })
   })
@@ -241,14 +239,14 @@ test "a new limit asks first, in one question with any new gap" with test_tabs {
       "2 accepted games and 1 waiting challenge would lapse. This can't be undone."
     )
     cancel(tab)
-    expect saga(hall) == SystemDetails { name: "Saga", gap: 10 }
+    expect hall.saga_details() == SystemDetails { name: "Saga", gap: 10 }
     expect stages(pairings) == [:played, :accepted, :accepted, :sent]
       and not pairings.any(it => it.is_news())
 
     tab.type("Allowed point gap", "10")
     tab.click("Save")
     tab.click("Change it")
-    expect saga(hall) == SystemDetails { name: "Saga", gap: 10, points_limit: 800 }
+    expect hall.saga_details() == SystemDetails { name: "Saga", gap: 10, points_limit: 800 }
     expect stages(pairings) == [:played, :lapsed, :accepted, :lapsed]
     for lapsed in [pairings[1], pairings[3]] {
       expect lapsed.explanation() == over_limit
@@ -261,7 +259,7 @@ test "a new limit asks first, in one question with any new gap" with test_tabs {
     (text, limit) = each(("1,000", some(1000)), ("", none))
     tab.type("Points limit", text)
     tab.click("Save")
-    expect tab.count(css("dialog")) == 0 and saga(hall).points_limit == limit
+    expect tab.count(css("dialog")) == 0 and hall.saga_details().points_limit == limit
     expect stages(pairings) == [:played, :lapsed, :accepted, :lapsed]
   })
 }
@@ -279,13 +277,14 @@ test "where a new gap and a new limit both rule a challenge out, the reason is t
 test "the server refuses a limit unless its true counts are confirmed" {
   play(() => {
     (hall, pairings) = open_large_games()
-    change = Edit.of(saga(hall), SystemDetails { ..saga(hall), points_limit: 800 })
+    change =
+      Edit.of(hall.saga_details(), SystemDetails { ..hall.saga_details(), points_limit: 800 })
     for confirmed in [Impact {}, Impact { games: 1 }, Impact { games: 2, challenges: 1 }] {
       expect hall.admin.send(Server.systems.update(hall.saga, change, confirmed)) fails e
         and e.code == unconfirmed
     }
 
-    expect saga(hall).points_limit is none
+    expect hall.saga_details().points_limit is none
       and stages(pairings) == [:played, :accepted, :accepted, :sent]
   })
 }
@@ -306,7 +305,8 @@ test "a gap or a limit that's confirmed closes the form with no warning" with te
     tab.click("Save")
     if each(true, false) {
       cancel(tab)
-      expect tab.value(field) == typed and saga(hall) == SystemDetails { name: "Saga", gap: 10 }
+      expect tab.value(field) == typed
+        and hall.saga_details() == SystemDetails { name: "Saga", gap: 10 }
       tab.click("Save")
     }
 
@@ -323,12 +323,14 @@ test "a limit that races a challenge never leaves a side over it" {
   play(() => {
     hall = open_hall()
     (ann, bo) = (hall.attendee("ann", [100, 300]), hall.attendee("bo", [100, 300]))
-    change = Edit.of(saga(hall), SystemDetails { ..saga(hall), points_limit: 300 })
+    change =
+      Edit.of(hall.saga_details(), SystemDetails { ..hall.saga_details(), points_limit: 300 })
     (lower, send) =
       (Server.systems.update(hall.saga, change), hall.challenge(ann, bo, hall.morning))
     race((hall.admin, lower), (ann.client, send), replies => {
       expect replies.count(reply => reply.status() == 200) == 1
-      expect ann.client.send(Server.inbox.list()).is_empty() == (saga(hall).points_limit == 300)
+      expect ann.client.send(Server.inbox.list()).is_empty()
+        == (hall.saga_details().points_limit == 300)
     })
   })
 }
@@ -338,8 +340,7 @@ test "a limit that races a challenge never leaves a side over it" {
 // "Monday morning" runs from 09:00 to 12:00 on this day in March, and has two games.
 fn open_monday(day: Int) -> (Hall, List<Pairing>) {
   hall = open_hall()
-  moved = Edit.of(session("Morning", 1, 10, 12), session("Monday morning", day, 9, 12))
-  _ = hall.admin.send(Server.sessions.update(hall.morning, moved))
+  hall.edit_session(hall.morning, session("Monday morning", day, 9, 12))
   games: List<Pairing> = [pair(hall, 100, 100), pair(hall, 200, 200)]
   for game in games { game.accept() }
   hall.cancel(hall.evening)

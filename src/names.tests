@@ -81,10 +81,7 @@ fn enter(hall: Hall, cy: Player, way: Way, name: Str) {
     :edit_system => _ =
       admin.send(Server.systems.update(hall.saga, Edit.of(saga, SystemDetails { ..saga, name })))
     :add_session => _ = admin.send(Server.sessions.add(session(name, 2, 10, 12)))
-    :edit_session => {
-      change = Edit.of(session("Morning", 1, 10, 12), session(name, 1, 10, 12))
-      _ = admin.send(Server.sessions.update(hall.morning, change))
-    }
+    :edit_session => hall.edit_session(hall.morning, session(name, 1, 10, 12))
     :convention => {
       saved = admin.send(Server.convention.details())
       _ = admin.send(Server.convention.update(Edit.of(saved, ConventionDetails { ..saved, name })))

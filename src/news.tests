@@ -1,11 +1,9 @@
-import calls { Edit }
 import random
 import test_tabs { BrowserTab, css }
 import server/scenarios { becomes_true, wait }
 import ./fixtures { Hall, open_duel, open_warbands, Player, session }
 import ./main { play }
 import ./messages
-import ./sessions
 import ./answering
 
 with scenarios
@@ -32,10 +30,9 @@ test "a player is told of a message, a moved session, a lapse and a game that's 
     bo.client.send(bo.acceptance(id))
     ann.look_at(id)
     expect not ann.sees(id).is_unread
-    moved = Edit.of(ann.sees(id).session, session("Morning", 1, 11, 13))
     match each(0..4) {
       0 => bo.client.send(Server.messages.send(id, "Table 3"))
-      1 => _ = hall.admin.send(Server.sessions.update(hall.morning, moved))
+      1 => hall.edit_session(hall.morning, session("Morning", 1, 11, 13))
       2 => bo.reprice(295, 296)
       else => bo.client.send(Server.answering.call_off(id))
     }
@@ -47,8 +44,7 @@ test "a player is told of a message, a moved session, a lapse and a game that's 
 test "moving another session is no news" {
   play(() => {
     (hall, ann, _, id) = open_duel()
-    moved = Edit.of(session("Evening", 1, 18, 21), session("Evening", 1, 19, 22))
-    _ = hall.admin.send(Server.sessions.update(hall.evening, moved))
+    hall.edit_session(hall.evening, session("Evening", 1, 19, 22))
     expect not ann.sees(id).is_unread
   })
 }
@@ -79,12 +75,11 @@ test "a read that's held up clears just the news that the player was shown" with
     is_closed = each(true, false)
     if is_closed { tab.close() } else { tab.hide() }
 
-    moved = Edit.of(ann.sees(id).session, session("Morning", 1, 11, 13))
     change = each(0..7)
     match change {
       0 => {}
       1 => bo.client.send(Server.messages.send(id, "Table 3"))
-      2 => _ = hall.admin.send(Server.sessions.update(hall.morning, moved))
+      2 => hall.edit_session(hall.morning, session("Morning", 1, 11, 13))
       3 => hall.cancel(hall.morning)
       4 => bo.reprice(295, 296)
       5 => bo.client.send(bo.acceptance(id))

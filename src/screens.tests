@@ -4,13 +4,11 @@ import test_tabs { css }
 import server/scenarios
 import ../share/army { UnitDetails }
 import ../share/game_system { SystemDetails }
-import ../share/timetable { SessionDetails }
 import ./account
 import ./convention { ConventionDetails }
 import ./fixtures { open_duel, open_hall, session }
 import ./main { play }
 import ./messages
-import ./sessions
 import ./systems
 import ./units
 
@@ -19,18 +17,14 @@ test "every screen fits a phone, with the longest names that are allowed"
   set_time_limit(5m)
   play(() => {
     (hall, long) = (open_hall(), "W".repeat(60))
-    (saga, morning) = (SystemDetails { name: "Saga", gap: 10 }, session("Morning", 1, 10, 12))
+    saga = SystemDetails { name: "Saga", gap: 10 }
     _ = hall.admin.send(Server.systems.update(hall.saga, Edit.of(saga, SystemDetails {
       ..saga,
       name: long,
       points_limit: 1_000_000,
     })))
 
-    _ = hall.admin.send(Server.sessions.update(hall.morning, Edit.of(morning, SessionDetails {
-      ..morning,
-      name: long,
-    })))
-
+    hall.edit_session(hall.morning, session(long, 1, 10, 12))
     saved = hall.admin.send(Server.convention.details())
     _ = hall.admin.send(Server.convention.update(Edit.of(saved, ConventionDetails {
       ..saved,

@@ -1,4 +1,3 @@
-import calls { Edit }
 import test_tabs { BrowserTab, css }
 import server/scenarios { becomes_true, kill, start, wait }
 import ../share/army { UnitDetails }
@@ -32,11 +31,6 @@ fn summary(player: Player) -> List<Text> {
   player.client.send(Server.inbox.list())
     .sorted_by(it => it.id[..])
     .map(it => "{it.session.name} {it.stage.name}")
-}
-
-fn move_evening(hall: Hall) {
-  moved = Edit.of(session("Evening", 1, 18, 21), session("Evening", 1, 19, 22))
-  _ = hall.admin.send(Server.sessions.update(hall.evening, moved))
 }
 
 const largest = "Hirdmen, Bondi, Thralls (855) v Guard, Riders, Archers, Levy (850)"
@@ -115,7 +109,7 @@ test "a suggestion that comes too late says why, and changes nothing" {
         "You can't do that now. ann withdrew it."
       }
       2 => {
-        move_evening(hall)
+        hall.edit_session(hall.evening, session("Evening", 1, 19, 22))
         "This session has changed since you saw it. Check its time, and send it again."
       }
       3 => {
@@ -393,7 +387,7 @@ test "a session that has moved since it was shown takes a second press" with tes
     (hall, ann, bo, first, _) = open_day()
     tab = bo.client.open_tab("/challenges/{first}")
     choose(tab, "Evening")
-    press_around(tab, () => move_evening(hall))
+    press_around(tab, () => hall.edit_session(hall.evening, session("Evening", 1, 19, 22)))
     expect summary(ann) == ["Morning sent"] and tab.is_visible("Mon, Mar 1 · 7:00 PM – 10:00 PM")
 
     tab.click("Send suggestion")
