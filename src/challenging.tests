@@ -7,7 +7,7 @@ import ./fixtures { open_duel, open_hall, session }
 import ./inbox
 import ./main { play }
 import ./schedule
-import ./staging { race }
+import ./staging { press_around, race }
 
 with scenarios
 
@@ -227,17 +227,7 @@ test "neither player agrees to a session that has changed since they looked" wit
       session("Finals", 1, 10, 12),
     )
 
-    // The change is made either while the press is on its way, or just before it.
-    is_on_its_way = each(true, false)
-    if is_on_its_way {
-      tab.set_network(:late_request(5s))
-      tab.click(button)
-    }
-
-    hall.edit_session(hall.morning, changed)
-    wait(1s)
-    if not is_on_its_way { tab.click(button) }
-    wait(10s)
+    press_around(tab, button, () => hall.edit_session(hall.morning, changed))
     expect ann.client.send(Server.inbox.list()).map(it => it.stage) == [:sent]
 
     tab.click(button)

@@ -6,6 +6,7 @@ import ../share/army { UnitDetails }
 import ./fixtures { in_words, open_warbands, Player }
 import ./inbox
 import ./main { play }
+import ./staging { press_around }
 import ./units
 
 with scenarios
@@ -122,18 +123,8 @@ test "a new mark stops a battle from being sent only if it changes the units" wi
   play(() => {
     (hall, ann, bo) = open_warbands()
     tab = ann.client.open_tab("/battle/{hall.saga}/{bo.id}?session={hall.morning}")
-
-    // The mark is made either while the press is on its way, or just before it.
-    (name, is_on_its_way) = (each("Jarl", "Hirdmen"), each(true, false))
-    if is_on_its_way {
-      tab.set_network(:late_request(5s))
-      tab.click("Send challenge")
-    }
-
-    bo.mark(name)
-    wait(1s)
-    if not is_on_its_way { tab.click("Send challenge") }
-    wait(10s)
+    name = each("Jarl", "Hirdmen")
+    press_around(tab, "Send challenge", () => bo.mark(name))
     sent = ann.client.send(Server.inbox.list()).map(it => in_words(it.battle))
     if name == "Jarl" {
       expect sent == [] and tab.has_text(css("#notices"), "changed")

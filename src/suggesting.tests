@@ -8,7 +8,7 @@ import ./main { play }
 import ./messages
 import ./schedule
 import ./sessions
-import ./staging { race }
+import ./staging { press_around, race, Timing }
 import ./units
 
 with scenarios
@@ -279,6 +279,8 @@ fn listed(tab: BrowserTab) -> List<Text> { tab.texts(css(".choices strong")) }
 
 fn choose(tab: BrowserTab, name: Str) { tab.click(css(".choices strong", text: name)) }
 
+const one_late_press = Timing { delays_only_the_press: true }
+
 test "a player picks another session, and lands on their own challenge for it" with test_tabs {
   play(() => {
     (_, ann, bo, first, _) = open_day(560)
@@ -353,7 +355,12 @@ test "a player is told that the other is no longer free, and can suggest another
     (hall, ann, bo, first, _) = open_day()
     tab = bo.client.open_tab("/challenges/{first}")
     choose(tab, "Evening")
-    press_around(tab, () => ann.client.send(Server.schedule.set_free(hall.evening, false)))
+    press_around(
+      tab,
+      "Send suggestion",
+      () => ann.client.send(Server.schedule.set_free(hall.evening, false)),
+      one_late_press,
+    )
     expect tab.is_visible("ann is no longer free in Evening.") and listed(tab) == ["Afternoon"]
     expect summary(ann) == ["Morning sent"]
 
@@ -387,27 +394,16 @@ test "a session that has moved since it was shown takes a second press" with tes
     (hall, ann, bo, first, _) = open_day()
     tab = bo.client.open_tab("/challenges/{first}")
     choose(tab, "Evening")
-    press_around(tab, () => hall.edit_session(hall.evening, session("Evening", 1, 19, 22)))
+    press_around(
+      tab,
+      "Send suggestion",
+      () => hall.edit_session(hall.evening, session("Evening", 1, 19, 22)),
+      one_late_press,
+    )
     expect summary(ann) == ["Morning sent"] and tab.is_visible("Mon, Mar 1 · 7:00 PM – 10:00 PM")
 
     tab.click("Send suggestion")
     expect tab.is_visible("Evening · Mon, Mar 1 · 7:00 PM – 10:00 PM")
     expect summary(ann) == ["Morning declined", "Evening to_answer"]
   })
-}
-
-// Sends the suggestion. The change is made either while that's on its way, or just before the
-// press.
-fn press_around(tab: BrowserTab, change: fn()) {
-  is_on_its_way = each(true, false)
-  if is_on_its_way {
-    tab.set_network(:late_request(5s))
-    tab.click("Send suggestion")
-    tab.set_network(:ok)
-  }
-
-  change()
-  wait(1s)
-  if not is_on_its_way { tab.click("Send suggestion") }
-  wait(10s)
 }

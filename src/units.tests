@@ -1,11 +1,10 @@
-import calls { ExportCall }
 import tasks
 import test_tabs { BrowserTab, css }
 import server/scenarios { wait }
 import ./answering
 import ./fixtures { Hall, open_hall, open_warbands, Player, warnings }
 import ./main { play }
-import ./staging { race }
+import ./staging { press_around, race, Timing }
 import ./systems
 import ./inbox
 
@@ -144,20 +143,9 @@ test "a unit needs a game system, which then can't be removed" {
 const in_one = "It's in 1 challenge, which will lapse even if already accepted."
 const in_two = "It's in 2 challenges, which will lapse even if already accepted."
 
-// Presses a button, either four seconds after someone else's call or while that's overtaking it.
-fn press_after<T: Owned>(tab: BrowserTab, button: Str, other: Player, call: ExportCall<T>) -> T {
-  timing = each(0..3)
-  if timing == 0 {
-    tab.set_network(:late_request(1s))
-    tab.click(button)
-  }
-
-  reply = other.client.send(call)
-  wait(4s)
-  if timing == 1 { tab.click(button) }
-  if timing == 2 { tab.double_click(button) }  // Its second press mustn't count as confirming.
-  reply
-}
+// The pause lets the page hear of the change. A double click's second press mustn't count as
+// confirming.
+const once_heard = Timing { delay: 1s, pause: 4s, tries_double_click: true, settle: 0s }
 
 fn Player.unit_points(self) -> List<Int> {
   @client.send(Server.units.mine()).map(unit => unit.details.points)
@@ -169,7 +157,8 @@ test "a challenge that arrives during a removal's question is warned of first" w
     (hall, ann, bo) = open_warbands()
     tab = bo.client.open_tab("/units")
     tab.click("Remove Hirdmen")
-    id = press_after(tab, "Remove", ann, hall.challenge(ann, bo, hall.morning))
+    challenge = hall.challenge(ann, bo, hall.morning)
+    id = press_around(tab, "Remove", () => ann.client.send(challenge), once_heard)
     expect bo.unit_points() == [400, 295, 160, 90] and ann.sees(id).stage is :sent
     expect tab.has_text(css("dialog"), in_one)
 
@@ -214,7 +203,8 @@ test "one press removes a unit that the new challenge leaves out" with test_tabs
     (hall, ann, bo) = open_warbands()
     tab = bo.client.open_tab("/units")
     tab.click("Remove Jarl")
-    id = press_after(tab, "Remove", ann, hall.challenge(ann, bo, hall.morning))
+    challenge = hall.challenge(ann, bo, hall.morning)
+    id = press_around(tab, "Remove", () => ann.client.send(challenge), once_heard)
     expect bo.unit_points() == [400, 295, 160] and ann.sees(id).stage is :sent
     expect tab.count(css("dialog")) == 0
   })
@@ -237,7 +227,8 @@ test "a challenge that arrives during an edit is warned of first" with test_tabs
   play(() => {
     (hall, ann, bo, id, tab) = start_edit()
     cy = hall.attendee("cy", [400])
-    late_id = press_after(tab, "Save", cy, hall.challenge(cy, bo, hall.morning))
+    challenge = hall.challenge(cy, bo, hall.morning)
+    late_id = press_around(tab, "Save", () => cy.client.send(challenge), once_heard)
     expect bo.unit_points() == [400, 295, 160, 90]
     expect ann.sees(id).stage is :sent and cy.sees(late_id).stage is :sent
     expect tab.has_text(css(".form-error"), in_two) and tab.value("Points") == "390"
@@ -279,7 +270,7 @@ test "a press that's refused for its name doesn't count as a warning" with test_
 test "one press saves an edit that lapses fewer challenges than it warned of" with test_tabs {
   play(() => {
     (_, ann, bo, id, tab) = start_edit()
-    press_after(tab, "Save", ann, Server.answering.withdraw(id))
+    press_around(tab, "Save", () => ann.client.send(Server.answering.withdraw(id)), once_heard)
     expect bo.unit_points() == [390, 295, 160, 90] and tab.count(css("dialog")) == 0
   })
 }
@@ -290,7 +281,8 @@ test "a warning that has been taken back doesn't cover a later challenge" with t
     ann.client.send(Server.answering.withdraw(id))
     wait(2s)
     expect not tab.is_visible(in_one)
-    later_id = press_after(tab, "Save", ann, hall.challenge(ann, bo, hall.evening))
+    challenge = hall.challenge(ann, bo, hall.evening)
+    later_id = press_around(tab, "Save", () => ann.client.send(challenge), once_heard)
     expect ann.sees(later_id).stage is :sent and tab.has_text(css(".form-error"), in_one)
   })
 }
