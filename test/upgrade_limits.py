@@ -1,9 +1,8 @@
 #!/usr/bin/env python3
 """Starts the built server on data that was saved before there were marks and points limits. Ann has
 sent Bo 850 points against 855 for three sessions in 2099, and he has accepted one and declined
-another. shown.json has each player's challenges, as that release listed them."""
-import json, tempfile, zipfile
-from pathlib import Path
+another."""
+from support.old_data import old_data
 from support.server import running_server, signed_in
 
 
@@ -23,12 +22,9 @@ def set_limit(admin):
     admin.call("systems/update", id=saga["id"], change=dict(was=saga["details"], now=limited), confirmed=impact)
 
 
-with tempfile.TemporaryDirectory() as folder:
-    with zipfile.ZipFile(Path(__file__).parent / "support/data_before_limits.zip") as saved:
-        saved.extractall(folder)
-
+with old_data("data_before_limits.zip") as (folder, shown):
     with running_server(folder):
-        check_nothing_has_changed(json.loads(Path(folder, "shown.json").read_text()))
+        check_nothing_has_changed(shown)
         set_limit(signed_in("admin"))
 
     with running_server(folder):

@@ -1,10 +1,8 @@
 #!/usr/bin/env python3
 """Starts the built server on data that was saved before names were checked for invisible characters.
 Cy, his Bows and the game system have names that end in U+202E, and the session and the convention
-are each named with a lone U+200B. He has a game with Di in 2099 that fields the Bows. shown.json has
-each player's challenges, as that release listed them."""
-import json, tempfile, zipfile
-from pathlib import Path
+are each named with a lone U+200B. He has a game with Di in 2099 that fields the Bows."""
+from support.old_data import old_data
 from support.server import running_server, signed_in
 
 
@@ -28,11 +26,7 @@ def edit_all_but_names(admin, cy):
     cy.call("units/update", id=bows["id"], change=change(bows["details"], points=125), warned=1)
 
 
-with tempfile.TemporaryDirectory() as folder:
-    with zipfile.ZipFile(Path(__file__).parent / "support/data_with_bad_names.zip") as saved:
-        saved.extractall(folder)
-    shown = json.loads(Path(folder, "shown.json").read_text())
-
+with old_data("data_with_bad_names.zip") as (folder, shown):
     with running_server(folder):
         check_challenges(shown)
         cy = signed_in("cy")

@@ -2,8 +2,8 @@
 """Starts the built server on data that was saved before there were player numbers, when two players
 shared 100 messages. It has an admin, ann, bo, cy, who is disabled, and di, who is only invited. Ann
 has challenged Bo for a session in 2099, and he has written all 100."""
-import json, tempfile, urllib.error, zipfile
-from pathlib import Path
+import json, urllib.error
+from support.old_data import old_data
 from support.server import joined, running_server, signed_in
 
 NUMBERS = {"Admin": 1, "ann": 2, "bo": 3, "cy": 4, "di": 5}
@@ -26,10 +26,7 @@ def check_messages():
     assert [message["text"] for message in said] == [str(n) for n in range(1, 101)] + ["Table 4"]
 
 
-with tempfile.TemporaryDirectory() as folder:
-    with zipfile.ZipFile(Path(__file__).parent / "support/data_before_numbers.zip") as saved:
-        saved.extractall(f"{folder}/data")
-
+with old_data("data_before_numbers.zip") as (folder, _):
     with running_server(folder) as log:
         assert numbers() == NUMBERS
         assert joined("ed", log).call("account/my_number") == 6
