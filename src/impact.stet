@@ -15,10 +15,7 @@ import ./state { Session, State }
 
 pub fn of_system(db: State, system_id: Str, details: SystemDetails, now: Moment) -> Impact {
   clock = hall_clock(db, now)
-  count_lapses(
-    db.challenges.all().to_list(),
-    saved => falls_outside(db, saved, system_id, details, clock),
-  )
+  count_all_lapses(db, saved => falls_outside(db, saved, system_id, details, clock))
 }
 
 pub fn falls_outside(
@@ -40,10 +37,7 @@ pub fn of_zone(db: State, zone: Str, now: Moment) -> Impact {
   if zone == db.convention.zone { return Impact {} }
   (old_clock, new_clock) = (hall_clock(db, now), clock_in(zone, now))
   Impact {
-    ..count_lapses(
-      db.challenges.all().to_list(),
-      saved => comes_back_changed(db, saved, new_clock),
-    ),
+    ..count_all_lapses(db, saved => comes_back_changed(db, saved, new_clock)),
     reopened: over_only_by(db, old_clock, new_clock),
     ended: over_only_by(db, new_clock, old_clock),
   }
@@ -81,9 +75,9 @@ pub fn of_units(db: State, player_id: Str, units: [Unit], now: Moment) -> Impact
     <= result.games + result.challenges
 
   clock = hall_clock(db, now)
-  own = db.challenges.all_with_key(it => it.player, player_id).to_list()
+  own = db.challenges.all_with_key(it => it.player, player_id).keys()
   proof fewer_rows_suffice(db, own, saved => loses_a_unit(db, saved, player_id, units, clock))
-  count_lapses(own, saved => loses_a_unit(db, saved, player_id, units, clock))
+  count_lapses(db, own, saved => loses_a_unit(db, saved, player_id, units, clock))
 }
 
 pub fn loses_a_unit(
@@ -100,15 +94,33 @@ pub fn loses_a_unit(
     and not db.session_of(terms).details.is_over(clock)
 }
 
-fn count_lapses(rows: [(Text, Challenge)], would_lapse: fn(Challenge) -> Bool) -> Impact {
-  claim result.games == rows.count(((_, saved)) => saved.status.is_game() and would_lapse(saved))
-  claim result.challenges
-    == rows.count(((_, saved)) => not saved.status.is_game() and would_lapse(saved))
+fn count_all_lapses(db: State, would_lapse: fn(Challenge) -> Bool) -> Impact {
+  claim result.games
+    == db.challenges.entries().count(((_, saved)) => saved.status.is_game() and would_lapse(saved))
+  claim result.challenges == db.challenges.entries()
+    .count(((_, saved)) => { not saved.status.is_game() and would_lapse(saved) })
 
-  Impact {
-    games: rows.count(((_, saved)) => saved.status.is_game() and would_lapse(saved)),
-    challenges: rows.count(((_, saved)) => not saved.status.is_game() and would_lapse(saved)),
+  count_lapses(db, db.challenges.all().keys(), would_lapse)
+}
+
+// It reads one row at a time, which is quicker than holding a copy of them all.
+fn count_lapses(db: State, ids: [Text], would_lapse: fn(Challenge) -> Bool) -> Impact {
+  claim result.games == count_among(db, ids, saved => saved.status.is_game() and would_lapse(saved))
+  claim result.challenges
+    == count_among(db, ids, saved => not saved.status.is_game() and would_lapse(saved))
+
+  var games = 0, challenges = 0
+  for id in ids {
+    saved = db.challenges.get(id) else continue
+    if not would_lapse(saved) { continue }
+    if saved.status.is_game() { games += 1 } else { challenges += 1 }
   }
+
+  Impact { games, challenges }
+}
+
+spec fn count_among(db: State, ids: [Text], passes: fn(Challenge) -> Bool) -> Int {
+  ids.count(id => db.challenges.row(id) is some(saved) and passes(saved))
 }
 
 // ## Refusals
@@ -212,24 +224,17 @@ pub proof fn none_is_missed(before: State, after: State, would_lapse: fn(Challen
   claim lapses_at_most(before, after, rows.count(((_, saved)) => would_lapse(saved)))
 }
 
-// If `rows` has every challenge that passes a forecast's test, then counting just those misses
-// none.
-proof fn fewer_rows_suffice(
-  db: State,
-  rows: [(Text, Challenge)],
-  would_lapse: fn(Challenge) -> Bool,
-) {
+// If `ids` has every challenge that passes a forecast's test, then counting just those misses none.
+proof fn fewer_rows_suffice(db: State, ids: [Text], would_lapse: fn(Challenge) -> Bool) {
   require every (id, saved) in db.challenges.entries() {
-    if would_lapse(saved) {
-      any row in rows { row.0 == id and would_lapse(row.1) }
-    }
+    if would_lapse(saved) { ids.has(id) }
   }
 
   claim db.challenges.entries().count(((_, saved)) => would_lapse(saved))
-    <= rows.count(((_, saved)) => saved.status.is_game() and would_lapse(saved))
-      + rows.count(((_, saved)) => not saved.status.is_game() and would_lapse(saved))
+    <= count_among(db, ids, saved => saved.status.is_game() and would_lapse(saved))
+      + count_among(db, ids, saved => not saved.status.is_game() and would_lapse(saved))
 
   spec passing = db.challenges.entries().filter(((_, saved)) => would_lapse(saved))
-  spec counted = rows.filter(((_, saved)) => would_lapse(saved))
-  pigeonhole(passing, row => row.0, counted.map(row => row.0))
+  spec counted = ids.filter(id => db.challenges.row(id) is some(saved) and would_lapse(saved))
+  pigeonhole(passing, row => row.0, counted)
 }
