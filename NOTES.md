@@ -38,7 +38,7 @@ These are the program's rules, with each subject in one place. Those under **Alw
 - A unit is worth 1 to 100,000 whole points. A gap is a number of points, and is set for each game system.
 - A game system can't be removed while a unit or a challenge is under it.
 - Where several choices of units have the marked ones and make the same total, those that their owner listed first play.
-- Units start unmarked, and a mark stays even if its unit is moved to another game system. A waiting or accepted challenge tells you which of your own marked units it leaves out, and can still be accepted and played.
+- Units start unmarked. Changing a mark makes no news, and a mark stays even if its unit is moved to another game system. A waiting or accepted challenge tells you which of your own marked units it leaves out, and can still be accepted and played.
 - If there's no battle, its page gives the first reason that's true: your marked units are over the limit, theirs are, or no choice of units gets within the gap.
 - Searching for an opponent or a time zone ignores case, accents and spaces at either end. A run of spaces counts as one, in the search and in the name.
 - The list of opponents catches up every 15 seconds. Other screens follow changes as they happen.
@@ -64,6 +64,7 @@ These are the program's rules, with each subject in one place. Those under **Alw
 
 ## Challenges
 **Always**
+- A challenge is only sent for a session that's still on, in which both players are free and neither has a game.
 - A challenge's players, units, session and points limit never change once it's sent.
 - Two players have only one challenge waiting between them in each session, whatever its limit.
 - One player sends another at most 20 challenges for a session, counting suggestions, those with other limits and those that have ended.
